@@ -1,0 +1,43 @@
+// Where one student stands with one assignment. The class's deadline is saved with the assignment,
+// so it's passed in as `class_due`.
+import ../share/late_days { Days, days_late, pushed_back }
+
+pub data HandIn { at: Moment, days_used: Days }
+
+// `granted` is a later deadline that the teacher has given this student, at no cost.
+pub data Piece { reserved: Days = 0, granted: Moment? = none, hand_in: HandIn? = none }
+  where (hand_in?.days_used else 0) <= reserved
+
+pub type Status = open | handed_in | missed
+
+// The days that this piece keeps out of the wallet.
+pub fn Piece.cost(self) -> Days {
+  claim if @hand_in is some(done) { result == done.days_used } else { result == @reserved }
+
+  @hand_in?.days_used else @reserved
+}
+
+// The time from which this student's late days are counted.
+pub fn Piece.free_until(self, class_due: Moment) -> Moment {
+  claim if @granted is some(later) and later > class_due {
+    result == later
+  } else {
+    result == class_due
+  }
+
+  max(class_due, @granted else class_due)
+}
+
+// The student's own deadline. After a hand-in, it's the end of the last day that they've paid for.
+pub fn Piece.deadline(self, class_due: Moment) -> Moment {
+  claim every at: Moment {
+    (at <= result) == (days_late(@free_until(class_due), at) <= @cost())
+  }
+
+  pushed_back(@free_until(class_due), @cost())
+}
+
+pub fn Piece.status(self, class_due: Moment, now: Moment) -> Status {
+  if @hand_in is not none { return :handed_in }
+  if now <= @deadline(class_due) { :open } else { :missed }
+}

@@ -1,0 +1,83 @@
+// One student's late days in one course. No balance is saved. It's the course's allowance less what
+// the pieces cost, so a day can't be lost or counted twice.
+import ../share/late_days { Days, days_late }
+import ./piece { HandIn, Piece }
+
+// The pieces are by assignment id. One that nobody has touched isn't saved.
+pub data Wallet { pieces: Map<Text, Piece> = Map() }
+
+// What the teacher has set: a deadline, the most days that it may take, and the term's supply.
+pub data Terms { due: Moment, limit: Days, allowance: Days }
+
+pub type Refusal =
+  | deadline_passed
+  | already_handed_in
+  | days_begun(Int)
+  | over_limit(Int)
+  | too_few_left(Int)
+
+pub fn Wallet.piece(self, id: Str) -> Piece { @pieces.get(id) else Piece {} }
+
+// The days that are reserved or spent.
+pub fn Wallet.taken(self) -> Int { @pieces.values().sum(it => it.cost()) }
+
+// Sets how many days are reserved for a piece, which may be more or fewer than before.
+pub fn Wallet.reserve(edit self, id: Str, days: Days, terms: Terms, now: Moment) {
+  spec was = (old self).piece(id)
+  spec wanted = old @taken() - was.reserved + days
+  claim succeeds
+    == (was.hand_in is none
+      and days_late(was.free_until(terms.due), now) <= min(was.reserved, days)
+      and (days <= was.reserved or days <= terms.limit)
+      and wanted <= terms.allowance)
+  claim if succeeds {
+    @piece(id) == Piece { ..was, reserved: days } and @taken() == wanted
+  }
+
+  claim every other: Text {
+    if other != id { @piece(other) == (old self).piece(other) }
+  }
+
+  // Nobody ends up overdrawn, or shuts themselves out.
+  claim if succeeds {
+    @taken() <= terms.allowance and @piece(id).status(terms.due, now) is :open
+  }
+
+  var piece = @piece(id)
+  if piece.hand_in is not none { fail Refusal.already_handed_in }
+  if now > piece.deadline(terms.due) { fail Refusal.deadline_passed }
+
+  begun = days_late(piece.free_until(terms.due), now)
+  if days < begun { fail Refusal.days_begun(begun) }
+
+  // Someone who reserved before the limit was lowered keeps their days.
+  if days > max(terms.limit, piece.reserved) { fail Refusal.over_limit(terms.limit) }
+
+  left = terms.allowance - @taken()
+  if days - piece.reserved > left { fail Refusal.too_few_left(left) }
+
+  piece.reserved = days
+  @pieces[id] = piece
+}
+
+// Records a hand-in, or a newer version of one. The reserved days that it doesn't use come back.
+pub fn Wallet.hand_in(edit self, id: Str, class_due: Moment, now: Moment) {
+  spec was = (old self).piece(id)
+  spec late = days_late(was.free_until(class_due), now)
+  claim succeeds == (late <= was.cost())
+  claim if succeeds {
+    @piece(id).cost() == late and @taken() == old @taken() - was.cost() + late
+  }
+
+  claim every other: Text {
+    if other != id { @piece(other) == (old self).piece(other) }
+  }
+
+  // Handing in never takes a day that the student hadn't set aside.
+  claim @taken() <= old @taken()
+
+  piece = @piece(id)
+  if now > piece.deadline(class_due) { fail Refusal.deadline_passed }
+  days_used = days_late(piece.free_until(class_due), now)
+  @pieces[id] = Piece { ..piece, hand_in: HandIn { at: now, days_used } }
+}
