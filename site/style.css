@@ -10,7 +10,10 @@
 
 .hint { display: block; margin-top: .375rem; color: var(--muted-foreground) }
 .courses { display: grid; gap: 1rem; grid-template-columns: repeat(auto-fill, minmax(min(19rem, 100%), 1fr)) }
-.course { display: grid; gap: 1rem; align-content: space-between }
+.course { display: grid; gap: 1rem; align-content: space-between; color: inherit; text-decoration: none }
+.course:hover { border-color: var(--primary) }
+.course h3 { font-size: 1.25rem }
+.join-code { font: 600 1.5rem ui-monospace, monospace; letter-spacing: .08em; text-transform: uppercase }
 
 .sign-in { width: 100%; max-width: 24rem; margin-inline: auto }
 .signed-out { visibility: hidden }

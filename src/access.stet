@@ -3,7 +3,16 @@
 import calls
 import server/backend { User }
 import ./roles { Role }
-import ./state { Course, State }
+import ./state { Course, Enrollment, State }
+
+// A stranger is told this whether or not the course exists.
+const no_course = "That isn't one of your courses."
+const was_removed = "Your teacher has removed you from this course. Ask them to let you back in."
+
+// ## Teachers
+
+// The caller, as the teacher of one course. Only this module can make one.
+pub check Teacher { pub readonly course_id: Text, pub readonly course: Course }
 
 pub fn may_teach(user: User) -> Bool { user.role >= Role.teacher.rank() }
 
@@ -11,8 +20,64 @@ pub fn check_may_teach(user: User) {
   if not may_teach(user) { fail calls.forbidden("Only a teacher can create a course.") }
 }
 
-// Gives each course with its id, newest first.
-pub fn courses_taught(db: State, user: User) -> List<(Text, Course)> {
+pub fn as_teacher(db: State, user: User, course_id: Str) -> Teacher {
+  claim succeeds == (db.courses.row(course_id)?.teacher_id == user.id and may_teach(user))
+  claim if succeeds { result.course_id == course_id }
+
+  course = db.courses.get(course_id) else fail calls.not_found(no_course)
+  if not course.is_taught_by(user.id, user.role) { fail calls.not_found(no_course) }
+  Teacher { course_id, course }
+}
+
+// Gives the newest first.
+pub fn courses_taught(db: State, user: User) -> List<Teacher> {
   if not may_teach(user) { return [] }
-  db.courses.all_with_key(it => it.teacher, user.id).to_list().reversed()
+  ids = db.courses.all_with_key(it => it.teacher, user.id).keys()
+  ids.reversed().map(id => as_teacher(db, user, id))
+}
+
+// Gives each with its student's id, including those who have been removed.
+pub fn Teacher.enrollments(self, db: State) -> List<(Text, Enrollment)> {
+  db.enrollments.all().under(@course_id).map(row => (row.key().1, row.value()))
+}
+
+pub fn Teacher.enrollment(self, db: State, student_id: Str) -> Enrollment {
+  db.enrollments.get((@course_id, student_id))
+    else fail calls.not_found("That student isn't in this course.")
+}
+
+// ## Students
+
+// The caller, as a student in one course. Only this module can make one.
+pub check Student {
+  pub readonly id: Text,
+  pub readonly course_id: Text,
+  pub readonly course: Course,
+}
+
+pub fn as_student(db: State, user: User, course_id: Str) -> Student {
+  claim if succeeds { result.id == user.id and result.course_id == course_id }
+  claim if succeeds {
+    db.enrollments.row((course_id, user.id))?.is_removed == false
+  }
+
+  enrollment = db.enrollments.get((course_id, user.id)) else fail calls.not_found(no_course)
+  if enrollment.is_removed { fail calls.forbidden(was_removed) }
+  course = db.courses.get(course_id) else panic("a course is never removed")
+  Student { id: user.id, course_id, course }
+}
+
+// Gives the newest first.
+pub fn courses_taken(db: State, user: User) -> List<Student> {
+  keys = db.enrollments.all_with_key(it => it.current_student, user.id).keys()
+  keys.reversed().map(((course_id, _)) => as_student(db, user, course_id))
+}
+
+// Returns the id of the course that has this code.
+pub fn course_to_join(db: State, user: User, code: Str) -> Text {
+  (id, course) = db.courses.find(it => it.join_code, code)
+    else fail calls.invalid("No course has that code. Check it with your teacher.", field: "code")
+  if course.teacher_id == user.id { fail calls.invalid("That's your own course.", field: "code") }
+  if db.enrollments.get((id, user.id))?.is_removed == true { fail calls.forbidden(was_removed) }
+  id
 }

@@ -2,6 +2,8 @@ import server/access_test { Customer }
 import server/scenarios { anonymous }
 import server/two_worlds
 import ./account { joined, signed_in }
+import ./classroom { Classroom }
+import ./courses { Settings }
 import ./main { play }
 import ./people { invited }
 
@@ -12,6 +14,7 @@ test "each route keeps users apart" with scenarios {
   access_test.run(play, set_up_users, [
     :shared("/_calls/account/join"),
     :shared("/_calls/reset/*"),
+    :shared_input("/_calls/my_courses/join", "code"),  // It works for whoever has been given it.
   ])
 }
 
@@ -34,8 +37,11 @@ fn set_up_users(name: Str) -> Customer {
     (invited(name, :teacher), joined("old-{name}"), signed_in("admin"))
   expect signed_out.post("/_calls/sign_out", "").status() == 204
   (leaver, leaver_id) = invited("left-{name}", :admin)
+  settings = Settings { name: "{name}'s course", term: "{name}'s term" }
+  course = Classroom { id: teacher.send(Server.courses.create(settings)), teacher }
+  student = course.enroll("student-{name}")
   Customer {
-    people: [teacher],
+    people: [teacher, student],
     staff: [copy admin],
     staff_only: ["/_calls/people/*"],
     refused: [(signed_out, "/_calls/account/me")],

@@ -2,25 +2,51 @@
 import server/backend { Tx, User }
 import ../share/late_days { Days }
 import ./access
+import ./access { Teacher }
+import ./join_codes
 import ./state { Course, State, Title }
 
 pub data Settings { name: Title, term: Title, late_days: Days = 5 }
-pub data TaughtCourse { key id: Text, settings: Settings }
+pub data TaughtCourse { key id: Text, settings: Settings, join_code: Text, students: Int }
 
 fn Settings.new(course: Course) -> Settings {
   Settings { name: course.name, term: course.term, late_days: course.late_days }
 }
 
+fn describe(db: State, teacher: Teacher) -> TaughtCourse {
+  TaughtCourse {
+    id: teacher.course_id,
+    settings: Settings(teacher.course),
+    join_code: teacher.course.join_code,
+    students: teacher.enrollments(db).count(((_, enrollment)) => not enrollment.is_removed),
+  }
+}
+
 export query list(user: User, db: State) -> List<TaughtCourse> {
-  access.courses_taught(db, user)
-    .map(((id, course)) => TaughtCourse { id, settings: Settings(course) })
+  access.courses_taught(db, user).map(teacher => describe(db, teacher))
+}
+
+export query get(user: User, db: State, course_id: Text) -> TaughtCourse {
+  describe(db, access.as_teacher(db, user, course_id))
 }
 
 // Returns the new course's id.
 export mutation create(user: User, edit db: State, edit tx: Tx, settings: Settings) -> Text {
   access.check_may_teach(user)
   Settings { name, term, late_days } = settings
-  id = tx.new_id()
-  db.courses.insert(id, Course { teacher_id: user.id, name, term, late_days })
+  (id, join_code) = (tx.new_id(), unused_code(db, edit tx))
+  db.courses.insert(id, Course { teacher_id: user.id, name, term, late_days, join_code })
   id
+}
+
+export mutation replace_code(user: User, edit db: State, edit tx: Tx, course_id: Text) {
+  teacher = access.as_teacher(db, user, course_id)
+  db.courses.put(course_id, Course { ..teacher.course, join_code: unused_code(db, edit tx) })
+}
+
+fn unused_code(db: State, edit tx: Tx) -> Text {
+  loop {
+    code = join_codes.from_seed(tx.new_id())
+    if db.courses.find(it => it.join_code, code) is none { return code }
+  }
 }

@@ -14,22 +14,40 @@ pub type Title = Text
   where not it.is_blank() and it.char_count() <= 100, "Enter up to 100 characters."
 
 // `late_days` is how many each student gets. It's saved only here, so it's the same for them all.
-pub data Course { teacher_id: Text, name: Title, term: Title, late_days: Days }
+pub data Course { teacher_id: Text, name: Title, term: Title, late_days: Days, join_code: Text }
 
 // Someone who is no longer a teacher loses their courses, until they're made one again.
 pub fn Course.is_taught_by(self, user_id: Str, rank: Int) -> Bool {
   @teacher_id == user_id and rank >= Role.teacher.rank()
 }
 
-pub data CourseIndexes { teacher: store.Index<Text> }
+pub data CourseIndexes { teacher: store.Index<Text>, join_code: store.Index<Text> }
 
 pub CourseIndexes is store.Indexes<Text, Course> {
-  fn add_keys(edit self, _id: Text, course: Course) { @teacher.add(course.teacher_id) }
+  fn add_keys(edit self, _id: Text, course: Course) {
+    @teacher.add(course.teacher_id)
+    @join_code.add_unique(course.join_code)
+  }
+}
+
+// Students choose their own names, so the teacher is also shown the address that they confirmed.
+pub data Enrollment { email: Text, is_removed: Bool = false }
+
+pub data EnrollmentIndexes { current_student: store.Index<Text> }
+
+pub EnrollmentIndexes is store.Indexes<(Text, Text), Enrollment> {
+  fn add_keys(edit self, key: (Text, Text), enrollment: Enrollment) {
+    if not enrollment.is_removed { @current_student.add(key.1) }
+  }
 }
 
 pub type State {
   pub names: store.Table<Text, UserName> = store.Table(),  // by user id
   pub courses: store.Table<Text, Course, store.InMemory, CourseIndexes> = store.Table(),
+
+  // By course and student.
+  pub enrollments: store.Table<(Text, Text), Enrollment, store.InMemory, EnrollmentIndexes> =
+    store.Table(),
 }
 
 pub State is store.Tables
@@ -55,7 +73,8 @@ pub State is saved_state.Stored {
   // This runs after every change, whichever mutation made it. If a rule is broken, nothing is
   // saved.
   fn rules(before: State, after: State, edit tx: saved_state.Tx) {
-    State { names, courses } = after  // A new table won't compile until it's listed here.
+    // A new table won't compile until it's listed here.
+    State { names, courses, enrollments } = after
 
     only_own_name = names.all_changes(before.names, (member_id, _, _) => member_id == tx.user_id)
     tx.guard_rule(
@@ -74,5 +93,19 @@ pub State is saved_state.Stored {
     kept_own_courses =
       tx.keeps_rule("only its teacher can create or change a course", only_own_courses)
     proved require kept_own_courses
+
+    only_joining = enrollments.all_changes(
+      before.enrollments,
+      ((course_id, student_id), was, _) => {
+        if was is none { student_id == tx.user_id } else { before.is_teacher(tx, course_id) }
+      },
+    )
+    kept_roster =
+      tx.keeps_rule("students join by themselves, and only the teacher removes them", only_joining)
+    proved require kept_roster
   }
+}
+
+fn State.is_teacher(self, tx: saved_state.Tx, course_id: Str) -> Bool {
+  @courses.get(course_id) is some(course) and course.is_taught_by(tx.user_id, tx.role)
 }

@@ -2,13 +2,18 @@
 // rule were weakened or removed.
 
 fn course_of(teacher_id: Str, late_days: Days = 3) -> Course {
-  Course { teacher_id, name: "Poetry", term: "Spring", late_days }
+  Course { teacher_id, name: "Poetry", term: "Spring", late_days, join_code: teacher_id }
 }
 
-// Tess teaches poetry.
+fn enroll(edit db: State, student_id: Str, is_removed: Bool = false) {
+  db.enrollments.put(("poetry", student_id), Enrollment { email: "", is_removed })
+}
+
+// Tess teaches poetry to Ann and Bo.
 fn sample_state() -> State {
   var sample = State {}
   sample.courses.insert("poetry", course_of("tess"))
+  for id in ["ann", "bo"] { enroll(edit sample, id) }
   sample
 }
 
@@ -38,4 +43,11 @@ test "only its teacher can create or change a course" {
   expect not is_allowed("ann", db => db.courses.put("logic", course_of("ann")))
   expect not is_allowed("tom", db => db.courses.put("poetry", course_of("tom")))
   expect not is_allowed("admin", db => db.courses.put("poetry", course_of("tess", late_days: 9)))
+}
+
+test "students join by themselves, and only the teacher removes them" {
+  expect is_allowed("cy", db => enroll(edit db, "cy"))
+  expect not is_allowed("bo", db => enroll(edit db, "cy"))
+  expect is_allowed("tess", db => enroll(edit db, "ann", is_removed: true))
+  expect not is_allowed(each("ann", "bo", "tom"), db => enroll(edit db, "ann", is_removed: true))
 }

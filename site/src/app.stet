@@ -8,6 +8,9 @@ import ./home_screen
 import ./people_screen
 import ./reset_screens
 import ./sign_in { SignInForm }
+import ./student/course_screen
+import ./student/join_screen
+import ./teacher/students_screen
 
 // The page's settings, which an ordinary app leaves as they are.
 const config = site.Config {}

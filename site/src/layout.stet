@@ -5,7 +5,7 @@ import router
 import widgets/dialog
 import widgets/menus
 import widgets/toasts
-import ../../src/account
+import /src/account
 import ./sign_in { SignInAgain }
 
 // Goes around every screen.

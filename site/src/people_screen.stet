@@ -3,8 +3,8 @@ import icons { Icon }
 import extra/data_table { DataTable }
 import widgets/dialog
 import widgets/menus
-import ../../src/people { Person }
-import ../../src/roles { Role }
+import /src/people { Person }
+import /src/roles { Role }
 import ./layout { Field, Shell }
 
 view PeopleScreen() at "/people" in Shell {

@@ -1,8 +1,9 @@
 // The forms that set a course up.
 import editing { Draft }
+import router
 import widgets/dialog
-import ../../src/courses { Settings }
-import ./layout { Field }
+import /src/courses { Settings }
+import ../layout { Field }
 
 pub view NewCourseDialog(on.close) {
   var draft = Draft<Settings>.blank()
@@ -12,8 +13,8 @@ pub view NewCourseDialog(on.close) {
       edits={edit @draft}
       key={1}
       on.submit={
-        _ = await Server.courses.create(form)
-        on.close()
+        id = await Server.courses.create(form)
+        router.push("/teaching/{id}/students")
       }
     >
       <h2>"A new course"</h2>

@@ -1,0 +1,33 @@
+// A teacher's list of the students in a course.
+import fields
+import server/backend { User }
+import ./access
+import ./account
+import ./state { State }
+
+pub data Enrolled { key id: Text, name: Text, email: Text, is_removed: Bool }
+
+pub Enrolled is fields.Fields
+
+export query list(user: User, db: State, course_id: Text) -> List<Enrolled> {
+  teacher = access.as_teacher(db, user, course_id)
+  teacher.enrollments(db).map(((id, enrollment)) => Enrolled {
+    id,
+    name: account.name_of(db, id),
+    email: enrollment.email,
+    is_removed: enrollment.is_removed,
+  })
+}
+
+// Their wallet and their work are kept, in case they're let back in.
+export mutation set_removed(
+  user: User,
+  edit db: State,
+  course_id: Text,
+  student_id: Text,
+  is_removed: Bool,
+) {
+  var enrollment = access.as_teacher(db, user, course_id).enrollment(db, student_id)
+  enrollment.is_removed = is_removed
+  db.enrollments.put((course_id, student_id), enrollment)
+}

@@ -1,0 +1,73 @@
+import test_tabs { css, open_tab }
+import server/scenarios
+import ./account { join_by_form, joined }
+import ./classroom { poetry }
+import ./main { play }
+import ./courses
+import ./my_courses
+
+with scenarios
+
+test "a student joins with the code, however it's typed, and the teacher sees them" with test_tabs {
+  play(() => {
+    course = poetry()
+    tab = joined("Ann").open_tab("/")
+    tab.click("Join a course")
+    tab.type("Course code", "AAAA-AAAA")
+    tab.click("Join course")
+    expect tab.is_visible("No course has that code. Check it with your teacher.")
+    tab.type("Course code", course.code().lower_ascii().replace("-", " "))
+    tab.click("Join course")
+    expect tab.texts(css("h1")) == ["Poetry"]
+
+    desk = course.teacher.open_tab("/teaching/{course.id}/students")
+    expect desk.texts(css(".join-code")) == [course.code()]
+    expect desk.texts(css(".person small")) == ["ann@example.com"]
+  })
+}
+
+test "a join link lasts through creating an account" with test_tabs {
+  play(() => {
+    course = poetry()
+    tab = open_tab("/join?code={course.code()}")
+    join_by_form(tab, "Ann")
+    tab.click("Join course")
+    expect tab.address() == "/courses/{course.id}"
+  })
+}
+
+test "a replaced code stops working, and those who used it stay" {
+  play(() => {
+    course = poetry()
+    (ann, old_code) = (course.enroll("Ann"), course.code())
+    course.teacher.send(Server.courses.replace_code(course.id))
+    expect joined("Bo").send(Server.my_courses.join(old_code)) fails e and e.kind is :invalid
+    expect ann.send(Server.my_courses.list()).size == 1
+  })
+}
+
+test "a teacher can't join their own course" {
+  play(() => {
+    course = poetry()
+    expect course.teacher.send(Server.my_courses.join(course.code())) fails e
+      and e.message == "That's your own course."
+  })
+}
+
+test "a removed student is kept out until the teacher lets them back in" with test_tabs {
+  play(() => {
+    course = poetry()
+    ann = course.enroll("Ann")
+    desk = course.teacher.open_tab("/teaching/{course.id}/students")
+    desk.click("Remove Ann")
+    desk.click("Remove student")
+    expect ann.send(Server.my_courses.list()).is_empty()
+    expect ann.send(Server.my_courses.get(course.id)) fails e and e.kind is :forbidden
+    expect ann.send(Server.my_courses.join(course.code())) fails e and e.kind is :forbidden
+    letting_in = Server.roster.set_removed(course.id, course.id_of("Ann"), false)
+    expect ann.send(letting_in) fails e and e.kind is :not_found
+
+    desk.click("Let Ann back in")
+    expect ann.send(Server.my_courses.list()).size == 1
+  })
+}
