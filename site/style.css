@@ -11,8 +11,13 @@
 .hint { display: block; margin-top: .375rem; color: var(--muted-foreground) }
 .courses { display: grid; gap: 1rem; grid-template-columns: repeat(auto-fill, minmax(min(19rem, 100%), 1fr)) }
 .course { display: grid; gap: 1rem; align-content: space-between; color: inherit; text-decoration: none }
-.course:hover { border-color: var(--primary) }
+a.card:hover { border-color: var(--primary) }
 .course h3 { font-size: 1.25rem }
+.assignments { display: grid; gap: .625rem }
+.assignment { display: flex; flex-wrap: wrap; align-items: center; gap: .5rem 1rem; padding: .875rem 1rem; color: inherit; text-decoration: none }
+.assignment > :nth-child(2) { flex: 1 1 13rem; min-width: 0 }
+.assignment h3 { font-size: 1.125rem }
+textarea.tall { min-height: 11rem }
 .join-code { font: 600 1.5rem ui-monospace, monospace; letter-spacing: .08em; text-transform: uppercase }
 
 .sign-in { width: 100%; max-width: 24rem; margin-inline: auto }

@@ -3,7 +3,7 @@
 import calls
 import server/backend { User }
 import ./roles { Role }
-import ./state { Course, Enrollment, State }
+import ./state { Assignment, Course, Enrollment, State }
 
 // A stranger is told this whether or not the course exists.
 const no_course = "That isn't one of your courses."
@@ -46,6 +46,10 @@ pub fn Teacher.enrollment(self, db: State, student_id: Str) -> Enrollment {
     else fail calls.not_found("That student isn't in this course.")
 }
 
+pub fn Teacher.assignments(self, db: State) -> List<(Text, Assignment)> {
+  assignments_in(db, @course_id)
+}
+
 // ## Students
 
 // The caller, as a student in one course. Only this module can make one.
@@ -80,4 +84,12 @@ pub fn course_to_join(db: State, user: User, code: Str) -> Text {
   if course.teacher_id == user.id { fail calls.invalid("That's your own course.", field: "code") }
   if db.enrollments.get((id, user.id))?.is_removed == true { fail calls.forbidden(was_removed) }
   id
+}
+
+// ## What everyone in a course may see
+
+// Gives each with its id, in order of the class's deadline.
+fn assignments_in(db: State, course_id: Str) -> List<(Text, Assignment)> {
+  found = db.assignments.all().under(course_id).map(row => (row.key().1, row.value()))
+  found.sorted_by(((_, assignment)) => assignment.due)
 }

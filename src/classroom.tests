@@ -1,10 +1,16 @@
 // The course that most scenes start from.
+import time
 import server/scenarios { TestClient }
+import ../share/late_days { Days }
 import ./account { joined }
+import ./assignments { Details }
 import ./courses { Settings }
 import ./my_courses
 import ./people { invited }
 import ./roster
+
+// A scene starts on the Monday before, just after 09:00 UTC.
+pub const friday = time.parse("2027-03-05T17:00:00Z") else panic("that's a valid time")
 
 pub data Classroom { id: Text, teacher: TestClient }
 
@@ -26,4 +32,9 @@ pub fn Classroom.enroll(self, name: Str) -> TestClient {
 pub fn Classroom.id_of(self, name: Str) -> Text {
   students = @teacher.send(Server.roster.list(@id))
   students.first_where(it => it.name == name)?.id else panic("they aren't in the course")
+}
+
+// Returns the assignment's id.
+pub fn Classroom.post(self, title: Str, due: Moment = friday, limit: Days? = none) -> Text {
+  @teacher.send(Server.assignments.post(@id, Details { title, due, limit }))
 }

@@ -13,6 +13,8 @@ pub type UserName = Text
 pub type Title = Text
   where not it.is_blank() and it.char_count() <= 100, "Enter up to 100 characters."
 
+pub type Instructions = Text where it.char_count() <= 10_000, "Keep this to 10,000 characters."
+
 // `late_days` is how many each student gets. It's saved only here, so it's the same for them all.
 pub data Course { teacher_id: Text, name: Title, term: Title, late_days: Days, join_code: Text }
 
@@ -41,6 +43,9 @@ pub EnrollmentIndexes is store.Indexes<(Text, Text), Enrollment> {
   }
 }
 
+// `limit` is the most late days that a student may reserve for it.
+pub data Assignment { title: Title, instructions: Instructions, due: Moment, limit: Days? }
+
 pub type State {
   pub names: store.Table<Text, UserName> = store.Table(),  // by user id
   pub courses: store.Table<Text, Course, store.InMemory, CourseIndexes> = store.Table(),
@@ -48,6 +53,9 @@ pub type State {
   // By course and student.
   pub enrollments: store.Table<(Text, Text), Enrollment, store.InMemory, EnrollmentIndexes> =
     store.Table(),
+
+  // By course and id.
+  pub assignments: store.Table<(Text, Text), Assignment> = store.Table(),
 }
 
 pub State is store.Tables
@@ -74,7 +82,7 @@ pub State is saved_state.Stored {
   // saved.
   fn rules(before: State, after: State, edit tx: saved_state.Tx) {
     // A new table won't compile until it's listed here.
-    State { names, courses, enrollments } = after
+    State { names, courses, enrollments, assignments } = after
 
     only_own_name = names.all_changes(before.names, (member_id, _, _) => member_id == tx.user_id)
     tx.guard_rule(
@@ -103,6 +111,14 @@ pub State is saved_state.Stored {
     kept_roster =
       tx.keeps_rule("students join by themselves, and only the teacher removes them", only_joining)
     proved require kept_roster
+
+    only_teacher_posts = assignments.all_changes(
+      before.assignments,
+      ((course_id, _), _, _) => before.is_teacher(tx, course_id),
+    )
+    kept_assignments =
+      tx.keeps_rule("only the teacher can post or change an assignment", only_teacher_posts)
+    proved require kept_assignments
   }
 }
 

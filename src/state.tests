@@ -9,6 +9,9 @@ fn enroll(edit db: State, student_id: Str, is_removed: Bool = false) {
   db.enrollments.put(("poetry", student_id), Enrollment { email: "", is_removed })
 }
 
+const due = Moment.from_seconds(1_800_000_000)
+const ode = Assignment { title: "Ode", instructions: "", due, limit: none }
+
 // Tess teaches poetry to Ann and Bo.
 fn sample_state() -> State {
   var sample = State {}
@@ -50,4 +53,9 @@ test "students join by themselves, and only the teacher removes them" {
   expect not is_allowed("bo", db => enroll(edit db, "cy"))
   expect is_allowed("tess", db => enroll(edit db, "ann", is_removed: true))
   expect not is_allowed(each("ann", "bo", "tom"), db => enroll(edit db, "ann", is_removed: true))
+}
+
+test "only the teacher can post or change an assignment" {
+  expect is_allowed("tess", db => db.assignments.put(("poetry", "haiku"), ode))
+  expect not is_allowed(each("ann", "tom"), db => db.assignments.put(("poetry", "haiku"), ode))
 }

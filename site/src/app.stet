@@ -10,6 +10,8 @@ import ./reset_screens
 import ./sign_in { SignInForm }
 import ./student/course_screen
 import ./student/join_screen
+import ./teacher/assignment_forms
+import ./teacher/assignments_screen
 import ./teacher/students_screen
 
 // The page's settings, which an ordinary app leaves as they are.

@@ -40,7 +40,7 @@ view TakenCard(course: MyCourse) {
 view TaughtCard(course: TaughtCourse) {
   settings = course.settings
 
-  <a class="course card" href="/teaching/{course.id}/students" aria-label={settings.name}>
+  <a class="course card" href="/teaching/{course.id}" aria-label={settings.name}>
     <hgroup><h3>{settings.name}</h3><p>"{settings.term} · You teach this"</p></hgroup>
     <p>
       "{course.students.with_noun("student", "students")} · {in_words(settings.late_days)} each"

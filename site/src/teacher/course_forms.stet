@@ -14,7 +14,7 @@ pub view NewCourseDialog(on.close) {
       key={1}
       on.submit={
         id = await Server.courses.create(form)
-        router.push("/teaching/{id}/students")
+        router.push("/teaching/{id}")
       }
     >
       <h2>"A new course"</h2>

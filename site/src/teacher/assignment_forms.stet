@@ -1,0 +1,52 @@
+// The screens where a teacher writes an assignment.
+import editing { Draft }
+import locale
+import router
+import /src/assignments { Details }
+import ../layout { Field, Shell }
+import /src/courses
+
+view NewAssignmentScreen(course_id: Text) at "/teaching/{course_id}/new" in Shell {
+  live course = await Server.courses.get(course_id)
+  var draft = Draft<Details>.blank()
+
+  <title>"New assignment"</title>
+  <main class="flow narrow">
+    <hgroup><h1>"New assignment"</h1><p>{@course.settings.name}</p></hgroup>
+    <form
+      class="card"
+      edits={edit @draft}
+      key={course_id}
+      on.submit={
+        _ = await Server.assignments.post(course_id, form)
+        router.push("/teaching/{course_id}")
+      }
+    >
+      <DetailsFields details={edit @draft}/>
+      <footer>
+        <button type="button" on.click={router.push("/teaching/{course_id}")}>"Cancel"</button>
+        <button class="primary">"Post assignment"</button>
+      </footer>
+    </form>
+  </main>
+}
+
+view DetailsFields(edit details: Draft<Details>) {
+  <Field label="Title" value={edit @details.title} required/>
+  <label>
+    "Instructions" <textarea class="tall" value={edit @details.instructions}></textarea>
+  </label>
+  <Field
+    label="Deadline"
+    hint="In your time zone, {locale.zone_name() else "UTC"}. Students see it in theirs."
+    type="datetime-local"
+    value={edit @details.due}
+    required
+  />
+  <Field
+    label="Most late days allowed"
+    hint="Leave this blank for no limit, or enter 0 for a deadline that can't be pushed back."
+    type="number"
+    value={edit @details.limit}
+  />
+}
