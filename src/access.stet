@@ -2,8 +2,10 @@
 // test the user themselves.
 import calls
 import server/backend { User }
+import server/private_rows { Reader }
 import ./roles { Role }
 import ./state { Assignment, Course, Enrollment, State }
+import ./wallet { Wallet }
 
 // A stranger is told this whether or not the course exists.
 const no_course = "That isn't one of your courses."
@@ -57,10 +59,14 @@ pub check Student {
   pub readonly id: Text,
   pub readonly course_id: Text,
   pub readonly course: Course,
+  reader: Reader,
 }
 
 pub fn as_student(db: State, user: User, course_id: Str) -> Student {
-  claim if succeeds { result.id == user.id and result.course_id == course_id }
+  claim if succeeds {
+    result.reader.owner == user.id and result.course_id == course_id
+  }
+
   claim if succeeds {
     db.enrollments.row((course_id, user.id))?.is_removed == false
   }
@@ -68,13 +74,26 @@ pub fn as_student(db: State, user: User, course_id: Str) -> Student {
   enrollment = db.enrollments.get((course_id, user.id)) else fail calls.not_found(no_course)
   if enrollment.is_removed { fail calls.forbidden(was_removed) }
   course = db.courses.get(course_id) else panic("a course is never removed")
-  Student { id: user.id, course_id, course }
+  Student { id: user.id, course_id, course, reader: private_rows.read_as(user.id) }
 }
 
 // Gives the newest first.
 pub fn courses_taken(db: State, user: User) -> List<Student> {
   keys = db.enrollments.all_with_key(it => it.current_student, user.id).keys()
   keys.reversed().map(((course_id, _)) => as_student(db, user, course_id))
+}
+
+pub fn Student.assignments(self, db: State) -> List<(Text, Assignment)> {
+  assignments_in(db, @course_id)
+}
+
+pub fn Student.assignment(self, db: State, id: Str) -> Assignment {
+  assignment_in(db, @course_id, id)
+}
+
+pub fn Student.wallet(self, db: State) -> Wallet {
+  stored = db.wallets.get((@course_id, @id)) else return Wallet {}
+  stored.read(@reader) else panic("a wallet is saved under its owner's id")
 }
 
 // Returns the id of the course that has this code.
@@ -92,4 +111,9 @@ pub fn course_to_join(db: State, user: User, code: Str) -> Text {
 fn assignments_in(db: State, course_id: Str) -> List<(Text, Assignment)> {
   found = db.assignments.all().under(course_id).map(row => (row.key().1, row.value()))
   found.sorted_by(((_, assignment)) => assignment.due)
+}
+
+fn assignment_in(db: State, course_id: Str, id: Str) -> Assignment {
+  db.assignments.get((course_id, id))
+    else fail calls.not_found("That assignment is no longer in the course.")
 }

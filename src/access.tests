@@ -40,8 +40,10 @@ fn set_up_users(name: Str) -> Customer {
   settings = Settings { name: "{name}'s course", term: "{name}'s term" }
   course = Classroom { id: teacher.send(Server.courses.create(settings)), teacher }
   student = course.enroll("student-{name}")
+  essay = course.post("{name}'s essay")
+  course.reserve(student, essay, 2)
   Customer {
-    people: [teacher, student],
+    people: [student, teacher],
     staff: [copy admin],
     staff_only: ["/_calls/people/*"],
     refused: [(signed_out, "/_calls/account/me")],

@@ -1,11 +1,13 @@
 // The course that most scenes start from.
+import calls { ExportCall, Seen }
 import time
-import server/scenarios { TestClient }
+import server/scenarios { TestClient, wait }
 import ../share/late_days { Days }
 import ./account { joined }
 import ./assignments { Details }
 import ./courses { Settings }
 import ./my_courses
+import ./my_work { Booking, MyPiece }
 import ./people { invited }
 import ./roster
 
@@ -38,3 +40,24 @@ pub fn Classroom.id_of(self, name: Str) -> Text {
 pub fn Classroom.post(self, title: Str, due: Moment = friday, limit: Days? = none) -> Text {
   @teacher.send(Server.assignments.post(@id, Details { title, due, limit }))
 }
+
+pub fn Classroom.piece(self, student: TestClient, id: Str) -> MyPiece {
+  student.send(Server.my_work.get(@id, id))
+}
+
+// Gives the days that are left, reserved and spent.
+pub fn Classroom.balance(self, student: TestClient) -> (Int, Int, Int) {
+  balance = student.send(Server.my_courses.get(@id)).balance
+  (balance.left, balance.reserved, balance.spent)
+}
+
+pub fn Classroom.reserve(self, student: TestClient, id: Str, days: Days) {
+  student.send(Server.my_work.reserve(@id, id, Seen.of(@piece(student, id).booking), days))
+}
+
+// The call from a screen that shows Friday's deadline, with nothing reserved.
+pub fn reserving(course: Classroom, id: Str, days: Days) -> ExportCall<()> {
+  Server.my_work.reserve(course.id, id, Seen.of(Booking { free_until: friday, reserved: 0 }), days)
+}
+
+pub fn wait_until(moment: Moment) { wait(moment - Clock.now()) }

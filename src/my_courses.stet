@@ -1,30 +1,49 @@
 // The courses that a student takes.
 import calls
-import server/backend { Tx, User }
+import server/backend { Now, Tx, User }
 import ./access
 import ./access { Student }
 import ./account
 import ./join_codes
+import ./standing { Balance, Standing }
 import ./state { Enrollment, State }
 
-pub data MyCourse { key id: Text, name: Text, term: Text, teacher: Text }
+pub data ListedPiece { key id: Text, title: Text, standing: Standing }
 
-fn describe(db: State, student: Student) -> MyCourse {
-  course = student.course
+// The pieces are in order of the student's own deadlines.
+pub data MyCourse {
+  key id: Text,
+  name: Text,
+  term: Text,
+  teacher: Text,
+  balance: Balance,
+  pieces: List<ListedPiece>,
+}
+
+fn describe(db: State, student: Student, now: Moment) -> MyCourse {
+  (course, wallet, assignments) = (student.course, student.wallet(db), student.assignments(db))
+  pieces = assignments.map(((id, assignment)) => ListedPiece {
+    id,
+    title: assignment.title,
+    standing: Standing(wallet.piece(id), assignment.due, now),
+  })
+
   MyCourse {
     id: student.course_id,
     name: course.name,
     term: course.term,
     teacher: account.name_of(db, course.teacher_id),
+    balance: Balance(wallet, course.late_days, assignments, now),
+    pieces: pieces.sorted_by(piece => piece.standing.deadline),
   }
 }
 
-export query list(user: User, db: State) -> List<MyCourse> {
-  access.courses_taken(db, user).map(student => describe(db, student))
+export query list(user: User, db: State, now: Now) -> List<MyCourse> {
+  access.courses_taken(db, user).map(student => describe(db, student, now))
 }
 
-export query get(user: User, db: State, course_id: Text) -> MyCourse {
-  describe(db, access.as_student(db, user, course_id))
+export query get(user: User, db: State, now: Now, course_id: Text) -> MyCourse {
+  describe(db, access.as_student(db, user, course_id), now)
 }
 
 // Returns the course's id. Joining a second time changes nothing.

@@ -6,6 +6,7 @@ import ./account_mail
 import ./assignments
 import ./courses
 import ./my_courses
+import ./my_work
 import ./people
 import ./reset
 import ./roster
@@ -24,6 +25,7 @@ pub fn add(edit router: backend.Router) {
   assignments.add_routes(edit router)
   courses.add_routes(edit router)
   my_courses.add_routes(edit router)
+  my_work.add_routes(edit router)
   people.add_routes(edit router)
   reset.add_routes(edit router)
   roster.add_routes(edit router)

@@ -1,10 +1,15 @@
 // What the server saves, and the rules that it follows. Rows are held in memory, and each change is
 // synced to a log on disk before the reply is sent.
+part wallet_rules
+
 import server/members
+import server/private_rows { Private }
 import server/saved_state
 import server/store
-import ../share/late_days { Days }
+import ../share/late_days { Days, days_late }
+import ./piece { Piece }
 import ./roles { Role }
+import ./wallet { Wallet }
 
 // A form shows the message that follows each `where`.
 pub type UserName = Text
@@ -56,6 +61,9 @@ pub type State {
 
   // By course and id.
   pub assignments: store.Table<(Text, Text), Assignment> = store.Table(),
+
+  // By course and student.
+  pub wallets: store.Table<(Text, Text), Private<Wallet>> = store.Table(),
 }
 
 pub State is store.Tables
@@ -82,7 +90,7 @@ pub State is saved_state.Stored {
   // saved.
   fn rules(before: State, after: State, edit tx: saved_state.Tx) {
     // A new table won't compile until it's listed here.
-    State { names, courses, enrollments, assignments } = after
+    State { names, courses, enrollments, assignments, wallets: _ } = after
 
     only_own_name = names.all_changes(before.names, (member_id, _, _) => member_id == tx.user_id)
     tx.guard_rule(
@@ -119,6 +127,22 @@ pub State is saved_state.Stored {
     kept_assignments =
       tx.keeps_rule("only the teacher can post or change an assignment", only_teacher_posts)
     proved require kept_assignments
+
+    kept_own_wallets =
+      tx.keeps_rule("nobody can touch a classmate's wallet", only_own_wallets(before, after, tx))
+    proved require kept_own_wallets
+
+    kept_time = tx.keeps_rule(
+      "a student acts in time, and pays for each day begun",
+      students_act_in_time(before, after, tx),
+    )
+    proved require kept_time
+  }
+
+  // These run after every change too, and on all of the rows when a new release starts.
+  fn invariants(before: State, after: State, edit checks: saved_state.Checks) {
+    kept_in_credit = checks.keeps_rule("no wallet is overdrawn", none_overdrawn(before, after))
+    proved require kept_in_credit
   }
 }
 

@@ -1,5 +1,6 @@
 // These tests break each rule on purpose. The mutations never do, so nothing else would notice if a
 // rule were weakened or removed.
+import ./piece { HandIn }
 
 fn course_of(teacher_id: Str, late_days: Days = 3) -> Course {
   Course { teacher_id, name: "Poetry", term: "Spring", late_days, join_code: teacher_id }
@@ -12,11 +13,24 @@ fn enroll(edit db: State, student_id: Str, is_removed: Bool = false) {
 const due = Moment.from_seconds(1_800_000_000)
 const ode = Assignment { title: "Ode", instructions: "", due, limit: none }
 
-// Tess teaches poetry to Ann and Bo.
+// Changes Ann's wallet, with none of a Wallet's own checks.
+fn set_piece(edit db: State, id: Str, piece: Piece) {
+  var wallet = opened(db.wallets.get(("poetry", "ann")))
+  wallet.pieces[id] = piece
+  db.wallets.put(("poetry", "ann"), Private("ann", wallet))
+}
+
+fn handed_in(at: Moment, days_used: Days) -> Piece {
+  Piece { reserved: 2, hand_in: HandIn { at, days_used } }
+}
+
+// Tess teaches poetry to Ann and Bo, who have three days each. Ann has reserved two for the ode.
 fn sample_state() -> State {
   var sample = State {}
   sample.courses.insert("poetry", course_of("tess"))
   for id in ["ann", "bo"] { enroll(edit sample, id) }
+  for id in ["ode", "epic"] { sample.assignments.insert(("poetry", id), ode) }
+  set_piece(edit sample, "ode", Piece { reserved: 2 })
   sample
 }
 
@@ -26,10 +40,10 @@ table role_of(user_id: Str) -> Role {
   else            => :student
 }
 
-fn is_allowed(user_id: Str, make_edit: fn(edit State)) -> Bool {
+fn is_allowed(user_id: Str, now: Moment = due, make_edit: fn(edit State)) -> Bool {
   before = sample_state()
   var after = copy before
-  var tx = saved_state.fake_tx(user_id, Moment.epoch(), role_of(user_id).rank())
+  var tx = saved_state.fake_tx(user_id, now, role_of(user_id).rank())
   make_edit(edit after)
   saved_state.run_rules(before, after, edit tx)
   tx.broken_rule is none
@@ -58,4 +72,33 @@ test "students join by themselves, and only the teacher removes them" {
 test "only the teacher can post or change an assignment" {
   expect is_allowed("tess", db => db.assignments.put(("poetry", "haiku"), ode))
   expect not is_allowed(each("ann", "tom"), db => db.assignments.put(("poetry", "haiku"), ode))
+}
+
+test "no wallet is overdrawn" {
+  expect is_allowed("ann", db => set_piece(edit db, "epic", Piece { reserved: 1 }))
+  expect not is_allowed("ann", db => set_piece(edit db, "epic", Piece { reserved: 2 }))
+}
+
+test "nobody can touch a classmate's wallet, or throw their own away" {
+  expect not is_allowed(each("bo", "tom"), db => set_piece(edit db, "ode", Piece { reserved: 1 }))
+  expect not is_allowed(each("ann", "tess"), db => db.wallets.remove(("poetry", "ann")))
+}
+
+test "a student acts in time, and can't give themselves more" {
+  expect is_allowed("ann", due + 48h, db => set_piece(edit db, "ode", Piece { reserved: 3 }))
+  expect not is_allowed("ann", due + 49h, db => set_piece(edit db, "ode", Piece { reserved: 3 }))
+  expect not is_allowed("ann", due + 25h, db => set_piece(edit db, "ode", Piece { reserved: 1 }))
+  expect not is_allowed(
+    "ann",
+    due + 1h,
+    db => db.wallets.put(("poetry", "ann"), Private("ann", Wallet {})),
+  )
+  expect not is_allowed("ann", db => set_piece(edit db, "ode", Piece { granted: due + 1h }))
+}
+
+test "a hand-in pays for each day that has begun, and no other" {
+  now = due + 1h
+  expect is_allowed("ann", now, db => set_piece(edit db, "ode", handed_in(now, 1)))
+  expect not is_allowed("ann", now, db => set_piece(edit db, "ode", handed_in(now, each(0, 2))))
+  expect not is_allowed("ann", now, db => set_piece(edit db, "ode", handed_in(due, 1)))
 }

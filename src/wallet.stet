@@ -21,6 +21,12 @@ pub fn Wallet.piece(self, id: Str) -> Piece { @pieces.get(id) else Piece {} }
 // The days that are reserved or spent.
 pub fn Wallet.taken(self) -> Int { @pieces.values().sum(it => it.cost()) }
 
+// Returns whether `rule(id, old_piece, new_piece)` is true of each piece that has changed.
+pub fn Wallet.all_changes(self, was: Wallet, rule: fn(Text, Piece, Piece) -> Bool) -> Bool {
+  @pieces.all((id, piece) => piece == was.piece(id) or rule(id, was.piece(id), piece))
+    and was.pieces.all((id, piece) => @pieces.has(id) or rule(id, piece, Piece {}))
+}
+
 // Sets how many days are reserved for a piece, which may be more or fewer than before.
 pub fn Wallet.reserve(edit self, id: Str, days: Days, terms: Terms, now: Moment) {
   spec was = (old self).piece(id)

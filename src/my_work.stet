@@ -1,0 +1,71 @@
+// What a student does with one assignment.
+import calls { CallError, Seen }
+import server/backend { Now, Tx, User }
+import server/private_rows { Private }
+import ../share/late_days { Days, days_late, in_words, max_days }
+import ./access
+import ./standing { Standing }
+import ./state { State }
+import ./wallet { Refusal, Terms }
+
+// What a student's choice of days rests on. It's refused if this has changed on another screen.
+pub data Booking { free_until: Moment, reserved: Int }
+
+// `days_begun` is what a hand-in would use now.
+pub data MyPiece {
+  title: Text,
+  instructions: Text,
+  class_due: Moment,
+  limit: Days?,
+  standing: Standing,
+  booking: Booking,
+  days_begun: Int,
+}
+
+export query get(user: User, db: State, now: Now, course_id: Text, id: Text) -> MyPiece {
+  student = access.as_student(db, user, course_id)
+  state.Assignment { title, instructions, due, limit } = student.assignment(db, id)
+  piece = student.wallet(db).piece(id)
+  MyPiece {
+    title,
+    instructions,
+    class_due: due,
+    limit,
+    standing: Standing(piece, due, now),
+    booking: Booking { free_until: piece.free_until(due), reserved: piece.reserved },
+    days_begun: days_late(piece.free_until(due), now),
+  }
+}
+
+// `days` is how many to hold for this assignment in all, so 0 gives them all back.
+export mutation reserve(
+  user: User,
+  edit db: State,
+  edit tx: Tx,
+  course_id: Text,
+  id: Text,
+  seen: Seen<Booking>,
+  days: Days,
+) {
+  student = access.as_student(db, user, course_id)
+  state.Assignment { due, limit, .. } = student.assignment(db, id)
+  var wallet = student.wallet(db)
+  piece = wallet.piece(id)
+  seen.check_unchanged(Booking { free_until: piece.free_until(due), reserved: piece.reserved })
+
+  terms = Terms { due, limit: limit else max_days, allowance: student.course.late_days }
+  wallet.reserve(id, days, terms, tx.now) catch refusal { fail explain(refusal) }
+  db.wallets.put((course_id, user.id), Private(user.id, wallet))
+}
+
+fn explain(refusal: Refusal) -> CallError {
+  calls.invalid(match refusal {
+    :deadline_passed => "Your deadline has passed. Ask your teacher if you need more time."
+    :already_handed_in => "You've already handed this in."
+    :days_begun(days) => "You have to keep {in_words(days)}, since a day that has begun is used."
+    :over_limit(0) => "Late days can't be used on this assignment."
+    :over_limit(limit) => "This assignment allows at most {in_words(limit)}."
+    :too_few_left(0) => "You have no late days left."
+    :too_few_left(left) => "You have only {in_words(left)} left."
+  })
+}
