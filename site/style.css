@@ -3,6 +3,7 @@
 @palette { color: #3b3f9e; gray: warm }
 
 :root {
+  --gold: #e9a923;
   --radius: 10px;
   --font-size: 15px;
   --font-heading: "Iowan Old Style", Charter, Georgia, "Liberation Serif", serif;
@@ -17,6 +18,12 @@ a.card:hover { border-color: var(--primary) }
 .assignment { display: flex; flex-wrap: wrap; align-items: center; gap: .5rem 1rem; padding: .875rem 1rem; color: inherit; text-decoration: none }
 .assignment > :nth-child(2) { flex: 1 1 13rem; min-width: 0 }
 .assignment h3 { font-size: 1.125rem }
+.with-sidebar { display: grid; gap: 1.5rem 2rem; align-items: start; grid-template-columns: minmax(0, 1fr) }
+@media (min-width: 56rem) {
+  .with-sidebar { grid-template-columns: 21rem minmax(0, 1fr) }
+}
+.how-it-works { color: var(--muted-foreground) }
+.written { white-space: pre-wrap; overflow-wrap: anywhere; line-height: 1.6 }
 textarea.tall { min-height: 11rem }
 .join-code { font: 600 1.5rem ui-monospace, monospace; letter-spacing: .08em; text-transform: uppercase }
 

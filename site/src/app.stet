@@ -8,6 +8,7 @@ import ./home_screen
 import ./people_screen
 import ./reset_screens
 import ./sign_in { SignInForm }
+import ./student/assignment_screen
 import ./student/course_screen
 import ./student/join_screen
 import ./teacher/assignment_forms

@@ -1,11 +1,13 @@
-// The first screen, which has the courses that someone takes or teaches.
+// The first screen, which has the courses that someone takes or teaches, and what's due next.
 import icons { Icon }
 import /share/late_days { in_words }
 import /src/account
 import /src/courses { TaughtCourse }
-import ./teacher/course_forms { NewCourseDialog }
 import /src/my_courses { MyCourse }
+import ./coins { Coins }
 import ./layout { Shell }
+import ./student/piece_row { PieceRow }
+import ./teacher/course_forms { NewCourseDialog }
 
 view HomeScreen() at "/" in Shell {
   live me = await Server.account.me()
@@ -23,10 +25,20 @@ view HomeScreen() at "/" in Shell {
         </button>
       }
     </header>
+    if @taken.is_empty() and @taught.is_empty() {
+      <p class="empty">
+        if @me.may_teach {
+          "Create a course, and you'll get a code for your students to join it with."
+        } else {
+          "Join a course with the code from your teacher. If you teach, ask an admin to make you a teacher."
+        }
+      </p>
+    }
     <div class="courses">
       for course in @taken { <TakenCard course={course}/> }
       for course in @taught { <TaughtCard course={course}/> }
     </div>
+    if not @taken.is_empty() { <ComingUp taken={@taken}/> }
     if @is_creating { <NewCourseDialog on.close={@is_creating = false}/> }
   </main>
 }
@@ -34,6 +46,7 @@ view HomeScreen() at "/" in Shell {
 view TakenCard(course: MyCourse) {
   <a class="course card" href="/courses/{course.id}" aria-label={course.name}>
     <hgroup><h3>{course.name}</h3><p>"{course.term} · {course.teacher}"</p></hgroup>
+    <p class="row"><Coins balance={course.balance}/>"{in_words(course.balance.left)} left"</p>
   </a>
 }
 
@@ -46,4 +59,19 @@ view TaughtCard(course: TaughtCourse) {
       "{course.students.with_noun("student", "students")} · {in_words(settings.late_days)} each"
     </p>
   </a>
+}
+
+view ComingUp(taken: List<MyCourse>) {
+  live upcoming = taken
+    .flat_map(course => course.pieces.map(piece => (course.id, course.name, piece)))
+    .filter(((_, _, piece)) => piece.standing.status is :open)
+    .sorted_by(((_, _, piece)) => piece.standing.deadline)
+
+  <section class="assignments">
+    <h2>"Coming up"</h2>
+    if @upcoming.is_empty() { <p class="empty">"Nothing is due. Enjoy it."</p> }
+    for (course_id, course_name, piece) in @upcoming key piece.id {
+      <PieceRow course_id={course_id} course_name={course_name} piece={piece}/>
+    }
+  </section>
 }

@@ -1,6 +1,8 @@
 // Small views that several screens draw.
 import avatar { Avatar }
+import icons { Icon }
 import locale
+import /src/standing { Standing }
 
 pub view Person(name: Str, email: Str, is_removed: Bool = false) {
   <div class="person">
@@ -18,4 +20,27 @@ pub view DateTile(at: Moment) {
     <small>{locale.month_name(date.month, short: true)}</small>
     <b>"{date.day}"</b>
   </div>
+}
+
+// Says what has become of the late days that were reserved for a piece.
+pub view DaysBadges(standing: Standing) {
+  days = standing.days.with_noun("day", "days")
+
+  <span class="badges">
+    if standing.has_more_time { <span class="badge primary">"Given more time"</span> }
+    if standing.days == 0 {
+      if standing.status is :handed_in { <span class="badge">"On time"</span> }
+    } else if standing.status is :open {
+      <span class="badge warning">"{days} reserved"</span>
+    } else {
+      <span class="badge">"{days} spent"</span>
+    }
+    if standing.days_returned > 0 {
+      <span class="badge success">"{standing.days_returned} came back"</span>
+    }
+  </span>
+}
+
+pub view BackLink(children: view(), ...a) {
+  <a class="back" ...><Icon name={icons.arrow_left}/>children()</a>
 }

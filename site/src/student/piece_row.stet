@@ -1,0 +1,27 @@
+// One assignment in a student's list.
+import widgets/relative_time { RelativeTime }
+import /src/my_courses { ListedPiece }
+import ../parts { DateTile, DaysBadges }
+import ../words
+
+pub view PieceRow(course_id: Str, piece: ListedPiece, course_name: Str? = none) {
+  standing = piece.standing
+
+  <a class="assignment card" href="/courses/{course_id}/{piece.id}">
+    <DateTile at={standing.handed_in_at else standing.deadline}/>
+    <div>
+      <h3>{piece.title}</h3>
+      <p class="muted">
+        if course_name is some(name) { "{name} · " }
+        if standing.handed_in_at is some(at) {
+          "Handed in {words.when(at)}"
+        } else if standing.status is :open {
+          "Due {words.when(standing.deadline)} · " <RelativeTime at={standing.deadline}/>
+        } else {
+          "Was due {words.when(standing.deadline)}"
+        }
+      </p>
+    </div>
+    <DaysBadges standing={standing}/>
+  </a>
+}

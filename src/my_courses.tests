@@ -1,0 +1,103 @@
+// What a student's screens show of their deadlines and their wallet.
+import test_tabs { BrowserTab, css }
+import server/scenarios { becomes_true, wait }
+import ./classroom { friday, poetry, wait_until }
+import ./main { play }
+
+with scenarios
+
+// Counts the coins that are drawn as left, reserved and spent.
+pub fn coins(tab: BrowserTab) -> (Int, Int, Int) {
+  (
+    tab.count(css(".coins .left")),
+    tab.count(css(".coins .reserved")),
+    tab.count(css(".coins .spent")),
+  )
+}
+
+fn pick(tab: BrowserTab, label: Str) { tab.click(css(".choice", showing: label)) }
+
+test "a student reserves days, and gives one back" with test_tabs {
+  play(() => {
+    course = poetry()
+    tab = course.enroll("Ann").open_tab("/courses/{course.id}/{course.post("Ode")}")
+    pick(tab, "3 late days")
+    tab.click("Reserve 3 late days")
+    expect tab.is_visible("2 of 5 late days left") and coins(tab) == (2, 3, 0)
+    expect tab.texts(css(".legend li")) == ["3 reserved", "0 spent"]
+    expect tab.has_text(
+      css(".due-line"),
+      "Due for the class Fri, Mar 5, 5:00 PM, and for you Mon, Mar 8, 5:00 PM",
+    )
+
+    wait(1s)
+    pick(tab, "2 late days")
+    tab.click("Give back 1 late day")
+    expect coins(tab) == (3, 2, 0)
+  })
+}
+
+test "only the deadlines that the server would allow are offered" with test_tabs {
+  play(() => {
+    course = poetry()
+    (ann, ode, haiku) = (course.enroll("Ann"), course.post("Ode"), course.post("Haiku", limit: 1))
+    course.reserve(ann, ode, 3)
+    course.reserve(ann, haiku, 1)
+    tab = ann.open_tab("/courses/{course.id}/{haiku}")
+    expect tab.texts(css(".choice small")) == ["On time", "1 late day"]
+
+    tab.close()  // An open tab would go on asking for changes through five simulated days.
+    wait_until(friday + 25h)
+    expect ann.open_tab("/courses/{course.id}/{ode}").texts(css(".choice b"))
+      == ["Sun, Mar 7, 5:00 PM", "Mon, Mar 8, 5:00 PM", "Tue, Mar 9, 5:00 PM"]
+  })
+}
+
+test "of two open screens that reserve the same days, the second is told what's left"
+    with test_tabs {
+  play(() => {
+    course = poetry()
+    ann = course.enroll("Ann")
+    laptop = ann.open_tab("/courses/{course.id}/{course.post("Ode")}")
+    phone = ann.open_tab("/courses/{course.id}/{course.post("Haiku")}", browser: "phone")
+    pick(laptop, "4 late days")
+    pick(phone, "3 late days")
+    phone.set_network(:late_request(2s))
+    phone.click("Reserve 3 late days")
+    laptop.click("Reserve 4 late days")
+    expect becomes_true(5s, () => phone.is_visible("You have only 1 late day left."))
+    expect coins(phone) == (1, 4, 0) and coins(laptop) == (1, 4, 0)
+  })
+}
+
+test "days are reserved once, whatever the network does" with test_tabs {
+  play(() => {
+    course = poetry()
+    tab = course.enroll("Ann").open_tab("/courses/{course.id}/{course.post("Ode")}")
+    pick(tab, "2 late days")
+    tab.set_network(each(:lost_request(1), :lost_reply(1), :repeat(5s)))
+    tab.click("Reserve 2 late days")
+    wait(45s)
+    expect coins(tab) == (3, 2, 0)
+  })
+}
+
+test "lists follow the student's own deadlines, and an open screen sees one pass" with test_tabs {
+  play(() => {
+    course = poetry()
+    (ann, ode) = (course.enroll("Ann"), course.post("Ode"))
+    _ = course.post("Haiku", due: friday + 24h)
+    course.reserve(ann, ode, 2)
+    wait_until(friday + 24h - 2m)
+    tab = ann.open_tab("/")
+    expect tab.texts(css(".assignment h3")) == ["Haiku", "Ode"] and coins(tab) == (3, 2, 0)
+    tab.click("Poetry")
+    expect tab.texts(css("section :is(h2, h3, .badge)"))
+      == ["To do", "Haiku", "Ode", "2 days reserved"]
+
+    wait(3m)
+    expect tab.texts(css("section :is(h2, h3)")) == ["To do", "Ode", "Missed", "Haiku"]
+    tab.click("Courses")
+    expect tab.texts(css(".assignment p")) == ["Poetry · Due Sun, Mar 7, 5:00 PM · in 23 hours"]
+  })
+}
