@@ -4,7 +4,7 @@ import calls
 import server/backend { User }
 import server/private_rows { Reader }
 import ./roles { Role }
-import ./state { Assignment, Course, Enrollment, State }
+import ./state { Assignment, Course, Enrollment, State, Work }
 import ./wallet { Wallet }
 
 // A stranger is told this whether or not the course exists.
@@ -94,6 +94,11 @@ pub fn Student.assignment(self, db: State, id: Str) -> Assignment {
 pub fn Student.wallet(self, db: State) -> Wallet {
   stored = db.wallets.get((@course_id, @id)) else return Wallet {}
   stored.read(@reader) else panic("a wallet is saved under its owner's id")
+}
+
+pub fn Student.work(self, db: State, assignment_id: Str) -> Work? {
+  stored = try db.works.get((@course_id, assignment_id, @id))
+  stored.read(@reader)
 }
 
 // Returns the id of the course that has this code.

@@ -42,6 +42,7 @@ fn set_up_users(name: Str) -> Customer {
   student = course.enroll("student-{name}")
   essay = course.post("{name}'s essay")
   course.reserve(student, essay, 2)
+  course.hand_in(student, course.post("{name}'s poem"), "{name}'s verses")
   Customer {
     people: [student, teacher],
     staff: [copy admin],

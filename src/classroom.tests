@@ -61,3 +61,7 @@ pub fn reserving(course: Classroom, id: Str, days: Days) -> ExportCall<()> {
 }
 
 pub fn wait_until(moment: Moment) { wait(moment - Clock.now()) }
+
+pub fn Classroom.hand_in(self, student: TestClient, id: Str, text: Str = "O wild west wind") {
+  student.send(Server.my_work.hand_in(@id, id, text))
+}

@@ -101,3 +101,44 @@ test "lists follow the student's own deadlines, and an open screen sees one pass
     expect tab.texts(css(".assignment p")) == ["Poetry · Due Sun, Mar 7, 5:00 PM · in 23 hours"]
   })
 }
+
+test "a student who is 25 hours late pays two of three days, and revises for free" with test_tabs {
+  play(() => {
+    course = poetry()
+    (ann, ode) = (course.enroll("Ann"), course.post("Ode"))
+    course.reserve(ann, ode, 3)
+    wait_until(friday + 25h + 1s)
+    tab = ann.open_tab("/courses/{course.id}/{ode}")
+    tab.type("Text to hand in", "O wild west wind")
+    expect tab.is_visible("4 words")
+    expect tab.is_visible("Handing in now uses 2 late days, and you get 1 back.")
+    tab.click("Hand in")
+    tab.click("Yes, hand it in")
+    expect tab.is_visible(
+      "Handed in Sat, Mar 6, 6:00 PM, using 2 late days. You got 1 late day back."
+    )
+    expect tab.is_visible("You can revise this until Sun, Mar 7, 5:00 PM, at no cost.")
+
+    tab.click("Revise")
+    tab.type("Text to hand in", "O mild west wind")
+    tab.click("Hand in this version")
+    expect tab.texts(css(".written")) == ["O mild west wind"] and coins(tab) == (3, 0, 2)
+    tab.click("Poetry")
+    expect tab.texts(css(".badge")) == ["2 days spent", "1 came back"]
+  })
+}
+
+test "a draft outlasts a reload, and the deadline passing as it's typed" with test_tabs {
+  play(() => {
+    course = poetry()
+    (ann, ode) = (course.enroll("Ann"), course.post("Ode"))
+    wait_until(friday - 1m)
+    tab = ann.open_tab("/courses/{course.id}/{ode}")
+    tab.type("Text to hand in", "O wild")
+    wait(100s)
+    expect tab.is_visible("Your deadline has passed. Ask your teacher if you need more time.")
+    expect not tab.is_visible("Hand in")
+    tab.reload()
+    expect tab.value("Text to hand in") == "O wild"
+  })
+}

@@ -1,12 +1,15 @@
 // What a student does with one assignment.
-import calls { CallError, Seen }
+import calls { CallError, Edit, Seen }
 import server/backend { Now, Tx, User }
 import server/private_rows { Private }
 import ../share/late_days { Days, days_late, in_words, max_days }
 import ./access
+import ./access { Student }
 import ./standing { Standing }
-import ./state { State }
+import ./state { Assignment, State, Work }
 import ./wallet { Refusal, Terms }
+
+pub type WorkText = state.WorkText
 
 // What a student's choice of days rests on. It's refused if this has changed on another screen.
 pub data Booking { free_until: Moment, reserved: Int }
@@ -20,11 +23,13 @@ pub data MyPiece {
   standing: Standing,
   booking: Booking,
   days_begun: Int,
+  may_hand_in: Bool,
+  work: WorkText?,
 }
 
 export query get(user: User, db: State, now: Now, course_id: Text, id: Text) -> MyPiece {
   student = access.as_student(db, user, course_id)
-  state.Assignment { title, instructions, due, limit } = student.assignment(db, id)
+  Assignment { title, instructions, due, limit } = student.assignment(db, id)
   piece = student.wallet(db).piece(id)
   MyPiece {
     title,
@@ -34,6 +39,8 @@ export query get(user: User, db: State, now: Now, course_id: Text, id: Text) -> 
     standing: Standing(piece, due, now),
     booking: Booking { free_until: piece.free_until(due), reserved: piece.reserved },
     days_begun: days_late(piece.free_until(due), now),
+    may_hand_in: now <= piece.deadline(due),
+    work: student.work(db, id)?.text,
   }
 }
 
@@ -48,7 +55,7 @@ export mutation reserve(
   days: Days,
 ) {
   student = access.as_student(db, user, course_id)
-  state.Assignment { due, limit, .. } = student.assignment(db, id)
+  Assignment { due, limit, .. } = student.assignment(db, id)
   var wallet = student.wallet(db)
   piece = wallet.piece(id)
   seen.check_unchanged(Booking { free_until: piece.free_until(due), reserved: piece.reserved })
@@ -56,6 +63,43 @@ export mutation reserve(
   terms = Terms { due, limit: limit else max_days, allowance: student.course.late_days }
   wallet.reserve(id, days, terms, tx.now) catch refusal { fail explain(refusal) }
   db.wallets.put((course_id, user.id), Private(user.id, wallet))
+}
+
+export mutation hand_in(
+  user: User,
+  edit db: State,
+  edit tx: Tx,
+  course_id: Text,
+  id: Text,
+  text: WorkText,
+) {
+  student = access.as_student(db, user, course_id)
+  if student.work(db, id) is not none { fail explain(:already_handed_in) }
+  save_work(edit db, student, id, text, tx.now)
+}
+
+// An Edit can't overwrite a version that was handed in from another screen.
+export mutation revise(
+  user: User,
+  edit db: State,
+  edit tx: Tx,
+  course_id: Text,
+  id: Text,
+  change: Edit<WorkText>,
+) -> WorkText {
+  student = access.as_student(db, user, course_id)
+  saved = student.work(db, id) else fail calls.not_found("You haven't handed this in yet.")
+  text = change.over(saved.text)
+  if text != saved.text { save_work(edit db, student, id, text, tx.now) }
+  text
+}
+
+fn save_work(edit db: State, student: Student, id: Str, text: WorkText, now: Moment) {
+  due = student.assignment(db, id).due
+  var wallet = student.wallet(db)
+  wallet.hand_in(id, due, now) catch refusal { fail explain(refusal) }
+  db.wallets.put((student.course_id, student.id), Private(student.id, wallet))
+  db.works.put((student.course_id, id, student.id), Private(student.id, Work { text }))
 }
 
 fn explain(refusal: Refusal) -> CallError {

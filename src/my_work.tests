@@ -92,3 +92,64 @@ test "someone who isn't in the course can't open an assignment or reserve days f
     expect stranger.send(reserving(course, ode, 1)) fails e and e.kind is :not_found
   })
 }
+
+test "late work is refused without a reservation, however full the wallet is" {
+  play(() => {
+    course = poetry()
+    (ann, ode) = (course.enroll("Ann"), course.post("Ode"))
+    wait_until(friday + 1s)
+    expect course.hand_in(ann, ode) fails e and e.message.starts_with("Your deadline has passed.")
+    expect course.piece(ann, ode).work is none and course.balance(ann) == (5, 0, 0)
+  })
+}
+
+test "the days that come back can be reserved again, and the work outlasts a restart" {
+  play(() => {
+    course = poetry()
+    (ann, ode, epic) =
+      (course.enroll("Ann"), course.post("Ode"), course.post("Epic", due: friday + 100h))
+    course.reserve(ann, ode, 5)
+    expect course.reserve(ann, epic, 1) fails e and e.message == "You have no late days left."
+    wait_until(friday + 1s)
+    longest = "🌬".repeat(100_000)
+    course.hand_in(ann, ode, longest)
+    kill()
+    start([])
+    course.reserve(ann, epic, 4)
+    expect course.balance(ann) == (0, 4, 1) and course.piece(ann, ode).work == longest
+  })
+}
+
+test "of two screens that hand in at once, one is told that it's already in" {
+  play(() => {
+    course = poetry()
+    (ann, ode) = (course.enroll("Ann"), course.post("Ode"))
+    course.reserve(ann, ode, 3)
+    simulate(only: [], () => {
+      replies = tasks.map_index(
+        2,
+        i => ann.post_call(Server.my_work.hand_in(course.id, ode, "Version {i}")),
+      )
+      winner = replies.find_where(reply => reply.status() == 200) else panic("both were refused")
+      expect replies[1 - winner].contains("You've already handed this in.")
+      expect course.piece(ann, ode).work == "Version {winner}" and course.balance(ann) == (5, 0, 0)
+    })
+  })
+}
+
+test "a revision is refused from an outdated screen, and once the paid day is over" {
+  play(() => {
+    course = poetry()
+    (ann, ode) = (course.enroll("Ann"), course.post("Ode"))
+    course.reserve(ann, ode, 3)
+    wait_until(friday + 1h)
+    course.hand_in(ann, ode, "First")
+    _ = ann.send(Server.my_work.revise(course.id, ode, Edit.of("First", "Second")))
+    expect ann.send(Server.my_work.revise(course.id, ode, Edit.of("First", "Third"))) fails e
+      and e.code == "changed_elsewhere"
+    wait(24h)
+    expect ann.send(Server.my_work.revise(course.id, ode, Edit.of("Second", "Third"))) fails e
+      and e.message.starts_with("Your deadline has passed.")
+    expect course.piece(ann, ode).work == "Second" and course.balance(ann) == (4, 0, 1)
+  })
+}

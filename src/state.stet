@@ -20,6 +20,10 @@ pub type Title = Text
 
 pub type Instructions = Text where it.char_count() <= 10_000, "Keep this to 10,000 characters."
 
+pub type WorkText = Text
+  where not it.is_blank() and it.char_count() <= 100_000,
+    "Enter your work, in up to 100,000 characters."
+
 // `late_days` is how many each student gets. It's saved only here, so it's the same for them all.
 pub data Course { teacher_id: Text, name: Title, term: Title, late_days: Days, join_code: Text }
 
@@ -51,6 +55,9 @@ pub EnrollmentIndexes is store.Indexes<(Text, Text), Enrollment> {
 // `limit` is the most late days that a student may reserve for it.
 pub data Assignment { title: Title, instructions: Instructions, due: Moment, limit: Days? }
 
+// When it was handed in is in its author's wallet.
+pub data Work { text: WorkText }
+
 pub type State {
   pub names: store.Table<Text, UserName> = store.Table(),  // by user id
   pub courses: store.Table<Text, Course, store.InMemory, CourseIndexes> = store.Table(),
@@ -64,6 +71,9 @@ pub type State {
 
   // By course and student.
   pub wallets: store.Table<(Text, Text), Private<Wallet>> = store.Table(),
+
+  // By course, assignment and student.
+  pub works: store.Table<(Text, Text, Text), Private<Work>> = store.Table(),
 }
 
 pub State is store.Tables
@@ -90,7 +100,7 @@ pub State is saved_state.Stored {
   // saved.
   fn rules(before: State, after: State, edit tx: saved_state.Tx) {
     // A new table won't compile until it's listed here.
-    State { names, courses, enrollments, assignments, wallets: _ } = after
+    State { names, courses, enrollments, assignments, wallets: _, works: _ } = after
 
     only_own_name = names.all_changes(before.names, (member_id, _, _) => member_id == tx.user_id)
     tx.guard_rule(
@@ -137,6 +147,12 @@ pub State is saved_state.Stored {
       students_act_in_time(before, after, tx),
     )
     proved require kept_time
+
+    kept_work = tx.keeps_rule(
+      "work only changes when its author hands it in",
+      only_own_work(before, after, tx),
+    )
+    proved require kept_work
   }
 
   // These run after every change too, and on all of the rows when a new release starts.

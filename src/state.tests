@@ -102,3 +102,14 @@ test "a hand-in pays for each day that has begun, and no other" {
   expect not is_allowed("ann", now, db => set_piece(edit db, "ode", handed_in(now, each(0, 2))))
   expect not is_allowed("ann", now, db => set_piece(edit db, "ode", handed_in(due, 1)))
 }
+
+test "work only changes when its author hands it in" {
+  key = ("poetry", "ode", "ann")
+  work = Private("ann", Work { text: "O wind" })
+  expect is_allowed("ann", db => {
+    db.works.put(key, work)
+    set_piece(edit db, "ode", handed_in(due, 0))
+  })
+
+  expect not is_allowed(each("ann", "bo", "tess"), db => db.works.put(key, work))
+}

@@ -21,10 +21,12 @@ pub fn Wallet.piece(self, id: Str) -> Piece { @pieces.get(id) else Piece {} }
 // The days that are reserved or spent.
 pub fn Wallet.taken(self) -> Int { @pieces.values().sum(it => it.cost()) }
 
-// Returns whether `rule(id, old_piece, new_piece)` is true of each piece that has changed.
-pub fn Wallet.all_changes(self, was: Wallet, rule: fn(Text, Piece, Piece) -> Bool) -> Bool {
-  @pieces.all((id, piece) => piece == was.piece(id) or rule(id, was.piece(id), piece))
-    and was.pieces.all((id, piece) => @pieces.has(id) or rule(id, piece, Piece {}))
+// Returns the ids of the pieces that differ.
+pub fn Wallet.changed_since(self, was: Wallet) -> List<Text> {
+  claim every id in result { @piece(id) != was.piece(id) }
+
+  ids = @pieces.keys() + was.pieces.keys().filter(id => not @pieces.has(id))
+  ids.filter(id => @piece(id) != was.piece(id))
 }
 
 // Sets how many days are reserved for a piece, which may be more or fewer than before.
@@ -72,8 +74,10 @@ pub fn Wallet.hand_in(edit self, id: Str, class_due: Moment, now: Moment) {
   spec late = days_late(was.free_until(class_due), now)
   claim succeeds == (late <= was.cost())
   claim if succeeds {
-    @piece(id).cost() == late and @taken() == old @taken() - was.cost() + late
+    @piece(id) == Piece { ..was, hand_in: HandIn { at: now, days_used: late } }
   }
+
+  claim if succeeds { @taken() == old @taken() - was.cost() + late }
 
   claim every other: Text {
     if other != id { @piece(other) == (old self).piece(other) }

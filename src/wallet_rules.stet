@@ -7,9 +7,12 @@ fn opened(stored: Private<Wallet>?) -> Wallet {
   row.read(private_rows.read_as(row.owner)) else panic("that's the row's own owner")
 }
 
+// A wallet starts empty, so it's enough to look each time that more is taken from it.
 fn none_overdrawn(before: State, after: State) -> Bool {
-  after.wallets.all_changes(before.wallets, ((course_id, _), _, wallet) => {
-    after.courses.get(course_id) is some(course) and opened(wallet).taken() <= course.late_days
+  after.wallets.all_changes(before.wallets, ((course_id, _), was, wallet) => {
+    taken = opened(wallet).taken()
+    taken <= opened(was).taken()
+      or (after.courses.get(course_id) is some(course) and taken <= course.late_days)
   })
 }
 
@@ -20,10 +23,12 @@ fn only_own_wallets(before: State, after: State, tx: saved_state.Tx) -> Bool {
 }
 
 fn students_act_in_time(before: State, after: State, tx: saved_state.Tx) -> Bool {
-  after.wallets.all_changes(before.wallets, ((course_id, student_id), was, wallet) => {
-    student_id != tx.user_id or opened(wallet).all_changes(opened(was), (id, old_piece, piece) => {
+  after.wallets.all_changes(before.wallets, ((course_id, student_id), old_row, new_row) => {
+    if student_id != tx.user_id { return true }
+    (was, wallet) = (opened(old_row), opened(new_row))
+    wallet.changed_since(was).all(id => {
       after.assignments.get((course_id, id)) is some(assignment)
-        and is_fair_step(old_piece, piece, assignment.due, tx.now)
+        and is_fair_step(was.piece(id), wallet.piece(id), assignment.due, tx.now)
     })
   })
 }
@@ -37,4 +42,13 @@ fn is_fair_step(was: Piece, piece: Piece, class_due: Moment, now: Moment) -> Boo
     some(done) => done.at == now and done.days_used == begun
     none => was.hand_in is none and piece.reserved >= begun
   }
+}
+
+// Each version has to be recorded in the wallet, so the rule about deadlines covers work too.
+fn only_own_work(before: State, after: State, tx: saved_state.Tx) -> Bool {
+  after.works.all_changes(before.works, ((course_id, id, student_id), _, work) => {
+    work?.owner == student_id
+      and student_id == tx.user_id
+      and opened(after.wallets.get((course_id, student_id))).piece(id).hand_in?.at == tx.now
+  })
 }

@@ -7,6 +7,7 @@ import ../layout { Shell }
 import ../parts { BackLink }
 import ../words
 import ./deadline_picker { DeadlinePicker }
+import ./work_panel { WorkPanel }
 
 view AssignmentScreen(course_id: Text, id: Text) at "/courses/{course_id}/{id}" in Shell {
   live course = await Server.my_courses.get(course_id)
@@ -37,6 +38,7 @@ view AssignmentScreen(course_id: Text, id: Text) at "/courses/{course_id}/{id}" 
             <h2>"Instructions"</h2><p class="written">{@piece.instructions}</p>
           </section>
         }
+        <WorkPanel course_id={course_id} id={id} piece={@piece}/>
       </div>
     </div>
   </main>
