@@ -23,6 +23,8 @@ a.card:hover { border-color: var(--primary) }
   .with-sidebar { grid-template-columns: 21rem minmax(0, 1fr) }
 }
 .how-it-works { color: var(--muted-foreground) }
+.two-lines b { font-weight: 600 }
+.two-lines small { display: block; color: var(--muted-foreground); font-weight: 400 }
 .written { white-space: pre-wrap; overflow-wrap: anywhere; line-height: 1.6 }
 textarea.tall { min-height: 11rem }
 .join-code { font: 600 1.5rem ui-monospace, monospace; letter-spacing: .08em; text-transform: uppercase }

@@ -52,6 +52,15 @@ pub fn Teacher.assignments(self, db: State) -> List<(Text, Assignment)> {
   assignments_in(db, @course_id)
 }
 
+pub fn Teacher.assignment(self, db: State, id: Str) -> Assignment {
+  assignment_in(db, @course_id, id)
+}
+
+pub fn Teacher.wallet_of(self, db: State, student_id: Str) -> Wallet {
+  stored = db.wallets.get((@course_id, student_id)) else return Wallet {}
+  stored.read(private_rows.read_as(student_id)) else panic("a wallet is saved under its owner's id")
+}
+
 // ## Students
 
 // The caller, as a student in one course. Only this module can make one.

@@ -6,7 +6,6 @@ import ./access
 import ./state { Assignment, Instructions, State, Title }
 
 pub data Details { title: Title, instructions: Instructions = "", due: Moment, limit: Days? = none }
-pub data Posted { key id: Text, details: Details }
 
 pub fn Details.new(assignment: Assignment) -> Details {
   Assignment { title, instructions, due, limit } = assignment
@@ -15,11 +14,6 @@ pub fn Details.new(assignment: Assignment) -> Details {
 
 fn Details.to_save(self) -> Assignment {
   Assignment { title: @title, instructions: @instructions, due: @due, limit: @limit }
-}
-
-export query list(user: User, db: State, course_id: Text) -> List<Posted> {
-  teacher = access.as_teacher(db, user, course_id)
-  teacher.assignments(db).map(((id, assignment)) => Posted { id, details: Details(assignment) })
 }
 
 // Returns the new assignment's id.

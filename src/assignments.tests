@@ -4,6 +4,7 @@ import ./account { sign_in_by_form }
 import ./classroom { friday, poetry }
 import ./main { play }
 import ./people { invited }
+import ./progress
 
 with scenarios
 
@@ -25,7 +26,7 @@ test "a teacher posts in their own time zone, and the list is in order of deadli
     desk.click("Post assignment")
     expect desk.texts(css(".assignment h3")) == ["Sonnet", "Ode"]
     expect desk.is_visible("Due Fri, Mar 5, 12:00 PM")
-    expect course.teacher.send(Server.assignments.list(course.id))[0].details.due == friday
+    expect course.teacher.send(Server.progress.summaries(course.id))[0].details.due == friday
   })
 }
 

@@ -17,9 +17,11 @@ import ./people
 import ./routes
 import ./state { database }
 
-// Only these can look inside a private row. Each one in access.stet claims whom it reads for.
+// Only these can look inside a private row. A student reads as themselves, and a Teacher only
+// looks under their own course's id.
 claim never uses private_rows.read_as except [
   access.as_student,
+  access.Teacher.wallet_of,
   state.State.rules,
   state.State.invariants,
 ]

@@ -1,21 +1,24 @@
 // A teacher's list of the students in a course.
 import fields
-import server/backend { User }
+import server/backend { Now, User }
 import ./access
 import ./account
+import ./standing { Balance }
 import ./state { State }
 
-pub data Enrolled { key id: Text, name: Text, email: Text, is_removed: Bool }
+pub data Enrolled { key id: Text, name: Text, email: Text, is_removed: Bool, balance: Balance }
 
 pub Enrolled is fields.Fields
 
-export query list(user: User, db: State, course_id: Text) -> List<Enrolled> {
+export query list(user: User, db: State, now: Now, course_id: Text) -> List<Enrolled> {
   teacher = access.as_teacher(db, user, course_id)
+  assignments = teacher.assignments(db)
   teacher.enrollments(db).map(((id, enrollment)) => Enrolled {
     id,
     name: account.name_of(db, id),
     email: enrollment.email,
     is_removed: enrollment.is_removed,
+    balance: Balance(teacher.wallet_of(db, id), teacher.course.late_days, assignments, now),
   })
 }
 

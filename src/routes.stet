@@ -8,6 +8,7 @@ import ./courses
 import ./my_courses
 import ./my_work
 import ./people
+import ./progress
 import ./reset
 import ./roster
 import ./state { database }
@@ -27,6 +28,7 @@ pub fn add(edit router: backend.Router) {
   my_courses.add_routes(edit router)
   my_work.add_routes(edit router)
   people.add_routes(edit router)
+  progress.add_routes(edit router)
   reset.add_routes(edit router)
   roster.add_routes(edit router)
   backend.add_sign_out(edit router, database)

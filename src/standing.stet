@@ -1,5 +1,6 @@
 // What the page is told of a wallet. A student and their teacher get it from the same code, so they
 // never see different figures.
+import fields
 import ./piece { Piece, Status }
 import ./state { Assignment }
 import ./wallet { Wallet }
@@ -13,6 +14,8 @@ pub data Standing {
   handed_in_at: Moment?,
   has_more_time: Bool,
 }
+
+pub Standing is fields.Fields
 
 pub fn Standing.new(piece: Piece, class_due: Moment, now: Moment) -> Standing {
   claim result.days + result.days_returned == piece.reserved and result.days_returned >= 0
@@ -28,6 +31,8 @@ pub fn Standing.new(piece: Piece, class_due: Moment, now: Moment) -> Standing {
 }
 
 pub data Balance { left: Int, reserved: Int, spent: Int }
+
+pub Balance is fields.Fields
 
 pub fn Balance.new(
   wallet: Wallet,

@@ -13,6 +13,8 @@ import ./student/course_screen
 import ./student/join_screen
 import ./teacher/assignment_forms
 import ./teacher/assignments_screen
+import ./teacher/due_screen
+import ./teacher/report_screen
 import ./teacher/students_screen
 
 // The page's settings, which an ordinary app leaves as they are.

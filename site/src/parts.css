@@ -1,6 +1,4 @@
 .person { display: flex; align-items: center; gap: .625rem }
-.person b { font-weight: 600 }
-.person small { display: block; color: var(--muted-foreground); font-weight: 400 }
 
 .date-tile { flex: none; display: grid; width: 3.25rem; padding-block: .375rem; border-radius: var(--radius); background: var(--muted); text-align: center; line-height: 1.15 }
 .date-tile small { color: var(--primary-text); font-size: .7rem; font-weight: 700; letter-spacing: .06em; text-transform: uppercase }

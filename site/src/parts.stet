@@ -2,12 +2,14 @@
 import avatar { Avatar }
 import icons { Icon }
 import locale
+import widgets/relative_time { RelativeTime }
 import /src/standing { Standing }
+import ./words
 
 pub view Person(name: Str, email: Str, is_removed: Bool = false) {
   <div class="person">
     <Avatar name={name}/>
-    <div><b>{name}</b><small>{email}</small></div>
+    <div class="two-lines"><b>{name}</b><small>{email}</small></div>
     if is_removed { <span class="badge">"Removed"</span> }
   </div>
 }
@@ -20,6 +22,16 @@ pub view DateTile(at: Moment) {
     <small>{locale.month_name(date.month, short: true)}</small>
     <b>"{date.day}"</b>
   </div>
+}
+
+pub view Deadline(standing: Standing) {
+  if standing.status is :open {
+    <div class="two-lines">
+      <b>{words.when(standing.deadline)}</b><small><RelativeTime at={standing.deadline}/></small>
+    </div>
+  } else {
+    <span class="muted">{words.when(standing.deadline)}</span>
+  }
 }
 
 // Says what has become of the late days that were reserved for a piece.

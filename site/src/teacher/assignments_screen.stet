@@ -1,27 +1,52 @@
-// A course's assignments, as its teacher sees them.
-import /src/assignments { Posted }
+// A course's assignments, with how much of each has come in.
+import /src/progress { Summary }
 import ../parts { DateTile }
 import ../words
 import ./course_layout { CourseLayout }
 
 view AssignmentsScreen(course_id: Text) at "/teaching/{course_id}" in CourseLayout {
-  live posted = await Server.assignments.list(course_id)
+  live summaries = await Server.progress.summaries(course_id)
 
-  if @posted.is_empty() {
+  if @summaries.is_empty() {
     <p class="empty">
       "Post your first assignment, and give the class the code that's under Students."
     </p>
   }
   <div class="assignments">
-    for assignment in @posted { <AssignmentRow assignment={assignment}/> }
+    for summary in @summaries { <AssignmentRow course_id={course_id} summary={summary}/> }
   </div>
 }
 
-view AssignmentRow(assignment: Posted) {
-  details = assignment.details
+view AssignmentRow(course_id: Str, summary: Summary) {
+  details = summary.details
 
-  <div class="assignment card">
+  <a class="assignment card" href="/teaching/{course_id}/assignments/{summary.id}">
     <DateTile at={details.due}/>
-    <div><h3>{details.title}</h3><p class="muted">"Due {words.when(details.due)}"</p></div>
+    <div>
+      <h3>{details.title}</h3>
+      <p class="muted">
+        "Due {words.when(details.due)}"
+        if summary.last_due is some(last) and last > details.due {
+          " · the last is now due {words.when(last)}"
+        }
+      </p>
+    </div>
+    <ProgressBar summary={summary}/>
+  </a>
+}
+
+view ProgressBar(summary: Summary) {
+  total = summary.handed_in + summary.open + summary.missed
+
+  <div class="progress">
+    <small>
+      "{summary.handed_in} of {total} handed in"
+      if summary.missed > 0 { <span class="danger">", {summary.missed} missed"</span> }
+    </small>
+    <div class="bar" aria-hidden="true">
+      <i class="handed-in" style.flex-grow="{summary.handed_in}"></i>
+      <i style.flex-grow="{summary.open}"></i>
+      <i class="missed" style.flex-grow="{summary.missed}"></i>
+    </div>
   </div>
 }

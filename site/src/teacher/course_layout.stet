@@ -8,6 +8,7 @@ import ../layout { Shell }
 
 table Section | label: Str {
   assignments | "Assignments"
+  due         | "Still due"
   students    | "Students"
 }
 

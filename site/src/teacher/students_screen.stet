@@ -6,6 +6,7 @@ import widgets/dialog
 import widgets/toasts
 import /src/courses { TaughtCourse }
 import /src/roster { Enrolled }
+import ../coins { Coins }
 import ../parts { Person }
 import ./course_layout { CourseLayout }
 
@@ -14,6 +15,10 @@ view StudentsScreen(course_id: Text) at "/teaching/{course_id}/students" in Cour
   live students = await Server.roster.list(course_id)
   live columns = [
     data_table.column("name", "Student", also_shows: ["email"]),
+    data_table.column("wallet", "Wallet", has_data: false),
+    data_table.column("balance.left", "Left"),
+    data_table.column("balance.reserved", "Reserved"),
+    data_table.column("balance.spent", "Spent"),
     data_table.actions_column("Actions", width: 130),
   ]
   live table = data_table.table(@students, it => it.id, @columns, default_sort: "name")
@@ -27,6 +32,7 @@ view StudentsScreen(course_id: Text) at "/teaching/{course_id}/students" in Cour
           email={student.email}
           is_removed={student.is_removed}
         />
+        "wallet" => <Coins balance={student.balance}/>
         "actions" => <RemoveButton course_id={course_id} student={student}/>
         else => "{@table.cell_text(student, field)}"
       }

@@ -1,0 +1,8 @@
+.progress { flex: 0 1 15rem; display: grid; gap: .375rem }
+.bar { display: flex; height: .5rem; overflow: hidden; border-radius: 1rem; background: var(--border) }
+.handed-in { background: var(--primary) }
+.missed { background: var(--destructive) }
+
+@media (max-width: 40rem) {
+  .progress { flex-basis: 100% }
+}

@@ -1,0 +1,92 @@
+// One assignment, with where each student stands.
+import locale
+import extra/data_table { DataTable }
+import /share/late_days { Days, in_words }
+import /src/courses
+import /src/progress { StudentPiece, Summary }
+import ../layout { Shell }
+import ../parts { BackLink, DaysBadges, Deadline, Person }
+import ../words
+
+view ReportScreen(course_id: Text, id: Text) at "/teaching/{course_id}/assignments/{id}" in Shell {
+  live course = await Server.courses.get(course_id)
+  live report = await Server.progress.report(course_id, id)
+  live details = @report.summary.details
+
+  <title>{@details.title}</title>
+  <main class="flow">
+    <header>
+      <hgroup>
+        <BackLink href="/teaching/{course_id}">{@course.settings.name}</BackLink>
+        <h1>{@details.title}</h1>
+        <p>"Due {words.when(@details.due)}{limit_note(@details.limit)}"</p>
+      </hgroup>
+    </header>
+    <Totals summary={@report.summary}/>
+    if not @details.instructions.is_blank() {
+      <details>
+        <summary>"Instructions"</summary><p class="written">{@details.instructions}</p>
+      </details>
+    }
+    <PiecesTable pieces={@report.pieces}/>
+  </main>
+}
+
+fn limit_note(limit: Days?) -> Text {
+  match limit {
+    none => ""
+    some(0) => " · No late days allowed"
+    some(most) => " · At most {in_words(most)}"
+  }
+}
+
+view Totals(summary: Summary) {
+  <dl class="stats">
+    <div><dt>"Handed in"</dt><dd>"{summary.handed_in}"</dd></div>
+    <div><dt>"Still due"</dt><dd>"{summary.open}"</dd></div>
+    <div><dt>"Missed"</dt><dd>"{summary.missed}"</dd></div>
+    if summary.last_due is some(last) {
+      <div>
+        <dt>"The last is now due"</dt><dd>{words.day(last)}</dd><dd>{locale.moment_time(last)}</dd>
+      </div>
+    }
+  </dl>
+}
+
+const statuses = [
+  data_table.FilterOption { value: "open", label: "Still due" },
+  data_table.FilterOption { value: "handed_in", label: "Handed in" },
+  data_table.FilterOption { value: "missed", label: "Missed" },
+]
+
+view PiecesTable(pieces: List<StudentPiece>) {
+  live columns = [
+    data_table.column("name", "Student", also_shows: ["email"]),
+    data_table.column("standing.status", "Status", options: statuses),
+    data_table.column("standing.deadline", "Their deadline"),
+    data_table.column("late_days", "Late days", has_data: false),
+  ]
+  live table = data_table.table(pieces, it => it.student_id, @columns, default_sort: "name")
+
+  <DataTable table={@table} label="Each student's work" empty="Nobody has joined this course yet.">
+    view cell(piece, field) {
+      match field {
+        "name" => <Person name={piece.name} email={piece.email}/>
+        "standing.status" => <PieceStatus piece={piece}/>
+        "standing.deadline" => <Deadline standing={piece.standing}/>
+        else => <DaysBadges standing={piece.standing}/>
+      }
+    }
+  </DataTable>
+}
+
+view PieceStatus(piece: StudentPiece) {
+  <div class="two-lines">
+    match piece.standing.status {
+      :open => <span class="status">"Still due"</span>
+      :handed_in => <span class="status success">"Handed in"</span>
+      :missed => <span class="status danger">"Missed"</span>
+    }
+    if piece.standing.handed_in_at is some(at) { <small>{words.when(at)}</small> }
+  </div>
+}

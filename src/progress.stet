@@ -1,0 +1,88 @@
+// Where each student stands with each assignment, for their teacher. Removed students are left out.
+import fields
+import server/backend { Now, User }
+import ./access
+import ./access { Teacher }
+import ./account
+import ./assignments { Details }
+import ./standing { Standing }
+import ./state { Assignment, State }
+import ./wallet { Wallet }
+
+pub data StudentPiece {
+  student_id: Text,
+  name: Text,
+  email: Text,
+  assignment_id: Text,
+  title: Text,
+  standing: Standing,
+}
+
+pub StudentPiece is fields.Fields
+
+// `last_due` is the latest deadline of the pieces that are still open.
+pub data Summary {
+  key id: Text,
+  details: Details,
+  handed_in: Int,
+  open: Int,
+  missed: Int,
+  last_due: Moment?,
+}
+
+pub data Report { summary: Summary, pieces: List<StudentPiece> }
+
+export query summaries(user: User, db: State, now: Now, course_id: Text) -> List<Summary> {
+  reports(db, access.as_teacher(db, user, course_id), now).map(it => it.summary)
+}
+
+// Every piece that can still come in.
+export query still_due(user: User, db: State, now: Now, course_id: Text) -> List<StudentPiece> {
+  reports(db, access.as_teacher(db, user, course_id), now)
+    .flat_map(it => it.pieces.filter(piece => piece.standing.status is :open))
+}
+
+export query report(user: User, db: State, now: Now, course_id: Text, id: Text) -> Report {
+  teacher = access.as_teacher(db, user, course_id)
+  report_on(id, teacher.assignment(db, id), class_of(db, teacher), now)
+}
+
+data ClassMember { id: Text, name: Text, email: Text, wallet: Wallet }
+
+fn class_of(db: State, teacher: Teacher) -> List<ClassMember> {
+  current = teacher.enrollments(db).filter(((_, enrollment)) => not enrollment.is_removed)
+  current.map(((id, enrollment)) => ClassMember {
+    id,
+    name: account.name_of(db, id),
+    email: enrollment.email,
+    wallet: teacher.wallet_of(db, id),
+  })
+}
+
+fn reports(db: State, teacher: Teacher, now: Moment) -> List<Report> {
+  students = class_of(db, teacher)
+  teacher.assignments(db).map(((id, assignment)) => report_on(id, assignment, students, now))
+}
+
+fn report_on(id: Str, assignment: Assignment, students: [ClassMember], now: Moment) -> Report {
+  pieces = students.map(student => StudentPiece {
+    student_id: student.id,
+    name: student.name,
+    email: student.email,
+    assignment_id: id,
+    title: assignment.title,
+    standing: Standing(student.wallet.piece(id), assignment.due, now),
+  })
+
+  open = pieces.filter(it => it.standing.status is :open)
+  summary = Summary {
+    id,
+    details: Details(assignment),
+    handed_in: pieces.count(it => it.standing.status is :handed_in),
+    open: open.size,
+    missed: pieces.count(it => it.standing.status is :missed),
+    last_due: open.map(it => it.standing.deadline).max(),
+  }
+
+  Report { summary, pieces }
+}

@@ -1,0 +1,76 @@
+// What a teacher's screens show of the class.
+import test_tabs { css }
+import server/scenarios { TestClient }
+import ./account { signed_in }
+import ./classroom { Classroom, friday, poetry, wait_until }
+import ./main { play }
+import ./people { invited }
+import ./roster
+
+with scenarios
+
+// It's 30 hours after the ode was due. Ann has handed it in and Di has missed it, while Bo has
+// until Monday and Cy until Sunday. Ed has been removed. Returns the course, the ode's id and Ann.
+fn busy_weekend() -> (Classroom, Text, TestClient) {
+  course = poetry()
+  ode = course.post("Ode")
+  ann = course.enroll("Ann")
+  course.reserve(ann, ode, 4)
+  for (name, days) in [("Bo", 3), ("Cy", 2), ("Di", 1), ("Ed", 5)] {
+    course.reserve(course.enroll(name), ode, days)
+  }
+
+  course.teacher.send(Server.roster.set_removed(course.id, course.id_of("Ed"), true))
+  wait_until(friday + 30h + 1s)
+  course.hand_in(ann, ode)
+  (course, ode, ann)
+}
+
+test "the teacher sees when each remaining piece is now due, soonest first" with test_tabs {
+  play(() => {
+    (course, _, _) = busy_weekend()
+    desk = course.teacher.open_tab("/teaching/{course.id}")
+    expect desk.is_visible("Spring 2027 · 4 students · 5 late days each")
+    expect desk.is_visible("Due Fri, Mar 5, 5:00 PM · the last is now due Mon, Mar 8, 5:00 PM")
+    expect desk.is_visible("1 of 4 handed in, 1 missed")
+
+    desk.click("Still due")
+    expect desk.texts(css("td b")) == ["Cy", "Sun, Mar 7, 5:00 PM", "Bo", "Mon, Mar 8, 5:00 PM"]
+    expect desk.texts(css("td .badge")) == ["2 days reserved", "3 days reserved"]
+  })
+}
+
+test "an assignment's report has its totals, and each student's days" with test_tabs {
+  play(() => {
+    (course, ode, _) = busy_weekend()
+    desk = course.teacher.open_tab("/teaching/{course.id}/assignments/{ode}")
+    expect desk.texts(css("dd")) == ["1", "2", "1", "Mon, Mar 8", "5:00 PM"]
+    expect desk.texts(css("td .status")) == ["Handed in", "Still due", "Still due", "Missed"]
+    expect desk.is_visible("Sat, Mar 6, 11:00 PM")
+    expect desk.texts(css("td .badge"))
+      == ["2 days spent", "2 came back", "3 days reserved", "2 days reserved", "1 day spent"]
+  })
+}
+
+test "the teacher sees the days that each student has left, reserved and spent" with test_tabs {
+  play(() => {
+    (course, _, _) = busy_weekend()
+    desk = course.teacher.open_tab("/teaching/{course.id}/students")
+    expect desk.texts(css("td b")) == ["Ann", "Bo", "Cy", "Di", "Ed"]
+    expect desk.texts(css("td:nth-child(3)")) == ["3", "2", "3", "4", "0"]
+    expect desk.texts(css("td:nth-child(4)")) == ["0", "3", "2", "0", "5"]
+    expect desk.texts(css("td:nth-child(5)")) == ["2", "0", "0", "1", "0"]
+  })
+}
+
+test "a student, another teacher and the admin see none of the class" {
+  play(() => {
+    (course, ode, ann) = busy_weekend()
+    for outsider in [ann, invited("Tom", :teacher).0, signed_in("admin")] {
+      expect outsider.send(Server.progress.summaries(course.id)) fails e and e.kind is :not_found
+      expect outsider.send(Server.progress.still_due(course.id)) fails e and e.kind is :not_found
+      expect outsider.send(Server.progress.report(course.id, ode)) fails e and e.kind is :not_found
+      expect outsider.send(Server.roster.list(course.id)) fails e and e.kind is :not_found
+    }
+  })
+}
