@@ -9,16 +9,20 @@
   --font-heading: "Iowan Old Style", Charter, Georgia, "Liberation Serif", serif;
 }
 
+h1, h2, h3, hgroup p { overflow-wrap: anywhere }
+h2 { font-family: var(--font-heading); font-size: 1.3125rem }
 .hint { display: block; margin-top: .375rem; color: var(--muted-foreground) }
 .courses { display: grid; gap: 1rem; grid-template-columns: repeat(auto-fill, minmax(min(19rem, 100%), 1fr)) }
 .course { display: grid; gap: 1rem; align-content: space-between; color: inherit; text-decoration: none }
 a.card:hover { border-color: var(--primary) }
 .course h3 { font-size: 1.25rem }
 .assignments { display: grid; gap: .625rem }
+.assignments > *, .assignment p { margin-block: 0 }
+.assignments + .assignments { margin-top: .75rem }
 .assignment { display: flex; flex-wrap: wrap; align-items: center; gap: .5rem 1rem; padding: .875rem 1rem; color: inherit; text-decoration: none }
 .assignment > :nth-child(2) { flex: 1 1 13rem; min-width: 0 }
-.assignment h3 { font-size: 1.125rem }
-.with-sidebar { display: grid; gap: 1.5rem 2rem; align-items: start; grid-template-columns: minmax(0, 1fr) }
+.assignment h3 { margin-bottom: .125rem; font-size: 1.0625rem }
+.with-sidebar { display: grid; margin-top: 1.5rem; gap: 1.5rem 2rem; align-items: start; grid-template-columns: minmax(0, 1fr) }
 @media (min-width: 56rem) {
   .with-sidebar { grid-template-columns: 21rem minmax(0, 1fr) }
 }

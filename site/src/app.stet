@@ -7,7 +7,6 @@ import ./account_screen
 import ./home_screen
 import ./people_screen
 import ./reset_screens
-import ./sign_in { SignInForm }
 import ./student/assignment_screen
 import ./student/course_screen
 import ./student/join_screen
@@ -16,6 +15,7 @@ import ./teacher/assignments_screen
 import ./teacher/due_screen
 import ./teacher/report_screen
 import ./teacher/students_screen
+import ./welcome { Welcome }
 
 // The page's settings, which an ordinary app leaves as they are.
 const config = site.Config {}
@@ -25,7 +25,7 @@ const config = site.Config {}
 view ErrorPage(error: CallError) at else in Layout {
   // If a session has just ended, the layout is already offering a sign-in.
   if error.kind is :signed_out and not Server.session_ended {
-    <main class="flow narrow"><SignInForm/></main>
+    <Welcome/>
   } else {
     <main class="flow narrow">
       <h1>{error.message}</h1>

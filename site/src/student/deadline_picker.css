@@ -1,4 +1,6 @@
-.choices { display: grid; gap: .375rem }
+/* A long list scrolls, so that the button under it stays in view. */
+.choices { display: grid; gap: .375rem; max-height: 21rem; overflow-y: auto; padding: 2px }
+.choices + button { width: 100% }
 .choice {
   display: flex;
   flex-wrap: wrap;
@@ -9,8 +11,8 @@
   border: 1px solid var(--border);
   border-radius: var(--radius);
 }
-.choice b { font-weight: 500 }
+.choice b { display: flex; align-items: center; gap: .375rem; font-weight: 500 }
 .choice small { color: var(--muted-foreground) }
-.choice:hover { border-color: var(--gold) }
+.choice:hover { background: var(--muted) }
 .choice[aria-pressed=true] { border-color: var(--gold); background: #f0b42926; box-shadow: 0 0 0 1px var(--gold) }
 .choice[aria-pressed=true] > * { color: var(--foreground); font-weight: 700 }

@@ -1,5 +1,6 @@
 // Lists the deadlines that a student can afford, and reserves the days for the one that they pick.
 import calls
+import icons { Icon }
 import widgets/toasts
 import /share/late_days { Days, in_words, max_days, pushed_back }
 import /src/my_work { MyPiece }
@@ -31,7 +32,10 @@ pub view DeadlinePicker(course_id: Text, id: Text, piece: MyPiece, days_left: In
       for count in piece.days_begun..=@most {
         days = Days(count)
         <button class="plain choice" aria-pressed={days == @chosen} on.click={@picked = days}>
-          <b>{words.when(pushed_back(piece.booking.free_until, days))}</b>
+          <b>
+            {words.when(pushed_back(piece.booking.free_until, days))}
+            if days == @reserved { <Icon name={icons.circle_check}/> }
+          </b>
           <small>
             if days == 0 { "On time" } else { {in_words(days)} }
           </small>
@@ -40,6 +44,9 @@ pub view DeadlinePicker(course_id: Text, id: Text, piece: MyPiece, days_left: In
     </div>
     if @chosen != @reserved {
       <button class="primary" on.click={await save()}>{action_label(@reserved, @chosen)}</button>
+      <small class="warning">
+        "Until you press that, it's still due {words.when(piece.standing.deadline)}."
+      </small>
     }
     <small class="muted">
       {advice(piece.limit, is_at_limit: @most == @limit, days_left: days_left)}
