@@ -27,6 +27,7 @@ a.card:hover { border-color: var(--primary) }
   .with-sidebar { grid-template-columns: 21rem minmax(0, 1fr) }
 }
 .how-it-works { color: var(--muted-foreground) }
+.row-actions { display: flex; justify-content: end; gap: .25rem }
 .two-lines b { font-weight: 600 }
 .two-lines small { display: block; color: var(--muted-foreground); font-weight: 400 }
 .written { white-space: pre-wrap; overflow-wrap: anywhere; line-height: 1.6 }

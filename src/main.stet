@@ -22,6 +22,7 @@ import ./state { database }
 claim never uses private_rows.read_as except [
   access.as_student,
   access.Teacher.wallet_of,
+  access.Teacher.work_of,
   state.State.rules,
   state.State.invariants,
 ]

@@ -6,6 +6,7 @@ import ./classroom { Classroom, friday, poetry, wait_until }
 import ./main { play }
 import ./people { invited }
 import ./roster
+import ./courses
 
 with scenarios
 
@@ -66,11 +67,40 @@ test "the teacher sees the days that each student has left, reserved and spent" 
 test "a student, another teacher and the admin see none of the class" {
   play(() => {
     (course, ode, ann) = busy_weekend()
-    for outsider in [ann, invited("Tom", :teacher).0, signed_in("admin")] {
+    reading = Server.progress.work(course.id, ode, course.id_of("Ann"))
+    for outsider in [ann, course.enroll("Flo"), invited("Tom", :teacher).0, signed_in("admin")] {
       expect outsider.send(Server.progress.summaries(course.id)) fails e and e.kind is :not_found
       expect outsider.send(Server.progress.still_due(course.id)) fails e and e.kind is :not_found
       expect outsider.send(Server.progress.report(course.id, ode)) fails e and e.kind is :not_found
+      expect outsider.send(reading) fails e and e.kind is :not_found
       expect outsider.send(Server.roster.list(course.id)) fails e and e.kind is :not_found
     }
+  })
+}
+
+test "the teacher reads through the work, in order of name" with test_tabs {
+  play(() => {
+    course = poetry()
+    ode = course.post("Ode")
+    course.hand_in(course.enroll("Cy"), ode, "<b>Season</b> of mists")
+    _ = course.enroll("Bo")
+    course.hand_in(course.enroll("Ann"), ode, "O wild west wind")
+    desk = course.teacher.open_tab("/teaching/{course.id}/assignments/{ode}")
+    expect not desk.is_visible("Read Bo's work")
+    desk.click("Read Ann's work")
+    expect desk.texts(css("h1, article")) == ["Ann", "O wild west wind"]
+    desk.click("Next")
+    expect desk.texts(css("h1, article")) == ["Cy", "<b>Season</b> of mists"]
+    expect desk.is_visible("2 of 2") and not desk.is_visible("Next")
+  })
+}
+
+test "someone who is no longer a teacher can't open their course" {
+  play(() => {
+    (course, admin) = (poetry(), signed_in("admin"))
+    admin.send(Server.people.set_role(people.id_of(admin, "Tess"), :student))
+    tess = signed_in("tess")
+    expect tess.send(Server.courses.list()).is_empty()
+    expect tess.send(Server.roster.list(course.id)) fails e and e.kind is :not_found
   })
 }

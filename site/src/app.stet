@@ -13,6 +13,7 @@ import ./student/join_screen
 import ./teacher/assignment_forms
 import ./teacher/assignments_screen
 import ./teacher/due_screen
+import ./teacher/reading_screen
 import ./teacher/report_screen
 import ./teacher/students_screen
 import ./welcome { Welcome }

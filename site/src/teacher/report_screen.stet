@@ -28,7 +28,7 @@ view ReportScreen(course_id: Text, id: Text) at "/teaching/{course_id}/assignmen
         <summary>"Instructions"</summary><p class="written">{@details.instructions}</p>
       </details>
     }
-    <PiecesTable pieces={@report.pieces}/>
+    <PiecesTable course_id={course_id} pieces={@report.pieces}/>
   </main>
 }
 
@@ -59,12 +59,13 @@ const statuses = [
   data_table.FilterOption { value: "missed", label: "Missed" },
 ]
 
-view PiecesTable(pieces: List<StudentPiece>) {
+view PiecesTable(course_id: Text, pieces: List<StudentPiece>) {
   live columns = [
     data_table.column("name", "Student", also_shows: ["email"]),
     data_table.column("standing.status", "Status", options: statuses),
     data_table.column("standing.deadline", "Their deadline"),
     data_table.column("late_days", "Late days", has_data: false),
+    data_table.actions_column("Actions", width: 170),
   ]
   live table = data_table.table(pieces, it => it.student_id, @columns, default_sort: "name")
 
@@ -74,6 +75,7 @@ view PiecesTable(pieces: List<StudentPiece>) {
         "name" => <Person name={piece.name} email={piece.email}/>
         "standing.status" => <PieceStatus piece={piece}/>
         "standing.deadline" => <Deadline standing={piece.standing}/>
+        "actions" => <PieceActions course_id={course_id} piece={piece}/>
         else => <DaysBadges standing={piece.standing}/>
       }
     }
@@ -88,5 +90,19 @@ view PieceStatus(piece: StudentPiece) {
       :missed => <span class="status danger">"Missed"</span>
     }
     if piece.standing.handed_in_at is some(at) { <small>{words.when(at)}</small> }
+  </div>
+}
+
+view PieceActions(course_id: Text, piece: StudentPiece) {
+  <div class="row-actions">
+    if piece.standing.status is :handed_in {
+      <a
+        class="button small"
+        aria-label="Read {piece.name}'s work"
+        href="/teaching/{course_id}/assignments/{piece.assignment_id}/work/{piece.student_id}"
+      >
+        "Read"
+      </a>
+    }
   </div>
 }
