@@ -88,6 +88,7 @@ pub fn as_student(db: State, user: User, course_id: Str) -> Student {
   enrollment = db.enrollments.get((course_id, user.id)) else fail calls.not_found(no_course)
   if enrollment.is_removed { fail calls.forbidden(was_removed) }
   course = db.courses.get(course_id) else panic("a course is never removed")
+  if course.teacher_id == user.id { panic("a teacher can't join their own course") }
   Student { id: user.id, course_id, course, reader: private_rows.read_as(user.id) }
 }
 

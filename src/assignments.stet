@@ -1,9 +1,12 @@
 // Posting and changing a course's assignments.
-import calls
+import calls { Edit, Seen }
 import server/backend { Tx, User }
+import server/private_rows { Private }
 import ../share/late_days { Days, day }
 import ./access
+import ./access { Teacher }
 import ./state { Assignment, Instructions, State, Title }
+import ./wallet { Adjustment }
 
 pub data Details { title: Title, instructions: Instructions = "", due: Moment, limit: Days? = none }
 
@@ -31,8 +34,63 @@ export mutation post(
   id
 }
 
-fn check_deadline(due: Moment, now: Moment) {
-  if due <= now {
+// Reserved days count from the new deadline, and spent days that it makes needless come back.
+export mutation update(
+  user: User,
+  edit db: State,
+  edit tx: Tx,
+  course_id: Text,
+  id: Text,
+  change: Edit<Details>,
+) -> Details {
+  teacher = access.as_teacher(db, user, course_id)
+  saved = teacher.assignment(db, id)
+  details = change.over(Details(saved))
+  check_deadline(details.due, tx.now, was: saved.due)
+  db.assignments.put((course_id, id), details.to_save())
+  adjust_wallets(edit db, teacher, id, :deadline_moved(details.due))
+  details
+}
+
+// Every day that was reserved for it comes back.
+export mutation delete(user: User, edit db: State, course_id: Text, id: Text, seen: Seen<Details>) {
+  teacher = access.as_teacher(db, user, course_id)
+  seen.check_unchanged(Details(teacher.assignment(db, id)))
+  if db.has_work(course_id, id) {
+    fail calls.invalid("Someone has handed this in, so it can't be deleted.")
+  }
+
+  db.assignments.remove((course_id, id))
+  adjust_wallets(edit db, teacher, id, :assignment_deleted)
+}
+
+// This includes the students who have been removed, since they may be let back in.
+fn adjust_wallets(edit db: State, teacher: Teacher, id: Str, adjustment: Adjustment) {
+  spec before = db
+  for (student_id, _) in teacher.enrollments(db) {
+    invariant db.only_helped_wallets(before, teacher.course_id)
+
+    adjust_wallet(edit db, teacher, student_id, id, adjustment)
+  }
+}
+
+fn adjust_wallet(
+  edit db: State,
+  teacher: Teacher,
+  student_id: Str,
+  id: Str,
+  adjustment: Adjustment,
+) {
+  var wallet = teacher.wallet_of(db, student_id)
+  wallet.adjust(id, adjustment)
+  db.wallets.put((teacher.course_id, student_id), Private(student_id, wallet))
+}
+
+// A deadline may only be set in the past if that's later than it `was`, as when lateness is
+// forgiven afterward. Otherwise it would shut students out with no warning.
+fn check_deadline(due: Moment, now: Moment, was: Moment? = none) {
+  is_postponed = was is some(earlier) and due >= earlier
+  if due <= now and not is_postponed {
     fail calls.invalid("That time has already passed.", field: "due")
   }
 

@@ -1,10 +1,11 @@
 import test_tabs { css, open_blank_tab }
 import server/scenarios
 import ./account { sign_in_by_form }
-import ./classroom { friday, poetry }
+import ./classroom { Classroom, friday, poetry, wait_until }
 import ./main { play }
 import ./people { invited }
 import ./progress
+import ./roster
 
 with scenarios
 
@@ -37,12 +38,89 @@ test "a deadline in a mistyped year is refused" {
   })
 }
 
-test "neither a student nor another teacher can post" {
+test "neither a student nor another teacher can post, edit or delete" {
   play(() => {
     course = poetry()
-    posting = Server.assignments.post(course.id, Details { title: "Ode", due: friday })
+    (ode, details) = (course.post("Ode"), Details { title: "Ode", due: friday })
+    posting = Server.assignments.post(course.id, details)
+    editing = Server.assignments.update(course.id, ode, Edit.of(details, details))
+    deleting = Server.assignments.delete(course.id, ode, Seen.of(details))
     for outsider in [course.enroll("Ann"), invited("Tom", :teacher).0] {
       expect outsider.send(posting) fails e and e.kind is :not_found
+      expect outsider.send(editing) fails e and e.kind is :not_found
+      expect outsider.send(deleting) fails e and e.kind is :not_found
     }
+  })
+}
+
+fn move(course: Classroom, id: Str, due: Moment) {
+  details = course.teacher.send(Server.progress.report(course.id, id)).summary.details
+  _ = course.teacher.send(Server.assignments.update(course.id, id, Edit.of(details, Details {
+    ..details,
+    due,
+  })))
+}
+
+test "postponing refunds the days that it makes needless, and reserved days move with it"
+    with test_tabs {
+  play(() => {
+    course = poetry()
+    (ann, bo, ode) = (course.enroll("Ann"), course.enroll("Bo"), course.post("Ode"))
+    course.reserve(ann, ode, 3)
+    course.reserve(bo, ode, 4)
+    wait_until(friday + 50h)
+    course.hand_in(ann, ode)
+    expect course.balance(ann) == (2, 0, 3)
+
+    desk = course.teacher.open_tab("/teaching/{course.id}/assignments/{ode}")
+    desk.click("Edit")
+    desk.type("Deadline", "2027-03-06T23:00")
+    desk.click("Save changes")
+    expect desk.is_visible("Due Sat, Mar 6, 11:00 PM")
+    expect course.balance(ann) == (4, 0, 1)
+    expect course.piece(bo, ode).standing.deadline == friday + 30h + 96h
+  })
+}
+
+test "a deadline can be brought forward, but not into the past" {
+  play(() => {
+    course = poetry()
+    (ann, ode) = (course.enroll("Ann"), course.post("Ode"))
+    wait_until(friday - 24h)
+    expect move(course, ode, friday - 25h) fails e and e.message == "That time has already passed."
+    move(course, ode, friday - 1h)
+    expect course.piece(ann, ode).standing.deadline == friday - 1h
+  })
+}
+
+test "deleting an assignment returns its days, even to someone who is out of the course"
+    with test_tabs {
+  play(() => {
+    course = poetry()
+    (ann, ode) = (course.enroll("Ann"), course.post("Ode"))
+    course.reserve(ann, ode, 3)
+    course.reserve(ann, course.post("Haiku"), 1)
+    course.teacher.send(Server.roster.set_removed(course.id, course.id_of("Ann"), true))
+    desk = course.teacher.open_tab("/teaching/{course.id}/assignments/{ode}")
+    desk.click("Delete")
+    desk.click("Delete assignment")
+    expect desk.texts(css(".assignment h3")) == ["Haiku"]
+    course.teacher.send(Server.roster.set_removed(course.id, course.id_of("Ann"), false))
+    expect course.balance(ann) == (4, 1, 0)
+    expect course.hand_in(ann, ode) fails e
+      and e.message == "That assignment is no longer in the course."
+  })
+}
+
+test "work that comes in while the teacher is confirming stops the deletion" with test_tabs {
+  play(() => {
+    course = poetry()
+    (ann, ode) = (course.enroll("Ann"), course.post("Ode"))
+    desk = course.teacher.open_tab("/teaching/{course.id}/assignments/{ode}")
+    desk.click("Delete")
+    course.hand_in(ann, ode)
+    desk.click("Delete assignment")
+    expect desk.is_visible("Someone has handed this in, so it can't be deleted.")
+    expect course.piece(ann, ode).work is not none
   })
 }

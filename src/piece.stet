@@ -41,3 +41,20 @@ pub fn Piece.status(self, class_due: Moment, now: Moment) -> Status {
   if @hand_in is not none { return :handed_in }
   if now <= @deadline(class_due) { :open } else { :missed }
 }
+
+// Gives back the days that a hand-in no longer needs, now that its deadline has moved.
+pub fn Piece.recounted(self, class_due: Moment) -> Piece {
+  claim result.reserved == @reserved
+    and result.granted == @granted
+    and result.hand_in?.at == @hand_in?.at
+  claim if @hand_in is some(done) {
+    result.cost() == min(done.days_used, days_late(@free_until(class_due), done.at))
+  }
+
+  // Wherever the deadline has gone, the student doesn't pay for it.
+  claim result.cost() <= @cost()
+
+  HandIn { at, days_used } = @hand_in else return self
+  needed = days_late(@free_until(class_due), at)
+  Piece { ..self, hand_in: HandIn { at, days_used: min(days_used, needed) } }
+}

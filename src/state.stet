@@ -138,6 +138,13 @@ pub State is saved_state.Stored {
       tx.keeps_rule("only the teacher can post or change an assignment", only_teacher_posts)
     proved require kept_assignments
 
+    no_work_lost = assignments.all_changes(before.assignments, ((course_id, id), _, assignment) => {
+      assignment is not none or not after.has_work(course_id, id)
+    })
+
+    kept_handed_in = tx.keeps_rule("an assignment that has work isn't deleted", no_work_lost)
+    proved require kept_handed_in
+
     kept_own_wallets =
       tx.keeps_rule("nobody can touch a classmate's wallet", only_own_wallets(before, after, tx))
     proved require kept_own_wallets
@@ -147,6 +154,12 @@ pub State is saved_state.Stored {
       students_act_in_time(before, after, tx),
     )
     proved require kept_time
+
+    kept_days = tx.keeps_rule(
+      "a teacher's change never costs a student a day",
+      teachers_only_give(before, after, tx),
+    )
+    proved require kept_days
 
     kept_work = tx.keeps_rule(
       "work only changes when its author hands it in",
@@ -164,4 +177,8 @@ pub State is saved_state.Stored {
 
 fn State.is_teacher(self, tx: saved_state.Tx, course_id: Str) -> Bool {
   @courses.get(course_id) is some(course) and course.is_taught_by(tx.user_id, tx.role)
+}
+
+pub fn State.has_work(self, course_id: Str, assignment_id: Str) -> Bool {
+  @works.count_under((course_id, assignment_id)) > 0
 }

@@ -24,13 +24,15 @@ fn handed_in(at: Moment, days_used: Days) -> Piece {
   Piece { reserved: 2, hand_in: HandIn { at, days_used } }
 }
 
-// Tess teaches poetry to Ann and Bo, who have three days each. Ann has reserved two for the ode.
+// Tess teaches poetry to Ann and Bo, who have three days each. Ann has reserved two for the ode,
+// and Bo has written an epic.
 fn sample_state() -> State {
   var sample = State {}
   sample.courses.insert("poetry", course_of("tess"))
   for id in ["ann", "bo"] { enroll(edit sample, id) }
   for id in ["ode", "epic"] { sample.assignments.insert(("poetry", id), ode) }
   set_piece(edit sample, "ode", Piece { reserved: 2 })
+  sample.works.insert(("poetry", "epic", "bo"), Private("bo", Work { text: "Sing, Muse" }))
   sample
 }
 
@@ -112,4 +114,16 @@ test "work only changes when its author hands it in" {
   })
 
   expect not is_allowed(each("ann", "bo", "tess"), db => db.works.put(key, work))
+}
+
+test "a teacher's change never costs a student a day, or fakes a hand-in" {
+  expect is_allowed("tess", db => set_piece(edit db, "ode", Piece {}))
+  expect not is_allowed("tess", db => set_piece(edit db, "ode", Piece { reserved: 3 }))
+  expect not is_allowed("tess", db => set_piece(edit db, "ode", handed_in(due, 0)))
+}
+
+test "work is never deleted, by itself or with its assignment" {
+  expect is_allowed("tess", db => db.assignments.remove(("poetry", "ode")))
+  expect not is_allowed("tess", db => db.assignments.remove(("poetry", "epic")))
+  expect not is_allowed(each("bo", "tess"), db => db.works.remove(("poetry", "epic", "bo")))
 }

@@ -91,3 +91,26 @@ pub fn Wallet.hand_in(edit self, id: Str, class_due: Moment, now: Moment) {
   days_used = days_late(piece.free_until(class_due), now)
   @pieces[id] = Piece { ..piece, hand_in: HandIn { at: now, days_used } }
 }
+
+// What a teacher has done that bears on a piece.
+pub type Adjustment = deadline_moved(Moment) | assignment_deleted
+
+pub fn Wallet.adjust(edit self, id: Str, adjustment: Adjustment) {
+  claim @is_no_worse_than(old self)
+
+  piece = @piece(id)
+  adjusted = match adjustment {
+    :deadline_moved(class_due) => piece.recounted(class_due)
+    :assignment_deleted => if piece.hand_in is none { Piece {} } else { piece }
+  }
+
+  if adjusted != piece { @pieces[id] = adjusted }
+}
+
+// No piece costs more than it did, and each was handed in when it was before.
+pub spec fn Wallet.is_no_worse_than(self, was: Wallet) -> Bool {
+  @taken() <= was.taken() and every id: Text {
+    @piece(id).cost() <= was.piece(id).cost()
+      and @piece(id).hand_in?.at == was.piece(id).hand_in?.at
+  }
+}

@@ -17,14 +17,14 @@ fn none_overdrawn(before: State, after: State) -> Bool {
 }
 
 fn only_own_wallets(before: State, after: State, tx: saved_state.Tx) -> Bool {
-  after.wallets.all_changes(before.wallets, ((_, student_id), _, wallet) => {
-    wallet?.owner == student_id and student_id == tx.user_id
+  after.wallets.all_changes(before.wallets, ((course_id, student_id), _, wallet) => {
+    wallet?.owner == student_id and (student_id == tx.user_id or before.is_teacher(tx, course_id))
   })
 }
 
 fn students_act_in_time(before: State, after: State, tx: saved_state.Tx) -> Bool {
-  after.wallets.all_changes(before.wallets, ((course_id, student_id), old_row, new_row) => {
-    if student_id != tx.user_id { return true }
+  after.wallets.all_changes(before.wallets, ((course_id, _), old_row, new_row) => {
+    if before.is_teacher(tx, course_id) { return true }
     (was, wallet) = (opened(old_row), opened(new_row))
     wallet.changed_since(was).all(id => {
       after.assignments.get((course_id, id)) is some(assignment)
@@ -44,6 +44,18 @@ fn is_fair_step(was: Piece, piece: Piece, class_due: Moment, now: Moment) -> Boo
   }
 }
 
+// A teacher can't make a piece cost more, or change whether or when it was handed in.
+fn teachers_only_give(before: State, after: State, tx: saved_state.Tx) -> Bool {
+  after.wallets.all_changes(before.wallets, ((course_id, _), old_row, new_row) => {
+    if not before.is_teacher(tx, course_id) { return true }
+    (was, wallet) = (opened(old_row), opened(new_row))
+    wallet.changed_since(was).all(id => {
+      wallet.piece(id).cost() <= was.piece(id).cost()
+        and wallet.piece(id).hand_in?.at == was.piece(id).hand_in?.at
+    })
+  })
+}
+
 // Each version has to be recorded in the wallet, so the rule about deadlines covers work too.
 fn only_own_work(before: State, after: State, tx: saved_state.Tx) -> Bool {
   after.works.all_changes(before.works, ((course_id, id, student_id), _, work) => {
@@ -51,4 +63,15 @@ fn only_own_work(before: State, after: State, tx: saved_state.Tx) -> Bool {
       and student_id == tx.user_id
       and opened(after.wallets.get((course_id, student_id))).piece(id).hand_in?.at == tx.now
   })
+}
+
+// What a proof needs to know of a loop in which a teacher goes through a course's wallets.
+pub spec fn State.only_helped_wallets(self, before: State, course_id: Str) -> Bool {
+  every key: (Text, Text) {
+    (old_row, new_row) = (before.wallets.row(key), @wallets.row(key))
+    identical(new_row, old_row)
+      or (key.0 == course_id
+        and new_row?.owner == key.1
+        and opened(new_row).is_no_worse_than(opened(old_row)))
+  }
 }

@@ -3,6 +3,7 @@ import editing { Draft }
 import locale
 import router
 import /src/assignments { Details }
+import /src/progress
 import ../layout { Field, Shell }
 import /src/courses
 
@@ -26,6 +27,41 @@ view NewAssignmentScreen(course_id: Text) at "/teaching/{course_id}/new" in Shel
       <footer>
         <button type="button" on.click={router.push("/teaching/{course_id}")}>"Cancel"</button>
         <button class="primary">"Post assignment"</button>
+      </footer>
+    </form>
+  </main>
+}
+
+view EditAssignmentScreen(
+  course_id: Text,
+  id: Text,
+) at "/teaching/{course_id}/assignments/{id}/edit" in Shell {
+  live report = await Server.progress.report(course_id, id)
+  var draft = Draft.of(@report.summary.details)
+
+  fn leave() { router.push("/teaching/{course_id}/assignments/{id}") }
+
+  <title>"Edit assignment"</title>
+  <main class="flow narrow">
+    <hgroup>
+      <h1>"Edit assignment"</h1>
+      <p>
+        "If you move the deadline, reserved days move with it, and any spent days that it makes needless come back."
+      </p>
+    </hgroup>
+    <form
+      class="card"
+      edits={edit @draft}
+      key={id}
+      on.submit={
+        await Server.assignments.update(course_id, id, form)
+        leave()
+      }
+    >
+      <DetailsFields details={edit @draft}/>
+      <footer>
+        <button type="button" on.click={leave()}>"Cancel"</button>
+        <button class="primary">"Save changes"</button>
       </footer>
     </form>
   </main>

@@ -1,7 +1,12 @@
 // One assignment, with where each student stands.
+import calls
+import icons { Icon }
 import locale
+import router
 import extra/data_table { DataTable }
+import widgets/dialog
 import /share/late_days { Days, in_words }
+import /src/assignments
 import /src/courses
 import /src/progress { StudentPiece, Summary }
 import ../layout { Shell }
@@ -21,6 +26,10 @@ view ReportScreen(course_id: Text, id: Text) at "/teaching/{course_id}/assignmen
         <h1>{@details.title}</h1>
         <p>"Due {words.when(@details.due)}{limit_note(@details.limit)}"</p>
       </hgroup>
+      <DeleteButton course_id={course_id} summary={@report.summary}/>
+      <a class="button" href="/teaching/{course_id}/assignments/{id}/edit">
+        <Icon name={icons.pencil}/>"Edit"
+      </a>
     </header>
     <Totals summary={@report.summary}/>
     if not @details.instructions.is_blank() {
@@ -30,6 +39,27 @@ view ReportScreen(course_id: Text, id: Text) at "/teaching/{course_id}/assignmen
     }
     <PiecesTable course_id={course_id} pieces={@report.pieces}/>
   </main>
+}
+
+view DeleteButton(course_id: Text, summary: Summary) {
+  live decision = calls.deciding_on(summary.details)
+
+  fn delete() {
+    detail = "Any late days that were reserved for it go back to their wallets."
+    if await dialog.confirm(
+      "Delete {summary.details.title}?",
+      detail: detail,
+      accept: "Delete assignment",
+      is_destructive: true,
+    ) {
+      await Server.assignments.delete(course_id, summary.id, @decision.seen)
+      router.push("/teaching/{course_id}")
+    }
+  }
+
+  if summary.handed_in == 0 {
+    <button class="ghost" on.click={await delete()}>"Delete"</button>
+  }
 }
 
 fn limit_note(limit: Days?) -> Text {
