@@ -64,6 +64,27 @@ export mutation delete(user: User, edit db: State, course_id: Text, id: Text, se
   adjust_wallets(edit db, teacher, id, :assignment_deleted)
 }
 
+// One student's own deadline, or none if they go by the class's.
+pub data MoreTime { due: Moment? }
+
+export mutation give_time(
+  user: User,
+  edit db: State,
+  edit tx: Tx,
+  course_id: Text,
+  id: Text,
+  student_id: Text,
+  change: Edit<MoreTime>,
+) -> MoreTime {
+  teacher = access.as_teacher(db, user, course_id)
+  class_due = teacher.assignment(db, id).due
+  _ = teacher.enrollment(db, student_id)
+  given = change.over(MoreTime { due: teacher.wallet_of(db, student_id).piece(id).granted })
+  check_more_time(given, class_due, tx.now)
+  adjust_wallet(edit db, teacher, student_id, id, :time_granted(given.due, class_due))
+  given
+}
+
 // This includes the students who have been removed, since they may be let back in.
 fn adjust_wallets(edit db: State, teacher: Teacher, id: Str, adjustment: Adjustment) {
   spec before = db
@@ -96,5 +117,16 @@ fn check_deadline(due: Moment, now: Moment, was: Moment? = none) {
 
   if due > now + day * 730 {
     fail calls.invalid("That's over two years away. Check the year.", field: "due")
+  }
+}
+
+fn check_more_time(given: MoreTime, class_due: Moment, now: Moment) {
+  if given.due is some(due) {
+    check_deadline(due, now)
+    if due <= class_due {
+      fail calls.invalid("Choose a time after the class's deadline.", field: "due")
+    }
+  } else if class_due <= now {
+    fail calls.invalid("The class's deadline has passed, so choose a new one.", field: "due")
   }
 }

@@ -1,5 +1,5 @@
 import test_tabs { css, open_blank_tab }
-import server/scenarios
+import server/scenarios { TestClient }
 import ./account { sign_in_by_form }
 import ./classroom { Classroom, friday, poetry, wait_until }
 import ./main { play }
@@ -122,5 +122,46 @@ test "work that comes in while the teacher is confirming stops the deletion" wit
     desk.click("Delete assignment")
     expect desk.is_visible("Someone has handed this in, so it can't be deleted.")
     expect course.piece(ann, ode).work is not none
+  })
+}
+
+test "more time reopens a missed piece for one student, at no cost" with test_tabs {
+  play(() => {
+    course = poetry()
+    (ann, bo, ode) = (course.enroll("Ann"), course.enroll("Bo"), course.post("Ode"))
+    course.reserve(ann, ode, 1)
+    wait_until(friday + 50h)
+    desk = course.teacher.open_tab("/teaching/{course.id}/assignments/{ode}")
+    desk.click("Give Ann more time")
+    desk.click("Save deadline")
+    expect desk.is_visible("The class's deadline has passed, so choose a new one.")
+    desk.type("New deadline", "2027-03-10T09:00")
+    desk.click("Save deadline")
+    expect desk.texts(css("td b")) == ["Ann", "Thu, Mar 11, 9:00 AM", "Bo"]
+    expect desk.texts(css("td .badge")) == ["Given more time", "1 day reserved"]
+
+    course.hand_in(ann, ode)
+    expect course.balance(ann) == (5, 0, 0)
+    expect course.hand_in(bo, ode) fails e and e.message.starts_with("Your deadline has passed.")
+  })
+}
+
+fn give_ann_time(course: Classroom, caller: TestClient, id: Str, due: Moment) {
+  change = Edit.of(MoreTime { due: none }, MoreTime { due })
+  _ = caller.send(Server.assignments.give_time(course.id, id, course.id_of("Ann"), change))
+}
+
+test "more time refunds a late hand-in, and only the teacher can give it" {
+  play(() => {
+    course = poetry()
+    (ann, ode) = (course.enroll("Ann"), course.post("Ode"))
+    expect give_ann_time(course, course.teacher, ode, friday - 1h) fails e
+      and e.message == "Choose a time after the class's deadline."
+    course.reserve(ann, ode, 2)
+    wait_until(friday + 30h)
+    course.hand_in(ann, ode)
+    expect give_ann_time(course, ann, ode, friday + 31h) fails e and e.kind is :not_found
+    give_ann_time(course, course.teacher, ode, friday + 31h)
+    expect course.balance(ann) == (5, 0, 0)
   })
 }

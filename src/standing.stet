@@ -12,7 +12,7 @@ pub data Standing {
   days: Int,
   days_returned: Int,
   handed_in_at: Moment?,
-  has_more_time: Bool,
+  granted: Moment?,
 }
 
 pub Standing is fields.Fields
@@ -26,7 +26,7 @@ pub fn Standing.new(piece: Piece, class_due: Moment, now: Moment) -> Standing {
     days: piece.cost(),
     days_returned: piece.reserved - piece.cost(),
     handed_in_at: piece.hand_in?.at,
-    has_more_time: piece.free_until(class_due) > class_due,
+    granted: piece.granted,
   }
 }
 

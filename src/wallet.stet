@@ -93,7 +93,10 @@ pub fn Wallet.hand_in(edit self, id: Str, class_due: Moment, now: Moment) {
 }
 
 // What a teacher has done that bears on a piece.
-pub type Adjustment = deadline_moved(Moment) | assignment_deleted
+pub type Adjustment =
+  | deadline_moved(Moment)
+  | time_granted(until: Moment?, class_due: Moment)
+  | assignment_deleted
 
 pub fn Wallet.adjust(edit self, id: Str, adjustment: Adjustment) {
   claim @is_no_worse_than(old self)
@@ -101,6 +104,7 @@ pub fn Wallet.adjust(edit self, id: Str, adjustment: Adjustment) {
   piece = @piece(id)
   adjusted = match adjustment {
     :deadline_moved(class_due) => piece.recounted(class_due)
+    :time_granted(granted, class_due) => Piece { ..piece, granted }.recounted(class_due)
     :assignment_deleted => if piece.hand_in is none { Piece {} } else { piece }
   }
 

@@ -39,7 +39,7 @@ pub view DaysBadges(standing: Standing) {
   days = standing.days.with_noun("day", "days")
 
   <span class="badges">
-    if standing.has_more_time { <span class="badge primary">"Given more time"</span> }
+    if standing.granted is not none { <span class="badge primary">"Given more time"</span> }
     if standing.days == 0 {
       if standing.status is :handed_in { <span class="badge">"On time"</span> }
     } else if standing.status is :open {

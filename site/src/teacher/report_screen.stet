@@ -12,6 +12,7 @@ import /src/progress { StudentPiece, Summary }
 import ../layout { Shell }
 import ../parts { BackLink, DaysBadges, Deadline, Person }
 import ../words
+import ./more_time_dialog { MoreTimeDialog }
 
 view ReportScreen(course_id: Text, id: Text) at "/teaching/{course_id}/assignments/{id}" in Shell {
   live course = await Server.courses.get(course_id)
@@ -98,6 +99,7 @@ view PiecesTable(course_id: Text, pieces: List<StudentPiece>) {
     data_table.actions_column("Actions", width: 170),
   ]
   live table = data_table.table(pieces, it => it.student_id, @columns, default_sort: "name")
+  var giving_time_to: Text? = none
 
   <DataTable table={@table} label="Each student's work" empty="Nobody has joined this course yet.">
     view cell(piece, field) {
@@ -105,11 +107,18 @@ view PiecesTable(course_id: Text, pieces: List<StudentPiece>) {
         "name" => <Person name={piece.name} email={piece.email}/>
         "standing.status" => <PieceStatus piece={piece}/>
         "standing.deadline" => <Deadline standing={piece.standing}/>
-        "actions" => <PieceActions course_id={course_id} piece={piece}/>
+        "actions" => <PieceActions
+          course_id={course_id}
+          piece={piece}
+          on.give_time={@giving_time_to = piece.student_id}
+        />
         else => <DaysBadges standing={piece.standing}/>
       }
     }
   </DataTable>
+  if pieces.first_where(it => it.student_id == @giving_time_to) is some(piece) {
+    <MoreTimeDialog course_id={course_id} piece={piece} on.close={@giving_time_to = none}/>
+  }
 }
 
 view PieceStatus(piece: StudentPiece) {
@@ -123,7 +132,7 @@ view PieceStatus(piece: StudentPiece) {
   </div>
 }
 
-view PieceActions(course_id: Text, piece: StudentPiece) {
+view PieceActions(course_id: Text, piece: StudentPiece, on.give_time) {
   <div class="row-actions">
     if piece.standing.status is :handed_in {
       <a
@@ -134,5 +143,8 @@ view PieceActions(course_id: Text, piece: StudentPiece) {
         "Read"
       </a>
     }
+    <button class="small ghost" aria-label="Give {piece.name} more time" on.click={on.give_time()}>
+      "More time"
+    </button>
   </div>
 }
