@@ -61,6 +61,11 @@ pub fn Teacher.wallet_of(self, db: State, student_id: Str) -> Wallet {
   stored.read(private_rows.read_as(student_id)) else panic("a wallet is saved under its owner's id")
 }
 
+pub fn Teacher.most_days_taken(self, db: State) -> Int {
+  keys = db.wallets.all().under(@course_id).keys()
+  keys.map(((_, student_id)) => @wallet_of(db, student_id).taken()).max() else 0
+}
+
 pub fn Teacher.work_of(self, db: State, assignment_id: Str, student_id: Str) -> Work? {
   stored = try db.works.get((@course_id, assignment_id, student_id))
   stored.read(private_rows.read_as(student_id))

@@ -1,4 +1,5 @@
 // The courses that a teacher runs.
+import calls { Edit }
 import server/backend { Tx, User }
 import ../share/late_days { Days }
 import ./access
@@ -37,6 +38,27 @@ export mutation create(user: User, edit db: State, edit tx: Tx, settings: Settin
   (id, join_code) = (tx.new_id(), unused_code(db, edit tx))
   db.courses.insert(id, Course { teacher_id: user.id, name, term, late_days, join_code })
   id
+}
+
+export mutation update(
+  user: User,
+  edit db: State,
+  course_id: Text,
+  change: Edit<Settings>,
+) -> Settings {
+  teacher = access.as_teacher(db, user, course_id)
+  settings = change.over(Settings(teacher.course))
+  Settings { name, term, late_days } = settings
+  most_taken = teacher.most_days_taken(db)
+  if late_days < most_taken {
+    fail calls.invalid(
+      "A student has already reserved or spent {most_taken}, so it can't be fewer.",
+      field: "late_days",
+    )
+  }
+
+  db.courses.put(course_id, Course { ..teacher.course, name, term, late_days })
+  settings
 }
 
 export mutation replace_code(user: User, edit db: State, edit tx: Tx, course_id: Text) {

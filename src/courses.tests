@@ -1,6 +1,8 @@
+import tasks
 import test_tabs { css }
 import server/scenarios
 import ./account { joined }
+import ./classroom { poetry, reserving }
 import ./main { play }
 import ./people { invited }
 
@@ -29,5 +31,52 @@ test "a student can't create a course" with scenarios, test_tabs {
     expect not ann.open_tab("/").is_visible("New course")
     creating = Server.courses.create(Settings { name: "Poetry", term: "Spring 2027" })
     expect ann.send(creating) fails e and e.message == "Only a teacher can create a course."
+  })
+}
+
+test "a new allowance goes to everyone, and can't be less than someone has taken"
+    with scenarios, test_tabs {
+  play(() => {
+    course = poetry()
+    (ann, bo) = (course.enroll("Ann"), course.enroll("Bo"))
+    course.reserve(bo, course.post("Ode"), 3)
+    desk = course.teacher.open_tab("/teaching/{course.id}")
+    desk.click("Settings")
+    desk.type("Late days for each student", "2")
+    desk.click("Save settings")
+    expect desk.is_visible("A student has already reserved or spent 3, so it can't be fewer.")
+    desk.type("Late days for each student", "3")
+    desk.click("Save settings")
+    expect course.balance(ann) == (3, 0, 0) and course.balance(bo) == (0, 3, 0)
+  })
+}
+
+test "if an allowance is cut just as days are reserved, only one of the two happens"
+    with scenarios {
+  play(() => {
+    course = poetry()
+    (ann, ode) = (course.enroll("Ann"), course.post("Ode"))
+    settings = course.teacher.send(Server.courses.get(course.id)).settings
+    cutting =
+      Server.courses.update(course.id, Edit.of(settings, Settings { ..settings, late_days: 2 }))
+    racing = [course.teacher.new_call(cutting), ann.new_call(reserving(course, ode, 4))]
+    simulate(only: [], () => {
+      statuses = tasks.map_index(2, i => racing[i].send().status())
+      expect statuses.count(status => status == 200) == 1
+      expect course.balance(ann) == if statuses[0] == 200 { (2, 0, 0) } else { (1, 4, 0) }
+    })
+  })
+}
+
+test "a student can't raise the allowance, or see or replace the code" with scenarios {
+  play(() => {
+    course = poetry()
+    ann = course.enroll("Ann")
+    settings = course.teacher.send(Server.courses.get(course.id)).settings
+    raising =
+      Server.courses.update(course.id, Edit.of(settings, Settings { ..settings, late_days: 30 }))
+    expect ann.send(raising) fails e and e.kind is :not_found
+    expect ann.send(Server.courses.get(course.id)) fails e and e.kind is :not_found
+    expect ann.send(Server.courses.replace_code(course.id)) fails e and e.kind is :not_found
   })
 }

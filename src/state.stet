@@ -172,6 +172,12 @@ pub State is saved_state.Stored {
   fn invariants(before: State, after: State, edit checks: saved_state.Checks) {
     kept_in_credit = checks.keeps_rule("no wallet is overdrawn", none_overdrawn(before, after))
     proved require kept_in_credit
+
+    kept_covered = checks.keeps_rule(
+      "an allowance isn't cut below what a student has taken",
+      allowances_cover_wallets(before, after),
+    )
+    proved require kept_covered
   }
 }
 

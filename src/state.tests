@@ -127,3 +127,8 @@ test "work is never deleted, by itself or with its assignment" {
   expect not is_allowed("tess", db => db.assignments.remove(("poetry", "epic")))
   expect not is_allowed(each("bo", "tess"), db => db.works.remove(("poetry", "epic", "bo")))
 }
+
+test "an allowance isn't cut below what a student has taken" {
+  expect is_allowed("tess", db => db.courses.put("poetry", course_of("tess", late_days: 2)))
+  expect not is_allowed("tess", db => db.courses.put("poetry", course_of("tess", late_days: 1)))
+}

@@ -16,6 +16,18 @@ fn none_overdrawn(before: State, after: State) -> Bool {
   })
 }
 
+// The other way to overdraw a wallet is to lower its course's allowance.
+fn allowances_cover_wallets(before: State, after: State) -> Bool {
+  after.courses.all_changes(before.courses, (course_id, was, course) => {
+    allowance = course?.late_days else 0
+    allowance >= (was?.late_days else 0)
+      or after.wallets.all()
+        .under(course_id)
+        .keys()
+        .all(key => opened(after.wallets.get(key)).taken() <= allowance)
+  })
+}
+
 fn only_own_wallets(before: State, after: State, tx: saved_state.Tx) -> Bool {
   after.wallets.all_changes(before.wallets, ((course_id, student_id), _, wallet) => {
     wallet?.owner == student_id and (student_id == tx.user_id or before.is_teacher(tx, course_id))

@@ -12,6 +12,7 @@ import ./student/course_screen
 import ./student/join_screen
 import ./teacher/assignment_forms
 import ./teacher/assignments_screen
+import ./teacher/course_forms
 import ./teacher/due_screen
 import ./teacher/reading_screen
 import ./teacher/report_screen

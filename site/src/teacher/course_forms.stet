@@ -2,8 +2,10 @@
 import editing { Draft }
 import router
 import widgets/dialog
+import widgets/toasts
 import /src/courses { Settings }
 import ../layout { Field }
+import ./course_layout { CourseLayout }
 
 pub view NewCourseDialog(on.close) {
   var draft = Draft<Settings>.blank()
@@ -25,6 +27,23 @@ pub view NewCourseDialog(on.close) {
       </footer>
     </form>
   </dialog.Dialog>
+}
+
+view SettingsScreen(course_id: Text) at "/teaching/{course_id}/settings" in CourseLayout {
+  live course = await Server.courses.get(course_id)
+  var draft = Draft.of(@course.settings)
+
+  <form
+    edits={edit @draft}
+    key={course_id}
+    on.submit={
+      await Server.courses.update(course_id, form)
+      toasts.show("The settings have been saved.", kind: :success)
+    }
+  >
+    <SettingsFields settings={edit @draft}/>
+    <button>"Save settings"</button>
+  </form>
 }
 
 view SettingsFields(edit settings: Draft<Settings>) {

@@ -10,6 +10,7 @@ table Section | label: Str {
   assignments | "Assignments"
   due         | "Still due"
   students    | "Students"
+  settings    | "Settings"
 }
 
 pub view CourseLayout(course_id: Text, children: view()) at "/teaching/{course_id}" in Shell {
