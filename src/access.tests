@@ -1,11 +1,17 @@
+import calls { Edit, Seen }
 import server/access_test { Customer }
-import server/scenarios { anonymous }
+import server/request_search
+import server/scenarios { TestClient, anonymous }
 import server/two_worlds
 import ./account { joined, signed_in }
-import ./classroom { Classroom }
+import ./assignments { Details, MoreTime }
+import ./classroom { Classroom, friday, poetry, reserving }
 import ./courses { Settings }
 import ./main { play }
 import ./people { invited }
+import ./my_work
+import ./progress
+import ./roster
 
 // This fails if a user can see or change what's another's, or use what's only for admins. It finds
 // each export by itself.
@@ -31,23 +37,92 @@ test "only an admin can tell who has been invited" with scenarios {
   })
 }
 
-// This is called for each of two teachers, on one server.
+// Each of these plays a scene twice, changing only what Ann does. It fails if any query or mutation
+// then tells her classmate something different.
+test "a student can't tell whether a classmate has reserved days" with scenarios {
+  set_time_limit(5m)
+  two_worlds.run(play, worlds => {
+    course = poetry()
+    (ann, bo, ode) = (course.enroll("Ann"), course.enroll("Bo"), course.post("Ode"))
+    _ = worlds.secretly(owner: ann, outsiders: [bo], () => ann.post_call(reserving(course, ode, 3)))
+    pry(course, bo, ode)
+  })
+}
+
+test "a student can't tell whether a classmate has handed in" with scenarios {
+  set_time_limit(5m)
+  two_worlds.run(play, worlds => {
+    course = poetry()
+    (ann, bo, ode) = (course.enroll("Ann"), course.enroll("Bo"), course.post("Ode"))
+    handing_in = Server.my_work.hand_in(course.id, ode, "Season of mists")
+    _ = worlds.secretly(owner: ann, outsiders: [bo], () => ann.post_call(handing_in))
+    pry(course, bo, ode)
+  })
+}
+
+// These are the calls whose arguments two_worlds can't make up by itself.
+fn pry(course: Classroom, classmate: TestClient, ode: Str) {
+  details = Details { title: "Ode", due: friday }
+  settings = Settings { name: "Poetry", term: "Spring 2027", late_days: 5 }
+  cut = Edit.of(settings, Settings { ..settings, late_days: 0 })
+  expect classmate.send(Server.progress.work(course.id, ode, course.id_of("Ann"))) fails _
+  expect classmate.send(
+    Server.assignments.update(course.id, ode, Edit.of(details, details))
+  ) fails _
+  expect classmate.send(Server.courses.update(course.id, cut)) fails _
+  course.reserve(classmate, ode, 5)
+  course.hand_in(classmate, ode)
+}
+
+// This sends generated requests, moves the clock and restarts the server.
+test "no request breaks a rule or panics" (seed: request_search.Seed) with scenarios {
+  set_time_limit(10m)
+  request_search.run(play, seed, set_up_users)
+}
+
+const only_for_teachers = """
+  /_calls/assignments/* /_calls/progress/* /_calls/roster/* /_calls/courses/*
+  except /_calls/courses/list
+  """
+
+// This is called for each of two classes, on one server.
 fn set_up_users(name: Str) -> Customer {
-  ((teacher, _), signed_out, admin) =
-    (invited(name, :teacher), joined("old-{name}"), signed_in("admin"))
+  ((teacher, _), signed_out) = (invited(name, :teacher), joined("old-{name}"))
   expect signed_out.post("/_calls/sign_out", "").status() == 204
-  (leaver, leaver_id) = invited("left-{name}", :admin)
-  settings = Settings { name: "{name}'s course", term: "{name}'s term" }
+  settings = Settings { name: "{name}'s course", term: "{name}'s term", late_days: 3 }
   course = Classroom { id: teacher.send(Server.courses.create(settings)), teacher }
-  student = course.enroll("student-{name}")
-  essay = course.post("{name}'s essay")
-  course.reserve(student, essay, 2)
-  course.hand_in(student, course.post("{name}'s poem"), "{name}'s verses")
+  (student, dropout) = (course.enroll("student-{name}"), course.enroll("dropout-{name}"))
+  (admin, (leaver, leaver_id)) = (signed_in("admin"), invited("left-{name}", :admin))
+  removing = Server.roster.set_removed(course.id, course.id_of("dropout-{name}"), true)
+  set_up_work(name, course, student)
   Customer {
-    people: [student, teacher],
+    people: [copy student, copy teacher],
     staff: [copy admin],
     staff_only: ["/_calls/people/*"],
-    refused: [(signed_out, "/_calls/account/me")],
-    leavers: [(leaver, admin.new_call(Server.people.set_disabled(leaver_id, true)))],
+    refused: [(signed_out, "/_calls/account/me"), (student, only_for_teachers)],
+    leavers: [
+      (leaver, admin.new_call(Server.people.set_disabled(leaver_id, true))),
+      (dropout, teacher.new_call(removing)),
+    ],
   }
+}
+
+fn set_up_work(name: Str, course: Classroom, student: TestClient) {
+  essay = course.post("{name}'s essay")
+  course.reserve(student, essay, 2)
+  poem = course.post("{name}'s poem")
+  course.hand_in(student, poem, "{name}'s draft")
+  _ = student.send(
+    Server.my_work.revise(course.id, poem, Edit.of("{name}'s draft", "{name}'s verses"))
+  )
+
+  later = Edit.of(MoreTime { due: none }, MoreTime { due: friday + 1h })
+  _ = course.teacher.send(
+    Server.assignments.give_time(course.id, essay, course.id_of("student-{name}"), later)
+  )
+
+  mistake = Details { title: "{name}'s mistake", due: friday }
+  course.teacher.send(
+    Server.assignments.delete(course.id, course.post(mistake.title), Seen.of(mistake))
+  )
 }
