@@ -71,3 +71,14 @@ test "a removed student is kept out until the teacher lets them back in" with te
     expect ann.send(Server.my_courses.list()).size == 1
   })
 }
+
+test "a student who changes their name is still known by their address" with test_tabs {
+  play(() => {
+    course = poetry()
+    tab = course.enroll("Ann").open_tab("/account")
+    tab.type("Your name", "Annie Lee")
+    tab.click("Change name")
+    listed = course.teacher.send(Server.roster.list(course.id))[0]
+    expect listed.name == "Annie Lee" and listed.email == "ann@example.com"
+  })
+}

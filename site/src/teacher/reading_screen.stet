@@ -23,6 +23,7 @@ view ReadingScreen(
     <hgroup>
       <BackLink href="/teaching/{course_id}/assignments/{id}">{piece.title}</BackLink>
       <h1>{piece.name}</h1>
+      <p>{piece.email}</p>
       <p>
         if piece.standing.handed_in_at is some(at) { "Handed in {words.when(at)} · " }
         "{words.word_count(@work)} "
