@@ -27,7 +27,21 @@
   box-shadow: 0 .75rem 1.5rem -.875rem #1f2159;
   print-color-adjust: exact;
 }
-.caption { color: #d3d5ff; font-size: .75rem; font-weight: 600; letter-spacing: .1em; text-transform: uppercase }
+.caption {
+  color: #d3d5ff;
+  font-size: .75rem;
+  font-weight: 600;
+  letter-spacing: .1em;
+  text-transform: uppercase;
+}
 .balance b { font: 700 3.25rem/.9 var(--font-heading); font-variant-numeric: lining-nums }
-.legend { display: flex; gap: 1.25rem; margin: 0; padding: 0; list-style: none; color: #e4e5ff; font-size: .875rem }
+.legend {
+  display: flex;
+  gap: 1.25rem;
+  margin: 0;
+  padding: 0;
+  list-style: none;
+  color: #e4e5ff;
+  font-size: .875rem;
+}
 .legend li { display: flex; align-items: center; gap: .375rem; margin: 0 }

@@ -18,11 +18,12 @@ view HomeScreen() at "/" in Shell {
   <main class="flow">
     <header>
       <h1>"Your courses"</h1>
-      <a class="button" href="/join">"Join a course"</a>
       if @me.may_teach {
         <button class="primary" on.click={@is_creating = true}>
           <Icon name={icons.plus}/>"New course"
         </button>
+      } else if @taken.is_empty() {
+        <a class="button primary" href="/join">"Enter a code"</a>
       }
     </header>
     if @taken.is_empty() and @taught.is_empty() {

@@ -14,5 +14,9 @@
 .choice b { display: flex; align-items: center; gap: .375rem; font-weight: 500 }
 .choice small { color: var(--muted-foreground) }
 .choice:hover { background: var(--muted) }
-.choice[aria-pressed=true] { border-color: var(--gold); background: #f0b42926; box-shadow: 0 0 0 1px var(--gold) }
+.choice[aria-pressed=true] {
+  border-color: var(--gold);
+  background: #f0b42926;
+  box-shadow: 0 0 0 1px var(--gold);
+}
 .choice[aria-pressed=true] > * { color: var(--foreground); font-weight: 700 }

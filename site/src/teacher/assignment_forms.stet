@@ -46,7 +46,7 @@ view EditAssignmentScreen(
     <hgroup>
       <h1>"Edit assignment"</h1>
       <p>
-        "If you move the deadline, reserved days move with it, and any spent days that it makes needless come back."
+        "If you move the deadline, reserved days move with it, and students get back any days that they no longer needed."
       </p>
     </hgroup>
     <form

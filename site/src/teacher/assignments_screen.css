@@ -1,5 +1,11 @@
 .progress { flex: 0 1 15rem; display: grid; gap: .375rem }
-.bar { display: flex; height: .5rem; overflow: hidden; border-radius: 1rem; background: var(--border) }
+.bar {
+  display: flex;
+  height: .5rem;
+  overflow: hidden;
+  border-radius: 1rem;
+  background: var(--border);
+}
 .handed-in { background: var(--primary) }
 .missed { background: var(--destructive) }
 

@@ -8,7 +8,7 @@ view DueScreen(course_id: Text) at "/teaching/{course_id}/due" in CourseLayout {
   live pieces = await Server.progress.still_due(course_id)
   live columns = [
     data_table.column("name", "Student", also_shows: ["email"]),
-    data_table.column("title", "Assignment", filter: true),
+    data_table.column("title", "Assignment", filter: true, cell_class: "wrap"),
     data_table.column("standing.deadline", "Now due"),
     data_table.column("late_days", "Late days", has_data: false),
   ]

@@ -56,13 +56,15 @@ view JoinCodeCard(course: TaughtCourse) {
     }
   }
 
-  <div class="card row">
+  <div class="card row invitation">
     <div>
       <p class="muted">"Students join with this code"</p>
       <p class="join-code">{course.join_code}</p>
     </div>
-    <button class="end" on.click={await copy_link()}><Icon name={icons.link}/>"Copy link"</button>
-    <button class="ghost" on.click={await replace_code()}>"Replace code"</button>
+    <div class="row">
+      <button on.click={await copy_link()}><Icon name={icons.link}/>"Copy link"</button>
+      <button class="ghost" on.click={await replace_code()}>"Replace code"</button>
+    </div>
   </div>
 }
 
