@@ -37,6 +37,10 @@ export query summaries(user: User, db: State, now: Now, course_id: Text) -> List
   reports(db, access.as_teacher(db, user, course_id), now).map(it => it.summary)
 }
 
+export query all_pieces(user: User, db: State, now: Now, course_id: Text) -> List<StudentPiece> {
+  reports(db, access.as_teacher(db, user, course_id), now).flat_map(it => it.pieces)
+}
+
 // Every piece that can still come in.
 export query still_due(user: User, db: State, now: Now, course_id: Text) -> List<StudentPiece> {
   reports(db, access.as_teacher(db, user, course_id), now)

@@ -72,6 +72,7 @@ test "a student, another teacher and the admin see none of the class" {
       expect outsider.send(Server.progress.summaries(course.id)) fails e and e.kind is :not_found
       expect outsider.send(Server.progress.still_due(course.id)) fails e and e.kind is :not_found
       expect outsider.send(Server.progress.report(course.id, ode)) fails e and e.kind is :not_found
+      expect outsider.send(Server.progress.all_pieces(course.id)) fails e and e.kind is :not_found
       expect outsider.send(reading) fails e and e.kind is :not_found
       expect outsider.send(Server.roster.list(course.id)) fails e and e.kind is :not_found
     }
@@ -102,5 +103,20 @@ test "someone who is no longer a teacher can't open their course" {
     tess = signed_in("tess")
     expect tess.send(Server.courses.list()).is_empty()
     expect tess.send(Server.roster.list(course.id)) fails e and e.kind is :not_found
+  })
+}
+
+test "the spreadsheet has a row for each student's piece" with test_tabs {
+  play(() => {
+    (course, _, _) = busy_weekend()
+    desk = course.teacher.open_tab("/teaching/{course.id}/students")
+    desk.click("Spreadsheet")
+    unquoted = desk.downloads()[0].text().replace(`"`, "")
+    expect unquoted.lines()[1..] == [
+      "Ann,ann@example.com,Ode,Handed in,Mar 7, 2027, 5:00 PM,Mar 6, 2027, 11:00 PM,2",
+      "Bo,bo@example.com,Ode,Still due,Mar 8, 2027, 5:00 PM,,3",
+      "Cy,cy@example.com,Ode,Still due,Mar 7, 2027, 5:00 PM,,2",
+      "Di,di@example.com,Ode,Missed,Mar 6, 2027, 5:00 PM,,1",
+    ]
   })
 }

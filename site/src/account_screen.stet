@@ -46,10 +46,15 @@ view AccountScreen() at "/account" in Shell {
 view NameForm(name: account.UserName) {
   var draft = Draft.of(name)
 
-  <form class="card" edits={edit @draft} key={1} on.submit={
-    await Server.account.rename(form)
-    toasts.show("Your name has been changed.", kind: :success)
-  }>
+  <form
+    class="card"
+    edits={edit @draft}
+    key={1}
+    on.submit={
+      await Server.account.rename(form)
+      toasts.show("Your name has been changed.", kind: :success)
+    }
+  >
     <Field label="Your name" value={edit @draft} required autocomplete="name"/>
     <button>"Change name"</button>
   </form>

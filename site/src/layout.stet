@@ -40,7 +40,9 @@ pub view Shell(children: view()) in Layout {
         <a href="/" aria-current={if @section == "" { "page" }}>
           <Icon name={icons.book_open}/>"Courses"
         </a>
-        <a href="/join" aria-current={if @section == "join" { "page" }}><Icon name={icons.ticket}/>"Join a course"</a>
+        <a href="/join" aria-current={if @section == "join" { "page" }}>
+          <Icon name={icons.ticket}/>"Join a course"
+        </a>
         if @me.role is :admin {
           <a href="/people" aria-current={if @section == "people" { "page" }}>
             <Icon name={icons.users}/>"People"

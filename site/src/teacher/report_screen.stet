@@ -8,6 +8,7 @@ import widgets/dialog
 import /share/late_days { Days, in_words }
 import /src/assignments
 import /src/courses
+import /src/piece { Status }
 import /src/progress { StudentPiece, Summary }
 import ../layout { Shell }
 import ../parts { BackLink, DaysBadges, Deadline, Person }
@@ -84,11 +85,8 @@ view Totals(summary: Summary) {
   </dl>
 }
 
-const statuses = [
-  data_table.FilterOption { value: "open", label: "Still due" },
-  data_table.FilterOption { value: "handed_in", label: "Handed in" },
-  data_table.FilterOption { value: "missed", label: "Missed" },
-]
+const statuses =
+  Status.all.map(it => data_table.FilterOption { value: it.name, label: words.status(it) })
 
 view PiecesTable(course_id: Text, pieces: List<StudentPiece>) {
   live columns = [
@@ -123,11 +121,10 @@ view PiecesTable(course_id: Text, pieces: List<StudentPiece>) {
 
 view PieceStatus(piece: StudentPiece) {
   <div class="two-lines">
-    match piece.standing.status {
-      :open => <span class="status">"Still due"</span>
-      :handed_in => <span class="status success">"Handed in"</span>
-      :missed => <span class="status danger">"Missed"</span>
-    }
+    status = piece.standing.status
+    <span class="status" class.success={status is :handed_in} class.danger={status is :missed}>
+      {words.status(status)}
+    </span>
     if piece.standing.handed_in_at is some(at) { <small>{words.when(at)}</small> }
   </div>
 }

@@ -9,6 +9,7 @@ import /src/roster { Enrolled }
 import ../coins { Coins }
 import ../parts { Person }
 import ./course_layout { CourseLayout }
+import ./spreadsheet { DownloadButton }
 
 view StudentsScreen(course_id: Text) at "/teaching/{course_id}/students" in CourseLayout {
   live course = await Server.courses.get(course_id)
@@ -25,6 +26,9 @@ view StudentsScreen(course_id: Text) at "/teaching/{course_id}/students" in Cour
 
   <JoinCodeCard course={@course}/>
   <DataTable table={@table} label="Students and their wallets" empty="Nobody has joined yet.">
+    view buttons() {
+      <DownloadButton course_id={course_id} course_name={@course.settings.name}/>
+    }
     view cell(student, field) {
       match field {
         "name" => <Person
