@@ -80,3 +80,10 @@ test "a student can't raise the allowance, or see or replace the code" with scen
     expect ann.send(Server.courses.replace_code(course.id)) fails e and e.kind is :not_found
   })
 }
+
+test "a teacher's list has nobody else's courses" with scenarios {
+  play(() => {
+    expect poetry().teacher.send(Server.courses.list()).size == 1
+    expect invited("Tom", :teacher).0.send(Server.courses.list()).is_empty()
+  })
+}

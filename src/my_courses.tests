@@ -1,7 +1,8 @@
 // What a student's screens show of their deadlines and their wallet.
 import test_tabs { BrowserTab, css }
 import server/scenarios { becomes_true, wait }
-import ./classroom { friday, poetry, wait_until }
+import ./classroom { Classroom, friday, poetry, reserving, wait_until }
+import ./courses { Settings }
 import ./main { play }
 
 with scenarios
@@ -140,5 +141,54 @@ test "a draft outlasts a reload, and the deadline passing as it's typed" with te
     expect not tab.is_visible("Hand in")
     tab.reload()
     expect tab.value("Text to hand in") == "O wild"
+  })
+}
+
+test "work is handed in once, whatever the network does" with test_tabs {
+  play(() => {
+    course = poetry()
+    (ann, ode) = (course.enroll("Ann"), course.post("Ode"))
+    course.reserve(ann, ode, 2)
+    tab = ann.open_tab("/courses/{course.id}/{ode}")
+    tab.type("Text to hand in", "O wild west wind")
+    tab.click("Hand in")
+    tab.set_network(each(:lost_request(1), :lost_reply(1), :repeat(5s)))
+    tab.click("Yes, hand it in")
+    wait(45s)
+    expect tab.is_visible("Handed in Mon, Mar 1, 9:00 AM, on time. You got 2 late days back.")
+    expect coins(tab) == (5, 0, 0) and not tab.has_text(css("body"), "already")
+  })
+}
+
+test "a draft can still be read if another screen hands in first" with test_tabs {
+  play(() => {
+    course = poetry()
+    (ann, ode) = (course.enroll("Ann"), course.post("Ode"))
+    laptop = ann.open_tab("/courses/{course.id}/{ode}")
+    laptop.type("Text to hand in", "A better ending")
+    course.hand_in(ann, ode, "From the phone")
+    expect becomes_true(15s, () => laptop.is_visible("From the phone"))
+    expect laptop.screen().contains("A better ending")
+  })
+}
+
+test "each course has a wallet of its own, and what's due in them is in one list" with test_tabs {
+  play(() => {
+    course = poetry()
+    settings = Settings { name: "Logic", term: "Spring 2027", late_days: 2 }
+    logic = Classroom { ..course, id: course.teacher.send(Server.courses.create(settings)) }
+    ann = course.enroll("Ann")
+    _ = ann.send(Server.my_courses.join(logic.code()))
+    tab = ann.open_tab("/")
+    expect tab.is_visible("Nothing is due. Enjoy it.")
+
+    (ode, proofs) = (course.post("Ode"), logic.post("Proofs"))
+    course.reserve(ann, ode, 1)
+    logic.reserve(ann, proofs, 2)
+    expect ann.send(reserving(course, proofs, 3)) fails e and e.kind is :not_found
+    tab.reload()
+    expect tab.texts(css(".course > p")) == ["0 late days left", "4 late days left"]
+    expect tab.texts(css(".assignment h3")) == ["Ode", "Proofs"]
+    expect tab.texts(css(".date-tile b")) == ["6", "7"]
   })
 }
