@@ -140,6 +140,9 @@ test "more time reopens a missed piece for one student, at no cost" with test_ta
     expect desk.texts(css("td b")) == ["Ann", "Thu, Mar 11, 9:00 AM", "Bo"]
     expect desk.texts(css("td .badge")) == ["Given more time", "1 day reserved"]
 
+    tab = ann.open_tab("/courses/{course.id}/{ode}")
+    expect tab.texts(css(".choice b"))[..2] == ["Wed, Mar 10, 9:00 AM", "Thu, Mar 11, 9:00 AM"]
+    expect tab.is_visible("Handing in now uses no late days, and you get 1 back.")
     course.hand_in(ann, ode)
     expect course.balance(ann) == (5, 0, 0)
     expect course.hand_in(bo, ode) fails e and e.message.starts_with("Your deadline has passed.")

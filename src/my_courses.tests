@@ -192,3 +192,14 @@ test "each course has a wallet of its own, and what's due in them is in one list
     expect tab.texts(css(".date-tile b")) == ["6", "7"]
   })
 }
+
+test "work can still be read after its deadline, but not revised" with test_tabs {
+  play(() => {
+    course = poetry()
+    (ann, ode) = (course.enroll("Ann"), course.post("Ode"))
+    course.hand_in(ann, ode, "Season of mists")
+    wait_until(friday + 1s)
+    tab = ann.open_tab("/courses/{course.id}/{ode}")
+    expect tab.is_visible("Season of mists") and not tab.is_visible("Revise")
+  })
+}
