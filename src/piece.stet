@@ -38,6 +38,10 @@ pub fn Piece.deadline(self, class_due: Moment) -> Moment {
 }
 
 pub fn Piece.status(self, class_due: Moment, now: Moment) -> Status {
+  claim (result is :handed_in) == (@hand_in is not none)
+  claim (result is :missed)
+    == (@hand_in is none and days_late(@free_until(class_due), now) > @reserved)
+
   if @hand_in is not none { return :handed_in }
   if now <= @deadline(class_due) { :open } else { :missed }
 }

@@ -182,6 +182,10 @@ pub State is saved_state.Stored {
 }
 
 fn State.is_teacher(self, tx: saved_state.Tx, course_id: Str) -> Bool {
+  // Several rules rest on this, so only a claim would notice a mistake in it.
+  claim result
+    == (@courses.row(course_id)?.teacher_id == tx.user_id and tx.role >= Role.teacher.rank())
+
   @courses.get(course_id) is some(course) and course.is_taught_by(tx.user_id, tx.role)
 }
 

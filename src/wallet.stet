@@ -24,6 +24,9 @@ pub fn Wallet.taken(self) -> Int { @pieces.values().sum(it => it.cost()) }
 // Returns the ids of the pieces that differ.
 pub fn Wallet.changed_since(self, was: Wallet) -> List<Text> {
   claim every id in result { @piece(id) != was.piece(id) }
+  claim every id: Text {
+    if @piece(id) != was.piece(id) { result.has(id) }
+  }
 
   ids = @pieces.keys() + was.pieces.keys().filter(id => not @pieces.has(id))
   ids.filter(id => @piece(id) != was.piece(id))
