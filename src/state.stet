@@ -1,5 +1,6 @@
 // What the server saves, and the rules that it follows. Rows are held in memory, and each change is
 // synced to a log on disk before the reply is sent.
+part course_rules
 part wallet_rules
 
 import server/members
@@ -85,8 +86,7 @@ pub const store_options: saved_state.Options = saved_state.Options {
   members: members.Options {
     token_transport: :cookie,
     names: :confirmed_emails,
-    // So that an admin who leaves can be removed by another. Any admin can then demote or disable
-    // the rest, so say that in your README.
+    // So that an admin who leaves can be removed by another.
     top_role: Role.admin.rank(),
   },
 }
@@ -100,7 +100,7 @@ pub State is saved_state.Stored {
   // saved.
   fn rules(before: State, after: State, edit tx: saved_state.Tx) {
     // A new table won't compile until it's listed here.
-    State { names, courses, enrollments, assignments, wallets: _, works: _ } = after
+    State { names, courses: _, enrollments: _, assignments: _, wallets: _, works: _ } = after
 
     only_own_name = names.all_changes(before.names, (member_id, _, _) => member_id == tx.user_id)
     tx.guard_rule(
@@ -108,41 +108,26 @@ pub State is saved_state.Stored {
       only_own_name or tx.role >= Role.admin.rank(),
     )
 
-    only_own_courses = courses.all_old_rows(
-      before.courses,
-      it => it.is_taught_by(tx.user_id, tx.role),
+    kept_own_courses = tx.keeps_rule(
+      "only its teacher can create or change a course",
+      only_own_courses(before, after, tx),
     )
-      and courses.all_changes(before.courses, (_, _, course) => {
-        course is some(saved) and saved.is_taught_by(tx.user_id, tx.role)
-      })
-
-    kept_own_courses =
-      tx.keeps_rule("only its teacher can create or change a course", only_own_courses)
     proved require kept_own_courses
 
-    only_joining = enrollments.all_changes(
-      before.enrollments,
-      ((course_id, student_id), was, _) => {
-        if was is none { student_id == tx.user_id } else { before.is_teacher(tx, course_id) }
-      },
+    kept_roster = tx.keeps_rule(
+      "students join by themselves, and only the teacher removes them",
+      students_only_join(before, after, tx),
     )
-    kept_roster =
-      tx.keeps_rule("students join by themselves, and only the teacher removes them", only_joining)
     proved require kept_roster
 
-    only_teacher_posts = assignments.all_changes(
-      before.assignments,
-      ((course_id, _), _, _) => before.is_teacher(tx, course_id),
+    kept_assignments = tx.keeps_rule(
+      "only the teacher can post or change an assignment",
+      only_teachers_post(before, after, tx),
     )
-    kept_assignments =
-      tx.keeps_rule("only the teacher can post or change an assignment", only_teacher_posts)
     proved require kept_assignments
 
-    no_work_lost = assignments.all_changes(before.assignments, ((course_id, id), _, assignment) => {
-      assignment is not none or not after.has_work(course_id, id)
-    })
-
-    kept_handed_in = tx.keeps_rule("an assignment that has work isn't deleted", no_work_lost)
+    kept_handed_in =
+      tx.keeps_rule("an assignment that has work isn't deleted", no_work_orphaned(before, after))
     proved require kept_handed_in
 
     kept_own_wallets =
@@ -179,14 +164,6 @@ pub State is saved_state.Stored {
     )
     proved require kept_covered
   }
-}
-
-fn State.is_teacher(self, tx: saved_state.Tx, course_id: Str) -> Bool {
-  // Several rules rest on this, so only a claim would notice a mistake in it.
-  claim result
-    == (@courses.row(course_id)?.teacher_id == tx.user_id and tx.role >= Role.teacher.rank())
-
-  @courses.get(course_id) is some(course) and course.is_taught_by(tx.user_id, tx.role)
 }
 
 pub fn State.has_work(self, course_id: Str, assignment_id: Str) -> Bool {

@@ -1,0 +1,35 @@
+// The rules about courses, which `State.rules` applies to every change.
+part of state
+
+fn State.is_teacher(self, tx: saved_state.Tx, course_id: Str) -> Bool {
+  // Several rules rest on this, so only a claim would notice a mistake in it.
+  claim result
+    == (@courses.row(course_id)?.teacher_id == tx.user_id and tx.role >= Role.teacher.rank())
+
+  @courses.get(course_id) is some(course) and course.is_taught_by(tx.user_id, tx.role)
+}
+
+// A course can't be removed or handed over either.
+fn only_own_courses(before: State, after: State, tx: saved_state.Tx) -> Bool {
+  after.courses.all_changes(before.courses, (id, was, _) => {
+    (was is none or before.is_teacher(tx, id)) and after.is_teacher(tx, id)
+  })
+}
+
+fn students_only_join(before: State, after: State, tx: saved_state.Tx) -> Bool {
+  after.enrollments.all_changes(before.enrollments, ((course_id, student_id), was, _) => {
+    if was is none { student_id == tx.user_id } else { before.is_teacher(tx, course_id) }
+  })
+}
+
+fn only_teachers_post(before: State, after: State, tx: saved_state.Tx) -> Bool {
+  after.assignments.all_changes(before.assignments, ((course_id, _), _, _) => {
+    before.is_teacher(tx, course_id)
+  })
+}
+
+fn no_work_orphaned(before: State, after: State) -> Bool {
+  after.assignments.all_changes(before.assignments, ((course_id, id), _, assignment) => {
+    assignment is not none or not after.has_work(course_id, id)
+  })
+}
