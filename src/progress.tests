@@ -34,8 +34,8 @@ test "the teacher sees when each remaining piece is now due, soonest first" with
     expect desk.is_visible("Spring 2027 · 4 students · 5 late days each")
     expect desk.is_visible("Due Fri, Mar 5, 5:00 PM · the last is now due Mon, Mar 8, 5:00 PM")
     expect desk.is_visible("1 of 4 handed in, 1 missed")
-    bar = [1, 2, 3].map(part => desk.attribute(css(".bar :nth-child({part})"), "style") else "")
-    expect bar == ["flex-grow: 1;", "flex-grow: 2;", "flex-grow: 1;"]
+    expect desk.attribute(css(".bar"), "viewBox") == "0 0 4 1"
+    expect desk.count(css(".handed-in[width='1'], .missed[x='3'][width='1']")) == 2
 
     desk.click("Still due")
     expect desk.texts(css("td b")) == ["Cy", "Sun, Mar 7, 5:00 PM", "Bo", "Mon, Mar 8, 5:00 PM"]

@@ -1,13 +1,13 @@
 .progress { flex: 0 1 15rem; display: grid; gap: .375rem }
 .bar {
-  display: flex;
+  width: 100%;
   height: .5rem;
   overflow: hidden;
   border-radius: 1rem;
   background: var(--border);
 }
-.handed-in { background: var(--primary) }
-.missed { background: var(--destructive) }
+.handed-in { fill: var(--primary) }
+.missed { fill: var(--destructive) }
 
 @media (max-width: 40rem) {
   .progress { flex-basis: 100% }

@@ -43,10 +43,9 @@ view ProgressBar(summary: Summary) {
       "{summary.handed_in} of {total} handed in"
       if summary.missed > 0 { <span class="danger">", {summary.missed} missed"</span> }
     </small>
-    <div class="bar" aria-hidden="true">
-      <i class="handed-in" style.flex-grow="{summary.handed_in}"></i>
-      <i style.flex-grow="{summary.open}"></i>
-      <i class="missed" style.flex-grow="{summary.missed}"></i>
-    </div>
+    <svg class="bar" viewBox="0 0 {max(total, 1)} 1" preserveAspectRatio="none" aria-hidden="true">
+      <rect class="handed-in" width="{summary.handed_in}" height="1"/>
+      <rect class="missed" x="{total - summary.missed}" width="{summary.missed}" height="1"/>
+    </svg>
   </div>
 }
