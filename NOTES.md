@@ -28,3 +28,20 @@ The brief leaves these open. Each says what the app does today.
 ### Work
 - Only its author can write or change a piece of work.
 - Work that has been handed in is never deleted.
+
+## Other rules
+- The server's clock decides what's late. A deadline of 5:00 PM means 5:00:00, and each person sees it in their own time zone.
+- A course gives 0 to 30 late days, and each course has its own wallet. The teacher can change the number, but not to fewer than any student has taken, even one who has been removed.
+- An assignment may limit its late days, or allow none. Lowering the limit takes away no days that are already reserved.
+- Work is plain text of up to 100,000 characters. A draft is kept only on the student's device.
+- After a hand-in, no more days can be reserved for that piece. It can be revised until the end of the last day that was paid for, or until the deadline if it was on time. Only the newest version and its time are kept.
+- A new deadline has to be in the next two years. An existing one can also be postponed to a time that has passed, which forgives lateness afterward.
+- When a deadline moves, either way, reserved days count from the new one. Spent days that it makes needless come back.
+- More time for one student is free, and has to end in the future, after the class's deadline. Their reserved days count from it, and any that they spent on that piece come back. It can be changed, but only removed while the class's deadline is still ahead.
+- An assignment can be deleted until someone has handed it in. Every day that was reserved for it comes back.
+- Someone who joins late gets a full wallet, and the deadlines that have passed show as missed.
+- Anyone with a course's code can join it, except its teacher. Replacing the code stops the old one.
+- A removed student can't open the course or join it again until the teacher lets them back in. Meanwhile they show only under Students, and their deadlines keep running.
+- A teacher who is made a student can't open their courses until they're a teacher again. Those courses stay open to their students.
+- A course can't be deleted, or handed to another teacher.
+- People choose their own names, so the teacher also sees each student's email address.
