@@ -17,7 +17,7 @@ NOTES.md has the rules in full. Start reading the code at src/wallet.stet, then 
 - Only its author can write a piece of work. It's never deleted, and nor is its assignment or any wallet.
 - Only a course's teacher can change it or its assignments, or remove a student.
 
-It's also proved that a wallet accepts every reservation and hand-in that those rules and the assignment's limit allow, and leaves its other pieces alone. That the server then saves what was asked for is only tested.
+It's also proved that a wallet accepts every hand-in that those rules allow, and until then every reservation that they and the assignment's limit allow. Neither touches its other pieces. That the server then saves what was asked for is only tested.
 
 ## What's only tested
 - **That students never see each other's work or wallets.** Those rows are private, and the compiler checks that only three functions in src/access.stet and the store's rules can open them. Tests play a scene with and without a student's reservation or hand-in, and compare everything that a classmate is sent.

@@ -79,6 +79,8 @@ textarea.tall { min-height: 11rem }
   text-transform: uppercase;
 }
 
+input.join-code { height: 3.25rem }
+input.join-code::placeholder { font-weight: 400; opacity: .6 }
 .sign-in { width: 100%; max-width: 24rem; margin-inline: auto }
 .sign-in button { width: 100% }
 .signed-out { visibility: hidden }

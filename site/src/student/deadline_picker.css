@@ -1,6 +1,11 @@
-/* A long list scrolls, so that the button under it stays in view. */
 .choices { display: grid; gap: .375rem; max-height: 21rem; overflow-y: auto; padding: 2px }
-.choices + button { width: 100% }
+
+/* A pick isn't saved until this is pressed, so it stays in view, and clear of a phone's nav. */
+.choices + button { position: sticky; bottom: .75rem; width: 100% }
+@media (max-width: 56rem) {
+  .choices + button { bottom: 4.5rem }
+}
+
 .choice {
   display: flex;
   flex-wrap: wrap;
