@@ -8,7 +8,7 @@ import ./assignments { Details, MoreTime }
 import ./classroom { Classroom, friday, poetry, reserving }
 import ./courses { Settings }
 import ./main { play }
-import ./people { invited }
+import ./people { id_of, invited }
 import ./my_work
 import ./progress
 import ./roster
@@ -94,6 +94,7 @@ fn set_up_users(name: Str) -> Customer {
   (student, dropout) = (course.enroll("student-{name}"), course.enroll("dropout-{name}"))
   (admin, (leaver, leaver_id)) = (signed_in("admin"), invited("left-{name}", :admin))
   removing = Server.roster.set_removed(course.id, course.id_of("dropout-{name}"), true)
+  invite_by_mistake(admin, "stranger-{name}")
   set_up_work(name, course, student)
   Customer {
     people: [copy student, copy teacher],
@@ -125,4 +126,13 @@ fn set_up_work(name: Str, course: Classroom, student: TestClient) {
   course.teacher.send(
     Server.assignments.delete(course.id, course.post(mistake.title), Seen.of(mistake))
   )
+}
+
+// The second invitation stays open, so there's one for others to try to withdraw.
+fn invite_by_mistake(admin: TestClient, name: Str) {
+  inviting = Server.people.invite(name, "{name.lower_ascii()}@example.com", :teacher)
+  admin.send(inviting)
+  admin.send(Server.people.withdraw(id_of(admin, name)))
+  admin.send(inviting)
+  admin.send(Server.people.set_role(id_of(admin, name), :student))
 }

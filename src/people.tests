@@ -1,6 +1,6 @@
 import test_tabs { open_tab }
 import server/scenarios { TestClient, anonymous, checkpoint }
-import ./account { mailed_code, signed_in }
+import ./account { joined, mailed_code, signed_in }
 import ./main { play }
 import ./people
 import ./reset
@@ -59,5 +59,34 @@ test "an admin can disable another, even the first, but not themselves" with sce
     ann.send(Server.people.set_disabled(id_of(ann, "admin"), true))
     expect first.send(Server.people.list()) fails e and e.kind is :signed_out
     expect ann.send(Server.people.set_disabled(ann_id, true)) fails e and e.kind is :forbidden
+  })
+}
+
+test "withdrawing an invitation ends its link, and frees its address" with scenarios, test_tabs {
+  play(() => {
+    (admin, since) = (signed_in("admin"), checkpoint())
+    for name in ["ann", "bo"] {
+      admin.send(Server.people.invite(name, "{name}@example.com", :teacher))
+    }
+
+    accepting = Server.reset.set_password(mailed_code("ann", since), "a-password")
+    office = admin.open_tab("/people")
+    office.click("Change ann@example.com")
+    office.click("Withdraw invitation")
+    expect not office.is_visible("ann@example.com") and office.is_visible("bo@example.com")
+    expect anonymous().send(accepting) fails e and e.kind is :invalid
+
+    // The role went with the invitation.
+    expect joined("ann").send(Server.account.me()).role is :student
+  })
+}
+
+test "an invitation can't be withdrawn by a teacher, or once it's accepted" with scenarios {
+  play(() => {
+    (admin, (tess, tess_id)) = (signed_in("admin"), invited("tess", :teacher))
+    admin.send(Server.people.invite("bo", "bo@example.com", :student))
+    expect tess.send(Server.people.withdraw(id_of(admin, "bo"))) fails e and e.kind is :forbidden
+    expect admin.send(Server.people.withdraw(tess_id)) fails e and e.code == "in_use"
+    expect admin.send(Server.people.list()).map(it => it.name).sorted() == ["Admin", "bo", "tess"]
   })
 }
