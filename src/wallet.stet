@@ -102,7 +102,24 @@ pub type Adjustment =
   | assignment_deleted
 
 pub fn Wallet.adjust(edit self, id: Str, adjustment: Adjustment) {
+  spec was = (old self).piece(id)
+
+  // A hand-in keeps just the days that it still needs, and a deleted assignment keeps none.
+  claim match adjustment {
+    :deadline_moved(class_due) => is_recount(was, @piece(id), was.granted, class_due)
+    :time_granted(until, class_due) => is_recount(was, @piece(id), until, class_due)
+    :assignment_deleted => @piece(id) == if was.hand_in is none { Piece {} } else { was }
+  }
+
+  claim every other: Text {
+    if other != id { @piece(other) == (old self).piece(other) }
+  }
+
+  // Nobody pays for it, and whoever is still writing keeps all the extra time that they had.
   claim @is_no_worse_than(old self)
+  claim if adjustment is :deadline_moved(class_due) and was.hand_in is none {
+    @piece(id).deadline(class_due) == was.deadline(class_due)
+  }
 
   piece = @piece(id)
   adjusted = match adjustment {
@@ -112,6 +129,14 @@ pub fn Wallet.adjust(edit self, id: Str, adjustment: Adjustment) {
   }
 
   if adjusted != piece { @pieces[id] = adjusted }
+}
+
+// This doesn't call `recounted` or `free_until`, so that it can't share a mistake with them.
+spec fn is_recount(was: Piece, piece: Piece, granted: Moment?, class_due: Moment) -> Bool {
+  if piece.reserved != was.reserved or piece.granted != granted { return false }
+  done = was.hand_in else return piece.hand_in is none
+  needed = min(days_late(class_due, done.at), days_late(granted else class_due, done.at))
+  piece.hand_in?.at == done.at and piece.cost() == min(done.days_used, needed)
 }
 
 // No piece costs more than it did, and each was handed in when it was before.

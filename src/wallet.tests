@@ -52,3 +52,19 @@ test "a hand-in can be replaced until the end of the day that was paid for" {
   expect wallet.taken() == 1
   expect wallet.hand_in("essay", due, due + 25h) fails Refusal.deadline_passed
 }
+
+test "a moved deadline refunds the days that it makes needless, and never charges any" {
+  (moved, used) = each((-48h, 3), (0s, 3), (2h - 1ms, 3), (2h, 2), (26h, 1), (50h, 0), (900h, 0))
+  var wallet = wallet_with(4)
+  wallet.hand_in("essay", due, due + 50h)
+  wallet.adjust("essay", :deadline_moved(due + moved))
+  expect wallet.taken() == used
+}
+
+test "an open piece keeps its days and its granted time, and counts from the later deadline" {
+  (moved, deadline) = each((-10h, 58h), (10h, 58h), (11h, 59h))
+  var wallet = wallet_with(2)
+  wallet.adjust("essay", :time_granted(due + 10h, due))
+  wallet.adjust("essay", :deadline_moved(due + moved))
+  expect wallet.piece("essay").deadline(due + moved) == due + deadline
+}
