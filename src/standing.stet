@@ -18,7 +18,15 @@ pub data Standing {
 pub Standing is fields.Fields
 
 pub fn Standing.new(piece: Piece, class_due: Moment, now: Moment) -> Standing {
+  claim result.days == (piece.hand_in?.days_used else piece.reserved)
   claim result.days + result.days_returned == piece.reserved and result.days_returned >= 0
+  claim result.deadline == max(class_due, piece.granted else class_due) + 24h * result.days
+  claim result.handed_in_at == piece.hand_in?.at and result.granted == piece.granted
+  claim match result.status {
+    :handed_in => piece.hand_in is not none
+    :open => piece.hand_in is none and now <= result.deadline
+    :missed => piece.hand_in is none and now > result.deadline
+  }
 
   Standing {
     status: piece.status(class_due, now),
@@ -28,6 +36,22 @@ pub fn Standing.new(piece: Piece, class_due: Moment, now: Moment) -> Standing {
     handed_in_at: piece.hand_in?.at,
     granted: piece.granted,
   }
+}
+
+// Nobody is shown a deadline and then refused before it, or is told that they've missed a piece
+// that they could still hand in.
+pub fn shown_deadline_is_kept(
+  take wallet: Wallet,
+  id: Str,
+  class_due: Moment,
+  shown_at: Moment,
+  now: Moment,
+) -> Bool fails nothing {
+  claim result
+
+  deadline = Standing(wallet.piece(id), class_due, shown_at).deadline
+  wallet.hand_in(id, class_due, now) catch _ { return now > deadline }
+  now <= deadline
 }
 
 pub data Balance { left: Int, reserved: Int, spent: Int }
@@ -42,6 +66,13 @@ pub fn Balance.new(
 ) -> Balance {
   claim result.left == allowance - wallet.taken()
   claim result.left + result.reserved + result.spent == allowance
+
+  // Days count as reserved until their piece is handed in, or they've all gone by.
+  claim result.reserved == assignments.sum(((id, assignment)) => {
+    Piece { reserved: days, granted, hand_in } = wallet.piece(id)
+    deadline = max(assignment.due, granted else assignment.due) + 24h * days
+    if hand_in is none and now <= deadline { days } else { 0 }
+  })
 
   reserved = assignments.sum(((id, assignment)) => {
     piece = wallet.piece(id)
