@@ -16,8 +16,10 @@ fn only_own_courses(before: State, after: State, tx: saved_state.Tx) -> Bool {
   })
 }
 
+// A removed student's row has to stay, or they could join again with the code.
 fn students_only_join(before: State, after: State, tx: saved_state.Tx) -> Bool {
-  after.enrollments.all_changes(before.enrollments, ((course_id, student_id), was, _) => {
+  after.enrollments.all_changes(before.enrollments, ((course_id, student_id), was, enrollment) => {
+    if enrollment is none { return false }
     if was is none { student_id == tx.user_id } else { before.is_teacher(tx, course_id) }
   })
 }

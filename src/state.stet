@@ -134,6 +134,18 @@ pub State is saved_state.Stored {
       tx.keeps_rule("nobody can touch a classmate's wallet", only_own_wallets(before, after, tx))
     proved require kept_own_wallets
 
+    kept_outsiders_out = tx.keeps_rule(
+      "only a student who is in the course can reserve or hand in",
+      only_students_in_course(before, after, tx),
+    )
+    proved require kept_outsiders_out
+
+    kept_limits = tx.keeps_rule(
+      "a reservation keeps to its assignment's limit",
+      reservations_keep_limits(before, after),
+    )
+    proved require kept_limits
+
     kept_time = tx.keeps_rule(
       "a student acts in time, and pays for each day begun",
       students_act_in_time(before, after, tx),

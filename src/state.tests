@@ -24,6 +24,15 @@ fn handed_in(at: Moment, days_used: Days) -> Piece {
   Piece { reserved: 2, hand_in: HandIn { at, days_used } }
 }
 
+fn write_ode(edit db: State, text: WorkText) {
+  db.works.put(("poetry", "ode", "ann"), Private("ann", Work { text }))
+}
+
+fn hand_in_ode(edit db: State, at: Moment, days_used: Days) {
+  write_ode(edit db, "O wind")
+  set_piece(edit db, "ode", handed_in(at, days_used))
+}
+
 // Tess teaches poetry to Ann and Bo, who have three days each. Ann has reserved two for the ode,
 // and Bo has written an epic.
 fn sample_state() -> State {
@@ -43,7 +52,15 @@ table role_of(user_id: Str) -> Role {
 }
 
 fn is_allowed(user_id: Str, now: Moment = due, make_edit: fn(edit State)) -> Bool {
-  before = sample_state()
+  is_allowed_from(sample_state(), user_id, now, make_edit)
+}
+
+fn is_allowed_from(
+  before: State,
+  user_id: Str,
+  now: Moment = due,
+  make_edit: fn(edit State),
+) -> Bool {
   var after = copy before
   var tx = saved_state.fake_tx(user_id, now, role_of(user_id).rank())
   make_edit(edit after)
@@ -69,6 +86,37 @@ test "students join by themselves, and only the teacher removes them" {
   expect not is_allowed("bo", db => enroll(edit db, "cy"))
   expect is_allowed("tess", db => enroll(edit db, "ann", is_removed: true))
   expect not is_allowed(each("ann", "bo", "tom"), db => enroll(edit db, "ann", is_removed: true))
+  expect not is_allowed(each("ann", "tess"), db => db.enrollments.remove(("poetry", "ann")))
+}
+
+test "only a student who is in the course can reserve, hand in or revise" {
+  is_removed: Bool? = each(some(false), some(true), none)
+  var before = sample_state()
+  before.enrollments.remove(("poetry", "ann"))
+  if is_removed is some(flag) { enroll(edit before, "ann", is_removed: flag) }
+
+  is_in = is_removed == false
+  expect is_allowed_from(before, "ann", db => set_piece(edit db, "ode", Piece { reserved: 3 }))
+    == is_in
+  expect is_allowed_from(before, "ann", db => hand_in_ode(edit db, due, 0)) == is_in
+  hand_in_ode(edit before, due, 0)
+  expect is_allowed_from(before, "ann", db => write_ode(edit db, "O breeze")) == is_in
+}
+
+test "a reservation keeps to its assignment's limit, unless it was made before that was lowered" {
+  (limit, reserved, is_fair) = each((3, 3, true), (2, 3, false), (0, 3, false), (0, 1, true))
+  var before = sample_state()
+  before.assignments.put(("poetry", "ode"), Assignment { ..ode, limit })
+  expect is_allowed_from(before, "ann", db => set_piece(edit db, "ode", Piece { reserved }))
+    == is_fair
+}
+
+test "days can't be reserved for no assignment, or along with a hand-in" {
+  expect not is_allowed("ann", db => set_piece(edit db, "haiku", Piece { reserved: 1 }))
+  expect not is_allowed("ann", db => {
+    write_ode(edit db, "O wind")
+    set_piece(edit db, "ode", Piece { ..handed_in(due, 0), reserved: 3 })
+  })
 }
 
 test "only the teacher can post or change an assignment" {

@@ -139,10 +139,11 @@ spec fn is_recount(was: Piece, piece: Piece, granted: Moment?, class_due: Moment
   piece.hand_in?.at == done.at and piece.cost() == min(done.days_used, needed)
 }
 
-// No piece costs more than it did, and each was handed in when it was before.
+// No piece costs or reserves more than it did, and each was handed in when it was before.
 pub spec fn Wallet.is_no_worse_than(self, was: Wallet) -> Bool {
   @taken() <= was.taken() and every id: Text {
     @piece(id).cost() <= was.piece(id).cost()
+      and @piece(id).reserved <= was.piece(id).reserved
       and @piece(id).hand_in?.at == was.piece(id).hand_in?.at
   }
 }

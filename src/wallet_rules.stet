@@ -34,6 +34,32 @@ fn only_own_wallets(before: State, after: State, tx: saved_state.Tx) -> Bool {
   })
 }
 
+fn only_students_in_course(before: State, after: State, tx: saved_state.Tx) -> Bool {
+  after.wallets.all_changes(before.wallets, ((course_id, student_id), _, _) => {
+    before.is_teacher(tx, course_id) or before.is_in_course(course_id, student_id)
+  })
+    and after.works.all_changes(before.works, ((course_id, _, student_id), _, _) => {
+      before.is_in_course(course_id, student_id)
+    })
+}
+
+fn State.is_in_course(self, course_id: Str, student_id: Str) -> Bool {
+  @enrollments.get((course_id, student_id))?.is_removed == false
+}
+
+// Days that were reserved before a limit was lowered may be kept, but not added to.
+fn reservations_keep_limits(before: State, after: State) -> Bool {
+  after.wallets.all_changes(before.wallets, ((course_id, _), old_row, new_row) => {
+    (was, wallet) = (opened(old_row), opened(new_row))
+    wallet.changed_since(was).all(id => {
+      Piece { reserved, hand_in, .. } = wallet.piece(id)
+      if reserved <= was.piece(id).reserved { return true }
+      assignment = after.assignments.get((course_id, id)) else return false
+      hand_in is none and reserved <= (assignment.limit else reserved)
+    })
+  })
+}
+
 fn students_act_in_time(before: State, after: State, tx: saved_state.Tx) -> Bool {
   after.wallets.all_changes(before.wallets, ((course_id, _), old_row, new_row) => {
     if before.is_teacher(tx, course_id) { return true }
