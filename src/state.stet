@@ -175,6 +175,9 @@ pub State is saved_state.Stored {
       allowances_cover_wallets(before, after),
     )
     proved require kept_covered
+
+    kept_saved = checks.keeps_rule("a hand-in has saved work", hand_ins_have_work(before, after))
+    proved require kept_saved
   }
 }
 

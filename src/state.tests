@@ -148,9 +148,18 @@ test "a student acts in time, and can't give themselves more" {
 
 test "a hand-in pays for each day that has begun, and no other" {
   now = due + 1h
-  expect is_allowed("ann", now, db => set_piece(edit db, "ode", handed_in(now, 1)))
-  expect not is_allowed("ann", now, db => set_piece(edit db, "ode", handed_in(now, each(0, 2))))
-  expect not is_allowed("ann", now, db => set_piece(edit db, "ode", handed_in(due, 1)))
+  expect is_allowed("ann", now, db => hand_in_ode(edit db, now, 1))
+  expect not is_allowed("ann", now, db => hand_in_ode(edit db, now, each(0, 2)))
+  expect not is_allowed("ann", now, db => hand_in_ode(edit db, due, 1))
+}
+
+test "a hand-in has saved work, by that student and for that assignment" {
+  done = Piece { hand_in: HandIn { at: due, days_used: 0 } }
+  expect not is_allowed("ann", db => set_piece(edit db, "ode", handed_in(due, 0)))
+  expect not is_allowed("ann", db => {
+    hand_in_ode(edit db, due, 0)
+    set_piece(edit db, "epic", done)
+  })
 }
 
 test "work only changes when its author hands it in" {
@@ -168,6 +177,11 @@ test "a teacher's change never costs a student a day, or fakes a hand-in" {
   expect is_allowed("tess", db => set_piece(edit db, "ode", Piece {}))
   expect not is_allowed("tess", db => set_piece(edit db, "ode", Piece { reserved: 3 }))
   expect not is_allowed("tess", db => set_piece(edit db, "ode", handed_in(due, 0)))
+
+  // With the text already there, no other rule refuses it.
+  var before = sample_state()
+  write_ode(edit before, "O wind")
+  expect not is_allowed_from(before, "tess", db => set_piece(edit db, "ode", handed_in(due, 0)))
 }
 
 test "work is never deleted, by itself or with its assignment" {

@@ -103,6 +103,17 @@ fn only_own_work(before: State, after: State, tx: saved_state.Tx) -> Bool {
   })
 }
 
+// Work is never deleted, so it's enough to look when a hand-in is recorded.
+fn hand_ins_have_work(before: State, after: State) -> Bool {
+  after.wallets.all_changes(before.wallets, ((course_id, student_id), old_row, new_row) => {
+    (was, wallet) = (opened(old_row), opened(new_row))
+    wallet.changed_since(was).all(id => {
+      is_new = was.piece(id).hand_in is none and wallet.piece(id).hand_in is not none
+      not is_new or after.works.has((course_id, id, student_id))
+    })
+  })
+}
+
 // What a proof needs to know of a loop in which a teacher goes through a course's wallets.
 pub spec fn State.only_helped_wallets(self, before: State, course_id: Str) -> Bool {
   every key: (Text, Text) {
