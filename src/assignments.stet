@@ -89,7 +89,7 @@ export mutation give_time(
 fn adjust_wallets(edit db: State, teacher: Teacher, id: Str, adjustment: Adjustment) {
   spec before = db
   for (student_id, _) in teacher.enrollments(db) {
-    invariant db.only_helped_wallets(before, teacher.course_id)
+    invariant db.only_adjusted_wallets(before, teacher.course_id, id, adjustment)
 
     adjust_wallet(edit db, teacher, student_id, id, adjustment)
   }

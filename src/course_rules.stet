@@ -30,6 +30,14 @@ fn only_teachers_post(before: State, after: State, tx: saved_state.Tx) -> Bool {
   })
 }
 
+// A deadline may only be set in the past if that postpones it.
+fn no_deadline_backdated(before: State, after: State, tx: saved_state.Tx) -> Bool {
+  after.assignments.all_changes(before.assignments, (_, was, assignment) => {
+    due = assignment?.due else return true
+    due > tx.now or (was is some(earlier) and due >= earlier.due)
+  })
+}
+
 fn no_work_orphaned(before: State, after: State) -> Bool {
   after.assignments.all_changes(before.assignments, ((course_id, id), _, assignment) => {
     assignment is not none or not after.has_work(course_id, id)

@@ -10,7 +10,7 @@ import server/store
 import ../share/late_days { Days, days_late }
 import ./piece { Piece }
 import ./roles { Role }
-import ./wallet { Wallet }
+import ./wallet { Adjustment, Wallet }
 
 // A form shows the message that follows each `where`.
 pub type UserName = Text
@@ -126,6 +126,12 @@ pub State is saved_state.Stored {
     )
     proved require kept_assignments
 
+    kept_deadlines = tx.keeps_rule(
+      "a deadline isn't pulled into the past",
+      no_deadline_backdated(before, after, tx),
+    )
+    proved require kept_deadlines
+
     kept_handed_in =
       tx.keeps_rule("an assignment that has work isn't deleted", no_work_orphaned(before, after))
     proved require kept_handed_in
@@ -157,6 +163,12 @@ pub State is saved_state.Stored {
       teachers_only_give(before, after, tx),
     )
     proved require kept_days
+
+    kept_extensions = tx.keeps_rule(
+      "a teacher's change doesn't drop a student's extension",
+      teachers_leave_extensions(before, after, tx),
+    )
+    proved require kept_extensions
 
     kept_work = tx.keeps_rule(
       "work only changes when its author hands it in",

@@ -33,6 +33,19 @@ fn hand_in_ode(edit db: State, at: Moment, days_used: Days) {
   set_piece(edit db, "ode", handed_in(at, days_used))
 }
 
+fn move_ode(edit db: State, to: Moment) {
+  db.assignments.put(("poetry", "ode"), Assignment { ..ode, due: to })
+}
+
+fn delete_ode(edit db: State) {
+  db.assignments.remove(("poetry", "ode"))
+  set_piece(edit db, "ode", Piece {})
+}
+
+fn grant(edit db: State, granted: Moment?) {
+  set_piece(edit db, "ode", Piece { reserved: 2, granted })
+}
+
 // Tess teaches poetry to Ann and Bo, who have three days each. Ann has reserved two for the ode,
 // and Bo has written an epic.
 fn sample_state() -> State {
@@ -120,8 +133,9 @@ test "days can't be reserved for no assignment, or along with a hand-in" {
 }
 
 test "only the teacher can post or change an assignment" {
-  expect is_allowed("tess", db => db.assignments.put(("poetry", "haiku"), ode))
-  expect not is_allowed(each("ann", "tom"), db => db.assignments.put(("poetry", "haiku"), ode))
+  haiku = Assignment { ..ode, due: due + 1h }
+  expect is_allowed("tess", db => db.assignments.put(("poetry", "haiku"), haiku))
+  expect not is_allowed(each("ann", "tom"), db => db.assignments.put(("poetry", "haiku"), haiku))
 }
 
 test "no wallet is overdrawn" {
@@ -174,7 +188,7 @@ test "work only changes when its author hands it in" {
 }
 
 test "a teacher's change never costs a student a day, or fakes a hand-in" {
-  expect is_allowed("tess", db => set_piece(edit db, "ode", Piece {}))
+  expect is_allowed("tess", db => delete_ode(edit db))
   expect not is_allowed("tess", db => set_piece(edit db, "ode", Piece { reserved: 3 }))
   expect not is_allowed("tess", db => set_piece(edit db, "ode", handed_in(due, 0)))
 
@@ -182,6 +196,38 @@ test "a teacher's change never costs a student a day, or fakes a hand-in" {
   var before = sample_state()
   write_ode(edit before, "O wind")
   expect not is_allowed_from(before, "tess", db => set_piece(edit db, "ode", handed_in(due, 0)))
+}
+
+test "a teacher can't drop a reservation, except with its own assignment" {
+  expect not is_allowed("tess", db => set_piece(edit db, "ode", Piece { reserved: each(0, 1) }))
+
+  var before = sample_state()
+  set_piece(edit before, "epic", Piece { reserved: 1 })
+  expect is_allowed_from(before, "tess", db => delete_ode(edit db))
+  expect not is_allowed_from(before, "tess", db => {
+    delete_ode(edit db)
+    set_piece(edit db, "epic", Piece {})
+  })
+}
+
+test "granted time can be changed, but not into the past or along with its assignment" {
+  var before = sample_state()
+  grant(edit before, due + 10h)
+  expect is_allowed_from(before, "tess", due + 1h, db => grant(edit db, due + 2h))
+  expect is_allowed_from(before, "tess", due - 1h, db => grant(edit db, none))
+  expect not is_allowed_from(before, "tess", due + 1h, db => grant(edit db, due + 1h))
+  expect not is_allowed_from(before, "tess", due, db => grant(edit db, none))
+  expect not is_allowed_from(before, "tess", due - 1h, db => {
+    move_ode(edit db, due + 1h)
+    grant(edit db, none)
+  })
+}
+
+test "a deadline isn't pulled into the past" {
+  expect is_allowed("tess", due - 2h, db => move_ode(edit db, due - 1h))
+  expect is_allowed("tess", due + 2h, db => move_ode(edit db, due + 1h))
+  expect not is_allowed("tess", due - 1h, db => move_ode(edit db, due - 1h))
+  expect not is_allowed("tess", due, db => db.assignments.put(("poetry", "haiku"), ode))
 }
 
 test "work is never deleted, by itself or with its assignment" {

@@ -103,17 +103,7 @@ pub type Adjustment =
 
 pub fn Wallet.adjust(edit self, id: Str, adjustment: Adjustment) {
   spec was = (old self).piece(id)
-
-  // A hand-in keeps just the days that it still needs, and a deleted assignment keeps none.
-  claim match adjustment {
-    :deadline_moved(class_due) => is_recount(was, @piece(id), was.granted, class_due)
-    :time_granted(until, class_due) => is_recount(was, @piece(id), until, class_due)
-    :assignment_deleted => @piece(id) == if was.hand_in is none { Piece {} } else { was }
-  }
-
-  claim every other: Text {
-    if other != id { @piece(other) == (old self).piece(other) }
-  }
+  claim @is_adjustment_of(old self, id, adjustment)
 
   // Nobody pays for it, and whoever is still writing keeps all the extra time that they had.
   claim @is_no_worse_than(old self)
@@ -129,6 +119,21 @@ pub fn Wallet.adjust(edit self, id: Str, adjustment: Adjustment) {
   }
 
   if adjusted != piece { @pieces[id] = adjusted }
+}
+
+// A hand-in keeps just the days that it still needs, and a deleted assignment keeps none. No other
+// piece changes.
+pub spec fn Wallet.is_adjustment_of(self, before: Wallet, id: Str, adjustment: Adjustment) -> Bool {
+  (was, piece) = (before.piece(id), @piece(id))
+  is_adjusted = match adjustment {
+    :deadline_moved(class_due) => is_recount(was, piece, was.granted, class_due)
+    :time_granted(until, class_due) => is_recount(was, piece, until, class_due)
+    :assignment_deleted => piece == if was.hand_in is none { Piece {} } else { was }
+  }
+
+  is_adjusted and every other: Text {
+    if other != id { @piece(other) == before.piece(other) }
+  }
 }
 
 // This doesn't call `recounted` or `free_until`, so that it can't share a mistake with them.

@@ -94,6 +94,22 @@ fn teachers_only_give(before: State, after: State, tx: saved_state.Tx) -> Bool {
   })
 }
 
+// While an assignment exists, a teacher's change leaves its reservations as they are. Granted time
+// only changes by itself, and not as a side effect of editing the assignment.
+fn teachers_leave_extensions(before: State, after: State, tx: saved_state.Tx) -> Bool {
+  after.wallets.all_changes(before.wallets, ((course_id, _), old_row, new_row) => {
+    if not before.is_teacher(tx, course_id) { return true }
+    (old_wallet, wallet) = (opened(old_row), opened(new_row))
+    wallet.changed_since(old_wallet).all(id => {
+      assignment = after.assignments.get((course_id, id)) else return true
+      (was, piece) = (old_wallet.piece(id), wallet.piece(id))
+      is_fair_grant = before.assignments.get((course_id, id)) == assignment
+        and piece.free_until(assignment.due) > tx.now
+      piece.reserved == was.reserved and (piece.granted == was.granted or is_fair_grant)
+    })
+  })
+}
+
 // Each version has to be recorded in the wallet, so the rule about deadlines covers work too.
 fn only_own_work(before: State, after: State, tx: saved_state.Tx) -> Bool {
   after.works.all_changes(before.works, ((course_id, id, student_id), _, work) => {
@@ -115,12 +131,19 @@ fn hand_ins_have_work(before: State, after: State) -> Bool {
 }
 
 // What a proof needs to know of a loop in which a teacher goes through a course's wallets.
-pub spec fn State.only_helped_wallets(self, before: State, course_id: Str) -> Bool {
+pub spec fn State.only_adjusted_wallets(
+  self,
+  before: State,
+  course_id: Str,
+  id: Str,
+  adjustment: Adjustment,
+) -> Bool {
   every key: (Text, Text) {
     (old_row, new_row) = (before.wallets.row(key), @wallets.row(key))
     identical(new_row, old_row)
       or (key.0 == course_id
         and new_row?.owner == key.1
+        and opened(new_row).is_adjustment_of(opened(old_row), id, adjustment)
         and opened(new_row).is_no_worse_than(opened(old_row)))
   }
 }
