@@ -61,9 +61,13 @@ pub fn Teacher.wallet_of(self, db: State, student_id: Str) -> Wallet {
   stored.read(private_rows.read_as(student_id)) else panic("a wallet is saved under its owner's id")
 }
 
+// Each is the course's id and a student's, who may have been removed.
+pub fn Teacher.wallet_keys(self, db: State) -> List<(Text, Text)> {
+  db.wallets.all().under(@course_id).keys()
+}
+
 pub fn Teacher.most_days_taken(self, db: State) -> Int {
-  keys = db.wallets.all().under(@course_id).keys()
-  keys.map(((_, student_id)) => @wallet_of(db, student_id).taken()).max() else 0
+  @wallet_keys(db).map(((_, student_id)) => @wallet_of(db, student_id).taken()).max() else 0
 }
 
 pub fn Teacher.work_of(self, db: State, assignment_id: Str, student_id: Str) -> Work? {

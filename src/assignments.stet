@@ -88,10 +88,15 @@ export mutation give_time(
 // This includes the students who have been removed, since they may be let back in.
 fn adjust_wallets(edit db: State, teacher: Teacher, id: Str, adjustment: Adjustment) {
   spec before = db
-  for (student_id, _) in teacher.enrollments(db) {
+  keys = teacher.wallet_keys(db)
+  for done, (_, student_id) in keys {
     invariant db.only_adjusted_wallets(before, teacher.course_id, id, adjustment)
+    invariant every i in 0..done { db.has_adjusted(before, keys[i], id, adjustment) }
 
+    // These two steps save the prover a minute of searching.
+    prove keys[done].0 == teacher.course_id
     adjust_wallet(edit db, teacher, student_id, id, adjustment)
+    prove db.has_adjusted(before, keys[done], id, adjustment)
   }
 }
 

@@ -170,6 +170,18 @@ pub State is saved_state.Stored {
     )
     proved require kept_extensions
 
+    kept_refunds_exact = tx.keeps_rule(
+      "a hand-in gets back just the days that it no longer needs",
+      refunds_are_exact(before, after, tx),
+    )
+    proved require kept_refunds_exact
+
+    kept_refunds = tx.keeps_rule(
+      "moving or deleting an assignment refunds every wallet",
+      refunds_reach_everyone(before, after),
+    )
+    proved require kept_refunds
+
     kept_work = tx.keeps_rule(
       "work only changes when its author hands it in",
       only_own_work(before, after, tx),

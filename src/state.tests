@@ -230,8 +230,30 @@ test "a deadline isn't pulled into the past" {
   expect not is_allowed("tess", due, db => db.assignments.put(("poetry", "haiku"), ode))
 }
 
+test "a hand-in gets back the days that a later deadline makes needless, and no others" {
+  at = due + 30h
+  var before = sample_state()
+  hand_in_ode(edit before, at, 2)
+
+  kept = each(0, 1, 2)
+  is_move_allowed = is_allowed_from(before, "tess", at, db => {
+    move_ode(edit db, due + 10h)
+    set_piece(edit db, "ode", handed_in(at, kept))
+  })
+
+  is_grant_allowed = is_allowed_from(before, "tess", at, db => {
+    set_piece(edit db, "ode", Piece { ..handed_in(at, kept), granted: at + 1h })
+  })
+
+  expect is_move_allowed == (kept == 1) and is_grant_allowed == (kept == 0)
+}
+
+test "an assignment isn't deleted while a wallet holds days for it" {
+  expect not is_allowed("tess", db => db.assignments.remove(("poetry", "ode")))
+}
+
 test "work is never deleted, by itself or with its assignment" {
-  expect is_allowed("tess", db => db.assignments.remove(("poetry", "ode")))
+  expect is_allowed("tess", db => delete_ode(edit db))
   expect not is_allowed("tess", db => db.assignments.remove(("poetry", "epic")))
   expect not is_allowed(each("bo", "tess"), db => db.works.remove(("poetry", "epic", "bo")))
 }

@@ -110,6 +110,37 @@ fn teachers_leave_extensions(before: State, after: State, tx: saved_state.Tx) ->
   })
 }
 
+// A hand-in that a teacher's change touches keeps the days that it still needs, and no others.
+fn refunds_are_exact(before: State, after: State, tx: saved_state.Tx) -> Bool {
+  after.wallets.all_changes(before.wallets, ((course_id, _), old_row, new_row) => {
+    if not before.is_teacher(tx, course_id) { return true }
+    (was, wallet) = (opened(old_row), opened(new_row))
+    wallet.changed_since(was).all(id => {
+      done = wallet.piece(id).hand_in else return true
+      assignment = after.assignments.get((course_id, id)) else return false
+      needed = days_late(wallet.piece(id).free_until(assignment.due), done.at)
+      done.days_used == min(was.piece(id).cost(), needed)
+    })
+  })
+}
+
+// The rules above only look at wallets that changed, so they'd miss one that was left out.
+fn refunds_reach_everyone(before: State, after: State) -> Bool {
+  after.assignments.all_changes(before.assignments, ((course_id, id), was, assignment) => {
+    if was is none or was?.due == assignment?.due { return true }
+    after.wallets.all()
+      .under(course_id)
+      .keys()
+      .all(key => is_owed_nothing(opened(after.wallets.get(key)).piece(id), assignment))
+  })
+}
+
+fn is_owed_nothing(piece: Piece, assignment: Assignment?) -> Bool {
+  done = piece.hand_in else return assignment is not none or piece.reserved == 0
+  class_due = assignment?.due else return true  // `no_work_orphaned` refuses that deletion.
+  done.days_used <= days_late(piece.free_until(class_due), done.at)
+}
+
 // Each version has to be recorded in the wallet, so the rule about deadlines covers work too.
 fn only_own_work(before: State, after: State, tx: saved_state.Tx) -> Bool {
   after.works.all_changes(before.works, ((course_id, id, student_id), _, work) => {
@@ -146,4 +177,14 @@ pub spec fn State.only_adjusted_wallets(
         and opened(new_row).is_adjustment_of(opened(old_row), id, adjustment)
         and opened(new_row).is_no_worse_than(opened(old_row)))
   }
+}
+
+pub spec fn State.has_adjusted(
+  self,
+  before: State,
+  key: (Text, Text),
+  id: Str,
+  adjustment: Adjustment,
+) -> Bool {
+  opened(@wallets.row(key)).is_adjustment_of(opened(before.wallets.row(key)), id, adjustment)
 }
