@@ -76,6 +76,18 @@ export mutation give_time(
   student_id: Text,
   change: Edit<MoreTime>,
 ) -> MoreTime {
+  claim if succeeds {
+    db.saved_piece(course_id, id, student_id).granted == result.due
+  }
+
+  // It's for one student, and one of their pieces.
+  claim db.wallets.differs_only_at(old db.wallets, (course_id, student_id))
+  claim every other: Text {
+    other == id
+      or db.saved_piece(course_id, other, student_id)
+        == (old db).saved_piece(course_id, other, student_id)
+  }
+
   teacher = access.as_teacher(db, user, course_id)
   class_due = teacher.assignment(db, id).due
   _ = teacher.enrollment(db, student_id)

@@ -43,7 +43,7 @@ fn only_students_in_course(before: State, after: State, tx: saved_state.Tx) -> B
     })
 }
 
-fn State.is_in_course(self, course_id: Str, student_id: Str) -> Bool {
+pub fn State.is_in_course(self, course_id: Str, student_id: Str) -> Bool {
   @enrollments.get((course_id, student_id))?.is_removed == false
 }
 
@@ -159,6 +159,20 @@ fn hand_ins_have_work(before: State, after: State) -> Bool {
       not is_new or after.works.has((course_id, id, student_id))
     })
   })
+}
+
+// These let a claim say what's saved. They can't be called from code.
+pub spec fn State.saved_wallet(self, course_id: Str, student_id: Str) -> Wallet {
+  opened(@wallets.row((course_id, student_id)))
+}
+
+pub spec fn State.saved_piece(self, course_id: Str, id: Str, student_id: Str) -> Piece {
+  @saved_wallet(course_id, student_id).piece(id)
+}
+
+pub spec fn State.saved_text(self, course_id: Str, id: Str, student_id: Str) -> WorkText? {
+  row = try @works.row((course_id, id, student_id))
+  row.read(private_rows.read_as(student_id))?.text
 }
 
 // What a proof needs to know of a loop in which a teacher goes through a course's wallets.
