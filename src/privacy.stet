@@ -1,0 +1,129 @@
+// Proves that students never see each other's work or wallets. Nothing calls this code. It makes
+// each call in two worlds that differ only in rows that the caller may not see, and compares them.
+import server/backend { Now, User }
+import ./account
+import ./courses
+import ./my_courses
+import ./my_work
+import ./progress
+import ./roster
+import ./state { State }
+
+// This doesn't use access.stet, or a mistake there would change the rule along with the code.
+spec fn may_see(db: State, user_id: Str, course_id: Str, student_id: Str) -> Bool {
+  user_id == student_id or db.courses.row(course_id)?.teacher_id == user_id
+}
+
+// Every wallet or work that the user may not see can differ, or exist in only one of the worlds.
+spec fn look_alike(one: State, other: State, user_id: Str) -> Bool {
+  // A new table won't compile until it's listed here.
+  State { names, courses: taught, enrollments, assignments: posted, wallets, works } = one
+  same_wallets = every key: (Text, Text) {
+    if may_see(one, user_id, key.0, key.1) { identical(wallets.row(key), other.wallets.row(key)) }
+  }
+
+  same_works = every key: (Text, Text, Text) {
+    if may_see(one, user_id, key.0, key.2) { identical(works.row(key), other.works.row(key)) }
+  }
+
+  identical(names, other.names)
+    and identical(taught, other.courses)
+    and identical(enrollments, other.enrollments)
+    and identical(posted, other.assignments)
+    and same_wallets
+    and same_works
+}
+
+// Any caller, and any two States that should look alike to them.
+pub type Worlds { user: User, one: State, other: State }
+  claim look_alike(@one, @other, @user.id)
+
+pub type Proof = ProofOnly<Bool>
+
+// A refusal can give a secret away too.
+type Outcome<T, E> = replied(T) | refused(E)
+
+fn outcome<T, E>(call: fn() -> T fails E) -> Outcome<T, E> {
+  :replied(call() catch refusal { return :refused(refusal) })
+}
+
+// ## Queries
+// Each query that takes the State gives the same reply in both worlds. Add any new one here.
+
+fn Worlds.same_reply<T, E>(self, ask: fn(State) -> T fails E) -> Proof {
+  (first, second) = (outcome(() => ask(@one)), outcome(() => ask(@other)))
+  proof_only(identical(first, second))
+}
+
+pub fn Worlds.account_me(self) -> Proof fails nothing {
+  claim result
+
+  @same_reply(db => account.me(@user, db))
+}
+
+pub fn Worlds.courses_list(self) -> Proof fails nothing {
+  claim result
+
+  @same_reply(db => courses.list(@user, db))
+}
+
+pub fn Worlds.courses_get(self, course_id: Text) -> Proof fails nothing {
+  claim result
+
+  @same_reply(db => courses.get(@user, db, course_id))
+}
+
+pub fn Worlds.my_courses_list(self, now: Now) -> Proof fails nothing {
+  claim result
+
+  @same_reply(db => my_courses.list(@user, db, now))
+}
+
+pub fn Worlds.my_courses_get(self, now: Now, course_id: Text) -> Proof fails nothing {
+  claim result
+
+  @same_reply(db => my_courses.get(@user, db, now, course_id))
+}
+
+pub fn Worlds.my_work_get(self, now: Now, course_id: Text, id: Text) -> Proof fails nothing {
+  claim result
+
+  @same_reply(db => my_work.get(@user, db, now, course_id, id))
+}
+
+pub fn Worlds.progress_summaries(self, now: Now, course_id: Text) -> Proof fails nothing {
+  claim result
+
+  @same_reply(db => progress.summaries(@user, db, now, course_id))
+}
+
+pub fn Worlds.progress_all_pieces(self, now: Now, course_id: Text) -> Proof fails nothing {
+  claim result
+
+  @same_reply(db => progress.all_pieces(@user, db, now, course_id))
+}
+
+pub fn Worlds.progress_still_due(self, now: Now, course_id: Text) -> Proof fails nothing {
+  claim result
+
+  @same_reply(db => progress.still_due(@user, db, now, course_id))
+}
+
+pub fn Worlds.progress_report(self, now: Now, course_id: Text, id: Text) -> Proof fails nothing {
+  claim result
+
+  @same_reply(db => progress.report(@user, db, now, course_id, id))
+}
+
+pub fn Worlds.progress_work(self, course_id: Text, id: Text, student_id: Text) -> Proof
+    fails nothing {
+  claim result
+
+  @same_reply(db => progress.work(@user, db, course_id, id, student_id))
+}
+
+pub fn Worlds.roster_list(self, now: Now, course_id: Text) -> Proof fails nothing {
+  claim result
+
+  @same_reply(db => roster.list(@user, db, now, course_id))
+}
