@@ -1,11 +1,12 @@
 // The courses that a teacher runs.
 import calls { Edit }
 import server/backend { Tx, User }
+import server/store
 import ../share/late_days { Days }
 import ./access
 import ./access { Teacher }
 import ./join_codes
-import ./state { Course, State, Title }
+import ./state { Course, CourseIndexes, State, Title }
 
 pub data Settings { name: Title, term: Title, late_days: Days = 5 }
 pub data TaughtCourse { key id: Text, settings: Settings, join_code: Text, students: Int }
@@ -35,7 +36,7 @@ export query get(user: User, db: State, course_id: Text) -> TaughtCourse {
 export mutation create(user: User, edit db: State, edit tx: Tx, settings: Settings) -> Text {
   access.check_may_teach(user)
   Settings { name, term, late_days } = settings
-  (id, join_code) = (tx.new_id(), unused_code(db, edit tx))
+  (id, join_code) = (tx.new_id(), unused_code(db.courses, edit tx))
   db.courses.insert(id, Course { teacher_id: user.id, name, term, late_days, join_code })
   id
 }
@@ -63,12 +64,19 @@ export mutation update(
 
 export mutation replace_code(user: User, edit db: State, edit tx: Tx, course_id: Text) {
   teacher = access.as_teacher(db, user, course_id)
-  db.courses.put(course_id, Course { ..teacher.course, join_code: unused_code(db, edit tx) })
+  db.courses.put(course_id, Course {
+    ..teacher.course,
+    join_code: unused_code(db.courses, edit tx),
+  })
 }
 
-fn unused_code(db: State, edit tx: Tx) -> Text {
+// It takes only the courses, so that privacy.stet can prove that the code says nothing of a wallet.
+fn unused_code(
+  courses: store.Table<Text, Course, store.InMemory, CourseIndexes>,
+  edit tx: Tx,
+) -> Text {
   loop {
     code = join_codes.from_seed(tx.new_id())
-    if db.courses.find(it => it.join_code, code) is none { return code }
+    if courses.find(it => it.join_code, code) is none { return code }
   }
 }

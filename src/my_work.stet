@@ -5,10 +5,10 @@ import server/private_rows { Private }
 import ../share/late_days { Days, days_late, in_words, max_days }
 import ./access
 import ./access { Student }
+import ./piece { Piece }
 import ./standing { Standing }
 import ./state { Assignment, State, Work }
 import ./wallet { Refusal, Terms }
-import ./piece { Piece }
 
 pub type WorkText = state.WorkText
 

@@ -1,13 +1,18 @@
 // Proves that students never see each other's work or wallets. Nothing calls this code. It makes
 // each call in two worlds that differ only in rows that the caller may not see, and compares them.
-import server/backend { Now, User }
+part privacy_of_changes
+
+import calls { Edit, Seen }
+import server/backend { Now, Tx, User }
+import ../share/late_days { Days }
 import ./account
-import ./courses
+import ./assignments { Details, MoreTime }
+import ./courses { Settings }
 import ./my_courses
-import ./my_work
+import ./my_work { Booking }
 import ./progress
 import ./roster
-import ./state { State }
+import ./state { State, UserName, WorkText }
 
 // This doesn't use access.stet, or a mistake there would change the rule along with the code.
 spec fn may_see(db: State, user_id: Str, course_id: Str, student_id: Str) -> Bool {
