@@ -5,11 +5,11 @@ import server/scenarios { TestClient, anonymous }
 import server/two_worlds
 import ./account { joined, signed_in }
 import ./assignments { Details, MoreTime }
-import ./classroom { Classroom, friday, poetry, reserving }
+import ./classroom { Classroom, friday, poetry, reserving, wait_until }
 import ./courses { Settings }
 import ./main { play }
 import ./people { id_of, invited }
-import ./my_work
+import ./my_work { Booking }
 import ./progress
 import ./roster
 
@@ -60,6 +60,35 @@ test "a student can't tell whether a classmate has handed in" with scenarios {
   })
 }
 
+type Secret = late_hand_in | revision | days_given_back | more_time | removal
+
+test "a student can't tell what becomes of a classmate after the class's deadline" with scenarios {
+  set_time_limit(10m)
+  secret = each(Secret.all)
+  two_worlds.run(play, worlds => {
+    course = poetry()
+    (ann, bo, ode) = (course.enroll("Ann"), course.enroll("Bo"), course.post("Ode"))
+    ann_id = course.id_of("Ann")
+    for student in [ann, bo] { course.reserve(student, ode, 3) }
+    wait_until(friday + 25h)
+    if secret is :revision { course.hand_in(ann, ode, "Mists") }
+
+    booking = Seen.of(Booking { free_until: friday, reserved: 3 })
+    later = Edit.of(MoreTime { due: none }, MoreTime { due: friday + 90h })
+    _ = worlds.secretly(owner: ann, outsiders: [bo], () => match secret {
+      :late_hand_in => ann.post_call(Server.my_work.hand_in(course.id, ode, "Mists"))
+      :revision => ann.post_call(Server.my_work.revise(course.id, ode, Edit.of("Mists", "Fog")))
+      :days_given_back => ann.post_call(Server.my_work.reserve(course.id, ode, booking, 2))
+      :more_time =>
+        course.teacher.post_call(Server.assignments.give_time(course.id, ode, ann_id, later))
+      :removal => course.teacher.post_call(Server.roster.set_removed(course.id, ann_id, true))
+    })
+
+    _ = course.post("Haiku", due: friday + 100h)  // A new id mustn't count the changes before it.
+    pry(course, bo, ode)
+  })
+}
+
 // These are the calls whose arguments two_worlds can't make up by itself.
 fn pry(course: Classroom, classmate: TestClient, ode: Str) {
   details = Details { title: "Ode", due: friday }
@@ -71,7 +100,8 @@ fn pry(course: Classroom, classmate: TestClient, ode: Str) {
   ) fails _
   expect classmate.send(Server.courses.update(course.id, cut)) fails _
   course.reserve(classmate, ode, 5)
-  course.hand_in(classmate, ode)
+  course.hand_in(classmate, ode, "Wind")
+  _ = classmate.send(Server.my_work.revise(course.id, ode, Edit.of("Wind", "West wind")))
 }
 
 // This sends generated requests, moves the clock and restarts the server.
