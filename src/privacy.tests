@@ -1,0 +1,88 @@
+// The proofs stop at the server. In these scenes, Ann and Bo take turns at one browser.
+import test_tabs { BrowserTab, open_tab }
+import server/scenarios { TestClient, becomes_true, wait }
+import ./account { sign_in_by_form }
+import ./classroom { poetry }
+import ./main { play }
+
+with scenarios
+
+type Writing = first_version | revision
+
+// Ann has reserved two days, and leaves a draft in this tab. Her client is on another device.
+fn ann_types(writing: Writing) -> (TestClient, BrowserTab) {
+  course = poetry()
+  (ann, _, ode) = (course.enroll("Ann"), course.enroll("Bo"), course.post("Ode"))
+  course.reserve(ann, ode, 2)
+  if writing is :revision { course.hand_in(ann, ode, "Early mists") }
+  tab = open_tab("/courses/{course.id}/{ode}")
+  sign_in_by_form(tab, "ann", "a-password")
+  if writing is :revision { tab.click("Revise") }
+  tab.type("Text to hand in", "Season of mists")
+  wait(5s)
+  (ann, tab)
+}
+
+fn sign_out(tab: BrowserTab) {
+  tab.click("Account menu")
+  tab.click("Sign out")
+}
+
+fn expect_nothing_of_anns(tab: BrowserTab) {
+  expect tab.value("Text to hand in") == "" and not tab.screen().contains("mists")
+  expect tab.is_visible("5 of 5 late days left")
+}
+
+test "a classmate who signs in next isn't shown a draft, and its author still is" with test_tabs {
+  writing = each(Writing.all)
+  play(() => {
+    (_, tab) = ann_types(writing)
+    address = tab.address()
+    sign_out(tab)
+    tab.visit(address)
+    expect not tab.screen().contains("mists")
+    sign_in_by_form(tab, "bo", "a-password")
+    expect_nothing_of_anns(tab)
+    tab.type("Text to hand in", "O wild west wind")
+    wait(5s)
+
+    sign_out(tab)
+    sign_in_by_form(tab, "ann", "a-password")
+    tab.visit(address)
+    if writing is :revision { tab.click("Revise") }
+    expect tab.value("Text to hand in") == "Season of mists"
+    expect not tab.screen().contains("west wind")
+  })
+}
+
+test "nor is one who signs in over a screen whose session has ended" with test_tabs {
+  writing = each(Writing.all)
+  play(() => {
+    (ann, tab) = ann_types(writing)
+    ann.send(Server.account.change_password("a-password", "another-password"))
+    expect becomes_true(2m, () => tab.is_visible("Your session has ended."))
+    expect not tab.is_visible("Text to hand in") and not tab.screen().contains("mists")
+    sign_in_by_form(tab, "bo", "a-password")
+    expect_nothing_of_anns(tab)
+  })
+}
+
+test "nor is one who finds a tab that was left open, or presses Back" with test_tabs {
+  writing = each(Writing.all)
+  play(() => {
+    (_, forgotten) = ann_types(writing)
+    address = forgotten.address()
+    tab = open_tab(address)
+    tab.click("Courses")
+    sign_out(tab)
+    wait(5s)
+    expect not forgotten.screen().contains("mists")
+
+    sign_in_by_form(tab, "bo", "a-password")
+    wait(5s)
+    expect not forgotten.screen().contains("mists")
+    tab.back()
+    expect tab.address() == address
+    expect_nothing_of_anns(tab)
+  })
+}
