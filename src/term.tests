@@ -1,0 +1,253 @@
+// Plays a generated term on the server and on a plain model of NOTES.md, and compares what everyone
+// is told after each step. This covers the code between the proved rules and the replies.
+import calls { Edit, Seen }
+import server/scenarios { TestClient }
+import ../share/late_days { Days }
+import ./assignments { Details, MoreTime }
+import ./classroom { Classroom, friday, poetry, wait_until }
+import ./courses { Settings }
+import ./main { play }
+import ./my_courses
+import ./my_work
+import ./piece { Status }
+import ./progress
+import ./roster
+import ./standing { Balance, Standing }
+
+// Time is counted in half days from Friday's deadline. Deadlines fall on those, and steps are taken
+// an hour earlier.
+fn moment(time: Int) -> Moment { friday + 12h * time }
+
+type Which = Int where 0 <= it <= 1
+type Few = Int where 0 <= it <= 4
+type Offset = Int where -3 <= it <= 4
+
+type Step =
+  | pass(half_days: Few)
+  | reserve(student: Which, task: Which, days: Few)
+  | hand_in(student: Which, task: Which)
+  | change(task: Which, from_now: Offset, limit: Few)
+  | grant(student: Which, task: Which, from_now: Offset?)
+  | delete(task: Which)
+  | remove_or_restore(student: Which)
+  | allow(days: Few)
+
+type Steps = List<Step> where 12 <= it.size <= 24
+
+// ## The model
+
+data Task { due: Int = 0, limit: Days = 4, is_deleted: Bool = false }
+data Entry { reserved: Int = 0, days: Int = 0, granted: Int? = none, handed_in: Int? = none }
+data Pupil { entries: List<Entry> = [Entry {}, Entry {}], is_removed: Bool = false }
+
+data Model {
+  now: Int = 0,
+  allowance: Int = 5,
+  tasks: List<Task> = [Task {}, Task {}],
+  pupils: List<Pupil> = [Pupil {}, Pupil {}],
+}
+
+fn Model.entry(self, student: Int, task: Int) -> Entry { @pupils[student].entries[task] }
+fn Model.taken(self, student: Int) -> Int { @pupils[student].entries.sum(it => it.days) }
+
+fn Model.deadline(self, student: Int, task: Int) -> Int {
+  (entry, due) = (@entry(student, task), @tasks[task].due)
+  max(due, entry.granted else due) + 2 * entry.days
+}
+
+fn Model.status(self, student: Int, task: Int) -> Status {
+  if @entry(student, task).handed_in is not none { return :handed_in }
+  if @now <= @deadline(student, task) { :open } else { :missed }
+}
+
+fn Model.may_act(self, student: Int, task: Int) -> Bool {
+  not @pupils[student].is_removed
+    and not @tasks[task].is_deleted
+    and @now <= @deadline(student, task)
+}
+
+// Gives back one day at a time, for as long as the hand-in would still be in time.
+fn Model.refund(edit self, student: Int, task: Int) {
+  at = @entry(student, task).handed_in else return
+  while @entry(student, task).days > 0 and at <= @deadline(student, task) - 2 {
+    @pupils[student].entries[task].days -= 1
+  }
+}
+
+// Takes the step, and returns whether it's allowed. If not, the caller drops this model.
+fn Model.apply(edit self, step: Step) -> Bool {
+  match step {
+    :pass(half_days) => {
+      @now += half_days
+      true
+    }
+    :reserve(student, task, days) => {
+      (was, could_act) = (@entry(student, task), @may_act(student, task))
+      @pupils[student].entries[task] = Entry { ..was, reserved: days, days }
+      could_act
+        and @may_act(student, task)
+        and was.handed_in is none
+        and (days <= was.days or days <= @tasks[task].limit)
+        and @taken(student) <= @allowance
+    }
+    :hand_in(student, task) => {
+      if not @may_act(student, task) { return false }
+      @pupils[student].entries[task].handed_in = @now
+      @refund(student, task)
+      true
+    }
+    :change(task, from_now, limit) => {
+      was = @tasks[task]
+      @tasks[task] = Task { due: @now + from_now, limit }
+      for student in 0..2 { @refund(student, task) }
+      not was.is_deleted and (from_now >= 0 or @now + from_now >= was.due)
+    }
+    :grant(student, task, from_now) => {
+      Task { due, is_deleted, .. } = @tasks[task]
+      granted = from_now.map(it => @now + it)
+      @pupils[student].entries[task].granted = granted
+      @refund(student, task)
+      not is_deleted
+        and if granted is some(until) { until >= @now and until > due } else { due >= @now }
+    }
+    :delete(task) => {
+      if @tasks[task].is_deleted or @pupils.any(it => it.entries[task].handed_in is not none) {
+        return false
+      }
+
+      @tasks[task].is_deleted = true
+      for edit pupil in @pupils { pupil.entries[task] = Entry {} }
+      true
+    }
+    :remove_or_restore(student) => {
+      @pupils[student].is_removed = not @pupils[student].is_removed
+      true
+    }
+    :allow(days) => {
+      @allowance = days
+      @taken(0) <= days and @taken(1) <= days
+    }
+  }
+}
+
+// ## The server
+
+data Term {
+  course: Classroom,
+  students: List<TestClient>,
+  student_ids: List<Text>,
+  task_ids: List<Text>,
+}
+
+// The model supplies what an up-to-date screen would show.
+fn Term.send(self, step: Step, model: Model) {
+  (course, teacher) = (@course, @course.teacher)
+  match step {
+    :pass(half_days) => if half_days > 0 { wait_until(moment(model.now + half_days) - 1h) }
+    :reserve(student, task, days) => course.reserve(@students[student], @task_ids[task], days)
+    :hand_in(student, task) => {
+      (author, id) = (@students[student], @task_ids[task])
+      saved = course.piece(author, id).work else return course.hand_in(author, id)
+      _ = author.send(Server.my_work.revise(course.id, id, Edit.of(saved, "{saved}!")))
+    }
+    :change(task, from_now, limit) => {
+      was = details_of(model.tasks[task])
+      change = Edit.of(was, Details { ..was, due: moment(model.now + from_now), limit })
+      _ = teacher.send(Server.assignments.update(course.id, @task_ids[task], change))
+    }
+    :grant(student, task, from_now) => {
+      was = MoreTime { due: model.entry(student, task).granted.map(moment) }
+      change = Edit.of(was, MoreTime { due: from_now.map(it => moment(model.now + it)) })
+      _ = teacher.send(
+        Server.assignments.give_time(course.id, @task_ids[task], @student_ids[student], change)
+      )
+    }
+    :delete(task) => {
+      seen = Seen.of(details_of(model.tasks[task]))
+      teacher.send(Server.assignments.delete(course.id, @task_ids[task], seen))
+    }
+    :remove_or_restore(student) => {
+      is_removed = not model.pupils[student].is_removed
+      teacher.send(Server.roster.set_removed(course.id, @student_ids[student], is_removed))
+    }
+    :allow(late_days) => {
+      was = teacher.send(Server.courses.get(course.id)).settings
+      _ = teacher.send(Server.courses.update(course.id, Edit.of(was, Settings {
+        ..was,
+        late_days,
+      })))
+    }
+  }
+}
+
+fn details_of(task: Task) -> Details {
+  Details { title: "Ode", due: moment(task.due), limit: task.limit }
+}
+
+fn Term.accepts(self, step: Step, model: Model) -> Bool {
+  @send(step, model) catch refusal {
+    expect refusal.kind is :invalid | :forbidden | :not_found
+    return false
+  }
+
+  true
+}
+
+fn Term.expect_shown(self, model: Model, student: Int) {
+  var reserved = 0
+  for task, entry in model.pupils[student].entries {
+    if model.status(student, task) is :open { reserved += entry.days }
+  }
+
+  (taken, student_id) = (model.taken(student), @student_ids[student])
+  balance = Balance { left: model.allowance - taken, reserved, spent: taken - reserved }
+  listed = @course.teacher.send(Server.roster.list(@course.id))
+  expect listed.first_where(it => it.id == student_id)?.balance == balance
+
+  for_teacher = @course.teacher.send(Server.progress.all_pieces(@course.id))
+    .filter(it => it.student_id == student_id)
+  if model.pupils[student].is_removed {
+    expect for_teacher.is_empty()
+    return
+  }
+
+  own = @students[student].send(Server.my_courses.get(@course.id))
+  expect own.balance == balance
+  for task, id in @task_ids {
+    shown = own.pieces.first_where(it => it.id == id)?.standing
+    expect for_teacher.first_where(it => it.assignment_id == id)?.standing == shown
+    expect (shown is none) == model.tasks[task].is_deleted
+    Standing { status, deadline, days, days_returned, .. } = shown else continue
+    entry = model.entry(student, task)
+    expect status == model.status(student, task)
+    expect deadline == moment(model.deadline(student, task))
+    expect (days, days_returned) == (entry.days, entry.reserved - entry.days)
+  }
+}
+
+// Random steps seldom reach a late hand-in, so a term may begin with these.
+const opening: List<Step> = [
+  :reserve(0, 0, 3), :reserve(1, 0, 2), :reserve(1, 1, 2), :pass(3), :hand_in(0, 0),
+]
+
+test "the server agrees with a plain model of a term" (is_under_way: Bool, steps: Steps)
+    with scenarios {
+  set_time_limit(5m)
+  play(() => {
+    course = poetry()
+    students = ["Ann", "Bo"].map(name => course.enroll(name))
+    student_ids = ["Ann", "Bo"].map(name => course.id_of(name))
+    task_ids = List.filled_by(2, _ => course.post("Ode", limit: 4))
+    term = Term { course, students, student_ids, task_ids }
+    wait_until(friday - 1h)
+
+    var model = Model {}
+    for step in if is_under_way { opening + steps } else { steps } {
+      var next = copy model
+      is_allowed = next.apply(step)
+      expect term.accepts(step, model) == is_allowed
+      if is_allowed { model = next }
+      for student in 0..2 { term.expect_shown(model, student) }
+    }
+  })
+}
