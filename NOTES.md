@@ -7,6 +7,8 @@ The brief leaves these open. Each says what the app does today.
 - **Do reserved days come back if nothing is ever handed in?** No. They have all gone by, so they count as spent.
 - **May a student reserve more once the class's deadline has passed?** Yes, as long as their own deadline, with the days that they already have, hasn't.
 - **Is a late day a calendar day?** No, it's 24 hours, on weekends too. Across a change of the clocks, a deadline therefore shows an hour earlier or later.
+- **Should signing out erase a draft?** It doesn't, so that its author finds it again. A classmate who signs in there isn't shown it, but anyone at that browser could dig it out of its storage. For shared computers, set `erase_unsent_at_sign_out` in site/src/app.stet.
+- **May a teacher's change tell students something about the class as a whole?** Yes. If an assignment is deleted, nobody had handed it in, and if the late days are cut, nobody had taken more than the new number.
 
 ## Rules that always hold
 ### Who may see and do what
@@ -18,7 +20,7 @@ The brief leaves these open. Each says what the app does today.
 
 ### Late days
 - Every student in a course gets the same number of late days.
-- Nobody reserves more days than they have left, even from two open screens.
+- Nobody reserves more days than they have left, even from two open screens, or adds days past an assignment's limit.
 - Each reserved day pushes that student's deadline back by one day, and nobody else's.
 - A student can only reserve days, give them back or hand in until their own deadline. A day that has begun can't be given back.
 - Any part of a day late uses one whole day, and the other reserved days come back at hand-in.
@@ -27,7 +29,7 @@ The brief leaves these open. Each says what the app does today.
 
 ### Work
 - Only its author can write or change a piece of work.
-- Work that has been handed in is never deleted.
+- Every hand-in has its text saved, and that's never deleted.
 
 ## Other rules
 - The server's clock decides what's late. A deadline of 5:00 PM means 5:00:00, and each person sees it in their own time zone.

@@ -9,20 +9,43 @@ Open http://127.0.0.1:8081 and sign in with those. Create a course, or make some
 NOTES.md has the rules in full. Start reading the code at src/wallet.stet, then src/state.stet for what's saved and src/access.stet for who may see it. The screens are in site/src/.
 
 ## What's proved
-`stet prove` shows that no call to the server can break these, taking Stet's store on trust. They're also checked before each change is saved.
+`stet prove` shows all of this. It takes Stet's store and sign-in on trust, and says nothing of a call that panics.
+
+### Rules that no call can break
+These cover every mutation, including any that's added later, and are also checked before each change is saved. They're listed in src/state.stet.
 - Nobody takes more late days than their course gives, and that number is never cut below what someone has taken.
+- Only a student who is in the course, and hasn't been removed, can reserve days, hand in or revise.
+- A reservation never grows past its assignment's limit, or after a hand-in.
 - A student only reserves days, gives them back or hands in until their own deadline, and can't give back a day that has begun.
 - A hand-in uses one whole day for each day or part of a day that it's late, and keeps no other day out of the wallet.
+- A hand-in is never recorded without saved work, nor work saved without a hand-in. Only its author can write it. It's never deleted, and nor is its assignment, any wallet, or the record of who has joined.
 - Only its owner and the course's teacher can change a wallet. The teacher can't make a piece cost more days, or change when it was handed in.
-- Only its author can write a piece of work. It's never deleted, and nor is its assignment or any wallet.
+- A teacher can't drop a reservation, except by deleting its assignment. Editing an assignment leaves the time that was granted on it as it is. Neither the class's deadline nor granted time can be pulled into the past.
+- When a deadline moves or more time is given, each hand-in that it bears on gets back just the days that it no longer needs. Deleting an assignment frees the days that are still reserved for it. Both reach removed students too.
 - Only a course's teacher can change it or its assignments, or remove a student.
 
-It's also proved that a wallet accepts every hand-in that those rules allow, and until then every reservation that they and the assignment's limit allow. Neither touches its other pieces. That the server then saves what was asked for is only tested.
+### Students never see each other's work or wallets
+src/privacy.stet makes each call in two worlds, in which the wallets and the work that the caller may not see differ in any way at all.
+- Each query about courses, work or one's own account gives the same reply or refusal in both.
+- So does each mutation of courses, work or one's own name, and none of a student's copies anything hidden to where they could see it.
+- Reserving, handing in and revising change no row that a classmate may see.
+
+That covers the calls that it lists, so a new one has to be added there. It leaves out signing in and managing accounts, and a teacher who edits their own course's settings, or edits or deletes its assignments. It says nothing of timing, of who has been removed, or of the browser. For code that's added later, the compiler checks that only three functions in src/access.stet and the store's rules can open those rows.
+
+### What's accepted, and what's shown
+- The server accepts every first hand-in that the rules allow, and every such reservation from a screen that's up to date. It saves the text or the number of days that was sent.
+- More time changes just one piece of one student's. Adjusting a wallet for one assignment touches none of its other pieces.
+- The deadline that's worked out for a piece is the class's, or the granted one if that's later, plus 24 hours for each day that the piece holds. The wallet accepts a hand-in until exactly then, and the status is "missed" just when that has passed with no hand-in. For a student's own assignment, it's also proved that the reply has those figures and their saved text.
+- Of the assignments that a balance is given, it counts as reserved just the days of the pieces that are still open. Every other day that's taken counts as spent.
+
+## What's only checked as it runs
+Only an admin can set someone else's name. A change that breaks that isn't saved.
 
 ## What's only tested
-- **That students never see each other's work or wallets.** Those rows are private, and the compiler checks that only three functions in src/access.stet and the store's rules can open them. Tests play a scene with and without a student's reservation or hand-in, and compare everything that a classmate is sent.
-- That days come back when a deadline is moved, more time is given or an assignment is deleted.
-- Joining by code, accounts and roles.
+- That the course screens and the teacher's lists work from the right wallets and assignments, and that a valid revision or change by the teacher is accepted and saved as it was sent. src/term.tests compares generated terms with a plain model.
+- Privacy through the whole server, for every route. src/access.tests plays a scene with and without a reservation, a hand-in on time or late, a revision, days given back, more time or a removal, and compares everything that a classmate is sent.
+- That a classmate who signs in at the same browser isn't shown a draft, in src/privacy.tests.
+- Joining by code, accounts, invitations and roles.
 - Everything on the page: its figures, lists, coins and messages, and the spreadsheet.
 - Two screens at once, outdated screens, lost replies, crashes and restarts. `stet test --scripts` also runs a class of 200 through the built server.
 
