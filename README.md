@@ -33,6 +33,7 @@ src/privacy.stet makes each call in two worlds, in which the wallets and the wor
 That covers the calls that it lists, so a new one has to be added there. It leaves out signing in and managing accounts, and a teacher who edits their own course's settings, or edits or deletes its assignments. It says nothing of timing, of who has been removed, or of the browser. For code that's added later, the compiler checks that only three functions in src/access.stet and the store's rules can open those rows.
 
 ### What's accepted, and what's shown
+These are in src/promises.stet, src/wallet.stet and src/standing.stet.
 - The server accepts every first hand-in that the rules allow, and every such reservation from a screen that's up to date. It saves the text or the number of days that was sent.
 - More time changes just one piece of one student's. Adjusting a wallet for one assignment touches none of its other pieces.
 - The deadline that's worked out for a piece is the class's, or the granted one if that's later, plus 24 hours for each day that the piece holds. The wallet accepts a hand-in until exactly then, and the status is "missed" just when that has passed with no hand-in. For a student's own assignment, it's also proved that the reply has those figures and their saved text.

@@ -76,18 +76,6 @@ export mutation give_time(
   student_id: Text,
   change: Edit<MoreTime>,
 ) -> MoreTime {
-  claim if succeeds {
-    db.saved_piece(course_id, id, student_id).granted == result.due
-  }
-
-  // It's for one student, and one of their pieces.
-  claim db.wallets.differs_only_at(old db.wallets, (course_id, student_id))
-  claim every other: Text {
-    other == id
-      or db.saved_piece(course_id, other, student_id)
-        == (old db).saved_piece(course_id, other, student_id)
-  }
-
   teacher = access.as_teacher(db, user, course_id)
   class_due = teacher.assignment(db, id).due
   _ = teacher.enrollment(db, student_id)
@@ -105,10 +93,17 @@ fn adjust_wallets(edit db: State, teacher: Teacher, id: Str, adjustment: Adjustm
     invariant db.only_adjusted_wallets(before, teacher.course_id, id, adjustment)
     invariant every i in 0..done { db.has_adjusted(before, keys[i], id, adjustment) }
 
-    // These two steps save the prover a minute of searching.
+    // With this, the proof needn't consider adjusting a wallet twice, which is far slower.
+    invariant every i in done..keys.size {
+      identical(db.wallets.row(keys[i]), before.wallets.row(keys[i]))
+    }
+
+    // These steps save the prover a minute of searching.
     prove keys[done].0 == teacher.course_id
     adjust_wallet(edit db, teacher, student_id, id, adjustment)
     prove db.has_adjusted(before, keys[done], id, adjustment)
+    spec was = before.saved_wallet(teacher.course_id, student_id)
+    prove db.saved_wallet(teacher.course_id, student_id).is_no_worse_than(was)
   }
 }
 

@@ -14,7 +14,8 @@ import server/private_rows
 import server/saved_state
 import ./access
 import ./people
-import ./privacy  // so that its claims are proved
+import ./privacy   // so that its claims are proved
+import ./promises  // likewise
 import ./routes
 import ./state { database }
 

@@ -5,7 +5,6 @@ import server/private_rows { Private }
 import ../share/late_days { Days, days_late, in_words, max_days }
 import ./access
 import ./access { Student }
-import ./piece { Piece }
 import ./standing { Standing }
 import ./state { Assignment, State, Work }
 import ./wallet { Refusal, Terms }
@@ -29,14 +28,6 @@ pub data MyPiece {
 }
 
 export query get(user: User, db: State, now: Now, course_id: Text, id: Text) -> MyPiece {
-  spec posted = db.assignments.row((course_id, id))
-  claim succeeds == (db.is_in_course(course_id, user.id) and posted is not none)
-  claim if succeeds and posted is some(assignment) {
-    result.standing == Standing(db.saved_piece(course_id, id, user.id), assignment.due, now)
-      and result.may_hand_in == (now <= result.standing.deadline)
-      and result.work == db.saved_text(course_id, id, user.id)
-  }
-
   student = access.as_student(db, user, course_id)
   Assignment { title, instructions, due, limit } = student.assignment(db, id)
   piece = student.wallet(db).piece(id)
@@ -63,12 +54,6 @@ export mutation reserve(
   seen: Seen<Booking>,
   days: Days,
 ) {
-  spec was = (old db).saved_piece(course_id, id, user.id)
-  claim succeeds == may_reserve(old db, course_id, id, user.id, seen.value, days, tx.now)
-  claim if succeeds {
-    db.saved_piece(course_id, id, user.id) == Piece { ..was, reserved: days }
-  }
-
   student = access.as_student(db, user, course_id)
   Assignment { due, limit, .. } = student.assignment(db, id)
   var wallet = student.wallet(db)
@@ -80,29 +65,6 @@ export mutation reserve(
   db.wallets.put((course_id, user.id), Private(user.id, wallet))
 }
 
-// A server that refused everything would keep all of the store's rules, so this says what it
-// accepts.
-spec fn may_reserve(
-  db: State,
-  course_id: Str,
-  id: Str,
-  student_id: Str,
-  seen: Booking,
-  days: Days,
-  now: Moment,
-) -> Bool {
-  course = db.courses.row(course_id) else return false
-  assignment = db.assignments.row((course_id, id)) else return false
-  piece = db.saved_piece(course_id, id, student_id)
-  free_until = piece.free_until(assignment.due)
-  db.is_in_course(course_id, student_id)
-    and seen == Booking { free_until, reserved: piece.reserved }
-    and piece.hand_in is none
-    and days_late(free_until, now) <= min(piece.reserved, days)
-    and days <= max(piece.reserved, assignment.limit else days)
-    and db.saved_wallet(course_id, student_id).taken() - piece.reserved + days <= course.late_days
-}
-
 export mutation hand_in(
   user: User,
   edit db: State,
@@ -111,16 +73,6 @@ export mutation hand_in(
   id: Text,
   text: WorkText,
 ) {
-  claim succeeds
-    == ((old db).is_in_course(course_id, user.id)
-      and (old db).saved_text(course_id, id, user.id) is none
-      and (old db).assignments.row((course_id, id)) is some(assignment)
-      and tx.now <= (old db).saved_piece(course_id, id, user.id).deadline(assignment.due))
-  claim if succeeds {
-    db.saved_text(course_id, id, user.id) == text
-      and db.saved_piece(course_id, id, user.id).hand_in?.at == tx.now
-  }
-
   student = access.as_student(db, user, course_id)
   if student.work(db, id) is not none { fail explain(:already_handed_in) }
   save_work(edit db, student, id, text, tx.now)
@@ -135,8 +87,6 @@ export mutation revise(
   id: Text,
   change: Edit<WorkText>,
 ) -> WorkText {
-  claim if succeeds { db.saved_text(course_id, id, user.id) == result }
-
   student = access.as_student(db, user, course_id)
   saved = student.work(db, id) else fail calls.not_found("You haven't handed this in yet.")
   text = change.over(saved.text)

@@ -1,0 +1,114 @@
+// A server that refused everything, or saved the wrong number, would keep all of the store's rules.
+// So each function here makes one call, and claims when that's accepted and what it saves. Nothing
+// calls them. On the mutations themselves, these claims slow the proofs of the store's rules so
+// much that those fail.
+import calls { Edit, Seen }
+import server/backend { Now, Tx, User }
+import ../share/late_days { Days, days_late }
+import ./assignments { MoreTime }
+import ./my_work { Booking, MyPiece }
+import ./piece { Piece }
+import ./standing { Standing }
+import ./state { State, WorkText }
+
+pub fn get(user: User, db: State, now: Now, course_id: Text, id: Text) -> MyPiece {
+  spec posted = db.assignments.row((course_id, id))
+  claim succeeds == (db.is_in_course(course_id, user.id) and posted is not none)
+  claim if succeeds and posted is some(assignment) {
+    result.standing == Standing(db.saved_piece(course_id, id, user.id), assignment.due, now)
+      and result.may_hand_in == (now <= result.standing.deadline)
+      and result.work == db.saved_text(course_id, id, user.id)
+  }
+
+  my_work.get(user, db, now, course_id, id)
+}
+
+pub fn reserve(
+  user: User,
+  edit db: State,
+  edit tx: Tx,
+  course_id: Text,
+  id: Text,
+  seen: Seen<Booking>,
+  days: Days,
+) {
+  spec was = (old db).saved_piece(course_id, id, user.id)
+  claim succeeds == may_reserve(old db, course_id, id, user.id, seen.value, days, tx.now)
+  claim if succeeds {
+    db.saved_piece(course_id, id, user.id) == Piece { ..was, reserved: days }
+  }
+
+  my_work.reserve(user, edit db, edit tx, course_id, id, seen, days)
+}
+
+spec fn may_reserve(
+  db: State,
+  course_id: Str,
+  id: Str,
+  student_id: Str,
+  seen: Booking,
+  days: Days,
+  now: Moment,
+) -> Bool {
+  course = db.courses.row(course_id) else return false
+  assignment = db.assignments.row((course_id, id)) else return false
+  piece = db.saved_piece(course_id, id, student_id)
+  free_until = piece.free_until(assignment.due)
+  db.is_in_course(course_id, student_id)
+    and seen == Booking { free_until, reserved: piece.reserved }
+    and piece.hand_in is none
+    and days_late(free_until, now) <= min(piece.reserved, days)
+    and days <= max(piece.reserved, assignment.limit else days)
+    and db.saved_wallet(course_id, student_id).taken() - piece.reserved + days <= course.late_days
+}
+
+pub fn hand_in(user: User, edit db: State, edit tx: Tx, course_id: Text, id: Text, text: WorkText) {
+  claim succeeds
+    == ((old db).is_in_course(course_id, user.id)
+      and (old db).saved_text(course_id, id, user.id) is none
+      and (old db).assignments.row((course_id, id)) is some(assignment)
+      and tx.now <= (old db).saved_piece(course_id, id, user.id).deadline(assignment.due))
+  claim if succeeds {
+    db.saved_text(course_id, id, user.id) == text
+      and db.saved_piece(course_id, id, user.id).hand_in?.at == tx.now
+  }
+
+  my_work.hand_in(user, edit db, edit tx, course_id, id, text)
+}
+
+pub fn revise(
+  user: User,
+  edit db: State,
+  edit tx: Tx,
+  course_id: Text,
+  id: Text,
+  change: Edit<WorkText>,
+) -> WorkText {
+  claim if succeeds { db.saved_text(course_id, id, user.id) == result }
+
+  my_work.revise(user, edit db, edit tx, course_id, id, change)
+}
+
+pub fn give_time(
+  user: User,
+  edit db: State,
+  edit tx: Tx,
+  course_id: Text,
+  id: Text,
+  student_id: Text,
+  change: Edit<MoreTime>,
+) -> MoreTime {
+  claim if succeeds {
+    db.saved_piece(course_id, id, student_id).granted == result.due
+  }
+
+  // It's for one student, and one of their pieces.
+  claim db.wallets.differs_only_at(old db.wallets, (course_id, student_id))
+  claim every other: Text {
+    other == id
+      or db.saved_piece(course_id, other, student_id)
+        == (old db).saved_piece(course_id, other, student_id)
+  }
+
+  assignments.give_time(user, edit db, edit tx, course_id, id, student_id, change)
+}
