@@ -38,7 +38,7 @@ The brief leaves these open. Each says what the app does today.
 - Work is plain text of up to 100,000 characters. A draft is kept only on the student's device.
 - After a hand-in, no more days can be reserved for that piece. It can be revised until the end of the last day that was paid for, or until the deadline if it was on time. Only the newest version and its time are kept.
 - A new deadline has to be in the next two years. An existing one can also be postponed to a time that has passed, which forgives lateness afterward.
-- When a deadline moves, either way, reserved days count from the new one. Spent days that it makes needless come back.
+- When a deadline moves, either way, reserved days count from the new one. Spent days that it makes needless come back, and the time to revise that they had paid for goes with them.
 - More time for one student is free, and has to end in the future, after the class's deadline. Their reserved days count from it, and any that they spent on that piece come back. It can be changed, but only removed while the class's deadline is still ahead.
 - An assignment can be deleted until someone has handed it in. Every day that was reserved for it comes back.
 - Someone who joins late gets a full wallet, and the deadlines that have passed show as missed.

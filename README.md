@@ -20,7 +20,7 @@ These cover every mutation, including any that's added later, and are also check
 - A hand-in uses one whole day for each day or part of a day that it's late, and keeps no other day out of the wallet.
 - A hand-in is never recorded without saved work, nor work saved without a hand-in. Only its author can write it. It's never deleted, and nor is its assignment, any wallet, or the record of who has joined.
 - Only its owner and the course's teacher can change a wallet. The teacher can't make a piece cost more days, or change when it was handed in.
-- A teacher can't drop a reservation, except by deleting its assignment. Editing an assignment leaves the time that was granted on it as it is. Neither the class's deadline nor granted time can be pulled into the past.
+- A teacher can't drop a reservation, except by deleting its assignment. Changing an assignment leaves the time that was granted on it as it is. The deadline of a piece that's still open can't be pulled into the past.
 - When a deadline moves or more time is given, each hand-in that it bears on gets back just the days that it no longer needs. Deleting an assignment frees the days that are still reserved for it. Both reach removed students too.
 - Only a course's teacher can change it or its assignments, or remove a student.
 
