@@ -1,5 +1,5 @@
 // The proofs stop at the server. In these scenes, Ann and Bo take turns at one browser.
-import test_tabs { BrowserTab, open_tab }
+import test_tabs { BrowserTab, TabStorageArea, open_tab }
 import server/scenarios { TestClient, becomes_true, wait }
 import ./account { sign_in_by_form }
 import ./classroom { poetry }
@@ -84,5 +84,24 @@ test "nor is one who finds a tab that was left open, or presses Back" with test_
     tab.back()
     expect tab.address() == address
     expect_nothing_of_anns(tab)
+  })
+}
+
+// Anyone at a browser can read all of its storage. A test is only shown the signed-in account's
+// part, so Ann signs in again to look at hers.
+fn expect_nothing_stored(tab: BrowserTab) {
+  sign_in_by_form(tab, "ann", "a-password")
+  for area in TabStorageArea.all {
+    for key in tab.stored_keys(area) {
+      expect not (tab.stored(area, key) else "").contains("mists")
+    }
+  }
+}
+
+test "signing out leaves no draft in the browser's storage" with test_tabs {
+  play(() => {
+    (_, tab) = ann_types(:first_version)
+    sign_out(tab)
+    expect_nothing_stored(tab)
   })
 }
