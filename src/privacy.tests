@@ -1,5 +1,5 @@
 // The proofs stop at the server. In these scenes, Ann and Bo take turns at one browser.
-import test_tabs { BrowserTab, TabStorageArea, open_tab }
+import test_tabs { BrowserTab, TabStorageArea, css, open_tab }
 import server/scenarios { TestClient, becomes_true, wait }
 import ./account { sign_in_by_form }
 import ./classroom { poetry }
@@ -101,6 +101,53 @@ fn expect_nothing_stored(tab: BrowserTab) {
 test "signing out leaves no draft in the browser's storage" with test_tabs {
   play(() => {
     (_, tab) = ann_types(:first_version)
+    sign_out(tab)
+    expect_nothing_stored(tab)
+  })
+}
+
+type Move = type_more | go_home | reload | open_another_tab | close_tab | hand_in | fail_to_hand_in
+type Moves = List<Move> where it.size <= 4
+
+fn press_hand_in(tab: BrowserTab) {
+  for label in ["Hand in", "Yes, hand it in", "Hand in this version"] {
+    if tab.texts(css("button")).has(label) { tab.click(label) }
+  }
+}
+
+test "whatever a student has done at a browser, signing out leaves none of their work there" (
+  writing: Writing,
+  moves: Moves,
+) with test_tabs {
+  set_time_limit(5m)
+  play(() => {
+    var tab = ann_types(writing).1
+    address = tab.address()
+    for move in moves {
+      match move {
+        :type_more => {
+          if tab.address() != address { tab.visit(address) }
+          if tab.is_visible("Revise") { tab.click("Revise") }
+          tab.type("Text to hand in", "{tab.value("Text to hand in")} and mists")
+        }
+        :go_home => tab.click("Courses")
+        :reload => tab.reload()
+        :open_another_tab => tab = open_tab(address)
+        :close_tab => {
+          tab.close()
+          tab = open_tab("/")
+        }
+        :hand_in => press_hand_in(tab)
+        :fail_to_hand_in => {
+          tab.set_network(:offline, optional: true)
+          press_hand_in(tab)
+          wait(40s)
+          tab.set_network(:ok)
+          wait(20s)
+        }
+      }
+    }
+
     sign_out(tab)
     expect_nothing_stored(tab)
   })
