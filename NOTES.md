@@ -7,7 +7,7 @@ The brief leaves these open. Each says what the app does today.
 - **Do reserved days come back if nothing is ever handed in?** No. They have all gone by, so they count as spent.
 - **May a student reserve more once the class's deadline has passed?** Yes, as long as their own deadline, with the days that they already have, hasn't.
 - **Is a late day a calendar day?** No, it's 24 hours, on weekends too. Across a change of the clocks, a deadline therefore shows an hour earlier or later.
-- **Should signing out erase a draft?** It doesn't, so that its author finds it again. A classmate who signs in there isn't shown it, but anyone at that browser could dig it out of its storage. For shared computers, set `erase_unsent_at_sign_out` in site/src/app.stet.
+- **Should a draft also be erased when a session just ends,** as after 30 days or a new password? It isn't, since its author would lose it unasked. A classmate who signs in there isn't shown it, but could dig it out of the browser's storage. To erase those too, set `erase_unsent_at_sign_out` in site/src/app.stet.
 - **May a teacher's change tell students something about the class as a whole?** Yes. If an assignment is deleted, nobody had handed it in, and if the late days are cut, nobody had taken more than the new number.
 
 ## Rules that always hold
@@ -35,7 +35,7 @@ The brief leaves these open. Each says what the app does today.
 - The server's clock decides what's late. A deadline of 5:00 PM means 5:00:00, and each person sees it in their own time zone.
 - A course gives 0 to 30 late days, and each course has its own wallet. The teacher can change the number, but not to fewer than any student has taken, even one who has been removed.
 - An assignment may limit its late days, or allow none. Lowering the limit takes away no days that are already reserved.
-- Work is plain text of up to 100,000 characters. A draft is kept only on the student's device.
+- Work is plain text of up to 100,000 characters. A draft is kept only in the student's browser. Sign out asks first if there are any, and then erases them.
 - After a hand-in, no more days can be reserved for that piece. It can be revised until the end of the last day that was paid for, or until the deadline if it was on time. Only the newest version and its time are kept.
 - A new deadline has to be in the next two years. An existing one can also be postponed to a time that has passed, which forgives lateness afterward.
 - When a deadline moves, either way, reserved days count from the new one. Spent days that it makes needless come back, and the time to revise that they had paid for goes with them.

@@ -45,7 +45,7 @@ Only an admin can set someone else's name. A change that breaks that isn't saved
 ## What's only tested
 - That the course screens and the teacher's lists work from the right wallets and assignments, and that a valid revision or change by the teacher is accepted and saved as it was sent. src/term.tests compares generated terms with a plain model.
 - Privacy through the whole server, for every route. src/access.tests plays a scene with and without a reservation, a hand-in on time or late, a revision, days given back, more time or a removal, and compares everything that a classmate is sent.
-- That a classmate who signs in at the same browser isn't shown a draft, in src/privacy.tests.
+- That a classmate who signs in at the same browser isn't shown a draft, and that Sign out leaves none in its storage, in src/privacy.tests.
 - Joining by code, accounts, invitations and roles.
 - Everything on the page: its figures, lists, coins and messages, and the spreadsheet.
 - Two screens at once, outdated screens, lost replies, crashes and restarts. `stet test --scripts` also runs a class of 200 through the built server.

@@ -26,6 +26,7 @@ fn ann_types(writing: Writing) -> (TestClient, BrowserTab) {
 fn sign_out(tab: BrowserTab) {
   tab.click("Account menu")
   tab.click("Sign out")
+  if tab.is_visible("Erase and sign out") { tab.click("Erase and sign out") }
 }
 
 fn expect_nothing_of_anns(tab: BrowserTab) {
@@ -33,7 +34,7 @@ fn expect_nothing_of_anns(tab: BrowserTab) {
   expect tab.is_visible("5 of 5 late days left")
 }
 
-test "a classmate who signs in next isn't shown a draft, and its author still is" with test_tabs {
+test "a classmate who signs in next isn't shown a draft" with test_tabs {
   writing = each(Writing.all)
   play(() => {
     (_, tab) = ann_types(writing)
@@ -50,8 +51,23 @@ test "a classmate who signs in next isn't shown a draft, and its author still is
     sign_in_by_form(tab, "ann", "a-password")
     tab.visit(address)
     if writing is :revision { tab.click("Revise") }
-    expect tab.value("Text to hand in") == "Season of mists"
+    expect tab.value("Text to hand in") == if writing is :revision { "Early mists" } else { "" }
     expect not tab.screen().contains("west wind")
+  })
+}
+
+test "a draft isn't erased unless its author agrees, even if their session expires" with test_tabs {
+  writing = each(Writing.all)
+  play(() => {
+    (_, tab) = ann_types(writing)
+    address = tab.address()
+    for label in ["Account menu", "Sign out", "Stay signed in"] { tab.click(label) }
+    tab.close()
+    wait(24h * 31)
+
+    later = open_tab(address)
+    sign_in_by_form(later, "ann", "a-password")
+    expect later.screen().contains("Season of mists")
   })
 }
 
