@@ -1,6 +1,8 @@
 // What a student's screens show of their deadlines and their wallet.
+import calls { Seen }
 import test_tabs { BrowserTab, css }
 import server/scenarios { becomes_true, wait }
+import ./assignments { Details }
 import ./classroom { Classroom, friday, poetry, reserving, wait_until }
 import ./courses { Settings }
 import ./main { play }
@@ -201,5 +203,30 @@ test "work can still be read after its deadline, but not revised" with test_tabs
     wait_until(friday + 1s)
     tab = ann.open_tab("/courses/{course.id}/{ode}")
     expect tab.is_visible("Season of mists") and not tab.is_visible("Revise")
+  })
+}
+
+test "a draft can be found after its assignment is deleted and posted again" with test_tabs {
+  play(() => {
+    course = poetry()
+    (ann, ode) = (course.enroll("Ann"), course.post("Ode"))
+    tab = ann.open_tab("/courses/{course.id}/{ode}")
+    tab.type("Text to hand in", "Season of mists")
+    tab.click("Courses")
+    seen = Seen.of(Details { title: "Ode", due: friday })
+    course.teacher.send(Server.assignments.delete(course.id, ode, seen))
+    _ = course.post("Ode")
+    tab.reload()
+    expect is_found_from_home(tab, "Season of mists")
+  })
+}
+
+// Follows each link of the first screen, as someone would who has lost the address.
+fn is_found_from_home(tab: BrowserTab, draft: Str) -> Bool {
+  tab.visit("/")
+  tab.texts(css("main a")).any(link => {
+    tab.visit("/")
+    tab.click(css("main a", text: link))
+    tab.screen().contains(draft)
   })
 }
