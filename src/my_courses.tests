@@ -1,11 +1,13 @@
 // What a student's screens show of their deadlines and their wallet.
-import calls { Seen }
+import calls { Edit, Seen }
 import test_tabs { BrowserTab, css }
 import server/scenarios { becomes_true, wait }
 import ./assignments { Details }
 import ./classroom { Classroom, friday, poetry, reserving, wait_until }
 import ./courses { Settings }
 import ./main { play }
+import ./roster
+import ./my_work
 
 with scenarios
 
@@ -213,12 +215,48 @@ test "a draft can be found after its assignment is deleted and posted again" wit
     tab = ann.open_tab("/courses/{course.id}/{ode}")
     tab.type("Text to hand in", "Season of mists")
     tab.click("Courses")
-    seen = Seen.of(Details { title: "Ode", due: friday })
-    course.teacher.send(Server.assignments.delete(course.id, ode, seen))
+    delete_ode(course, ode)
     _ = course.post("Ode")
     tab.reload()
     expect is_found_from_home(tab, "Season of mists")
   })
+}
+
+type Mishap = deleted | removed | too_late | handed_in_elsewhere
+
+test "whatever becomes of its assignment, a draft can be found from the first screen"
+    with test_tabs {
+  (mishap, is_revision) = (each(Mishap.all), each(false, true))
+  if is_revision and mishap is :deleted { return }  // An assignment that has work can't be.
+  play(() => {
+    course = poetry()
+    (ann, ode) = (course.enroll("Ann"), course.post("Ode"))
+    if is_revision { course.hand_in(ann, ode, "Fog") }
+    tab = ann.open_tab("/courses/{course.id}/{ode}")
+    if is_revision { tab.click("Revise") }
+    draft = "Season of mists and mellow fruitfulness. ".repeat(10) + "The end"
+    tab.type("Text to hand in", draft)
+    tab.close()
+
+    match mishap {
+      :deleted => delete_ode(course, ode)
+      :removed =>
+        course.teacher.send(Server.roster.set_removed(course.id, course.id_of("Ann"), true))
+      :too_late => wait_until(friday + 1s)
+      :handed_in_elsewhere => if is_revision {
+        _ = ann.send(Server.my_work.revise(course.id, ode, Edit.of("Fog", "Rain")))
+      } else {
+        course.hand_in(ann, ode)
+      }
+    }
+
+    expect is_found_from_home(ann.open_tab("/"), draft)
+  })
+}
+
+fn delete_ode(course: Classroom, id: Str) {
+  seen = Seen.of(Details { title: "Ode", due: friday })
+  course.teacher.send(Server.assignments.delete(course.id, id, seen))
 }
 
 // Follows each link of the first screen, as someone would who has lost the address.
