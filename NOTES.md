@@ -35,7 +35,7 @@ The brief leaves these open. Each says what the app does today.
 - The server's clock decides what's late. A deadline of 5:00 PM means 5:00:00, and each person sees it in their own time zone.
 - A course gives 0 to 30 late days, and each course has its own wallet. The teacher can change the number, but not to fewer than any student has taken, even one who has been removed.
 - An assignment may limit its late days, or allow none. Lowering the limit takes away no days that are already reserved.
-- Work is plain text of up to 100,000 characters. A draft is kept only in the student's browser. Sign out asks first if there are any, and then erases them.
+- Work is plain text of up to 100,000 characters. A draft is kept only in the student's browser, and is listed on their first screen, even if its assignment has been deleted. Sign out asks first if there are any, and then erases them.
 - After a hand-in, no more days can be reserved for that piece. It can be revised until the end of the last day that was paid for, or until the deadline if it was on time. Only the newest version and its time are kept.
 - A new deadline has to be in the next two years. An existing one can also be postponed to a time that has passed, which forgives lateness afterward.
 - When a deadline moves, either way, reserved days count from the new one. Spent days that it makes needless come back, and the time to revise that they had paid for goes with them.

@@ -43,6 +43,7 @@ a.card:hover { border-color: var(--primary) }
 }
 .assignment > :nth-child(2) { flex: 1 1 13rem; min-width: 0 }
 .assignment h3 { margin-bottom: .125rem; font-size: 1.0625rem }
+.draft { padding: .875rem 1rem; color: inherit; text-decoration: none; overflow-wrap: anywhere }
 
 /* A student's screens, with the wallet down the side */
 .with-sidebar {

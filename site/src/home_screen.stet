@@ -1,4 +1,5 @@
 // The first screen, which has the courses that someone takes or teaches, and what's due next.
+import drafts
 import icons { Icon }
 import /share/late_days { in_words }
 import /src/account
@@ -40,6 +41,7 @@ view HomeScreen() at "/" in Shell {
       for course in @taught { <TaughtCard course={course}/> }
     </div>
     if not @taken.is_empty() { <ComingUp taken={@taken}/> }
+    <Drafts/>
     if @is_creating { <NewCourseDialog on.close={@is_creating = false}/> }
   </main>
 }
@@ -75,4 +77,24 @@ view ComingUp(taken: List<MyCourse>) {
       <PieceRow course_id={course_id} course_name={course_name} piece={piece}/>
     }
   </section>
+}
+
+// Once an assignment has been deleted, or a student removed, nothing else leads to their draft.
+view Drafts() {
+  live unsent = drafts.on_other_screens()
+
+  if @unsent.is_empty() { return }
+  <section class="assignments">
+    <h2>"Drafts that you haven't handed in"</h2>
+    for draft in @unsent key draft.id {
+      address = safe_href(draft.path) else panic("a draft is begun on one of our screens")
+      <a class="card draft" href={address}>{opening_of(draft)}</a>
+    }
+  </section>
+}
+
+fn opening_of(draft: drafts.Summary) -> Text {
+  text = draft.unshown.map(field => field.text.trim()).join(" ")
+  if text.is_empty() { return "An empty draft" }
+  if text.size <= 100 { text } else { "{text.first_bytes(100)}…" }
 }
