@@ -268,3 +268,18 @@ fn is_found_from_home(tab: BrowserTab, draft: Str) -> Bool {
     tab.screen().contains(draft)
   })
 }
+
+const too_late = "Your deadline has passed. Ask your teacher if you need more time."
+
+test "someone who is revising is told when their time is up" with test_tabs {
+  play(() => {
+    course = poetry()
+    (ann, ode) = (course.enroll("Ann"), course.post("Ode"))
+    course.hand_in(ann, ode)
+    wait_until(friday - 10s)
+    tab = ann.open_tab("/courses/{course.id}/{ode}")
+    tab.click("Revise")
+    wait(20s)
+    expect tab.is_visible(too_late) and not tab.is_visible("This uses no more late days.")
+  })
+}
