@@ -53,7 +53,7 @@ test "neither a student nor another teacher can post, edit or delete" {
   })
 }
 
-fn move(course: Classroom, id: Str, due: Moment) {
+pub fn move(course: Classroom, id: Str, due: Moment) {
   details = course.teacher.send(Server.progress.report(course.id, id)).summary.details
   _ = course.teacher.send(Server.assignments.update(course.id, id, Edit.of(details, Details {
     ..details,
@@ -149,7 +149,7 @@ test "more time reopens a missed piece for one student, at no cost" with test_ta
   })
 }
 
-fn give_ann_time(course: Classroom, caller: TestClient, id: Str, due: Moment) {
+pub fn give_ann_time(course: Classroom, caller: TestClient, id: Str, due: Moment) {
   change = Edit.of(MoreTime { due: none }, MoreTime { due })
   _ = caller.send(Server.assignments.give_time(course.id, id, course.id_of("Ann"), change))
 }

@@ -2,7 +2,7 @@
 import calls { Edit, Seen }
 import test_tabs { BrowserTab, css }
 import server/scenarios { becomes_true, wait }
-import ./assignments { Details }
+import ./assignments { Details, give_ann_time, move }
 import ./classroom { Classroom, friday, poetry, reserving, wait_until }
 import ./courses { Settings }
 import ./main { play }
@@ -281,5 +281,38 @@ test "someone who is revising is told when their time is up" with test_tabs {
     tab.click("Revise")
     wait(20s)
     expect tab.is_visible(too_late) and not tab.is_visible("This uses no more late days.")
+  })
+}
+
+type Ending = unchanged | postponed | brought_forward | more_time
+
+test "an open form offers to hand in just when the server would accept it" with test_tabs {
+  (ending, is_revision, waited) = (each(Ending.all), each(false, true), each(20s, 40s))
+  play(() => {
+    course = poetry()
+    (ann, ode) = (course.enroll("Ann"), course.post("Ode"))
+    if is_revision { course.hand_in(ann, ode, "Fog") }
+    wait_until(friday - 30s)
+    tab = ann.open_tab("/courses/{course.id}/{ode}")
+    if is_revision { tab.click("Revise") }
+    tab.type("Text to hand in", "Mists")
+
+    match ending {
+      :unchanged => {}
+      :postponed => move(course, ode, friday + 1h)
+      :brought_forward => move(course, ode, friday - 20s)
+      :more_time => give_ann_time(course, course.teacher, ode, friday + 1h)
+    }
+
+    wait(waited)
+    is_offered = tab.count(css("form button.primary")) == 1
+    expect tab.is_visible(too_late) != is_offered and tab.value("Text to hand in") == "Mists"
+    reply = if is_revision {
+      ann.post_call(Server.my_work.revise(course.id, ode, Edit.of("Fog", "Mists")))
+    } else {
+      ann.post_call(Server.my_work.hand_in(course.id, ode, "Mists"))
+    }
+
+    expect is_offered == (reply.status() == 200)
   })
 }
