@@ -18,6 +18,7 @@ pub view WorkPanel(course_id: Text, id: Text, piece: MyPiece) {
         course_id={course_id}
         id={id}
         text={text}
+        may_hand_in={piece.may_hand_in}
         on.close={@is_revising = false}
       />
       some(text) => <Receipt piece={piece} text={text} on.revise={@is_revising = true}/>
@@ -48,14 +49,12 @@ view HandInForm(course_id: Text, id: Text, piece: MyPiece) {
         <button class="primary"><Icon name={icons.send}/>"Hand in"</button>
       </footer>
     } else {
-      <p class="alert danger">
-        "Your deadline has passed. Ask your teacher if you need more time."
-      </p>
+      <TooLate/>
     }
   </form>
 }
 
-view ReviseForm(course_id: Text, id: Text, text: WorkText, on.close) {
+view ReviseForm(course_id: Text, id: Text, text: WorkText, may_hand_in: Bool, on.close) {
   var draft = Draft.of(text)
 
   <form
@@ -68,8 +67,9 @@ view ReviseForm(course_id: Text, id: Text, text: WorkText, on.close) {
   >
     <Editor text={edit @draft}/>
     <drafts.Autosave name="revision {id}"/>
+    if not may_hand_in { <TooLate/> }
     <footer>
-      <p class="cost">"This uses no more late days."</p>
+      if may_hand_in { <p class="cost">"This uses no more late days."</p> }
       <button
         type="button"
         on.click={
@@ -79,9 +79,13 @@ view ReviseForm(course_id: Text, id: Text, text: WorkText, on.close) {
       >
         "Cancel"
       </button>
-      <button class="primary">"Hand in this version"</button>
+      if may_hand_in { <button class="primary">"Hand in this version"</button> }
     </footer>
   </form>
+}
+
+view TooLate() {
+  <p class="alert danger">"Your deadline has passed. Ask your teacher if you need more time."</p>
 }
 
 view Editor(edit text: Draft<WorkText>) {
