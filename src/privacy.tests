@@ -122,6 +122,20 @@ test "signing out leaves no draft in the browser's storage" with test_tabs {
   })
 }
 
+test "nor does signing out while a hand-in is stuck on its way" with test_tabs {
+  writing = each(Writing.all)
+  play(() => {
+    (_, tab) = ann_types(writing)
+    tab.set_network(:offline)
+    press_hand_in(tab)
+    sign_out(tab)
+    wait(1m)
+    tab.set_network(:ok)
+    tab.close()
+    expect_nothing_stored(open_tab("/"))
+  })
+}
+
 type Move = type_more | go_home | reload | open_another_tab | close_tab | hand_in | fail_to_hand_in
 type Moves = List<Move> where it.size <= 4
 
