@@ -136,6 +136,22 @@ test "nor does signing out while a hand-in is stuck on its way" with test_tabs {
   })
 }
 
+test "nor does a hand-in that's refused just after its author has signed out" with test_tabs {
+  play(() => {
+    course = poetry()
+    (ann, ode) = (course.enroll("Ann"), course.post("Ode"))
+    tab = open_tab("/courses/{course.id}/{ode}")
+    sign_in_by_form(tab, "ann", "a-password")
+    tab.type("Text to hand in", "Season of mists")
+    tab.set_network(:late_request(5s))
+    press_hand_in(tab)
+    sign_out(tab)
+    course.hand_in(ann, ode, "From the phone")
+    wait(1m)
+    expect_nothing_stored(tab)
+  })
+}
+
 type Move = type_more | go_home | reload | open_another_tab | close_tab | hand_in | fail_to_hand_in
 type Moves = List<Move> where it.size <= 4
 

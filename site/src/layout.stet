@@ -8,6 +8,7 @@ import widgets/menus
 import widgets/toasts
 import /src/account
 import ./sign_in { SignInAgain }
+import ./signing_out { sign_out }
 
 // Goes around every screen.
 pub view Layout(children: view()) {
@@ -64,24 +65,6 @@ pub view Shell(children: view()) in Layout {
   <drafts.UnsavedDrafts/>
   <dialog.ConfirmDialog/>
   <toasts.ToastList/>
-}
-
-// A classmate could read a draft that was left in this browser. The setting
-// `erase_unsent_at_sign_out` won't do, since it also erases them unasked when a session expires.
-fn sign_out() {
-  if not drafts.all.is_empty() {
-    is_sure = await dialog.confirm(
-      "Erase your drafts?",
-      detail: "You have writing here that you haven't handed in. Signing out erases it, so that nobody else at this browser can read it.",
-      accept: "Erase and sign out",
-      decline: "Stay signed in",
-      is_destructive: true,
-    )
-    if not is_sure { return }
-    for draft in copy drafts.all { drafts.discard(draft) }
-  }
-
-  Server.sign_out("/")
 }
 
 // An input and its label. If what's typed is refused, Stet puts the reason after the label, inside
