@@ -6,8 +6,8 @@ import ./assignments { Details, give_ann_time, move }
 import ./classroom { Classroom, friday, poetry, reserving, wait_until }
 import ./courses { Settings }
 import ./main { play }
-import ./roster
 import ./my_work
+import ./roster
 
 with scenarios
 
