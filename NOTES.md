@@ -3,6 +3,11 @@
 ## Open questions
 The brief leaves these open. Each says what the app does today.
 
+- **Should extending a deadline ever end a student's time to revise?** It can. Someone hands in half an hour late, pays a day, and is told that they can revise until tomorrow. If the teacher then adds an hour, the day comes back and revising ends with that hour, even if it has passed. The alternatives are to keep the time for free, or to hold the refund until it's over.
+- **May a teacher bring a deadline forward once students have booked on it?** Yes, to any time in the future, and granted time too. Nobody is told, and a student who keeps to their old plan pays more days or misses it. The alternative is to keep each booked deadline.
+- **Should a removed student's reserved days run out?** They do, though the student can't give them back meanwhile. After letting them back in, the teacher can give more time, which frees the days. The alternative is to return them on removal.
+- **Should a teacher be able to undo a postponement?** Not if the old deadline has passed. So a mistyped month refunds every late hand-in for good, and opens the missed pieces again.
+- **Should a teacher approve who joins?** Nobody does. With a second email address and the code, a student gets a second wallet, or gets back in after a removal. The teacher sees both addresses.
 - **May work come in after the student's own deadline?** No, it's refused, since those days were never reserved. The teacher can give that student more time, which opens it again.
 - **Do reserved days come back if nothing is ever handed in?** No. They have all gone by, so they count as spent.
 - **May a student reserve more once the class's deadline has passed?** Yes, as long as their own deadline, with the days that they already have, hasn't.
@@ -24,7 +29,7 @@ The brief leaves these open. Each says what the app does today.
 - Each reserved day pushes that student's deadline back by one day, and nobody else's.
 - A student can only reserve days, give them back or hand in until their own deadline. A day that has begun can't be given back.
 - Any part of a day late uses one whole day, and the other reserved days come back at hand-in.
-- Nothing that a teacher does makes a piece of work cost a student more days.
+- No change by a teacher takes a day from a wallet, or makes a hand-in cost more than it did.
 - Being removed from a course and let back in doesn't refill a wallet.
 
 ### Work

@@ -19,8 +19,8 @@ These cover every mutation, including any that's added later, and are also check
 - A student only reserves days, gives them back or hands in until their own deadline, and can't give back a day that has begun.
 - A hand-in uses one whole day for each day or part of a day that it's late, and keeps no other day out of the wallet.
 - A hand-in is never recorded without saved work, nor work saved without a hand-in. Only its author can write it. It's never deleted, and nor is its assignment, any wallet, or the record of who has joined.
-- Only its owner and the course's teacher can change a wallet. The teacher can't make a piece cost more days, or change when it was handed in.
-- A teacher can't drop a reservation, except by deleting its assignment. Changing an assignment leaves the time that was granted on it as it is. The deadline of a piece that's still open can't be pulled into the past.
+- Only its owner and the course's teacher can change a wallet. The teacher can't add to the days that a piece holds, or change when it was handed in. An earlier deadline can still make a later hand-in use more of them.
+- A teacher can't drop a reservation, except by deleting its assignment. Changing an assignment leaves the time that was granted on it as it is. The deadline of a piece that's still to be handed in can't be pulled into the past. The time to revise one can, when its days come back.
 - When a deadline moves or more time is given, each hand-in that it bears on gets back just the days that it no longer needs. Deleting an assignment frees the days that are still reserved for it. Both reach removed students too.
 - Only a course's teacher can change it or its assignments, or remove a student.
 
@@ -30,13 +30,13 @@ src/privacy.stet makes each call in two worlds, in which the wallets and the wor
 - So does each mutation of courses, work or one's own name, and none of a student's copies anything hidden to where they could see it.
 - Reserving, handing in and revising change no row that a classmate may see.
 
-That covers the calls that it lists, so a new one has to be added there. It leaves out signing in and managing accounts, and a teacher who edits their own course's settings, or edits or deletes its assignments. It says nothing of timing, of who has been removed, or of the browser. For code that's added later, the compiler checks that only three functions in src/access.stet and the store's rules can open those rows.
+That covers the calls that it lists, so a new one has to be added there. It leaves out signing in and managing accounts, and a teacher who edits their own course's settings, or edits or deletes its assignments. It says nothing of timing, of who has been removed, or of the browser. For code that's added later, the compiler checks that only three functions in src/access.stet and the store's rules can open those rows. It doesn't guard their keys, which say who has handed in what.
 
 ### What's accepted, and what's shown
 These are in src/promises.stet, src/wallet.stet and src/standing.stet.
 - The server accepts every first hand-in that the rules allow, and every such reservation from a screen that's up to date. It saves the text or the number of days that was sent.
 - More time changes just one piece of one student's. Adjusting a wallet for one assignment touches none of its other pieces.
-- The deadline that's worked out for a piece is the class's, or the granted one if that's later, plus 24 hours for each day that the piece holds. The wallet accepts a hand-in until exactly then, and the status is "missed" just when that has passed with no hand-in. For a student's own assignment, it's also proved that the reply has those figures and their saved text.
+- The deadline that's worked out for a piece is the class's, or the granted one if that's later, plus 24 hours for each day that the piece holds. Unless that deadline changes, the wallet accepts a hand-in until exactly then, and the status is "missed" just when that has passed with no hand-in. For a student's own assignment, it's also proved that the reply has those figures and their saved text.
 - Of the assignments that a balance is given, it counts as reserved just the days of the pieces that are still open. Every other day that's taken counts as spent.
 
 ## What's only checked as it runs

@@ -38,8 +38,8 @@ pub fn Standing.new(piece: Piece, class_due: Moment, now: Moment) -> Standing {
   }
 }
 
-// Nobody is shown a deadline and then refused before it, or is told that they've missed a piece
-// that they could still hand in.
+// While a piece and the class's deadline stay as they are, a hand-in is accepted until just the
+// deadline that was shown.
 pub fn shown_deadline_is_kept(
   take wallet: Wallet,
   id: Str,
