@@ -3,6 +3,7 @@
 import calls { Edit, Seen }
 import server/scenarios { TestClient }
 import ../share/late_days { Days }
+import ./account { signed_in }
 import ./assignments { Details, MoreTime }
 import ./classroom { Classroom, friday, poetry, wait_until }
 import ./courses { Settings }
@@ -139,6 +140,11 @@ data Term {
   task_ids: List<Text>,
 }
 
+fn Term.sign_in_again(edit self) {
+  @course.teacher = signed_in("tess")
+  @students = ["ann", "bo"].map(name => signed_in(name))
+}
+
 // The model supplies what an up-to-date screen would show.
 fn Term.send(self, step: Step, model: Model) {
   (course, teacher) = (@course, @course.teacher)
@@ -233,19 +239,29 @@ const opening: List<Step> = [
 test "the server agrees with a plain model of a term" (is_under_way: Bool, steps: Steps)
     with scenarios {
   set_time_limit(5m)
+  play_term(if is_under_way { opening + steps } else { steps })
+}
+
+test "it still does in a term that outlasts everyone's session" with scenarios {
+  set_time_limit(5m)
+  play_term(opening + List.filled(17, Step.pass(3)))
+}
+
+fn play_term(steps: [Step]) {
   play(() => {
     course = poetry()
     students = ["Ann", "Bo"].map(name => course.enroll(name))
     student_ids = ["Ann", "Bo"].map(name => course.id_of(name))
     task_ids = List.filled_by(2, _ => course.post("Ode", limit: 4))
-    term = Term { course, students, student_ids, task_ids }
+    var term = Term { course, students, student_ids, task_ids }
     wait_until(friday - 1h)
 
     var model = Model {}
-    for step in if is_under_way { opening + steps } else { steps } {
+    for step in steps {
       var next = copy model
       is_allowed = next.apply(step)
       expect term.accepts(step, model) == is_allowed
+      if next.now / 40 > model.now / 40 { term.sign_in_again() }  // A session lasts 60 half days.
       if is_allowed { model = next }
       for student in 0..2 { term.expect_shown(model, student) }
     }
