@@ -5,15 +5,7 @@ The brief leaves these open. Each says what the app does today.
 
 - **Should extending a deadline ever end a student's time to revise?** It can. Someone hands in half an hour late, pays a day, and is told that they can revise until tomorrow. If the teacher then adds an hour, the day comes back and revising ends with that hour, even if it has passed. The alternatives are to keep the time for free, or to hold the refund until it's over.
 - **May a teacher bring a deadline forward once students have booked on it?** Yes, to any time in the future, and granted time too. Nobody is told, and a student who keeps to their old plan pays more days or misses it. The alternative is to keep each booked deadline.
-- **Should a removed student's reserved days run out?** They do, though the student can't give them back meanwhile. After letting them back in, the teacher can give more time, which frees the days. The alternative is to return them on removal.
 - **Should a teacher be able to undo a postponement?** Not if the old deadline has passed. So a mistyped month refunds every late hand-in for good, and opens the missed pieces again.
-- **Should a teacher approve who joins?** Nobody does. With a second email address and the code, a student gets a second wallet, or gets back in after a removal. The teacher sees both addresses.
-- **May work come in after the student's own deadline?** No, it's refused, since those days were never reserved. The teacher can give that student more time, which opens it again.
-- **Do reserved days come back if nothing is ever handed in?** No. They have all gone by, so they count as spent.
-- **May a student reserve more once the class's deadline has passed?** Yes, as long as their own deadline, with the days that they already have, hasn't.
-- **Is a late day a calendar day?** No, it's 24 hours, on weekends too. Across a change of the clocks, a deadline therefore shows an hour earlier or later.
-- **Should a draft also be erased when a session just ends,** as after 30 days or a new password? It isn't, since its author would lose it unasked. A classmate who signs in there isn't shown it, but could dig it out of the browser's storage. To erase those too, set `erase_unsent_at_sign_out` in site/src/app.stet.
-- **May a teacher's change tell students something about the class as a whole?** Yes. If an assignment is deleted, nobody had handed it in, and if the late days are cut, nobody had taken more than the new number.
 
 ## Rules that always hold
 ### Who may see and do what
@@ -21,13 +13,16 @@ The brief leaves these open. Each says what the app does today.
 - A **student** joins a course with its code. They see its assignments, and their own deadlines, wallet and work. They reserve days and hand in work only for themselves.
 - A **teacher** creates courses. In their own, and in no other, they post assignments, set the number of late days, give a student more time, remove a student, and see every student's deadlines, wallet and work.
 - An **admin** makes people teachers, and invites or disables accounts. They can teach too, but see nothing of anyone else's course.
-- Students never see each other's work or wallets.
+- Students never see each other's work or wallets. A teacher's change may still reveal something of the class as a whole: if an assignment is deleted, nobody had handed it in, and if the late days are cut, nobody had taken more than the new number.
 
 ### Late days
 - Every student in a course gets the same number of late days.
 - Nobody reserves more days than they have left, even from two open screens, or adds days past an assignment's limit.
 - Each reserved day pushes that student's deadline back by one day, and nobody else's.
+- A late day is 24 hours, on weekends too. Across a change of the clocks, a deadline therefore shows an hour earlier or later.
 - A student can only reserve days, give them back or hand in until their own deadline. A day that has begun can't be given back.
+- More days may be reserved during an extension, though the class's deadline has passed.
+- Work after one's own deadline is refused, and reserved days are spent if nothing comes in. More time from the teacher opens the piece again.
 - Any part of a day late uses one whole day, and the other reserved days come back at hand-in.
 - No change by a teacher takes a day from a wallet, or makes a hand-in cost more than it did.
 - Being removed from a course and let back in doesn't refill a wallet.
@@ -41,14 +36,15 @@ The brief leaves these open. Each says what the app does today.
 - A course gives 0 to 30 late days, and each course has its own wallet. The teacher can change the number, but not to fewer than any student has taken, even one who has been removed.
 - An assignment may limit its late days, or allow none. Lowering the limit takes away no days that are already reserved.
 - Work is plain text of up to 100,000 characters. A draft is kept only in the student's browser, and is listed on their first screen, even if its assignment has been deleted. Sign out asks first if there are any, and then erases them.
+- A draft outlasts a session that merely ends, as after 30 days or a new password. A classmate who signs in there isn't shown it, but could dig it out of the browser's storage.
 - After a hand-in, no more days can be reserved for that piece. It can be revised until the end of the last day that was paid for, or until the deadline if it was on time. Only the newest version and its time are kept.
 - A new deadline has to be in the next two years. An existing one can also be postponed to a time that has passed, which forgives lateness afterward.
 - When a deadline moves, either way, reserved days count from the new one. Spent days that it makes needless come back, and the time to revise that they had paid for goes with them.
 - More time for one student is free, and has to end in the future, after the class's deadline. Their reserved days count from it, and any that they spent on that piece come back. It can be changed, but only removed while the class's deadline is still ahead.
 - An assignment can be deleted until someone has handed it in. Every day that was reserved for it comes back.
 - Someone who joins late gets a full wallet, and the deadlines that have passed show as missed.
-- Anyone with a course's code can join it, except its teacher. Replacing the code stops the old one.
-- A removed student can't open the course or join it again until the teacher lets them back in. Meanwhile they show only under Students, and their deadlines keep running.
+- Anyone with a course's code can join it, except its teacher. Nobody approves who joins, so a second email address gets a second wallet, or gets round a removal. Replacing the code stops the old one.
+- A removed student can't open the course or join it again until the teacher lets them back in. Meanwhile they show only under Students, and their deadlines and reserved days keep running.
 - A teacher who is made a student can't open their courses until they're a teacher again. Those courses stay open to their students.
 - A course can't be deleted, or handed to another teacher.
 - People choose their own names, so the teacher also sees each student's email address.

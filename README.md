@@ -6,6 +6,8 @@ A hand-in page where students book their own extensions. A teacher posts assignm
 
 Open http://127.0.0.1:8081 and sign in with those. Create a course, or make someone a teacher under People. Students create their own accounts, and join with the course's code or link. `stet run` prints the mail that it would send. It needs Node 22.15 or later, and so does `stet test`.
 
+**Teachers: replace the course's code once your class is in.** Nobody approves who joins, so a student who joins again with a second email address gets a second wallet. The code and everyone's address are under Students.
+
 NOTES.md has the rules in full. Start reading the code at src/wallet.stet, then src/state.stet for what's saved and src/access.stet for who may see it. The screens are in site/src/.
 
 ## What's proved
