@@ -170,6 +170,12 @@ pub State is saved_state.Stored {
     )
     proved require kept_extensions
 
+    kept_own_deadlines = tx.keeps_rule(
+      "postponing never makes a student's own deadline earlier",
+      postponing_never_shortens(before, after, tx),
+    )
+    proved require kept_own_deadlines
+
     kept_refunds_exact = tx.keeps_rule(
       "a hand-in gets back just the days that it no longer needs",
       refunds_are_exact(before, after, tx),

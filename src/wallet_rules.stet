@@ -110,6 +110,20 @@ fn teachers_leave_extensions(before: State, after: State, tx: saved_state.Tx) ->
   })
 }
 
+// This covers a later deadline for the class, and more time for one student.
+fn postponing_never_shortens(before: State, after: State, tx: saved_state.Tx) -> Bool {
+  after.wallets.all_changes(before.wallets, ((course_id, _), old_row, new_row) => {
+    if not before.is_teacher(tx, course_id) { return true }
+    (old_wallet, wallet) = (opened(old_row), opened(new_row))
+    wallet.changed_since(old_wallet).all(id => {
+      old_due = before.assignments.get((course_id, id))?.due else return true
+      due = after.assignments.get((course_id, id))?.due else return true
+      (was, piece) = (old_wallet.piece(id), wallet.piece(id))
+      piece.free_until(due) < was.free_until(old_due) or piece.deadline(due) >= was.deadline(old_due)
+    })
+  })
+}
+
 // A hand-in that a teacher's change touches keeps the days that it still needs, and no others.
 fn refunds_are_exact(before: State, after: State, tx: saved_state.Tx) -> Bool {
   after.wallets.all_changes(before.wallets, ((course_id, _), old_row, new_row) => {
