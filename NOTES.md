@@ -3,7 +3,6 @@
 ## Open questions
 The brief leaves these open. Each says what the app does today.
 
-- **Should extending a deadline ever end a student's time to revise?** It can. Someone hands in half an hour late, pays a day, and is told that they can revise until tomorrow. If the teacher then adds an hour, the day comes back and revising ends with that hour, even if it has passed. The alternatives are to keep the time for free, or to hold the refund until it's over.
 - **May a teacher bring a deadline forward once students have booked on it?** Yes, to any time in the future, and granted time too. Nobody is told, and a student who keeps to their old plan pays more days or misses it. The alternative is to keep each booked deadline.
 - **Should a teacher be able to undo a postponement?** Not if the old deadline has passed. So a mistyped month refunds every late hand-in for good, and opens the missed pieces again.
 
@@ -25,6 +24,9 @@ The brief leaves these open. Each says what the app does today.
 - Work after one's own deadline is refused, and reserved days are spent if nothing comes in. More time from the teacher opens the piece again.
 - Any part of a day late uses one whole day, and the other reserved days come back at hand-in.
 - No change by a teacher takes a day from a wallet, or makes a hand-in cost more than it did.
+- Postponing a deadline, for the class or for one student, never makes anyone's own deadline earlier, before or after a hand-in.
+- When a teacher's change gives a hand-in's days back, the student keeps, for free, the time to revise that they had just before it. No later change takes kept time away.
+- A revision is accepted until exactly the deadline that's shown, and never changes a wallet's balance.
 - Being removed from a course and let back in doesn't refill a wallet.
 
 ### Work
@@ -37,9 +39,9 @@ The brief leaves these open. Each says what the app does today.
 - An assignment may limit its late days, or allow none. Lowering the limit takes away no days that are already reserved.
 - Work is plain text of up to 100,000 characters. A draft is kept only in the student's browser, and is listed on their first screen, even if its assignment has been deleted. Sign out asks first if there are any, and then erases them.
 - A draft outlasts a session that merely ends, as after 30 days or a new password. A classmate who signs in there isn't shown it, but could dig it out of the browser's storage.
-- After a hand-in, no more days can be reserved for that piece. It can be revised until the end of the last day that was paid for, or until the deadline if it was on time. Only the newest version and its time are kept.
+- After a hand-in, no more days can be reserved for that piece. It can be revised until the end of the last day that was paid for, or until the deadline if it was on time. If the student's kept time ends later, that's their deadline, wherever it's shown. Only the newest version and its time are kept.
 - A new deadline has to be in the next two years. An existing one can also be postponed to a time that has passed, which forgives lateness afterward.
-- When a deadline moves, either way, reserved days count from the new one. Spent days that it makes needless come back, and the time to revise that they had paid for goes with them.
+- When a deadline moves, either way, reserved days count from the new one. Spent days that it makes needless come back at once, going by the newest version's time. A refund that was saved by a release without kept time keeps none.
 - More time for one student is free, and has to end in the future, after the class's deadline. Their reserved days count from it, and any that they spent on that piece come back. It can be changed, but only removed while the class's deadline is still ahead.
 - An assignment can be deleted until someone has handed it in. Every day that was reserved for it comes back.
 - Someone who joins late gets a full wallet, and the deadlines that have passed show as missed.

@@ -48,7 +48,7 @@ export mutation update(
   details = change.over(Details(saved))
   check_deadline(details.due, tx.now, was: saved.due)
   db.assignments.put((course_id, id), details.to_save())
-  adjust_wallets(edit db, teacher, id, :deadline_moved(details.due))
+  adjust_wallets(edit db, teacher, id, :deadline_moved(saved.due, details.due))
   details
 }
 

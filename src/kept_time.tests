@@ -1,12 +1,14 @@
 // A student keeps their time to revise when a teacher's change gives its days back.
 import calls { Edit }
+import tasks
 import test_tabs { css }
-import server/scenarios { TestClient }
+import server/scenarios { TestClient, kill, start }
 import ../share/late_days { Days }
-import ./assignments { move }
+import ./assignments { Details, MoreTime, give_ann_time, move }
 import ./classroom { Classroom, friday, poetry, wait_until }
 import ./main { play }
 import ./my_work
+import ./roster
 
 with scenarios
 
@@ -47,10 +49,79 @@ test "an extra hour gives a day back, and leaves the time that it had paid for" 
       == ["Ann,ann@example.com,Ode,Handed in,Mar 6, 2027, 5:00 PM,Mar 5, 2027, 5:30 PM,0"]
     desk.close()
 
-    wait_until(friday + 24h)
+    // The two calls take about 5 ms. wallet.tests tries the very last instant.
+    wait_until(friday + 24h - 10ms)
     revise(course, ann, ode)
     expect course.balance(ann) == (5, 0, 0)
     wait_until(friday + 24h + 1s)
     expect revise(course, ann, ode) fails e and e.message.starts_with("Your deadline has passed.")
+  })
+}
+
+test "the time that's kept is what the student had just before the refund" {
+  play(() => {
+    (course, ode, ann) = handed_in_late(3, 25h)
+    move(course, ode, friday + 10m)
+    expect course.balance(ann) == (3, 0, 2)
+    expect course.piece(ann, ode).standing.deadline == friday + 48h + 10m
+
+    move(course, ode, friday + 2h)
+    expect course.balance(ann) == (4, 0, 1)
+    expect course.piece(ann, ode).standing.deadline == friday + 48h + 10m
+
+    wait_until(friday + 47h)
+    revise(course, ann, ode)
+    expect course.balance(ann) == (4, 0, 1)
+  })
+}
+
+test "cutting granted time leaves kept time, which needs no day in the wallet" {
+  play(() => {
+    (course, ode, ann) = handed_in_late(2, 30m)
+    wait_until(friday + 3h)
+    give_ann_time(course, course.teacher, ode, friday + 72h)
+    expect course.balance(ann) == (5, 0, 0)
+    course.reserve(ann, course.post("Haiku", due: friday + 168h), 5)
+
+    cut = Edit.of(MoreTime { due: friday + 72h }, MoreTime { due: friday + 4h })
+    _ = course.teacher.send(Server.assignments.give_time(course.id, ode, course.id_of("Ann"), cut))
+    expect course.piece(ann, ode).standing.deadline == friday + 24h
+
+    wait_until(friday + 19h)
+    revise(course, ann, ode)
+    expect course.balance(ann) == (0, 5, 0)
+  })
+}
+
+test "a removed student keeps their time too, and it outlasts a restart" {
+  play(() => {
+    (course, ode, ann) = handed_in_late(2, 30m)
+    course.teacher.send(Server.roster.set_removed(course.id, course.id_of("Ann"), true))
+    move(course, ode, friday + 1h)
+    kill()
+    start([])
+    course.teacher.send(Server.roster.set_removed(course.id, course.id_of("Ann"), false))
+    expect course.piece(ann, ode).standing.deadline == friday + 24h
+  })
+}
+
+test "a revision that races a postponement is accepted, whichever comes first" {
+  play(() => {
+    (course, ode, ann) = handed_in_late(2, 30m)
+    wait_until(friday + 3h)
+    details = Details { title: "Ode", due: friday }
+    later = Edit.of(details, Details { ..details, due: friday + 1h })
+    both = [
+      course.teacher.new_call(Server.assignments.update(course.id, ode, later)),
+      ann.new_call(Server.my_work.revise(course.id, ode, Edit.of("Fog", "Mists"))),
+    ]
+
+    simulate(only: [], () => {
+      expect tasks.map_index(2, i => both[i].send().status()) == [200, 200]
+
+      // If the revision was first, it still needs its day.
+      standing = course.piece(ann, ode).standing
+      expect [(0, friday + 24h), (1, friday + 25h)].has((standing.days, standing.deadline))
+    })
   })
 }

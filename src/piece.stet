@@ -2,7 +2,9 @@
 // so it's passed in as `class_due`.
 import ../share/late_days { Days, days_late, pushed_back }
 
-pub data HandIn { at: Moment, days_used: Days }
+// `at` is the newest version's time. `kept_until` is the deadline that the student had just before a
+// teacher's change last gave them days back. They keep that time to revise, for free.
+pub data HandIn { at: Moment, days_used: Days, kept_until: Moment? = none }
 
 // `granted` is a later deadline that the teacher has given this student, at no cost.
 pub data Piece { reserved: Days = 0, granted: Moment? = none, hand_in: HandIn? = none }
@@ -28,13 +30,17 @@ pub fn Piece.free_until(self, class_due: Moment) -> Moment {
   max(class_due, @granted else class_due)
 }
 
-// The student's own deadline. After a hand-in, it's the end of the last day that they've paid for.
+// The student's own deadline. After a hand-in, it's the end of the last day that they've paid for,
+// or of the time that they've kept if that's later.
 pub fn Piece.deadline(self, class_due: Moment) -> Moment {
   claim every at: Moment {
-    (at <= result) == (days_late(@free_until(class_due), at) <= @cost())
+    is_paid_for = days_late(@free_until(class_due), at) <= @cost()
+    is_kept = @hand_in?.kept_until is some(kept) and at <= kept
+    (at <= result) == (is_paid_for or is_kept)
   }
 
-  pushed_back(@free_until(class_due), @cost())
+  usual = pushed_back(@free_until(class_due), @cost())
+  max(usual, @hand_in?.kept_until else usual)
 }
 
 pub fn Piece.status(self, class_due: Moment, now: Moment) -> Status {
@@ -46,8 +52,9 @@ pub fn Piece.status(self, class_due: Moment, now: Moment) -> Status {
   if now <= @deadline(class_due) { :open } else { :missed }
 }
 
-// Gives back the days that a hand-in no longer needs, now that its deadline has moved.
-pub fn Piece.recounted(self, class_due: Moment) -> Piece {
+// Gives back the days that a hand-in no longer needs, now that its deadline has moved. If there are
+// any, the student keeps `had_until`, which was their own deadline before the move.
+pub fn Piece.recounted(self, class_due: Moment, had_until: Moment) -> Piece {
   claim result.reserved == @reserved
     and result.granted == @granted
     and result.hand_in?.at == @hand_in?.at
@@ -58,7 +65,8 @@ pub fn Piece.recounted(self, class_due: Moment) -> Piece {
   // Wherever the deadline has gone, the student doesn't pay for it.
   claim result.cost() <= @cost()
 
-  HandIn { at, days_used } = @hand_in else return self
-  needed = days_late(@free_until(class_due), at)
-  Piece { ..self, hand_in: HandIn { at, days_used: min(days_used, needed) } }
+  done = @hand_in else return self
+  needed = days_late(@free_until(class_due), done.at)
+  if needed >= done.days_used { return self }
+  Piece { ..self, hand_in: HandIn { ..done, days_used: needed, kept_until: had_until } }
 }

@@ -20,7 +20,8 @@ pub Standing is fields.Fields
 pub fn Standing.new(piece: Piece, class_due: Moment, now: Moment) -> Standing {
   claim result.days == (piece.hand_in?.days_used else piece.reserved)
   claim result.days + result.days_returned == piece.reserved and result.days_returned >= 0
-  claim result.deadline == max(class_due, piece.granted else class_due) + 24h * result.days
+  spec usual = max(class_due, piece.granted else class_due) + 24h * piece.cost()
+  claim result.deadline == max(usual, piece.hand_in?.kept_until else usual)
   claim result.handed_in_at == piece.hand_in?.at and result.granted == piece.granted
   claim match result.status {
     :handed_in => piece.hand_in is not none

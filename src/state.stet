@@ -8,7 +8,7 @@ import server/private_rows { Private }
 import server/saved_state
 import server/store
 import ../share/late_days { Days, days_late }
-import ./piece { Piece }
+import ./piece { HandIn, Piece }
 import ./roles { Role }
 import ./wallet { Adjustment, Wallet }
 
@@ -181,6 +181,12 @@ pub State is saved_state.Stored {
       refunds_are_exact(before, after, tx),
     )
     proved require kept_refunds_exact
+
+    kept_time_to_revise = tx.keeps_rule(
+      "a student keeps the time that refunded days had paid for",
+      refunds_keep_time(before, after, tx),
+    )
+    proved require kept_time_to_revise
 
     kept_refunds = tx.keeps_rule(
       "moving or deleting an assignment refunds every wallet",

@@ -20,8 +20,8 @@ fn set_piece(edit db: State, id: Str, piece: Piece) {
   db.wallets.put(("poetry", "ann"), Private("ann", wallet))
 }
 
-fn handed_in(at: Moment, days_used: Days) -> Piece {
-  Piece { reserved: 2, hand_in: HandIn { at, days_used } }
+fn handed_in(at: Moment, days_used: Days, kept_until: Moment? = none) -> Piece {
+  Piece { reserved: 2, hand_in: HandIn { at, days_used, kept_until } }
 }
 
 fn write_ode(edit db: State, text: WorkText) {
@@ -236,16 +236,62 @@ test "a hand-in gets back the days that a later deadline makes needless, and no 
   hand_in_ode(edit before, at, 2)
 
   kept = each(0, 1, 2)
+  piece = handed_in(at, kept, kept_until: if kept < 2 { some(due + 48h) } else { none })
   is_move_allowed = is_allowed_from(before, "tess", at, db => {
     move_ode(edit db, due + 10h)
-    set_piece(edit db, "ode", handed_in(at, kept))
+    set_piece(edit db, "ode", piece)
   })
 
   is_grant_allowed = is_allowed_from(before, "tess", at, db => {
-    set_piece(edit db, "ode", Piece { ..handed_in(at, kept), granted: at + 1h })
+    set_piece(edit db, "ode", Piece { ..piece, granted: at + 1h })
   })
 
   expect is_move_allowed == (kept == 1) and is_grant_allowed == (kept == 0)
+}
+
+test "a refund leaves a student just the time that they had" {
+  at = due + 30m
+  var before = sample_state()
+  hand_in_ode(edit before, at, 1)
+
+  kept_until: Moment? = each(none, some(due + 23h), some(due + 24h), some(due + 25h))
+  (piece, later) = (handed_in(at, 0, kept_until: kept_until), due + each(1h, 90h))
+  is_move_allowed = is_allowed_from(before, "tess", at, db => {
+    move_ode(edit db, later)
+    set_piece(edit db, "ode", piece)
+  })
+
+  is_grant_allowed = is_allowed_from(before, "tess", at, db => {
+    set_piece(edit db, "ode", Piece { ..piece, granted: later })
+  })
+
+  expect is_move_allowed == (kept_until == due + 24h) and is_grant_allowed == is_move_allowed
+}
+
+test "only a refund changes kept time" {
+  expect not is_allowed("ann", db => {
+    write_ode(edit db, "O wind")
+    set_piece(edit db, "ode", handed_in(due, 0, kept_until: due + 24h))
+  })
+
+  var before = sample_state()
+  set_piece(edit before, "ode", handed_in(due, 0, kept_until: due + 24h))
+  changed = handed_in(due, 0, kept_until: each(none, some(due + 23h), some(due + 25h)))
+  expect not is_allowed_from(before, each("ann", "tess"), db => set_piece(edit db, "ode", changed))
+}
+
+test "a revision comes in by the end of the kept time, and costs what the piece did" {
+  kept_until = due + 30h
+  var before = sample_state()
+  set_piece(edit before, "ode", handed_in(due + 1h, 1, kept_until: kept_until))
+
+  (now, days_used) = (kept_until + each(0s, 1ms), each(0, 1, 2))
+  is_fair = is_allowed_from(before, "ann", now, db => {
+    write_ode(edit db, "O breeze")
+    set_piece(edit db, "ode", handed_in(now, days_used, kept_until: kept_until))
+  })
+
+  expect is_fair == (now == kept_until and days_used == 1)
 }
 
 test "an assignment isn't deleted while a wallet holds days for it" {

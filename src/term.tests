@@ -38,7 +38,15 @@ type Steps = List<Step> where 12 <= it.size <= 24
 // ## The model
 
 data Task { due: Int = 0, limit: Days = 4, is_deleted: Bool = false }
-data Entry { reserved: Int = 0, days: Int = 0, granted: Int? = none, handed_in: Int? = none }
+
+data Entry {
+  reserved: Int = 0,
+  days: Int = 0,
+  granted: Int? = none,
+  handed_in: Int? = none,
+  kept: List<Int> = [],
+}
+
 data Pupil { entries: List<Entry> = [Entry {}, Entry {}], is_removed: Bool = false }
 
 data Model {
@@ -51,9 +59,15 @@ data Model {
 fn Model.entry(self, student: Int, task: Int) -> Entry { @pupils[student].entries[task] }
 fn Model.taken(self, student: Int) -> Int { @pupils[student].entries.sum(it => it.days) }
 
-fn Model.deadline(self, student: Int, task: Int) -> Int {
+fn Model.usual_deadline(self, student: Int, task: Int) -> Int {
   (entry, due) = (@entry(student, task), @tasks[task].due)
   max(due, entry.granted else due) + 2 * entry.days
+}
+
+fn Model.deadline(self, student: Int, task: Int) -> Int {
+  var latest = @usual_deadline(student, task)
+  for kept in @entry(student, task).kept { latest = max(latest, kept) }
+  latest
 }
 
 fn Model.status(self, student: Int, task: Int) -> Status {
@@ -70,13 +84,22 @@ fn Model.may_act(self, student: Int, task: Int) -> Bool {
 // Gives back one day at a time, for as long as the hand-in would still be in time.
 fn Model.refund(edit self, student: Int, task: Int) {
   at = @entry(student, task).handed_in else return
-  while @entry(student, task).days > 0 and at <= @deadline(student, task) - 2 {
+  while @entry(student, task).days > 0 and at <= @usual_deadline(student, task) - 2 {
     @pupils[student].entries[task].days -= 1
+  }
+}
+
+// If a teacher's change gives days back, the student keeps the deadline that they had `before` it.
+fn Model.refund_and_keep(edit self, student: Int, task: Int, before: Model) {
+  @refund(student, task)
+  if @entry(student, task).days < before.entry(student, task).days {
+    @pupils[student].entries[task].kept.push(before.deadline(student, task))
   }
 }
 
 // Takes the step, and returns whether it's allowed. If not, the caller drops this model.
 fn Model.apply(edit self, step: Step) -> Bool {
+  before = copy self
   match step {
     :pass(half_days) => {
       @now += half_days
@@ -94,20 +117,20 @@ fn Model.apply(edit self, step: Step) -> Bool {
     :hand_in(student, task) => {
       if not @may_act(student, task) { return false }
       @pupils[student].entries[task].handed_in = @now
-      @refund(student, task)
+      if before.entry(student, task).handed_in is none { @refund(student, task) }
       true
     }
     :change(task, from_now, limit) => {
       was = @tasks[task]
       @tasks[task] = Task { due: @now + from_now, limit }
-      for student in 0..2 { @refund(student, task) }
+      for student in 0..2 { @refund_and_keep(student, task, before) }
       not was.is_deleted and (from_now >= 0 or @now + from_now >= was.due)
     }
     :grant(student, task, from_now) => {
       Task { due, is_deleted, .. } = @tasks[task]
       granted = from_now.map(it => @now + it)
       @pupils[student].entries[task].granted = granted
-      @refund(student, task)
+      @refund_and_keep(student, task, before)
       not is_deleted
         and if granted is some(until) { until >= @now and until > due } else { due >= @now }
     }

@@ -75,12 +75,16 @@ pub fn Wallet.reserve(edit self, id: Str, days: Days, terms: Terms, now: Moment)
 pub fn Wallet.hand_in(edit self, id: Str, class_due: Moment, now: Moment) {
   spec was = (old self).piece(id)
   spec late = days_late(was.free_until(class_due), now)
-  claim succeeds == (late <= was.cost())
-  claim if succeeds {
+  claim succeeds == (late <= was.cost() or (was.hand_in?.kept_until is some(kept) and now <= kept))
+  claim if succeeds and was.hand_in is none {
     @piece(id) == Piece { ..was, hand_in: HandIn { at: now, days_used: late } }
+      and @taken() == old @taken() - was.cost() + late
   }
 
-  claim if succeeds { @taken() == old @taken() - was.cost() + late }
+  // A revision changes nothing but the time.
+  claim if succeeds and was.hand_in is some(done) {
+    @piece(id) == Piece { ..was, hand_in: HandIn { ..done, at: now } } and @taken() == old @taken()
+  }
 
   claim every other: Text {
     if other != id { @piece(other) == (old self).piece(other) }
@@ -91,13 +95,17 @@ pub fn Wallet.hand_in(edit self, id: Str, class_due: Moment, now: Moment) {
 
   piece = @piece(id)
   if now > piece.deadline(class_due) { fail Refusal.deadline_passed }
-  days_used = days_late(piece.free_until(class_due), now)
-  @pieces[id] = Piece { ..piece, hand_in: HandIn { at: now, days_used } }
+  hand_in = match piece.hand_in {
+    some(earlier) => HandIn { ..earlier, at: now }
+    none => HandIn { at: now, days_used: days_late(piece.free_until(class_due), now) }
+  }
+
+  @pieces[id] = Piece { ..piece, hand_in }
 }
 
 // What a teacher has done that bears on a piece.
 pub type Adjustment =
-  | deadline_moved(Moment)
+  | deadline_moved(old_due: Moment, class_due: Moment)
   | time_granted(until: Moment?, class_due: Moment)
   | assignment_deleted
 
@@ -107,14 +115,15 @@ pub fn Wallet.adjust(edit self, id: Str, adjustment: Adjustment) {
 
   // Nobody pays for it, and whoever is still writing keeps all the extra time that they had.
   claim @is_no_worse_than(old self)
-  claim if adjustment is :deadline_moved(class_due) and was.hand_in is none {
+  claim if adjustment is :deadline_moved(_, class_due) and was.hand_in is none {
     @piece(id).deadline(class_due) == was.deadline(class_due)
   }
 
   piece = @piece(id)
   adjusted = match adjustment {
-    :deadline_moved(class_due) => piece.recounted(class_due)
-    :time_granted(granted, class_due) => Piece { ..piece, granted }.recounted(class_due)
+    :deadline_moved(old_due, class_due) => piece.recounted(class_due, piece.deadline(old_due))
+    :time_granted(granted, class_due) =>
+      Piece { ..piece, granted }.recounted(class_due, piece.deadline(class_due))
     :assignment_deleted => if piece.hand_in is none { Piece {} } else { piece }
   }
 
@@ -126,8 +135,8 @@ pub fn Wallet.adjust(edit self, id: Str, adjustment: Adjustment) {
 pub spec fn Wallet.is_adjustment_of(self, before: Wallet, id: Str, adjustment: Adjustment) -> Bool {
   (was, piece) = (before.piece(id), @piece(id))
   is_adjusted = match adjustment {
-    :deadline_moved(class_due) => is_recount(was, piece, was.granted, class_due)
-    :time_granted(until, class_due) => is_recount(was, piece, until, class_due)
+    :deadline_moved(old_due, class_due) => is_recount(was, piece, was.granted, old_due, class_due)
+    :time_granted(until, class_due) => is_recount(was, piece, until, class_due, class_due)
     :assignment_deleted => piece == if was.hand_in is none { Piece {} } else { was }
   }
 
@@ -136,12 +145,21 @@ pub spec fn Wallet.is_adjustment_of(self, before: Wallet, id: Str, adjustment: A
   }
 }
 
-// This doesn't call `recounted` or `free_until`, so that it can't share a mistake with them.
-spec fn is_recount(was: Piece, piece: Piece, granted: Moment?, class_due: Moment) -> Bool {
+// This counts days without `recounted` or `free_until`, so that it can't share a mistake with them.
+spec fn is_recount(
+  was: Piece,
+  piece: Piece,
+  granted: Moment?,
+  old_due: Moment,
+  class_due: Moment,
+) -> Bool {
   if piece.reserved != was.reserved or piece.granted != granted { return false }
   done = was.hand_in else return piece.hand_in is none
   needed = min(days_late(class_due, done.at), days_late(granted else class_due, done.at))
-  piece.hand_in?.at == done.at and piece.cost() == min(done.days_used, needed)
+  if needed >= done.days_used { return piece.hand_in == done }
+  piece.hand_in?.at == done.at
+    and piece.cost() == needed
+    and piece.hand_in?.kept_until == was.deadline(old_due)
 }
 
 // No piece costs or reserves more than it did, and each was handed in when it was before.

@@ -57,7 +57,7 @@ test "a moved deadline refunds the days that it makes needless, and never charge
   (moved, used) = each((-48h, 3), (0s, 3), (2h - 1ms, 3), (2h, 2), (26h, 1), (50h, 0), (900h, 0))
   var wallet = wallet_with(4)
   wallet.hand_in("essay", due, due + 50h)
-  wallet.adjust("essay", :deadline_moved(due + moved))
+  wallet.adjust("essay", :deadline_moved(due, due + moved))
   expect wallet.taken() == used
 }
 
@@ -65,6 +65,25 @@ test "an open piece keeps its days and its granted time, and counts from the lat
   (moved, deadline) = each((-10h, 58h), (10h, 58h), (11h, 59h))
   var wallet = wallet_with(2)
   wallet.adjust("essay", :time_granted(due + 10h, due))
-  wallet.adjust("essay", :deadline_moved(due + moved))
+  wallet.adjust("essay", :deadline_moved(due, due + moved))
   expect wallet.piece("essay").deadline(due + moved) == due + deadline
+}
+
+test "kept time outlasts a second refund and an earlier deadline, and then ends exactly" {
+  var wallet = wallet_with(3)
+  wallet.hand_in("essay", due, due + 25h)
+  wallet.adjust("essay", :deadline_moved(due, due + 1h))
+  wallet.adjust("essay", :deadline_moved(due + 1h, due + 40h))
+  wallet.adjust("essay", :deadline_moved(due + 40h, due + 30h))
+  wallet.hand_in("essay", due + 30h, due + 48h)
+  expect wallet.taken() == 0
+  expect wallet.hand_in("essay", due + 30h, due + 48h + 1ms) fails Refusal.deadline_passed
+}
+
+test "a refund goes by the newest version's time" {
+  var wallet = wallet_with(1)
+  wallet.hand_in("essay", due, due + 30m)
+  wallet.hand_in("essay", due, due + 2h)
+  wallet.adjust("essay", :deadline_moved(due, due + 1h))
+  expect wallet.taken() == 1
 }

@@ -72,12 +72,17 @@ fn students_act_in_time(before: State, after: State, tx: saved_state.Tx) -> Bool
 }
 
 // A student acts by their own deadline, keeps each day that has begun, and pays for just those days
-// if they hand in. They can't grant themselves time, or undo a hand-in.
+// if they hand in. They can't give themselves time, and a revision changes only when it came in.
 fn is_fair_step(was: Piece, piece: Piece, class_due: Moment, now: Moment) -> Bool {
+  if was.hand_in is some(earlier) {
+    return now <= was.deadline(class_due)
+      and piece == Piece { ..was, hand_in: HandIn { ..earlier, at: now } }
+  }
+
   begun = days_late(was.free_until(class_due), now)
   if begun > was.cost() or piece.granted != was.granted { return false }
   match piece.hand_in {
-    some(done) => done.at == now and done.days_used == begun
+    some(done) => done.at == now and done.days_used == begun and done.kept_until is none
     none => was.hand_in is none and piece.reserved >= begun
   }
 }
@@ -119,7 +124,8 @@ fn postponing_never_shortens(before: State, after: State, tx: saved_state.Tx) ->
       old_due = before.assignments.get((course_id, id))?.due else return true
       due = after.assignments.get((course_id, id))?.due else return true
       (was, piece) = (old_wallet.piece(id), wallet.piece(id))
-      piece.free_until(due) < was.free_until(old_due) or piece.deadline(due) >= was.deadline(old_due)
+      piece.free_until(due) < was.free_until(old_due)
+        or piece.deadline(due) >= was.deadline(old_due)
     })
   })
 }
@@ -134,6 +140,22 @@ fn refunds_are_exact(before: State, after: State, tx: saved_state.Tx) -> Bool {
       assignment = after.assignments.get((course_id, id)) else return false
       needed = days_late(wallet.piece(id).free_until(assignment.due), done.at)
       done.days_used == min(was.piece(id).cost(), needed)
+    })
+  })
+}
+
+// A student whose days come back keeps the deadline that they had, and no other change touches
+// that.
+fn refunds_keep_time(before: State, after: State, tx: saved_state.Tx) -> Bool {
+  after.wallets.all_changes(before.wallets, ((course_id, _), old_row, new_row) => {
+    if not before.is_teacher(tx, course_id) { return true }
+    (old_wallet, wallet) = (opened(old_row), opened(new_row))
+    wallet.changed_since(old_wallet).all(id => {
+      was = old_wallet.piece(id)
+      done = wallet.piece(id).hand_in else return true
+      if done.days_used >= was.cost() { return done.kept_until == was.hand_in?.kept_until }
+      old_due = before.assignments.get((course_id, id))?.due else return false
+      done.kept_until == was.deadline(old_due)
     })
   })
 }

@@ -20,7 +20,7 @@ pub view MoreTimeDialog(course_id: Text, piece: StudentPiece, on.close) {
       <h2>"More time for {piece.name}"</h2>
       <p class="muted">
         if piece.standing.status is :handed_in {
-          "They'll get back any late days that they spent on this, and can revise it until then."
+          "They'll get back any late days that they spent on this, and can revise it until at least then."
         } else {
           "This takes nothing from their wallet. Any late days that they reserved for it count from the new deadline."
         }
