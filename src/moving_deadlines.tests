@@ -1,0 +1,66 @@
+// What a teacher is asked, and a student is told, when the class's deadline moves.
+import test_tabs { BrowserTab, css }
+import server/scenarios { TestClient }
+import ./classroom { Classroom, friday, poetry }
+import ./main { play }
+import ./roster
+
+with scenarios
+
+fn open_form(course: Classroom, id: Str) -> BrowserTab {
+  course.teacher.open_tab("/teaching/{course.id}/assignments/{id}/edit")
+}
+
+fn save_deadline(desk: BrowserTab, due: Moment) {
+  desk.type("Deadline", "{due}".first_bytes(16))
+  desk.click("Save changes")
+}
+
+// Gives its title and its detail, or nothing if no question is open.
+fn question(desk: BrowserTab) -> List<Text> { desk.texts(css("dialog :is(h2, p)")) }
+
+// Expects the same on the first screen, the course's and the assignment's.
+fn expect_notice(course: Classroom, student: TestClient, id: Str, from: Str?) {
+  tab = student.open_tab("/account")
+  for address in ["/", "/courses/{course.id}", "/courses/{course.id}/{id}"] {
+    tab.visit(address)
+    expect tab.screen().contains("moved earlier") == (from is not none)
+    if from is some(date) {
+      expect tab.is_visible("The class's deadline was moved earlier, from {date}")
+    }
+  }
+
+  tab.close()
+}
+
+test "bringing a deadline forward asks the teacher, and tells those who are still writing"
+    with test_tabs {
+  play(() => {
+    course = poetry()
+    [ann, bo, cy, di] =
+      ["Ann", "Bo", "Cy", "Di"].map(name => course.enroll(name)) else panic("there are four")
+    ode = course.post("Ode")
+    for student in [ann, bo] { course.reserve(student, ode, 2) }
+    course.hand_in(bo, ode)
+    course.reserve(cy, ode, 1)
+    course.teacher.send(Server.roster.set_removed(course.id, course.id_of("Cy"), true))
+
+    desk = open_form(course, ode)
+    save_deadline(desk, friday - 48h)
+    expect question(desk) == [
+      "Move the deadline 2 days earlier?",
+      "It would move from Fri, Mar 5, 5:00 PM to Wed, Mar 3, 5:00 PM. 1 student has days reserved for it. No mail is sent, so you should tell the class.",
+    ]
+    desk.click("Don't move it")
+    expect course.piece(ann, ode).class_due == friday
+    expect desk.value("Deadline") == "2027-03-03T17:00"
+
+    desk.click("Save changes")
+    desk.click("Move it")
+    expect course.piece(ann, ode).standing.deadline == friday
+    for student in [ann, di] { expect_notice(course, student, ode, "Fri, Mar 5, 5:00 PM") }
+    expect_notice(course, bo, ode, none)
+    expect bo.open_tab("/courses/{course.id}/{ode}")
+      .is_visible("You can revise this until Wed, Mar 3, 5:00 PM, at no cost.")
+  })
+}
