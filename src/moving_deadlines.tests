@@ -1,6 +1,7 @@
 // What a teacher is asked, and a student is told, when the class's deadline moves.
 import test_tabs { BrowserTab, css }
 import server/scenarios { TestClient }
+import ./assignments { give_ann_time }
 import ./classroom { Classroom, friday, poetry }
 import ./main { play }
 import ./roster
@@ -62,5 +63,41 @@ test "bringing a deadline forward asks the teacher, and tells those who are stil
     expect_notice(course, bo, ode, none)
     expect bo.open_tab("/courses/{course.id}/{ode}")
       .is_visible("You can revise this until Wed, Mar 3, 5:00 PM, at no cost.")
+  })
+}
+
+table Choice  | from_friday: Duration | written: Str {
+  wednesday   | -48h                  | "Wed, Mar 3, 5:00 PM"
+  just_before | -1m                   | "Fri, Mar 5, 4:59 PM"
+  as_posted   | 0s                    | "Fri, Mar 5, 5:00 PM"
+  sunday      | 48h                   | "Sun, Mar 7, 5:00 PM"
+}
+
+type Choices = List<Choice> where 3 <= it.size <= 6
+
+test "however a deadline moves, each cut is asked about, and students see the latest that it had" (
+  choices: Choices,
+  has_more_time: Bool,
+) with test_tabs {
+  set_time_limit(5m)
+  play(() => {
+    course = poetry()
+    (ann, ode) = (course.enroll("Ann"), course.post("Ode"))
+    if has_more_time { give_ann_time(course, course.teacher, ode, friday + 90h) }
+
+    var history: List<Choice> = [:as_posted]
+    for choice in choices {
+      (desk, due) = (open_form(course, ode), friday + choice.from_friday)
+      is_cut = due < course.piece(ann, ode).class_due
+      save_deadline(desk, due)
+      expect question(desk).is_empty() != is_cut
+      if is_cut { desk.click("Move it") }
+      desk.close()
+      expect course.piece(ann, ode).class_due == due
+
+      history.push(choice)
+      latest = history.max_by(it => it.from_friday)
+      expect_notice(course, ann, ode, if latest == choice { none } else { latest?.written })
+    }
   })
 }
