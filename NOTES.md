@@ -3,7 +3,6 @@
 ## Open questions
 The brief leaves these open. Each says what the app does today.
 
-- **May a teacher bring a deadline forward once students have booked on it?** Yes, to any time in the future, and granted time too. Nobody is told, and a student who keeps to their old plan pays more days or misses it. The alternative is to keep each booked deadline.
 - **Should a teacher be able to undo a postponement?** Not if the old deadline has passed. So a mistyped month refunds every late hand-in for good, and opens the missed pieces again.
 
 ## Rules that always hold
@@ -42,6 +41,9 @@ The brief leaves these open. Each says what the app does today.
 - After a hand-in, no more days can be reserved for that piece. It can be revised until the end of the last day that was paid for, or until the deadline if it was on time. If the student's kept time ends later, that's their deadline, wherever it's shown. Only the newest version and its time are kept.
 - A new deadline has to be in the next two years. An existing one can also be postponed to a time that has passed, which forgives lateness afterward.
 - When a deadline moves, either way, reserved days count from the new one. Spent days that it makes needless come back at once, going by the newest version's time. A refund that was saved by a release without kept time keeps none.
+- The page asks before it brings the class's deadline forward. It gives both deadlines, how far apart they are and how many students have days reserved for it, and says that no mail is sent, so the teacher should tell the class.
+- A question leaves removed students out of its counts, and is asked again if its figures have changed by the time that it's agreed to. Declining saves nothing, and keeps the form as typed. Other edits save without a question, and one that can't be saved is refused without one.
+- While the class's deadline is earlier than the latest that it has had, each screen that shows a student that piece as still due says "The class's deadline was moved earlier, from" and that latest one. Moves that were saved by a release without this notice aren't known. Cutting one student's granted time has neither question nor notice.
 - More time for one student is free, and has to end in the future, after the class's deadline. Their reserved days count from it, and any that they spent on that piece come back. It can be changed, but only removed while the class's deadline is still ahead.
 - An assignment can be deleted until someone has handed it in. Every day that was reserved for it comes back.
 - Someone who joins late gets a full wallet, and the deadlines that have passed show as missed.

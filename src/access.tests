@@ -21,6 +21,10 @@ test "each route keeps users apart" with scenarios {
     :shared("/_calls/account/join"),
     :shared("/_calls/reset/*"),
     :shared_input("/_calls/my_courses/join", "code"),  // It works for whoever has been given it.
+
+    // A removed student keeps their other courses. roster.tests shows that they lose just the one.
+    :outlives_removal("/_calls/my_courses/list"),
+    :outlives_removal("/_calls/my_courses/get"),
   ])
 }
 
@@ -98,6 +102,7 @@ fn pry(course: Classroom, classmate: TestClient, ode: Str) {
   expect classmate.send(
     Server.assignments.update(course.id, ode, Edit.of(details, details))
   ) fails _
+  expect classmate.send(Server.progress.move_warning(course.id, ode, friday - 1h)) fails _
   expect classmate.send(Server.courses.update(course.id, cut)) fails _
   course.reserve(classmate, ode, 5)
   course.hand_in(classmate, ode, "Wind")
@@ -151,6 +156,11 @@ fn set_up_work(name: Str, course: Classroom, student: TestClient) {
   _ = course.teacher.send(
     Server.assignments.give_time(course.id, essay, course.id_of("student-{name}"), later)
   )
+
+  posted = Details { title: "{name}'s essay", due: friday }
+  sooner = Details { ..posted, due: friday - 1h }
+  _ = course.teacher.send(Server.progress.move_warning(course.id, essay, sooner.due))
+  _ = course.teacher.send(Server.assignments.update(course.id, essay, Edit.of(posted, sooner)))
 
   mistake = Details { title: "{name}'s mistake", due: friday }
   course.teacher.send(

@@ -11,12 +11,12 @@ import ./wallet { Adjustment }
 pub data Details { title: Title, instructions: Instructions = "", due: Moment, limit: Days? = none }
 
 pub fn Details.new(assignment: Assignment) -> Details {
-  Assignment { title, instructions, due, limit } = assignment
+  Assignment { title, instructions, due, limit, .. } = assignment
   Details { title, instructions, due, limit }
 }
 
-fn Details.to_save(self) -> Assignment {
-  Assignment { title: @title, instructions: @instructions, due: @due, limit: @limit }
+fn Details.to_save(self, moved_from: Moment? = none) -> Assignment {
+  Assignment { title: @title, instructions: @instructions, due: @due, limit: @limit, moved_from }
 }
 
 // Returns the new assignment's id.
@@ -47,7 +47,9 @@ export mutation update(
   saved = teacher.assignment(db, id)
   details = change.over(Details(saved))
   check_deadline(details.due, tx.now, was: saved.due)
-  db.assignments.put((course_id, id), details.to_save())
+  latest = max(saved.due, saved.moved_from else saved.due)
+  moved_from = if details.due < latest { some(latest) } else { none }
+  db.assignments.put((course_id, id), details.to_save(moved_from: moved_from))
   adjust_wallets(edit db, teacher, id, :deadline_moved(saved.due, details.due))
   details
 }
@@ -121,7 +123,7 @@ fn adjust_wallet(
 
 // A deadline may only be set in the past if that's later than it `was`, as when lateness is
 // forgiven afterward. Otherwise it would shut students out with no warning.
-fn check_deadline(due: Moment, now: Moment, was: Moment? = none) {
+pub fn check_deadline(due: Moment, now: Moment, was: Moment? = none) {
   is_postponed = was is some(earlier) and due >= earlier
   if due <= now and not is_postponed {
     fail calls.invalid("That time has already passed.", field: "due")

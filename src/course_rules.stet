@@ -38,6 +38,19 @@ fn no_deadline_backdated(before: State, after: State, tx: saved_state.Tx) -> Boo
   })
 }
 
+fn latest_deadline_remembered(before: State, after: State) -> Bool {
+  after.assignments.all_changes(before.assignments, (_, old_row, new_row) => {
+    assignment = new_row else return true
+    was = old_row else return assignment.moved_from is none
+    latest = max(assignment.due, max(was.due, was.moved_from else was.due))
+    if latest == assignment.due {
+      assignment.moved_from is none
+    } else {
+      assignment.moved_from == latest
+    }
+  })
+}
+
 fn no_work_orphaned(before: State, after: State) -> Bool {
   after.assignments.all_changes(before.assignments, ((course_id, id), _, assignment) => {
     assignment is not none or not after.has_work(course_id, id)

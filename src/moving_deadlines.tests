@@ -1,7 +1,7 @@
 // What a teacher is asked, and a student is told, when the class's deadline moves.
 import test_tabs { BrowserTab, css }
-import server/scenarios { TestClient }
-import ./assignments { give_ann_time }
+import server/scenarios { TestClient, kill, start }
+import ./assignments { give_ann_time, move }
 import ./classroom { Classroom, friday, poetry }
 import ./main { play }
 import ./roster
@@ -63,6 +63,87 @@ test "bringing a deadline forward asks the teacher, and tells those who are stil
     expect_notice(course, bo, ode, none)
     expect bo.open_tab("/courses/{course.id}/{ode}")
       .is_visible("You can revise this until Wed, Mar 3, 5:00 PM, at no cost.")
+  })
+}
+
+test "the notice outlasts other edits and a restart, until the deadline is back" with test_tabs {
+  play(() => {
+    course = poetry()
+    (ann, ode) = (course.enroll("Ann"), course.post("Ode"))
+    move(course, ode, friday - 48h)
+    desk = open_form(course, ode)
+    save_deadline(desk, friday - 24h)
+    desk.click("Edit")
+    desk.type("Title", "Ode to autumn")
+    desk.click("Save changes")
+    expect desk.texts(css("hgroup :is(h1, p)")) == ["Ode to autumn", "Due Thu, Mar 4, 5:00 PM"]
+    desk.close()
+
+    kill()
+    start([])
+    expect_notice(course, ann, ode, "Fri, Mar 5, 5:00 PM")
+    save_deadline(open_form(course, ode), friday)
+    expect_notice(course, ann, ode, none)
+  })
+}
+
+test "cutting one student's granted time needs neither question nor notice" with test_tabs {
+  play(() => {
+    course = poetry()
+    (ann, ode) = (course.enroll("Ann"), course.post("Ode"))
+    give_ann_time(course, course.teacher, ode, friday + 72h)
+    desk = course.teacher.open_tab("/teaching/{course.id}/assignments/{ode}")
+    desk.click("Give Ann more time")
+    desk.type("New deadline", "2027-03-05T21:00")
+    desk.click("Save deadline")
+    expect course.piece(ann, ode).standing.deadline == friday + 4h
+    expect_notice(course, ann, ode, none)
+  })
+}
+
+test "an edit that can't be saved is refused at its field, with no question" with test_tabs {
+  play(() => {
+    course = poetry()
+    desk = open_form(course, course.post("Ode"))
+    save_deadline(desk, friday - 168h)
+    expect desk.texts(css(".field-error")) == ["That time has already passed."]
+    expect question(desk).is_empty()
+
+    desk.type("Title", " ")
+    save_deadline(desk, friday - 48h)
+    expect desk.texts(css(".field-error")) == ["Enter up to 100 characters."]
+    expect question(desk).is_empty()
+  })
+}
+
+test "a question is asked again if its figures change while it's open" with test_tabs {
+  play(() => {
+    course = poetry()
+    (ann, ode) = (course.enroll("Ann"), course.post("Ode"))
+    desk = open_form(course, ode)
+    save_deadline(desk, friday - 25h - 10m)
+    expect question(desk)[0] == "Move the deadline 1 day, 1 hour, and 10 minutes earlier?"
+    expect question(desk)[1].contains("0 students have days reserved")
+
+    course.reserve(ann, ode, 2)
+    desk.click("Move it")
+    expect question(desk)[1].contains("1 student has days reserved")
+    expect course.piece(ann, ode).class_due == friday
+    desk.click("Move it")
+    expect desk.is_visible("Due Thu, Mar 4, 3:50 PM")
+  })
+}
+
+test "agreeing doesn't undo a move that another screen made meanwhile" with test_tabs {
+  play(() => {
+    course = poetry()
+    (ann, ode) = (course.enroll("Ann"), course.post("Ode"))
+    desk = open_form(course, ode)
+    save_deadline(desk, friday - 24h)
+    move(course, ode, friday - 48h)
+    desk.click("Move it")
+    expect course.piece(ann, ode).class_due == friday - 48h
+    expect desk.value("Deadline") == "2027-03-04T17:00"
   })
 }
 

@@ -8,7 +8,7 @@ import ./join_codes
 import ./standing { Balance, Standing }
 import ./state { Enrollment, State }
 
-pub data ListedPiece { key id: Text, title: Text, standing: Standing }
+pub data ListedPiece { key id: Text, title: Text, moved_from: Moment?, standing: Standing }
 
 // The pieces are in order of the student's own deadlines.
 pub data MyCourse {
@@ -25,6 +25,7 @@ fn describe(db: State, student: Student, now: Moment) -> MyCourse {
   pieces = assignments.map(((id, assignment)) => ListedPiece {
     id,
     title: assignment.title,
+    moved_from: assignment.moved_from,
     standing: Standing(wallet.piece(id), assignment.due, now),
   })
 

@@ -19,6 +19,7 @@ pub data MyPiece {
   title: Text,
   instructions: Text,
   class_due: Moment,
+  moved_from: Moment?,
   limit: Days?,
   standing: Standing,
   booking: Booking,
@@ -29,12 +30,13 @@ pub data MyPiece {
 
 export query get(user: User, db: State, now: Now, course_id: Text, id: Text) -> MyPiece {
   student = access.as_student(db, user, course_id)
-  Assignment { title, instructions, due, limit } = student.assignment(db, id)
+  Assignment { title, instructions, due, limit, moved_from } = student.assignment(db, id)
   piece = student.wallet(db).piece(id)
   MyPiece {
     title,
     instructions,
     class_due: due,
+    moved_from,
     limit,
     standing: Standing(piece, due, now),
     booking: Booking { free_until: piece.free_until(due), reserved: piece.reserved },

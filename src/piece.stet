@@ -2,8 +2,8 @@
 // so it's passed in as `class_due`.
 import ../share/late_days { Days, days_late, pushed_back }
 
-// `at` is the newest version's time. `kept_until` is the deadline that the student had just before a
-// teacher's change last gave them days back. They keep that time to revise, for free.
+// `at` is the newest version's time. `kept_until` is the deadline that the student had just before
+// a teacher's change last gave them days back. They keep that time to revise, for free.
 pub data HandIn { at: Moment, days_used: Days, kept_until: Moment? = none }
 
 // `granted` is a later deadline that the teacher has given this student, at no cost.

@@ -127,6 +127,18 @@ pub fn Worlds.progress_work(self, course_id: Text, id: Text, student_id: Text) -
   @same_reply(db => progress.work(@user, db, course_id, id, student_id))
 }
 
+pub fn Worlds.progress_move_warning(
+  self,
+  now: Now,
+  course_id: Text,
+  id: Text,
+  new_due: Moment,
+) -> Proof fails nothing {
+  claim result
+
+  @same_reply(db => progress.move_warning(@user, db, now, course_id, id, new_due))
+}
+
 pub fn Worlds.roster_list(self, now: Now, course_id: Text) -> Proof fails nothing {
   claim result
 

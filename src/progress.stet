@@ -5,7 +5,7 @@ import server/backend { Now, User }
 import ./access
 import ./access { Teacher }
 import ./account
-import ./assignments { Details }
+import ./assignments { Details, check_deadline }
 import ./standing { Standing }
 import ./state { Assignment, State }
 import ./wallet { Wallet }
@@ -60,6 +60,31 @@ export query work(user: User, db: State, course_id: Text, id: Text, student_id: 
   }
 
   teacher.work_of(db, id, student_id)?.text else fail calls.not_found("That hasn't been handed in.")
+}
+
+// What a teacher should know before they move the class's deadline.
+pub data Warning { old_due: Moment, new_due: Moment, students_with_days: Int }
+
+// Returns none if the move needs no question, and refuses a deadline that couldn't be saved.
+export query move_warning(
+  user: User,
+  db: State,
+  now: Now,
+  course_id: Text,
+  id: Text,
+  new_due: Moment,
+) -> Warning? {
+  teacher = access.as_teacher(db, user, course_id)
+  old_due = teacher.assignment(db, id).due
+  check_deadline(new_due, now, was: old_due)
+  if new_due >= old_due { return none }
+
+  pieces = class_of(db, teacher).map(student => student.wallet.piece(id))
+  Warning {
+    old_due,
+    new_due,
+    students_with_days: pieces.count(it => it.hand_in is none and it.reserved > 0),
+  }
 }
 
 data ClassMember { id: Text, name: Text, email: Text, wallet: Wallet }

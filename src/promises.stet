@@ -17,6 +17,7 @@ pub fn get(user: User, db: State, now: Now, course_id: Text, id: Text) -> MyPiec
   claim if succeeds and posted is some(assignment) {
     result.standing == Standing(db.saved_piece(course_id, id, user.id), assignment.due, now)
       and result.may_hand_in == (now <= result.standing.deadline)
+      and result.moved_from == assignment.moved_from
       and result.work == db.saved_text(course_id, id, user.id)
   }
 

@@ -1,9 +1,9 @@
 import test_tabs { css, open_tab }
 import server/scenarios
 import ./account { join_by_form, joined }
-import ./classroom { poetry }
+import ./classroom { Classroom, poetry }
 import ./main { play }
-import ./courses
+import ./courses { Settings }
 import ./my_courses
 
 with scenarios
@@ -69,6 +69,19 @@ test "a removed student is kept out until the teacher lets them back in" with te
 
     desk.click("Let Ann back in")
     expect ann.send(Server.my_courses.list()).size == 1
+  })
+}
+
+test "a removed student keeps the same teacher's other course" {
+  play(() => {
+    course = poetry()
+    settings = Settings { name: "Prose", term: "Spring 2027", late_days: 5 }
+    prose = Classroom { ..course, id: course.teacher.send(Server.courses.create(settings)) }
+    ann = course.enroll("Ann")
+    _ = ann.send(Server.my_courses.join(prose.code()))
+    course.teacher.send(Server.roster.set_removed(course.id, course.id_of("Ann"), true))
+    expect ann.send(Server.my_courses.list()) == [ann.send(Server.my_courses.get(prose.id))]
+    expect ann.send(Server.my_courses.get(course.id)) fails e and e.kind is :forbidden
   })
 }
 

@@ -53,8 +53,15 @@ pub EnrollmentIndexes is store.Indexes<(Text, Text), Enrollment> {
   }
 }
 
-// `limit` is the most late days that a student may reserve for it.
-pub data Assignment { title: Title, instructions: Instructions, due: Moment, limit: Days? }
+// `limit` is the most late days that a student may reserve for it. `moved_from` is the latest
+// deadline that it has had, for as long as `due` is earlier than that.
+pub data Assignment {
+  title: Title,
+  instructions: Instructions,
+  due: Moment,
+  limit: Days?,
+  moved_from: Moment? = none,
+}
 
 // When it was handed in is in its author's wallet.
 pub data Work { text: WorkText }
@@ -131,6 +138,12 @@ pub State is saved_state.Stored {
       no_deadline_backdated(before, after, tx),
     )
     proved require kept_deadlines
+
+    kept_latest_deadline = tx.keeps_rule(
+      "an earlier deadline records the latest that it was moved from",
+      latest_deadline_remembered(before, after),
+    )
+    proved require kept_latest_deadline
 
     kept_handed_in =
       tx.keeps_rule("an assignment that has work isn't deleted", no_work_orphaned(before, after))

@@ -34,7 +34,8 @@ fn hand_in_ode(edit db: State, at: Moment, days_used: Days) {
 }
 
 fn move_ode(edit db: State, to: Moment) {
-  db.assignments.put(("poetry", "ode"), Assignment { ..ode, due: to })
+  moved_from = if to < due { some(due) } else { none }
+  db.assignments.put(("poetry", "ode"), Assignment { ..ode, due: to, moved_from })
 }
 
 fn delete_ode(edit db: State) {
@@ -228,6 +229,21 @@ test "a deadline isn't pulled into the past" {
   expect is_allowed("tess", due + 2h, db => move_ode(edit db, due + 1h))
   expect not is_allowed("tess", due - 1h, db => move_ode(edit db, due - 1h))
   expect not is_allowed("tess", due, db => db.assignments.put(("poetry", "haiku"), ode))
+}
+
+test "an earlier deadline records the latest that it was moved from" {
+  var before = sample_state()
+  move_ode(edit before, due - 2h)
+
+  (to, latest) = each<(Moment, Moment?)>((due - 3h, some(due)), (due - 1h, some(due)), (due, none))
+  moved_from: Moment? = each(none, some(due - 2h), some(due))
+  moved = Assignment { ..ode, due: to, moved_from }
+  expect is_allowed_from(
+    before,
+    "tess",
+    due - 9h,
+    db => db.assignments.put(("poetry", "ode"), moved),
+  ) == (moved_from == latest)
 }
 
 test "a hand-in gets back the days that a later deadline makes needless, and no others" {

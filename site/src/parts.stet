@@ -34,6 +34,13 @@ pub view Deadline(standing: Standing) {
   }
 }
 
+// Tells a student that a piece which is still due has been brought forward.
+pub view MovedNotice(standing: Standing, moved_from: Moment?) {
+  if standing.status is :open and moved_from is some(latest) {
+    <p class="warning">"The class's deadline was moved earlier, from {words.when(latest)}"</p>
+  }
+}
+
 // Says what has become of the late days that were reserved for a piece.
 pub view DaysBadges(standing: Standing) {
   days = standing.days.with_noun("day", "days")

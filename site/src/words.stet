@@ -10,6 +10,16 @@ pub fn day(at: Moment) -> Text {
 // Gives "Fri, Mar 5, 5:00 PM".
 pub fn when(at: Moment) -> Text { "{day(at)}, {locale.moment_time(at)}" }
 
+// Gives "2 days" or "1 day and 3 hours". A day is 24 hours, as a late day is.
+pub fn length(time: Duration) -> Text {
+  minutes = time.ms() / 60_000
+  if minutes == 0 { return "less than a minute" }
+  units = [(minutes / 60 / 24, "day"), (minutes / 60 % 24, "hour"), (minutes % 60, "minute")]
+  locale.list(
+    units.filter(((count, _)) => count > 0).map(((count, unit)) => count.with_noun(unit, "{unit}s"))
+  )
+}
+
 pub fn word_count(text: Str) -> Text { text.words().list().size.with_noun("word", "words") }
 
 pub table status(given: Status) -> Str {

@@ -4,7 +4,7 @@ import /src/my_courses
 import /src/my_work { MyPiece }
 import ../coins { WalletCard }
 import ../layout { Shell }
-import ../parts { BackLink }
+import ../parts { BackLink, MovedNotice }
 import ../words
 import ./deadline_picker { DeadlinePicker }
 import ./work_panel { WorkPanel }
@@ -19,6 +19,7 @@ view AssignmentScreen(course_id: Text, id: Text) at "/courses/{course_id}/{id}" 
       <BackLink href="/courses/{course_id}">{@course.name}</BackLink>
       <h1>{@piece.title}</h1>
       <DueLine piece={@piece}/>
+      <MovedNotice standing={@piece.standing} moved_from={@piece.moved_from}/>
     </hgroup>
     <div class="with-sidebar">
       <aside class="stack">

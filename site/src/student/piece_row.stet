@@ -1,7 +1,7 @@
 // One assignment in a student's list.
 import widgets/relative_time { RelativeTime }
 import /src/my_courses { ListedPiece }
-import ../parts { DateTile, DaysBadges }
+import ../parts { DateTile, DaysBadges, MovedNotice }
 import ../words
 
 pub view PieceRow(course_id: Str, piece: ListedPiece, course_name: Str? = none) {
@@ -21,6 +21,7 @@ pub view PieceRow(course_id: Str, piece: ListedPiece, course_name: Str? = none) 
           "Was due {words.when(standing.deadline)}"
         }
       </p>
+      <MovedNotice standing={standing} moved_from={piece.moved_from}/>
     </div>
     <DaysBadges standing={standing}/>
   </a>

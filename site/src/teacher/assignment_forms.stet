@@ -1,11 +1,14 @@
 // The screens where a teacher writes an assignment.
+import calls { Edit }
 import editing { Draft }
+import form_state
 import locale
 import router
 import /src/assignments { Details }
 import /src/progress
 import ../layout { Field, Shell }
 import /src/courses
+import ./move_question { may_move }
 
 view NewAssignmentScreen(course_id: Text) at "/teaching/{course_id}/new" in Shell {
   live course = await Server.courses.get(course_id)
@@ -41,6 +44,12 @@ view EditAssignmentScreen(
 
   fn leave() { router.push("/teaching/{course_id}/assignments/{id}") }
 
+  fn save(change: Edit<Details>) {
+    if not await may_move(course_id, id, form_state.typed(change).due) { return }
+    _ = await Server.assignments.update(course_id, id, change)
+    leave()
+  }
+
   <title>"Edit assignment"</title>
   <main class="flow narrow">
     <hgroup>
@@ -49,15 +58,7 @@ view EditAssignmentScreen(
         "If you move the deadline, reserved days move with it, and students get back any days that they no longer needed."
       </p>
     </hgroup>
-    <form
-      class="card"
-      edits={edit @draft}
-      key={id}
-      on.submit={
-        await Server.assignments.update(course_id, id, form)
-        leave()
-      }
-    >
+    <form class="card" edits={edit @draft} key={id} on.submit={await save(form)}>
       <DetailsFields details={edit @draft}/>
       <footer>
         <button type="button" on.click={leave()}>"Cancel"</button>
