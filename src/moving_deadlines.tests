@@ -2,7 +2,7 @@
 import test_tabs { BrowserTab, css }
 import server/scenarios { TestClient, kill, start }
 import ./assignments { give_ann_time, move }
-import ./classroom { Classroom, friday, poetry }
+import ./classroom { Classroom, friday, poetry, wait_until }
 import ./main { play }
 import ./roster
 
@@ -180,5 +180,38 @@ test "however a deadline moves, each cut is asked about, and students see the la
       latest = history.max_by(it => it.from_friday)
       expect_notice(course, ann, ode, if latest == choice { none } else { latest?.written })
     }
+  })
+}
+
+test "postponing a deadline that has passed asks first, and says what it would do" with test_tabs {
+  play(() => {
+    course = poetry()
+    (ann, bo, cy, ode) =
+      (course.enroll("Ann"), course.enroll("Bo"), course.enroll("Cy"), course.post("Ode"))
+    course.reserve(ann, ode, 3)
+    course.reserve(cy, ode, 1)
+    wait_until(friday + 49h)
+    course.hand_in(ann, ode)
+    wait_until(friday + 50h)
+
+    desk = open_form(course, ode)
+    save_deadline(desk, friday + 24h * 31)
+    expect question(desk) == [
+      "Move the deadline 31 days later?",
+      "It would move from Fri, Mar 5, 5:00 PM to Mon, Apr 5, 5:00 PM. 3 days come back from late hand-ins, and 2 missed pieces open again. The days can't be taken back.",
+    ]
+    desk.click("Don't move it")
+    expect course.balance(ann) == (2, 0, 3) and desk.value("Deadline") == "2027-04-05T17:00"
+
+    save_deadline(desk, friday + 27h)
+    expect question(desk) == [
+      "Move the deadline 1 day and 3 hours later?",
+      "It would move from Fri, Mar 5, 5:00 PM to Sat, Mar 6, 8:00 PM. 2 days come back from late hand-ins, and 1 missed piece opens again. The days can't be taken back.",
+    ]
+    desk.click("Move it")
+    expect course.balance(ann) == (4, 0, 1)
+    expect course.piece(ann, ode).standing.deadline == friday + 72h
+    expect course.piece(cy, ode).standing.deadline == friday + 51h
+    expect desk.texts(css("td .status")) == ["Handed in", "Missed", "Still due"]
   })
 }
