@@ -1,9 +1,11 @@
 // What a teacher is asked, and a student is told, when the class's deadline moves.
+import calls { Edit }
 import test_tabs { BrowserTab, css }
 import server/scenarios { TestClient, kill, start }
-import ./assignments { give_ann_time, move }
+import ./assignments { MoreTime, give_ann_time, move }
 import ./classroom { Classroom, friday, poetry, wait_until }
 import ./main { play }
+import ./progress
 import ./roster
 
 with scenarios
@@ -214,4 +216,87 @@ test "postponing a deadline that has passed asks first, and says what it would d
     expect course.piece(cy, ode).standing.deadline == friday + 51h
     expect desk.texts(css("td .status")) == ["Handed in", "Missed", "Still due"]
   })
+}
+
+type Few = Int where 0 <= it <= 3
+
+// Someone who hands in does so an hour before their own deadline, if the scene gets that far.
+data Pupil { reserved: Few, hands_in: Bool, has_more_time: Bool, is_removed: Bool }
+
+// Plays the ode until `now`, and returns the course and the ode's id.
+fn play_class(pupils: [Pupil], now: Moment) -> (Classroom, Text) {
+  course = poetry()
+  ode = course.post("Ode")
+  var hand_ins = List<(Moment, TestClient)>()
+  for number, pupil in pupils {
+    student = course.enroll("pupil{number}")
+    course.reserve(student, ode, pupil.reserved)
+    if pupil.has_more_time {
+      change = Edit.of(MoreTime { due: none }, MoreTime { due: friday + 12h })
+      _ = course.teacher.send(
+        Server.assignments.give_time(course.id, ode, course.id_of("pupil{number}"), change)
+      )
+    }
+
+    at = course.piece(student, ode).standing.deadline - 1h
+    if pupil.hands_in and at < now { hand_ins.push((at + 1s * number, student)) }
+  }
+
+  for (at, student) in hand_ins.sorted_by(it => it.0) {
+    wait_until(at)
+    course.hand_in(student, ode)
+  }
+
+  for number, pupil in pupils {
+    course.teacher.send(
+      Server.roster.set_removed(course.id, course.id_of("pupil{number}"), pupil.is_removed)
+    )
+  }
+
+  wait_until(now)
+  (course, ode)
+}
+
+// Postpones the ode through the form, and compares its question with what then happens.
+fn expect_foretold(pupils: [Pupil], now: Moment, new_due: Moment) {
+  (course, ode) = play_class(pupils, now)
+  reporting = Server.progress.report(course.id, ode)
+  (before, desk) = (course.teacher.send(reporting), open_form(course, ode))
+  save_deadline(desk, new_due)
+  asked = question(desk)
+  expect asked.is_empty() == (now < friday)
+  if not asked.is_empty() {
+    expect course.teacher.send(reporting) == before
+    desk.click("Move it")
+  }
+
+  after = course.teacher.send(reporting)
+  expect after.summary.details.due == new_due
+  refunded = before.pieces.sum(it => it.standing.days) - after.pieces.sum(it => it.standing.days)
+  reopened = before.summary.missed - after.summary.missed
+  if asked.last() is some(detail) {
+    expect detail.contains(". {refunded} day") and detail.contains(" {reopened} missed piece")
+  } else {
+    expect refunded == 0 and reopened == 0
+  }
+}
+
+test "whatever the class has done, no day comes back and no piece opens again unasked" (
+  pupils: [Pupil; 4],
+  days_gone: Few,
+  extra_days: Few,
+) with test_tabs {
+  set_time_limit(5m)
+  play(
+    () => expect_foretold(
+      pupils,
+      friday - 10m + 24h * days_gone,
+      friday + 23h + 30m + 24h * extra_days,
+    )
+  )
+}
+
+test "a removed student's refund and missed piece aren't counted" with test_tabs {
+  late = Pupil { reserved: 1, hands_in: true, has_more_time: false, is_removed: true }
+  play(() => expect_foretold([late, Pupil { ..late, hands_in: false }], friday + 30h, friday + 48h))
 }
