@@ -1,9 +1,7 @@
 # Notes
 
 ## Open questions
-The brief leaves these open. Each says what the app does today.
-
-- **Should a teacher be able to undo a postponement?** Not if the old deadline has passed. So a mistyped month refunds every late hand-in for good, and opens the missed pieces again.
+None.
 
 ## Rules that always hold
 ### Who may see and do what
@@ -42,7 +40,8 @@ The brief leaves these open. Each says what the app does today.
 - A new deadline has to be in the next two years. An existing one can also be postponed to a time that has passed, which forgives lateness afterward.
 - When a deadline moves, either way, reserved days count from the new one. Spent days that it makes needless come back at once, going by the newest version's time. A refund that was saved by a release without kept time keeps none.
 - The page asks before it brings the class's deadline forward. It gives both deadlines, how far apart they are and how many students have days reserved for it, and says that no mail is sent, so the teacher should tell the class.
-- A question leaves removed students out of its counts, and is asked again if its figures have changed by the time that it's agreed to. Declining saves nothing, and keeps the form as typed. Other edits save without a question, and one that can't be saved is refused without one.
+- The page also asks before it postpones a class deadline that has passed, since there's no undo. It gives both deadlines, how far apart they are, how many spent days come back from hand-ins and how many missed pieces open again, and says that the days can't be taken back.
+- Each question leaves removed students out of its counts, measures the move in days of 24 hours, and is asked again if its figures have changed by the time that it's agreed to. Declining saves nothing, and keeps the form as typed. Other edits save without a question, and one that can't be saved is refused without one.
 - While the class's deadline is earlier than the latest that it has had, each screen that shows a student that piece as still due says "The class's deadline was moved earlier, from" and that latest one. Moves that were saved by a release without this notice aren't known. Cutting one student's granted time has neither question nor notice.
 - More time for one student is free, and has to end in the future, after the class's deadline. Their reserved days count from it, and any that they spent on that piece come back. It can be changed, but only removed while the class's deadline is still ahead.
 - An assignment can be deleted until someone has handed it in. Every day that was reserved for it comes back.

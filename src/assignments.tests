@@ -76,6 +76,7 @@ test "postponing refunds the days that it makes needless, and reserved days move
     desk.click("Edit")
     desk.type("Deadline", "2027-03-06T23:00")
     desk.click("Save changes")
+    desk.click("Move it")
     expect desk.is_visible("Due Sat, Mar 6, 11:00 PM")
     expect course.balance(ann) == (4, 0, 1)
     expect course.piece(bo, ode).standing.deadline == friday + 30h + 96h

@@ -1,6 +1,6 @@
 // Asks a teacher before they move the class's deadline in a way that could catch someone out.
 import widgets/dialog
-import /src/progress { Warning }
+import /src/progress { Effect, Warning }
 import ../words
 
 // The class carries on while a question is open, so it's asked again if its figures have changed.
@@ -16,13 +16,31 @@ pub fn may_move(course_id: Text, id: Text, new_due: Moment) -> Bool {
 }
 
 fn ask(warning: Warning) -> Bool {
-  Warning { old_due, new_due, students_with_days } = warning
-  students = students_with_days.with_noun("student has", "students have")
+  Warning { old_due, new_due, effect } = warning
+  how_far = match effect {
+    :earlier(_) => "{words.length(old_due - new_due)} earlier"
+    :later(_, _) => "{words.length(new_due - old_due)} later"
+  }
+
   await dialog.confirm(
-    "Move the deadline {words.length(old_due - new_due)} earlier?",
-    detail: "It would move from {words.when(old_due)} to {words.when(new_due)}. {students} days reserved for it. No mail is sent, so you should tell the class.",
+    "Move the deadline {how_far}?",
+    detail: "It would move from {words.when(old_due)} to {words.when(new_due)}. {describe(effect)}",
     accept: "Move it",
     decline: "Don't move it",
     is_destructive: true,
   )
+}
+
+fn describe(effect: Effect) -> Text {
+  match effect {
+    :earlier(students_with_days) => {
+      students = students_with_days.with_noun("student has", "students have")
+      "{students} days reserved for it. No mail is sent, so you should tell the class."
+    }
+    :later(days_back, pieces_reopened) => {
+      days = days_back.with_noun("day comes", "days come")
+      pieces = pieces_reopened.with_noun("missed piece opens", "missed pieces open")
+      "{days} back from late hand-ins, and {pieces} again. The days can't be taken back."
+    }
+  }
 }
