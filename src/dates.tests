@@ -1,9 +1,10 @@
 // A date shows its year when that isn't the current one in the reader's time zone.
 import test_tabs { BrowserTab, css, open_blank_tab }
 import time
-import server/scenarios
+import server/scenarios { wait }
 import ./account { sign_in_by_form }
-import ./classroom { poetry }
+import ./assignments { move }
+import ./classroom { poetry, wait_until }
 import ./main { play }
 
 with scenarios
@@ -35,5 +36,69 @@ test "a deadline in another year says so, going by the reader's time zone" with 
       "Poetry · Due Fri, Dec 31, 9:00 PM · in 10 months",
       "Poetry · Due Sun, Mar 12, 2028, 1:00 PM · in 1 year",
     ]
+  })
+}
+
+// Expects the screen to have a date in that month, and the year in all of those or in none.
+fn expect_year(tab: BrowserTab, month: Str, year: Str, is_shown: Bool) {
+  screen = tab.screen()
+  dates = screen.split_text(", {month} ").list()
+  expect dates.size > 1
+  for date in dates[1..] {
+    expect date.first_bytes("31, 2027".size).contains(year) == is_shown
+  }
+}
+
+test "on every screen, just the dates of another year show it" with test_tabs {
+  set_time_limit(2m)
+  (zone, is_2028) = each(("America/New_York", false), ("Asia/Tokyo", true))
+  play(() => {
+    wait_until(utc("2027-12-30T12:00"))
+    course = poetry()
+    ann = course.enroll("Ann")
+    due = utc("2028-02-11T12:00")
+    (ode, haiku) = (course.post("Ode", due: due), course.post("Haiku", due: due))
+    course.hand_in(ann, ode)
+    course.reserve(ann, haiku, 1)
+    move(course, haiku, due - 48h)
+    wait_until(utc("2028-01-01T02:00"))
+
+    tab = open_in_zone("ann", zone)
+    expect_year(tab, "Feb", "2028", not is_2028)
+    for (address, has_hand_in) in [("", true), ("/{ode}", true), ("/{haiku}", false)] {
+      tab.visit("/courses/{course.id}{address}")
+      expect_year(tab, "Feb", "2028", not is_2028)
+      if has_hand_in { expect_year(tab, "Dec", "2027", is_2028) }
+    }
+
+    desk = open_in_zone("tess", zone)
+    for address in ["", "/work/{course.id_of("Ann")}"] {
+      desk.visit("/teaching/{course.id}/assignments/{ode}{address}")
+      expect_year(desk, "Dec", "2027", is_2028)
+    }
+
+    for address in ["", "/due", "/assignments/{ode}", "/assignments/{haiku}"] {
+      desk.visit("/teaching/{course.id}{address}")
+      expect_year(desk, "Feb", "2028", not is_2028)
+    }
+
+    desk.click("Edit")
+    desk.type("Deadline", "2028-02-02T12:00")
+    desk.click("Save changes")
+    expect_year(desk, "Feb", "2028", not is_2028)
+  })
+}
+
+test "a screen that's open at midnight follows the new year" with test_tabs {
+  play(() => {
+    wait_until(utc("2028-01-01T04:58") + 30s)
+    course = poetry()
+    _ = course.enroll("Ann")
+    _ = course.post("Ode", due: utc("2028-02-11T12:00"))
+    tab = open_in_zone("ann", "America/New_York")
+    wait_until(utc("2028-01-01T05:00") - 1s)
+    expect_year(tab, "Feb", "2028", true)
+    wait(2s)
+    expect_year(tab, "Feb", "2028", false)
   })
 }
