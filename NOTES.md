@@ -32,6 +32,7 @@ None.
 
 ## Other rules
 - The server's clock decides what's late. A deadline of 5:00 PM means 5:00:00, and each person sees it in their own time zone.
+- Every date that's written out shows its year when that isn't the current year in the reader's time zone. The spreadsheet always shows it.
 - A course gives 0 to 30 late days, and each course has its own wallet. The teacher can change the number, but not to fewer than any student has taken, even one who has been removed.
 - An assignment may limit its late days, or allow none. Lowering the limit takes away no days that are already reserved.
 - Work is plain text of up to 100,000 characters. A draft is kept only in the student's browser, and is listed on their first screen, even if its assignment has been deleted. Sign out asks first if there are any, and then erases them.

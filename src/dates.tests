@@ -20,22 +20,26 @@ fn open_in_zone(name: Str, zone: Str) -> BrowserTab {
 }
 
 test "a deadline in another year says so, going by the reader's time zone" with test_tabs {
+  (zone, dates) = each(
+    ("UTC", ["Fri, Mar 5, 5:00 PM", "Sat, Jan 1, 2028, 2:00 AM", "Sun, Mar 12, 2028, 5:00 PM"]),
+    (
+      "America/New_York",
+      ["Fri, Mar 5, 12:00 PM", "Fri, Dec 31, 9:00 PM", "Sun, Mar 12, 2028, 1:00 PM"],
+    ),
+  )
   play(() => {
     course = poetry()
     _ = course.enroll("Ann")
     _ = course.post("Ode")
     _ = course.post("Elegy", due: utc("2028-01-01T02:00"))
     _ = course.post("Haiku", due: utc("2028-03-12T17:00"))
-    expect course.teacher.open_tab("/teaching/{course.id}").texts(css(".assignment p")) == [
-      "Due Fri, Mar 5, 5:00 PM",
-      "Due Sat, Jan 1, 2028, 2:00 AM",
-      "Due Sun, Mar 12, 2028, 5:00 PM",
-    ]
-    expect open_in_zone("ann", "America/New_York").texts(css(".assignment p")) == [
-      "Poetry · Due Fri, Mar 5, 12:00 PM · in 4 days",
-      "Poetry · Due Fri, Dec 31, 9:00 PM · in 10 months",
-      "Poetry · Due Sun, Mar 12, 2028, 1:00 PM · in 1 year",
-    ]
+    desk = open_in_zone("tess", zone)
+    desk.click("Poetry")
+    expect desk.texts(css(".assignment p")) == dates.map(date => "Due {date}")
+    desk.close()
+
+    list = open_in_zone("ann", zone).screen()
+    for date in dates { expect list.contains("Due {date} · ") }
   })
 }
 
@@ -71,6 +75,7 @@ test "on every screen, just the dates of another year show it" with test_tabs {
       if has_hand_in { expect_year(tab, "Dec", "2027", is_2028) }
     }
 
+    tab.close()
     desk = open_in_zone("tess", zone)
     for address in ["", "/work/{course.id_of("Ann")}"] {
       desk.visit("/teaching/{course.id}/assignments/{ode}{address}")

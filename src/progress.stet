@@ -87,7 +87,9 @@ export query move_warning(
 }
 
 fn effect_of_move(pieces: [Piece], old_due: Moment, new_due: Moment, now: Moment) -> Effect {
-  if new_due < old_due { return :earlier(pieces.count(it => it.hand_in is none and it.reserved > 0)) }
+  if new_due < old_due {
+    return :earlier(pieces.count(it => it.hand_in is none and it.reserved > 0))
+  }
 
   :later(
     pieces.sum(it => it.cost() - it.recounted(new_due, it.deadline(old_due)).cost()),

@@ -2,9 +2,22 @@
 import locale
 import /src/piece { Status }
 
-// Gives "Fri, Mar 5", in the reader's time zone.
+fn year_of(at: Moment) -> Int? { locale.local_date(at)?.year }
+
+var this_year = year_of(Clock.now())
+
+// This looks on each minute, since one long timer would be late after the device has slept.
+task follow_year {
+  loop {
+    await sleep(1m - Duration.from_ms(Clock.now().ms() % 60_000))
+    @this_year = year_of(Clock.now())
+  }
+}
+
+// Gives "Fri, Mar 5", or "Sun, Mar 12, 2028" if it's in another year, in the reader's time zone.
 pub fn day(at: Moment) -> Text {
-  "{locale.moment_date(at, :short_weekday)}, {locale.moment_date(at, :month_and_day)}"
+  date = locale.moment_date(at, if year_of(at) == @this_year { :month_and_day } else { :medium })
+  "{locale.moment_date(at, :short_weekday)}, {date}"
 }
 
 // Gives "Fri, Mar 5, 5:00 PM".
