@@ -5,7 +5,7 @@
 import calls { Edit, Seen }
 import server/backend { Now, Tx, User }
 import ../share/late_days { Days, days_late }
-import ./assignments { MoreTime }
+import ./assignments { Details, MoreTime }
 import ./my_work { Booking, MyPiece }
 import ./piece { Piece }
 import ./standing { Standing }
@@ -87,7 +87,58 @@ pub fn revise(
 ) -> WorkText {
   claim if succeeds { db.saved_text(course_id, id, user.id) == result }
 
+  // It never changes a balance, which rests on just what the pieces cost and which are open.
+  spec was = (old db).saved_wallet(course_id, user.id)
+  claim if was.piece(id).hand_in is not none {
+    wallet = db.saved_wallet(course_id, user.id)
+    wallet.taken() == was.taken()
+      and wallet.piece(id).hand_in is not none
+      and every other: Text { other == id or wallet.piece(other) == was.piece(other) }
+  }
+
   my_work.revise(user, edit db, edit tx, course_id, id, change)
+}
+
+// A new version from an up-to-date screen is accepted until exactly the deadline that's shown.
+pub fn revise_as_shown(
+  user: User,
+  edit db: State,
+  edit tx: Tx,
+  shown_at: Now,
+  course_id: Text,
+  id: Text,
+  text: WorkText,
+) -> Bool fails nothing {
+  claim result
+
+  shown = my_work.get(user, db, shown_at, course_id, id) catch _ { return true }
+  saved = shown.work else return true
+  if text == saved { return true }
+  _ = my_work.revise(user, edit db, edit tx, course_id, id, Edit.of(saved, text)) catch _ {
+    return tx.now > shown.standing.deadline
+  }
+
+  tx.now <= shown.standing.deadline
+}
+
+pub fn update(
+  user: User,
+  edit db: State,
+  edit tx: Tx,
+  course_id: Text,
+  id: Text,
+  change: Edit<Details>,
+) -> Details {
+  // The store's rule about postponing only sees the pieces that change. This covers everyone's.
+  spec posted = (old db).assignments.row((course_id, id))
+  claim if succeeds and posted is some(was) and result.due >= was.due {
+    db.assignments.row((course_id, id))?.due == result.due and every student_id: Text {
+      db.saved_piece(course_id, id, student_id).deadline(result.due)
+        >= (old db).saved_piece(course_id, id, student_id).deadline(was.due)
+    }
+  }
+
+  assignments.update(user, edit db, edit tx, course_id, id, change)
 }
 
 pub fn give_time(
