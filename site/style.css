@@ -54,7 +54,7 @@ a.card:hover { border-color: var(--primary) }
   grid-template-columns: minmax(0, 1fr);
 }
 @media (min-width: 56rem) {
-  .with-sidebar { grid-template-columns: 21rem minmax(0, 1fr) }
+  .with-sidebar { grid-template-columns: 24.5rem minmax(0, 1fr) }
 }
 .how-it-works { color: var(--muted-foreground) }
 
