@@ -87,9 +87,12 @@ def run_term():
         seen = {"free_until": details["due"], "reserved": 0}
         return student.post("my_work/reserve", course_id=course, id=id, seen=seen, days=2)[0]
 
+    holders = 0  # of days for the first assignment
     with ThreadPoolExecutor(4) as screens:
         for student in students:
-            assert list(screens.map(reserve, [student] * 4, ids[:4])).count(200) == 2
+            statuses = list(screens.map(reserve, [student] * 4, ids[:4]))
+            assert statuses.count(200) == 2
+            holders += statuses[0] == 200
 
     # A revision is the largest request, since it has both versions.
     longest = {"was": "🌬" * 100_000, "now": "🍂" * 100_000}
@@ -97,12 +100,14 @@ def run_term():
     students[0].call("my_work/revise", course_id=course, id=ids[-1], change=longest)
 
     started = time.monotonic()
+    warning = teacher.call("progress/move_warning", course_id=course, id=ids[0], new_due=in_days(6))
+    assert warning["effect"] == {"earlier": holders}, warning
     postponed = {"was": details, "now": {**details, "due": in_days(9)}}
     teacher.call("assignments/update", course_id=course, id=ids[0], change=postponed)
     assert len(teacher.call("progress/still_due", course_id=course)) == STUDENTS * ASSIGNMENTS - 1
     balances = [row["balance"] for row in teacher.call("roster/list", course_id=course)]
     assert balances == [{"left": 1, "reserved": 4, "spent": 0}] * STUDENTS
-    print(f"The teacher's three largest calls took {time.monotonic() - started:.2f} s.")
+    print(f"The teacher's four largest calls took {time.monotonic() - started:.2f} s.")
 
 
 environment = {
