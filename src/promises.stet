@@ -154,6 +154,13 @@ pub fn give_time(
     db.saved_piece(course_id, id, student_id).granted == result.due
   }
 
+  // Unless it cuts their granted time, their own deadline is no earlier.
+  spec was = (old db).saved_piece(course_id, id, student_id)
+  claim if succeeds and db.assignments.row((course_id, id))?.due is some(due) {
+    piece = db.saved_piece(course_id, id, student_id)
+    piece.free_until(due) < was.free_until(due) or piece.deadline(due) >= was.deadline(due)
+  }
+
   // It's for one student, and one of their pieces.
   claim db.wallets.differs_only_at(old db.wallets, (course_id, student_id))
   claim every other: Text {
