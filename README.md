@@ -19,11 +19,13 @@ These cover every mutation, including any that's added later, and are also check
 - Only a student who is in the course, and hasn't been removed, can reserve days, hand in or revise.
 - A reservation never grows past its assignment's limit, or after a hand-in.
 - A student only reserves days, gives them back or hands in until their own deadline, and can't give back a day that has begun.
-- A hand-in uses one whole day for each day or part of a day that it's late, and keeps no other day out of the wallet.
+- A first hand-in uses one whole day for each day or part of a day that it's late, and keeps no other day out of the wallet. A revision never changes what its piece costs.
 - A hand-in is never recorded without saved work, nor work saved without a hand-in. Only its author can write it. It's never deleted, and nor is its assignment, any wallet, or the record of who has joined.
 - Only its owner and the course's teacher can change a wallet. The teacher can't add to the days that a piece holds, or change when it was handed in. An earlier deadline can still make a later hand-in use more of them.
-- A teacher can't drop a reservation, except by deleting its assignment. Changing an assignment leaves the time that was granted on it as it is. The deadline of a piece that's still to be handed in can't be pulled into the past. The time to revise one can, when its days come back.
+- A teacher can't drop a reservation, except by deleting its assignment. Changing an assignment leaves the time that was granted on it as it is. The deadline of a piece that's still to be handed in can't be pulled into the past.
 - When a deadline moves or more time is given, each hand-in that it bears on gets back just the days that it no longer needs. Deleting an assignment frees the days that are still reserved for it. Both reach removed students too.
+- When a teacher's change gives a hand-in's days back, the student keeps the deadline that they had just before it. Nothing else gives kept time, and nothing takes it away.
+- While the class's deadline is earlier than the latest that it has had, that latest one is saved with it.
 - Only a course's teacher can change it or its assignments, or remove a student.
 
 ### Students never see each other's work or wallets
@@ -37,17 +39,21 @@ That covers the calls that it lists, so a new one has to be added there. It leav
 ### What's accepted, and what's shown
 These are in src/promises.stet, src/wallet.stet and src/standing.stet.
 - The server accepts every first hand-in that the rules allow, and every such reservation from a screen that's up to date. It saves the text or the number of days that was sent.
+- A changed text from an up-to-date screen is accepted as a revision until exactly the deadline that the server gave that screen. Revising a hand-in changes no balance.
+- Postponing a deadline, for the class or for one student, never makes anyone's own deadline earlier, before or after a hand-in.
 - More time changes just one piece of one student's. Adjusting a wallet for one assignment touches none of its other pieces.
-- The deadline that's worked out for a piece is the class's, or the granted one if that's later, plus 24 hours for each day that the piece holds. Unless that deadline changes, the wallet accepts a hand-in until exactly then, and the status is "missed" just when that has passed with no hand-in. For a student's own assignment, it's also proved that the reply has those figures and their saved text.
+- The deadline that's worked out for a piece is the class's, or the granted one if that's later, plus 24 hours for each day that the piece holds. If its kept time ends later, it's that instead. Unless that deadline changes, the wallet accepts a hand-in until exactly then, and the status is "missed" just when that has passed with no hand-in. For a student's own assignment, it's also proved that the reply has those figures and their saved text.
 - Of the assignments that a balance is given, it counts as reserved just the days of the pieces that are still open. Every other day that's taken counts as spent.
 
 ## What's only checked as it runs
 Only an admin can set someone else's name. A change that breaks that isn't saved.
 
 ## What's only tested
-- That the course screens and the teacher's lists work from the right wallets and assignments, and that a valid revision or change by the teacher is accepted and saved as it was sent. src/term.tests compares generated terms with a plain model.
+- That the course screens and the teacher's lists work from the right wallets and assignments, and that a valid change by the teacher is accepted and saved as it was sent. src/term.tests compares generated terms with a plain model.
 - Privacy through the whole server, for every route. src/access.tests plays a scene with and without a reservation, a hand-in on time or late, a revision, days given back, more time or a removal, and compares everything that a classmate is sent.
 - That a classmate who signs in at the same browser isn't shown a draft, and that Sign out leaves none in its storage, in src/privacy.tests.
+- The two questions before a deadline moves, their counts, and the notice to students, in src/moving_deadlines.tests. It's the page that asks, so the server would save a teacher's move without a question.
+- That a date shows its year when it should, in src/dates.tests.
 - Joining by code, accounts, invitations and roles.
 - Everything on the page: its figures, lists, coins and messages, and the spreadsheet.
 - Two screens at once, outdated screens, lost replies, crashes and restarts. `stet test --scripts` also runs a class of 200 through the built server.
@@ -61,6 +67,6 @@ Stet's pages are experimental, and `stet doc KNOWN.pages` lists their known bugs
 For a hosting service, run `stet release --verify --target x86_64-linux-gnu` and then `stet deploy docker`, which adds a Dockerfile and out/backup. Ship everything in out/, and give it these settings. `stet doc DEPLOY BACKUPS` has the rest.
 - HOST=0.0.0.0 serves other machines, and PORT is 8080 by default. HOSTS lists the names that people call it by, separated by commas, such as notes.example.com or a router's nas.lan or nas.fritz.box. The server refuses any other, apart from an address or a local name such as localhost.
 - STET_BEHIND_PROXY=https says that a proxy in front of it handles TLS. With no proxy, as on a local network, set it to `none`. Passwords and cookies then travel unencrypted.
-- DATA is the folder that it saves in, which has to be on a disk that lasts. After the first start, set DATA_THERE=1, so that it won't start empty if that disk is missing. Back it up with `out/backup --from FOLDER --to NEW_FOLDER`, and never with cp.
+- DATA is the folder that it saves in, which has to be on a disk that lasts. After the first start, set DATA_THERE=1, so that it won't start empty if that disk is missing. Back it up with `out/backup --from FOLDER --to NEW_FOLDER`, and never with cp. Do that before an upgrade, since an earlier release may refuse what a later one has saved.
 - ADMIN_EMAIL and ADMIN_PASSWORD add an admin. Use an address that's yours, since its mail can reset the password. If no admin can sign in, a new address adds another. Admins can demote or disable each other.
 - SMTP is the mail relay's HOST:PORT, and SMTP_LOGIN is user:password@HOST if it needs a login. MAIL_FROM is the sender's address, and SITE_URL is where a mail's links lead.
