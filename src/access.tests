@@ -103,6 +103,7 @@ fn pry(course: Classroom, classmate: TestClient, ode: Str) {
     Server.assignments.update(course.id, ode, Edit.of(details, details))
   ) fails _
   expect classmate.send(Server.progress.move_warning(course.id, ode, friday - 1h)) fails _
+  expect classmate.send(Server.progress.report(course.id, ode)) fails _
   expect classmate.send(Server.courses.update(course.id, cut)) fails _
   course.reserve(classmate, ode, 5)
   course.hand_in(classmate, ode, "Wind")
