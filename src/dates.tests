@@ -1,10 +1,11 @@
-// A date shows its year when that isn't the current one in the reader's time zone.
+// A date shows its year when that isn't the current one in the reader's time zone, and a
+// deadline that's under two days away is given in hours.
 import test_tabs { BrowserTab, css, open_blank_tab }
 import time
 import server/scenarios { wait }
 import ./account { sign_in_by_form }
 import ./assignments { move }
-import ./classroom { poetry, wait_until }
+import ./classroom { friday, poetry, wait_until }
 import ./main { play }
 
 with scenarios
@@ -105,5 +106,39 @@ test "a screen that's open at midnight follows the new year" with test_tabs {
     expect_year(tab, "Feb", "2028", true)
     wait(2s)
     expect_year(tab, "Feb", "2028", false)
+  })
+}
+
+test "every screen gives a deadline that's 47 hours away in hours" with test_tabs {
+  play(() => {
+    course = poetry()
+    (bo, ode) = (course.enroll("Bo"), course.post("Ode"))
+    wait_until(utc("2027-03-03T17:30"))
+    for address in ["/", "/courses/{course.id}", "/courses/{course.id}/{ode}"] {
+      expect bo.open_tab(address).texts(css("time")) == ["in 47 hours"]
+    }
+
+    for address in ["due", "assignments/{ode}"] {
+      desk = course.teacher.open_tab("/teaching/{course.id}/{address}")
+      expect desk.texts(css("time")) == ["in 47 hours"]
+    }
+  })
+}
+
+test "an open screen counts down into those hours, through them and out of them" with test_tabs {
+  (left, before, after) = each(
+    (48h, "in 2 days", "in 47 hours"),
+    (30h, "in 30 hours", "in 29 hours"),
+    (24h, "in 24 hours", "in 23 hours"),
+  )
+  play(() => {
+    course = poetry()
+    (bo, _) = (course.enroll("Bo"), course.post("Ode"))
+    wait_until(friday - left - 100s)
+    tab = bo.open_tab("/")
+    wait_until(friday - left - 1s)
+    expect tab.texts(css("time")) == [before]
+    wait(2s)
+    expect tab.texts(css("time")) == [after]
   })
 }

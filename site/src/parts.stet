@@ -24,10 +24,32 @@ pub view DateTile(at: Moment) {
   </div>
 }
 
+// RelativeTime would call 47 hours "1 day", so the second day is given in hours.
+pub view TimeLeft(until: Moment) {
+  var now = Clock.now()
+  live left = until - @now
+
+  // This looks just after each whole hour that's left, and each minute in case the device sleeps.
+  task follow_clock {
+    restart on until
+
+    loop {
+      @now = Clock.now()
+      await sleep(min(1m, Duration.from_ms(@left.ms().floor_mod(1h.ms()) + 1)))
+    }
+  }
+
+  if 24h <= @left < 48h {
+    <time datetime="{until}" title={locale.date_time(until)}>"in {@left.ms() / 1h.ms()} hours"</time>
+  } else {
+    <RelativeTime at={until}/>
+  }
+}
+
 pub view Deadline(standing: Standing) {
   if standing.status is :open {
     <div class="two-lines">
-      <b>{words.when(standing.deadline)}</b><small><RelativeTime at={standing.deadline}/></small>
+      <b>{words.when(standing.deadline)}</b><small><TimeLeft until={standing.deadline}/></small>
     </div>
   } else {
     <span class="muted">{words.when(standing.deadline)}</span>

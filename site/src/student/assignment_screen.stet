@@ -1,10 +1,9 @@
 // Where a student reads an assignment, chooses their deadline, and hands in.
-import widgets/relative_time { RelativeTime }
 import /src/my_courses
 import /src/my_work { MyPiece }
 import ../coins { WalletCard }
 import ../layout { Shell }
-import ../parts { BackLink, MovedNotice }
+import ../parts { BackLink, MovedNotice, TimeLeft }
 import ../words
 import ./deadline_picker { DeadlinePicker }
 import ./work_panel { WorkPanel }
@@ -55,6 +54,6 @@ view DueLine(piece: MyPiece) {
       "Due "
     }
     <b>{words.when(deadline)}</b>
-    if piece.standing.status is :open { " · " <RelativeTime at={deadline}/> }
+    if piece.standing.status is :open { " · " <TimeLeft until={deadline}/> }
   </p>
 }

@@ -1,7 +1,6 @@
 // One assignment in a student's list.
-import widgets/relative_time { RelativeTime }
 import /src/my_courses { ListedPiece }
-import ../parts { DateTile, DaysBadges, MovedNotice }
+import ../parts { DateTile, DaysBadges, MovedNotice, TimeLeft }
 import ../words
 
 pub view PieceRow(course_id: Str, piece: ListedPiece, course_name: Str? = none) {
@@ -16,7 +15,7 @@ pub view PieceRow(course_id: Str, piece: ListedPiece, course_name: Str? = none) 
         if standing.handed_in_at is some(at) {
           "Handed in {words.when(at)}"
         } else if standing.status is :open {
-          "Due {words.when(standing.deadline)} · " <RelativeTime at={standing.deadline}/>
+          "Due {words.when(standing.deadline)} · " <TimeLeft until={standing.deadline}/>
         } else {
           "Was due {words.when(standing.deadline)}"
         }
