@@ -3,20 +3,34 @@ import calls { Edit, Seen }
 import server/backend { Tx, User }
 import server/private_rows { Private }
 import ../share/late_days { Days, day }
+import ../share/points { OutOf, usual_out_of }
 import ./access
 import ./access { Teacher }
 import ./state { Assignment, Instructions, State, Title }
 import ./wallet { Adjustment }
 
-pub data Details { title: Title, instructions: Instructions = "", due: Moment, limit: Days? = none }
+pub data Details {
+  title: Title,
+  instructions: Instructions = "",
+  due: Moment,
+  limit: Days? = none,
+  out_of: OutOf = usual_out_of,
+}
 
 pub fn Details.new(assignment: Assignment) -> Details {
-  Assignment { title, instructions, due, limit, .. } = assignment
-  Details { title, instructions, due, limit }
+  Assignment { title, instructions, due, limit, out_of, .. } = assignment
+  Details { title, instructions, due, limit, out_of }
 }
 
 fn Details.to_save(self, moved_from: Moment? = none) -> Assignment {
-  Assignment { title: @title, instructions: @instructions, due: @due, limit: @limit, moved_from }
+  Assignment {
+    title: @title,
+    instructions: @instructions,
+    due: @due,
+    limit: @limit,
+    moved_from,
+    out_of: @out_of,
+  }
 }
 
 // Returns the new assignment's id.

@@ -169,3 +169,23 @@ test "more time refunds a late hand-in, and only the teacher can give it" {
     expect course.balance(ann) == (5, 0, 0)
   })
 }
+
+test "an assignment is out of 100, or another whole number that its students see" with test_tabs {
+  play(() => {
+    course = poetry()
+    desk = course.teacher.open_tab("/teaching/{course.id}/new")
+    expect desk.value("Out of") == "100"
+    desk.type("Title", "Ode")
+    desk.type("Deadline", "2027-03-05T17:00")
+    for refused in ["0", "7.5", "1001", ""] {
+      desk.type("Out of", refused)
+      desk.click("Post assignment")
+      expect desk.attribute("Out of", "aria-invalid") == "true"
+    }
+
+    desk.type("Out of", "1000")
+    desk.click("Post assignment")
+    [ode] = course.teacher.send(Server.progress.summaries(course.id)) else panic("one was posted")
+    expect course.enroll("Ann").open_tab("/courses/{course.id}/{ode.id}").is_visible("Out of 1000")
+  })
+}

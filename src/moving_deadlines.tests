@@ -78,7 +78,8 @@ test "the notice outlasts other edits and a restart, until the deadline is back"
     desk.click("Edit")
     desk.type("Title", "Ode to autumn")
     desk.click("Save changes")
-    expect desk.texts(css("hgroup :is(h1, p)")) == ["Ode to autumn", "Due Thu, Mar 4, 5:00 PM"]
+    expect desk.texts(css("hgroup :is(h1, p)"))
+      == ["Ode to autumn", "Due Thu, Mar 4, 5:00 PM", "Out of 100"]
     desk.close()
 
     kill()

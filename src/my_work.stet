@@ -21,6 +21,7 @@ pub data MyPiece {
   class_due: Moment,
   moved_from: Moment?,
   limit: Days?,
+  out_of: Int,
   standing: Standing,
   booking: Booking,
   days_begun: Int,
@@ -30,7 +31,7 @@ pub data MyPiece {
 
 export query get(user: User, db: State, now: Now, course_id: Text, id: Text) -> MyPiece {
   student = access.as_student(db, user, course_id)
-  Assignment { title, instructions, due, limit, moved_from } = student.assignment(db, id)
+  Assignment { title, instructions, due, limit, moved_from, out_of } = student.assignment(db, id)
   piece = student.wallet(db).piece(id)
   MyPiece {
     title,
@@ -38,6 +39,7 @@ export query get(user: User, db: State, now: Now, course_id: Text, id: Text) -> 
     class_due: due,
     moved_from,
     limit,
+    out_of,
     standing: Standing(piece, due, now),
     booking: Booking { free_until: piece.free_until(due), reserved: piece.reserved },
     days_begun: days_late(piece.free_until(due), now),

@@ -8,6 +8,7 @@ import server/private_rows { Private }
 import server/saved_state
 import server/store
 import ../share/late_days { Days, days_late }
+import ../share/points { OutOf, usual_out_of }
 import ./piece { HandIn, Piece }
 import ./roles { Role }
 import ./wallet { Adjustment, Wallet }
@@ -61,6 +62,7 @@ pub data Assignment {
   due: Moment,
   limit: Days?,
   moved_from: Moment? = none,
+  out_of: OutOf = usual_out_of,
 }
 
 // When it was handed in is in its author's wallet.

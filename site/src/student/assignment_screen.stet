@@ -18,6 +18,7 @@ view AssignmentScreen(course_id: Text, id: Text) at "/courses/{course_id}/{id}" 
       <BackLink href="/courses/{course_id}">{@course.name}</BackLink>
       <h1>{@piece.title}</h1>
       <DueLine piece={@piece}/>
+      <p>"Out of {@piece.out_of}"</p>
       <MovedNotice standing={@piece.standing} moved_from={@piece.moved_from}/>
     </hgroup>
     <div class="with-sidebar">

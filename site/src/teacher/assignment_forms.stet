@@ -86,4 +86,11 @@ view DetailsFields(edit details: Draft<Details>) {
     type="number"
     value={edit @details.limit}
   />
+  <Field
+    label="Out of"
+    hint="The highest mark that it can get. Students see this."
+    type="number"
+    value={edit @details.out_of}
+    required
+  />
 }

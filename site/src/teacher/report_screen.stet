@@ -27,6 +27,7 @@ view ReportScreen(course_id: Text, id: Text) at "/teaching/{course_id}/assignmen
         <BackLink href="/teaching/{course_id}">{@course.settings.name}</BackLink>
         <h1>{@details.title}</h1>
         <p>"Due {words.when(@details.due)}{limit_note(@details.limit)}"</p>
+        <p>"Out of {@details.out_of}"</p>
       </hgroup>
       <DeleteButton course_id={course_id} summary={@report.summary}/>
       <a class="button" href="/teaching/{course_id}/assignments/{id}/edit">
