@@ -3,14 +3,18 @@
 import ../share/late_days { Days, days_late, pushed_back }
 
 // `at` is the newest version's time. `kept_until` is the deadline that the student had just before
-// a teacher's change last gave them days back. They keep that time to revise, for free.
-pub data HandIn { at: Moment, days_used: Days, kept_until: Moment? = none }
+// a teacher's change last gave them days back. They keep that time to revise, for free. `version`
+// goes up with each revision, since two of those can have the same text, or even the same time.
+pub data HandIn { at: Moment, days_used: Days, kept_until: Moment? = none, version: Int = 1 }
 
 // `granted` is a later deadline that the teacher has given this student, at no cost.
 pub data Piece { reserved: Days = 0, granted: Moment? = none, hand_in: HandIn? = none }
   where (hand_in?.days_used else 0) <= reserved
 
 pub type Status = open | handed_in | missed
+
+// This is none while there's no work.
+pub fn Piece.version(self) -> Int? { @hand_in?.version }
 
 // The days that this piece keeps out of the wallet.
 pub fn Piece.cost(self) -> Days {

@@ -20,8 +20,8 @@ fn set_piece(edit db: State, id: Str, piece: Piece) {
   db.wallets.put(("poetry", "ann"), Private("ann", wallet))
 }
 
-fn handed_in(at: Moment, days_used: Days, kept_until: Moment? = none) -> Piece {
-  Piece { reserved: 2, hand_in: HandIn { at, days_used, kept_until } }
+fn handed_in(at: Moment, days_used: Days, kept_until: Moment? = none, version: Int = 1) -> Piece {
+  Piece { reserved: 2, hand_in: HandIn { at, days_used, kept_until, version } }
 }
 
 fn write_ode(edit db: State, text: WorkText) {
@@ -31,6 +31,11 @@ fn write_ode(edit db: State, text: WorkText) {
 fn hand_in_ode(edit db: State, at: Moment, days_used: Days) {
   write_ode(edit db, "O wind")
   set_piece(edit db, "ode", handed_in(at, days_used))
+}
+
+fn revise_ode(edit db: State, version: Int) {
+  write_ode(edit db, "O breeze")
+  set_piece(edit db, "ode", handed_in(due, 0, version: version))
 }
 
 fn move_ode(edit db: State, to: Moment) {
@@ -114,7 +119,7 @@ test "only a student who is in the course can reserve, hand in or revise" {
     == is_in
   expect is_allowed_from(before, "ann", db => hand_in_ode(edit db, due, 0)) == is_in
   hand_in_ode(edit before, due, 0)
-  expect is_allowed_from(before, "ann", db => write_ode(edit db, "O breeze")) == is_in
+  expect is_allowed_from(before, "ann", db => revise_ode(edit db, 2)) == is_in
 }
 
 test "a reservation keeps to its assignment's limit, unless it was made before that was lowered" {
@@ -292,7 +297,8 @@ test "only a refund changes kept time" {
 
   var before = sample_state()
   set_piece(edit before, "ode", handed_in(due, 0, kept_until: due + 24h))
-  changed = handed_in(due, 0, kept_until: each(none, some(due + 23h), some(due + 25h)))
+  kept_until: Moment? = each(none, some(due + 23h), some(due + 25h))
+  changed = handed_in(due, 0, kept_until: kept_until, version: each(1, 2))
   expect not is_allowed_from(before, each("ann", "tess"), db => set_piece(edit db, "ode", changed))
 }
 
@@ -304,7 +310,7 @@ test "a revision comes in by the end of the kept time, and costs what the piece 
   (now, days_used) = (kept_until + each(0s, 1ms), each(0, 1, 2))
   is_fair = is_allowed_from(before, "ann", now, db => {
     write_ode(edit db, "O breeze")
-    set_piece(edit db, "ode", handed_in(now, days_used, kept_until: kept_until))
+    set_piece(edit db, "ode", handed_in(now, days_used, kept_until: kept_until, version: 2))
   })
 
   expect is_fair == (now == kept_until and days_used == 1)
@@ -323,4 +329,14 @@ test "work is never deleted, by itself or with its assignment" {
 test "an allowance isn't cut below what a student has taken" {
   expect is_allowed("tess", db => db.courses.put("poetry", course_of("tess", late_days: 2)))
   expect not is_allowed("tess", db => db.courses.put("poetry", course_of("tess", late_days: 1)))
+}
+
+test "each revision has a newer version, even in the same instant, and a teacher can't change that" {
+  var before = sample_state()
+  hand_in_ode(edit before, due, 0)
+  version = each(0, 1, 2)
+  expect is_allowed_from(before, "ann", db => revise_ode(edit db, version)) == (version == 2)
+
+  piece = handed_in(due, 0, version: version)
+  expect is_allowed_from(before, "tess", db => set_piece(edit db, "ode", piece)) == (version == 1)
 }

@@ -81,9 +81,12 @@ pub fn Wallet.hand_in(edit self, id: Str, class_due: Moment, now: Moment) {
       and @taken() == old @taken() - was.cost() + late
   }
 
-  // A revision changes nothing but the time.
+  // A revision changes nothing but the time and the version.
   claim if succeeds and was.hand_in is some(done) {
-    @piece(id) == Piece { ..was, hand_in: HandIn { ..done, at: now } } and @taken() == old @taken()
+    @piece(id).version() is some(version)
+      and version == done.version + 1
+      and @piece(id) == Piece { ..was, hand_in: HandIn { ..done, at: now, version } }
+      and @taken() == old @taken()
   }
 
   claim every other: Text {
@@ -96,7 +99,7 @@ pub fn Wallet.hand_in(edit self, id: Str, class_due: Moment, now: Moment) {
   piece = @piece(id)
   if now > piece.deadline(class_due) { fail Refusal.deadline_passed }
   hand_in = match piece.hand_in {
-    some(earlier) => HandIn { ..earlier, at: now }
+    some(earlier) => HandIn { ..earlier, at: now, version: earlier.version + 1 }
     none => HandIn { at: now, days_used: days_late(piece.free_until(class_due), now) }
   }
 
@@ -162,11 +165,12 @@ spec fn is_recount(
     and piece.hand_in?.kept_until == was.deadline(old_due)
 }
 
-// No piece costs or reserves more than it did, and each was handed in when it was before.
+// No piece costs or reserves more than it did, and each hand-in keeps its time and version.
 pub spec fn Wallet.is_no_worse_than(self, was: Wallet) -> Bool {
   @taken() <= was.taken() and every id: Text {
     @piece(id).cost() <= was.piece(id).cost()
       and @piece(id).reserved <= was.piece(id).reserved
       and @piece(id).hand_in?.at == was.piece(id).hand_in?.at
+      and @piece(id).version() == was.piece(id).version()
   }
 }

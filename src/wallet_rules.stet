@@ -72,11 +72,13 @@ fn students_act_in_time(before: State, after: State, tx: saved_state.Tx) -> Bool
 }
 
 // A student acts by their own deadline, keeps each day that has begun, and pays for just those days
-// if they hand in. They can't give themselves time, and a revision changes only when it came in.
+// if they hand in. They can't give themselves time, and a revision is just a newer version.
 fn is_fair_step(was: Piece, piece: Piece, class_due: Moment, now: Moment) -> Bool {
   if was.hand_in is some(earlier) {
     return now <= was.deadline(class_due)
-      and piece == Piece { ..was, hand_in: HandIn { ..earlier, at: now } }
+      and piece.version() is some(version)
+      and version > earlier.version
+      and piece == Piece { ..was, hand_in: HandIn { ..earlier, at: now, version } }
   }
 
   begun = days_late(was.free_until(class_due), now)
@@ -87,7 +89,7 @@ fn is_fair_step(was: Piece, piece: Piece, class_due: Moment, now: Moment) -> Boo
   }
 }
 
-// A teacher can't make a piece cost more, or change whether or when it was handed in.
+// A teacher can't make a piece cost more, or change its version or when it was handed in.
 fn teachers_only_give(before: State, after: State, tx: saved_state.Tx) -> Bool {
   after.wallets.all_changes(before.wallets, ((course_id, _), old_row, new_row) => {
     if not before.is_teacher(tx, course_id) { return true }
@@ -95,6 +97,7 @@ fn teachers_only_give(before: State, after: State, tx: saved_state.Tx) -> Bool {
     wallet.changed_since(was).all(id => {
       wallet.piece(id).cost() <= was.piece(id).cost()
         and wallet.piece(id).hand_in?.at == was.piece(id).hand_in?.at
+        and wallet.piece(id).version() == was.piece(id).version()
     })
   })
 }
@@ -177,12 +180,16 @@ fn is_owed_nothing(piece: Piece, assignment: Assignment?) -> Bool {
   done.days_used <= days_late(piece.free_until(class_due), done.at)
 }
 
-// Each version has to be recorded in the wallet, so the rule about deadlines covers work too.
+// Each version has to be recorded in the wallet, so the rule about deadlines covers work too, and a
+// text can't change under its mark.
 fn only_own_work(before: State, after: State, tx: saved_state.Tx) -> Bool {
   after.works.all_changes(before.works, ((course_id, id, student_id), _, work) => {
+    was = opened(before.wallets.get((course_id, student_id))).piece(id)
+    piece = opened(after.wallets.get((course_id, student_id))).piece(id)
     work?.owner == student_id
       and student_id == tx.user_id
-      and opened(after.wallets.get((course_id, student_id))).piece(id).hand_in?.at == tx.now
+      and piece.hand_in?.at == tx.now
+      and piece.version() != was.version()
   })
 }
 
