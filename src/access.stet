@@ -3,6 +3,7 @@
 import calls
 import server/backend { User }
 import server/private_rows { Reader }
+import ./mark { Mark }
 import ./roles { Role }
 import ./state { Assignment, Course, Enrollment, State, Work }
 import ./wallet { Wallet }
@@ -73,6 +74,11 @@ pub fn Teacher.most_days_taken(self, db: State) -> Int {
 pub fn Teacher.work_of(self, db: State, assignment_id: Str, student_id: Str) -> Work? {
   stored = try db.works.get((@course_id, assignment_id, student_id))
   stored.read(private_rows.read_as(student_id))
+}
+
+pub fn Teacher.saved_mark(self, db: State, assignment_id: Str, student_id: Str) -> Mark? {
+  stored = try db.marks.get((@course_id, assignment_id, student_id))
+  stored.read(private_rows.read_as(@course.teacher_id)) else panic("a saved mark is its teacher's")
 }
 
 // ## Students

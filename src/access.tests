@@ -8,6 +8,7 @@ import ./assignments { Details, MoreTime }
 import ./classroom { Classroom, friday, poetry, reserving, wait_until }
 import ./courses { Settings }
 import ./main { play }
+import ./marking
 import ./people { id_of, invited }
 import ./my_work { Booking }
 import ./progress
@@ -98,7 +99,7 @@ fn pry(course: Classroom, classmate: TestClient, ode: Str) {
   details = Details { title: "Ode", due: friday }
   settings = Settings { name: "Poetry", term: "Spring 2027", late_days: 5 }
   cut = Edit.of(settings, Settings { ..settings, late_days: 0 })
-  expect classmate.send(Server.progress.work(course.id, ode, course.id_of("Ann"))) fails _
+  expect classmate.send(Server.marking.get(course.id, ode, course.id_of("Ann"))) fails _
   expect classmate.send(
     Server.assignments.update(course.id, ode, Edit.of(details, details))
   ) fails _
@@ -117,7 +118,7 @@ test "no request breaks a rule or panics" (seed: request_search.Seed) with scena
 }
 
 const only_for_teachers = """
-  /_calls/assignments/* /_calls/progress/* /_calls/roster/* /_calls/courses/*
+  /_calls/assignments/* /_calls/progress/* /_calls/roster/* /_calls/courses/* /_calls/marking/*
   except /_calls/courses/list
   """
 

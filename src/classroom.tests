@@ -1,11 +1,13 @@
 // The course that most scenes start from.
-import calls { ExportCall, Seen }
+import calls { Edit, ExportCall, Seen }
 import time
 import server/scenarios { TestClient, wait }
 import ../share/late_days { Days }
+import ../share/points { OutOf, Points }
 import ./account { joined }
 import ./assignments { Details }
 import ./courses { Settings }
+import ./marking { Basis, Entry }
 import ./my_courses
 import ./my_work { Booking, MyPiece }
 import ./people { invited }
@@ -37,8 +39,8 @@ pub fn Classroom.id_of(self, name: Str) -> Text {
 }
 
 // Returns the assignment's id.
-pub fn Classroom.post(self, title: Str, due: Moment = friday, limit: Days? = none) -> Text {
-  @teacher.send(Server.assignments.post(@id, Details { title, due, limit }))
+pub fn Classroom.post(self, title: Str, due: Moment = friday, limit: Days? = none, out_of: OutOf = 100) -> Text {
+  @teacher.send(Server.assignments.post(@id, Details { title, due, limit, out_of }))
 }
 
 pub fn Classroom.piece(self, student: TestClient, id: Str) -> MyPiece {
@@ -64,4 +66,31 @@ pub fn wait_until(moment: Moment) { wait(moment - Clock.now()) }
 
 pub fn Classroom.hand_in(self, student: TestClient, id: Str, text: Str = "O wild west wind") {
   student.send(Server.my_work.hand_in(@id, id, text))
+}
+
+pub fn Classroom.revise(self, student: TestClient, id: Str, text: Str) {
+  saved = @piece(student, id).work else panic("it hasn't been handed in")
+  _ = student.send(Server.my_work.revise(@id, id, Edit.of(saved, text)))
+}
+
+pub fn Classroom.set_removed(self, name: Str, is_removed: Bool) {
+  @teacher.send(Server.roster.set_removed(@id, @id_of(name), is_removed))
+}
+
+pub fn Classroom.basis(self, name: Str, id: Str) -> Basis {
+  @teacher.send(Server.marking.get(@id, id, @id_of(name))).basis
+}
+
+// The call from a screen that shows the piece as it is now.
+pub fn Classroom.saving(self, name: Str, id: Str, entry: Entry) -> ExportCall<Basis> {
+  Server.marking.save(@id, id, @id_of(name), Seen.of(@basis(name, id)), entry)
+}
+
+pub fn Classroom.mark(self, name: Str, id: Str, points: Points, comment: Str = "") {
+  _ = @teacher.send(@saving(name, id, Entry { points, comment }))
+}
+
+pub fn Classroom.clearing(self, name: Str, id: Str) -> ExportCall<()> {
+  saved = @basis(name, id).mark else panic("it hasn't been marked")
+  Server.marking.clear(@id, id, @id_of(name), Seen.of(saved))
 }

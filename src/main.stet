@@ -25,6 +25,7 @@ claim never uses private_rows.read_as except [
   access.as_student,
   access.Teacher.wallet_of,
   access.Teacher.work_of,
+  access.Teacher.saved_mark,
   state.State.rules,
   state.State.invariants,
 ]

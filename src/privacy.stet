@@ -1,5 +1,6 @@
-// Proves that students never see each other's work or wallets. Nothing calls this code. It makes
-// each call in two worlds that differ only in rows that the caller may not see, and compares them.
+// Proves that students never see each other's work, wallets or marks, or a mark that hasn't been
+// returned. Nothing calls this code. It makes each call in two worlds that differ only in rows that
+// the caller may not see, and compares them.
 part privacy_of_changes
 
 import calls { Edit, Seen }
@@ -8,6 +9,7 @@ import ../share/late_days { Days }
 import ./account
 import ./assignments { Details, MoreTime }
 import ./courses { Settings }
+import ./marking { Basis, Entry, SavedMark }
 import ./my_courses
 import ./my_work { Booking }
 import ./progress
@@ -19,10 +21,10 @@ spec fn may_see(db: State, user_id: Str, course_id: Str, student_id: Str) -> Boo
   user_id == student_id or db.courses.row(course_id)?.teacher_id == user_id
 }
 
-// Every wallet or work that the user may not see can differ, or exist in only one of the worlds.
+// Every wallet, work or mark that the user may not see can differ, or exist in only one world.
 spec fn look_alike(one: State, other: State, user_id: Str) -> Bool {
   // A new table won't compile until it's listed here.
-  State { names, courses: taught, enrollments, assignments: posted, wallets, works } = one
+  State { names, courses: taught, enrollments, assignments: posted, wallets, works, marks, returned } = one
   same_wallets = every key: (Text, Text) {
     if may_see(one, user_id, key.0, key.1) { identical(wallets.row(key), other.wallets.row(key)) }
   }
@@ -31,12 +33,23 @@ spec fn look_alike(one: State, other: State, user_id: Str) -> Bool {
     if may_see(one, user_id, key.0, key.2) { identical(works.row(key), other.works.row(key)) }
   }
 
+  // Not even its own student may see a mark that's only saved.
+  same_marks = every key: (Text, Text, Text) {
+    if taught.row(key.0)?.teacher_id == user_id { identical(marks.row(key), other.marks.row(key)) }
+  }
+
+  same_returned = every key: (Text, Text, Text) {
+    if may_see(one, user_id, key.0, key.2) { identical(returned.row(key), other.returned.row(key)) }
+  }
+
   identical(names, other.names)
     and identical(taught, other.courses)
     and identical(enrollments, other.enrollments)
     and identical(posted, other.assignments)
     and same_wallets
     and same_works
+    and same_marks
+    and same_returned
 }
 
 // Any caller, and any two States that should look alike to them.
@@ -120,11 +133,11 @@ pub fn Worlds.progress_report(self, now: Now, course_id: Text, id: Text) -> Proo
   @same_reply(db => progress.report(@user, db, now, course_id, id))
 }
 
-pub fn Worlds.progress_work(self, course_id: Text, id: Text, student_id: Text) -> Proof
+pub fn Worlds.marking_get(self, course_id: Text, id: Text, student_id: Text) -> Proof
     fails nothing {
   claim result
 
-  @same_reply(db => progress.work(@user, db, course_id, id, student_id))
+  @same_reply(db => marking.get(@user, db, course_id, id, student_id))
 }
 
 pub fn Worlds.progress_move_warning(

@@ -88,6 +88,18 @@ pub fn Worlds.assignments_give_time(
   )
 }
 
+pub fn Worlds.marking_save(self, start: Tx, course_id: Text, id: Text, student_id: Text, seen: Seen<Basis>, entry: Entry) -> Proof fails nothing {
+  claim result
+
+  @same_change(start, (db, tx) => marking.save(@user, edit db, edit tx, course_id, id, student_id, seen, entry))
+}
+
+pub fn Worlds.marking_clear(self, start: Tx, course_id: Text, id: Text, student_id: Text, seen: Seen<SavedMark>) -> Proof fails nothing {
+  claim result
+
+  @same_change(start, (db, _) => marking.clear(@user, edit db, course_id, id, student_id, seen))
+}
+
 // This compares just the reply and the courses. A proof doesn't know that a new course's id has no
 // wallets under it, which its teacher would then be allowed to see.
 pub fn Worlds.courses_create(self, start: Tx, settings: Settings) -> Proof fails nothing {

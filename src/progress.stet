@@ -1,5 +1,4 @@
 // Where each student stands with each assignment, for their teacher. Removed students are left out.
-import calls
 import fields
 import server/backend { Now, User }
 import ./access
@@ -51,16 +50,6 @@ export query still_due(user: User, db: State, now: Now, course_id: Text) -> List
 export query report(user: User, db: State, now: Now, course_id: Text, id: Text) -> Report {
   teacher = access.as_teacher(db, user, course_id)
   report_on(id, teacher.assignment(db, id), class_of(db, teacher), now)
-}
-
-// The text that one student has handed in.
-export query work(user: User, db: State, course_id: Text, id: Text, student_id: Text) -> Text {
-  teacher = access.as_teacher(db, user, course_id)
-  if teacher.enrollment(db, student_id).is_removed {
-    fail calls.not_found("That student has been removed. Let them back in to read their work.")
-  }
-
-  teacher.work_of(db, id, student_id)?.text else fail calls.not_found("That hasn't been handed in.")
 }
 
 // What a teacher should know before they move the class's deadline.

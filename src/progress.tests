@@ -4,6 +4,7 @@ import server/scenarios { TestClient }
 import ./account { signed_in }
 import ./classroom { Classroom, friday, poetry, wait_until }
 import ./main { play }
+import ./marking
 import ./people { invited }
 import ./roster
 import ./courses
@@ -69,7 +70,7 @@ test "the teacher sees the days that each student has left, reserved and spent" 
 test "a student, another teacher and the admin see none of the class" {
   play(() => {
     (course, ode, ann) = busy_weekend()
-    reading = Server.progress.work(course.id, ode, course.id_of("Ann"))
+    reading = Server.marking.get(course.id, ode, course.id_of("Ann"))
     asking = Server.progress.move_warning(course.id, ode, friday + 90h)
     for outsider in [ann, course.enroll("Flo"), invited("Tom", :teacher).0, signed_in("admin")] {
       expect outsider.send(Server.progress.summaries(course.id)) fails e and e.kind is :not_found

@@ -5,6 +5,7 @@ import ./account
 import ./account_mail
 import ./assignments
 import ./courses
+import ./marking
 import ./my_courses
 import ./my_work
 import ./people
@@ -24,6 +25,7 @@ pub fn add(edit router: backend.Router) {
   account.add_routes(edit router)
   assignments.add_routes(edit router)
   courses.add_routes(edit router)
+  marking.add_routes(edit router)
   my_courses.add_routes(edit router)
   my_work.add_routes(edit router)
   people.add_routes(edit router)

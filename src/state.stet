@@ -1,6 +1,7 @@
 // What the server saves, and the rules that it follows. Rows are held in memory, and each change is
 // synced to a log on disk before the reply is sent.
 part course_rules
+part mark_rules
 part wallet_rules
 
 import server/members
@@ -9,6 +10,7 @@ import server/saved_state
 import server/store
 import ../share/late_days { Days, days_late }
 import ../share/points { OutOf, usual_out_of }
+import ./mark { Mark }
 import ./piece { HandIn, Piece }
 import ./roles { Role }
 import ./wallet { Adjustment, Wallet }
@@ -84,6 +86,11 @@ pub type State {
 
   // By course, assignment and student.
   pub works: store.Table<(Text, Text, Text), Private<Work>> = store.Table(),
+
+  // These have the same keys. A saved mark belongs to the teacher, and returning it gives its
+  // student a copy.
+  pub marks: store.Table<(Text, Text, Text), Private<Mark>> = store.Table(),
+  pub returned: store.Table<(Text, Text, Text), Private<Mark>> = store.Table(),
 }
 
 pub State is store.Tables
@@ -109,7 +116,16 @@ pub State is saved_state.Stored {
   // saved.
   fn rules(before: State, after: State, edit tx: saved_state.Tx) {
     // A new table won't compile until it's listed here.
-    State { names, courses: _, enrollments: _, assignments: _, wallets: _, works: _ } = after
+    State {
+      names,
+      courses: _,
+      enrollments: _,
+      assignments: _,
+      wallets: _,
+      works: _,
+      marks: _,
+      returned: _,
+    } = after
 
     only_own_name = names.all_changes(before.names, (member_id, _, _) => member_id == tx.user_id)
     tx.guard_rule(
@@ -214,6 +230,24 @@ pub State is saved_state.Stored {
       only_own_work(before, after, tx),
     )
     proved require kept_work
+
+    kept_marks = tx.keeps_rule(
+      "only the teacher can mark or return work",
+      only_teachers_mark(before, after, tx),
+    )
+    proved require kept_marks
+
+    kept_marked_version = tx.keeps_rule(
+      "a mark is for the current version of a piece that isn't still due",
+      marks_are_current(before, after, tx),
+    )
+    proved require kept_marked_version
+
+    kept_clearing = tx.keeps_rule(
+      "clearing a mark takes back its returned one",
+      clearing_takes_back(before, after),
+    )
+    proved require kept_clearing
   }
 
   // These run after every change too, and on all of the rows when a new release starts.

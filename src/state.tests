@@ -340,3 +340,57 @@ test "each revision has a newer version, even in the same instant, and a teacher
   piece = handed_in(due, 0, version: version)
   expect is_allowed_from(before, "tess", db => set_piece(edit db, "ode", piece)) == (version == 1)
 }
+
+// ## Marks
+
+const anns_ode: (Text, Text, Text) = ("poetry", "ode", "ann")
+const nine = Mark { points: 9, comment: "", version: 1 }
+
+fn save_mark(edit db: State, mark: Mark) { db.marks.put(anns_ode, Private("tess", mark)) }
+fn return_mark(edit db: State, mark: Mark) { db.returned.put(anns_ode, Private("ann", mark)) }
+
+// Ann has handed in the ode on time, and Tess has given it nine.
+fn marked_state() -> State {
+  var marked = sample_state()
+  hand_in_ode(edit marked, due, 0)
+  save_mark(edit marked, nine)
+  marked
+}
+
+test "only the teacher can mark or return work" {
+  user_id = each("tess", "ann", "tom", "admin")
+  (before, ten) = (marked_state(), Private(user_id, Mark { ..nine, points: 10 }))
+  is_teacher = user_id == "tess"
+  expect is_allowed_from(before, user_id, db => db.marks.put(anns_ode, ten)) == is_teacher
+  expect is_allowed_from(before, user_id, db => db.marks.remove(anns_ode)) == is_teacher
+  expect is_allowed_from(before, user_id, due + 1h, db => return_mark(edit db, nine)) == is_teacher
+}
+
+test "a saved mark is its teacher's, and a returned one is its student's" {
+  before = marked_state()
+  expect not is_allowed_from(before, "tess", db => db.marks.put(anns_ode, Private("ann", nine)))
+  expect not is_allowed_from(
+    before,
+    "tess",
+    due + 1h,
+    db => db.returned.put(anns_ode, Private("bo", nine)),
+  )
+}
+
+test "a mark is for the current version of a piece that isn't still due" {
+  version: Int? = each(none, some(1), some(2))
+  ten = Mark { points: 10, comment: "", version }
+  expect is_allowed_from(marked_state(), "tess", db => save_mark(edit db, ten)) == (version == 1)
+  expect is_allowed("tess", due + 49h, db => save_mark(edit db, ten)) == (version is none)
+  expect not is_allowed("tess", due + 48h, db => save_mark(edit db, ten))
+}
+
+test "clearing a mark takes back its returned one" {
+  var before = marked_state()
+  return_mark(edit before, nine)
+  expect not is_allowed_from(before, "tess", db => db.marks.remove(anns_ode))
+  expect is_allowed_from(before, "tess", db => {
+    db.marks.remove(anns_ode)
+    db.returned.remove(anns_ode)
+  })
+}

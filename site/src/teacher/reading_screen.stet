@@ -1,6 +1,7 @@
 // Where a teacher reads what has been handed in, one student after another.
 import icons { Icon }
 import locale
+import /src/marking
 import /src/progress { StudentPiece }
 import ../layout { Shell }
 import ../parts { BackLink, DaysBadges }
@@ -11,7 +12,8 @@ view ReadingScreen(
   id: Text,
   student_id: Text,
 ) at "/teaching/{course_id}/assignments/{id}/work/{student_id}" in Shell {
-  live work = await Server.progress.work(course_id, id, student_id)
+  live paper = await Server.marking.get(course_id, id, student_id)
+  live work = @paper.text else ""
   live report = await Server.progress.report(course_id, id)
   live pile = handed_in_by_name(@report.pieces)
 

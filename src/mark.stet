@@ -1,0 +1,7 @@
+// What a teacher has made of one piece.
+import ../share/points { Points }
+
+pub type Comment = Text where it.char_count() <= 10_000, "Keep this to 10,000 characters."
+
+// `version` is that of the work that was marked, or none if the piece had been missed.
+pub data Mark { points: Points, comment: Comment, version: Int? }

@@ -1,0 +1,37 @@
+// The rules about marks, which `State.rules` and `State.invariants` apply to every change.
+part of state
+
+fn opened_mark(stored: Private<Mark>?) -> Mark? {
+  row = try stored
+  row.read(private_rows.read_as(row.owner))
+}
+
+fn State.piece_at(self, key: (Text, Text, Text)) -> Piece {
+  (course_id, id, student_id) = key
+  opened(@wallets.get((course_id, student_id))).piece(id)
+}
+
+fn only_teachers_mark(before: State, after: State, tx: saved_state.Tx) -> Bool {
+  after.marks.all_changes(before.marks, ((course_id, _, _), _, row) => {
+    before.is_teacher(tx, course_id) and (row is none or row?.owner == tx.user_id)
+  })
+    and after.returned.all_changes(before.returned, ((course_id, _, student_id), _, row) => {
+      before.is_teacher(tx, course_id) and (row is none or row?.owner == student_id)
+    })
+}
+
+fn marks_are_current(before: State, after: State, tx: saved_state.Tx) -> Bool {
+  after.marks.all_changes(before.marks, (key, _, row) => {
+    saved = opened_mark(row) else return true
+    assignment = after.assignments.get((key.0, key.1)) else return false
+    piece = after.piece_at(key)
+    saved.version == piece.hand_in?.version
+      and (piece.hand_in is not none or tx.now > piece.deadline(assignment.due))
+  })
+}
+
+fn clearing_takes_back(before: State, after: State) -> Bool {
+  after.marks.all_changes(before.marks, (key, _, row) => {
+    row is not none or not after.returned.has(key)
+  })
+}

@@ -1,0 +1,98 @@
+import tasks
+import server/scenarios { TestClient }
+import ./account { signed_in }
+import ./classroom { Classroom, friday, poetry, wait_until }
+import ./main { play }
+import ./people { invited }
+import ./my_work
+
+with scenarios
+
+// Ann has handed in the ode, which is out of 20. Returns the course, the ode's id and Ann.
+pub fn ode_handed_in() -> (Classroom, Text, TestClient) {
+  course = poetry()
+  (ann, ode) = (course.enroll("Ann"), course.post("Ode", out_of: 20))
+  course.hand_in(ann, ode, "Mists")
+  (course, ode, ann)
+}
+
+test "a piece can be marked once it's handed in or missed, and not while it's still due" {
+  play(() => {
+    (course, ode, _) = ode_handed_in()
+    course.reserve(course.enroll("Bo"), ode, 1)
+    course.mark("Ann", ode, 17.5, "Fine ending")
+    expect course.basis("Ann", ode).mark
+      == SavedMark { entry: Entry { points: 17.5, comment: "Fine ending" }, version: 1 }
+
+    wait_until(friday + 23h)
+    expect course.mark("Bo", ode, 0) fails e
+      and e.message == "This is still due, so it can't be marked yet."
+    wait_until(friday + 25h)
+    course.mark("Bo", ode, 0)
+    expect course.basis("Bo", ode).mark == SavedMark { entry: Entry { points: 0 }, version: none }
+  })
+}
+
+test "a save is refused after a revision, even if the text has been changed back" {
+  play(() => {
+    (course, ode, ann) = ode_handed_in()
+    saving = course.saving("Ann", ode, Entry { points: 14 })
+    for text in ["Fog", "Mists"] { course.revise(ann, ode, text) }
+    expect course.teacher.send(saving) fails e and e.message.starts_with("The work has changed")
+    expect course.basis("Ann", ode).mark is none
+  })
+}
+
+test "a mark isn't cleared from an outdated screen, or while its student is removed" {
+  play(() => {
+    (course, ode, _) = ode_handed_in()
+    course.mark("Ann", ode, 12)
+    outdated = course.clearing("Ann", ode)
+    course.mark("Ann", ode, 13)
+    expect course.teacher.send(outdated) fails e and e.code == "changed_elsewhere"
+
+    clearing = course.clearing("Ann", ode)
+    course.set_removed("Ann", true)
+    expect course.teacher.send(clearing) fails e and e.kind is :not_found
+    course.set_removed("Ann", false)
+    course.teacher.send(clearing)
+    expect course.basis("Ann", ode).mark is none
+  })
+}
+
+test "of two saves that race a revision, one at most is accepted, for the version that was read" {
+  play(() => {
+    (course, ode, ann) = ode_handed_in()
+    racing = [
+      course.teacher.new_call(course.saving("Ann", ode, Entry { points: 12 })),
+      course.teacher.new_call(course.saving("Ann", ode, Entry { points: 13 })),
+      ann.new_call(Server.my_work.revise(course.id, ode, calls.Edit.of("Mists", "Fog"))),
+    ]
+
+    simulate(only: [], () => {
+      accepted = tasks.map_index(3, i => racing[i].send().status() == 200)
+      saved: SavedMark? = match accepted {
+        [true, false, true] => SavedMark { entry: Entry { points: 12 }, version: 1 }
+        [false, true, true] => SavedMark { entry: Entry { points: 13 }, version: 1 }
+        [false, false, true] => none
+        else => panic("both saves were accepted, or the revision wasn't")
+      }
+
+      expect course.basis("Ann", ode) == Basis { version: 2, mark: saved }
+    })
+  })
+}
+
+test "its student, another teacher and the admin can't save, clear or read a mark" {
+  play(() => {
+    (course, ode, ann) = ode_handed_in()
+    course.mark("Ann", ode, 12)
+    saving = course.saving("Ann", ode, Entry { points: 20 })
+    reading = Server.marking.get(course.id, ode, course.id_of("Ann"))
+    for outsider in [ann, invited("Tom", :teacher).0, signed_in("admin")] {
+      expect outsider.send(saving) fails e and e.kind is :not_found
+      expect outsider.send(course.clearing("Ann", ode)) fails e and e.kind is :not_found
+      expect outsider.send(reading) fails e and e.kind is :not_found
+    }
+  })
+}
