@@ -8,6 +8,8 @@ pub type Hundredths = Decimal(2)
 
 pub type Points = Hundredths where it >= 0, "A mark can't be below 0."
 
+pub fn is_within(points: Points, out_of: OutOf) -> Bool { points.units <= out_of * 100 }
+
 // Gives "17.5" or "12".
 pub fn in_figures(points: Hundredths) -> Text { points.text().without_trailing_zeros() }
 

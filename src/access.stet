@@ -3,6 +3,7 @@
 import calls
 import server/backend { User }
 import server/private_rows { Reader }
+import ../share/points { Points }
 import ./mark { Mark }
 import ./roles { Role }
 import ./state { Assignment, Course, Enrollment, State, Work }
@@ -79,6 +80,20 @@ pub fn Teacher.work_of(self, db: State, assignment_id: Str, student_id: Str) -> 
 pub fn Teacher.saved_mark(self, db: State, assignment_id: Str, student_id: Str) -> Mark? {
   stored = try db.marks.get((@course_id, assignment_id, student_id))
   stored.read(private_rows.read_as(@course.teacher_id)) else panic("a saved mark is its teacher's")
+}
+
+pub fn Teacher.returned_mark(self, db: State, assignment_id: Str, student_id: Str) -> Mark? {
+  stored = try db.returned.get((@course_id, assignment_id, student_id))
+  stored.read(private_rows.read_as(student_id)) else panic("a returned mark is its student's")
+}
+
+// This counts those that are saved or returned, even if they're outdated or a removed student's.
+pub fn Teacher.highest_mark(self, db: State, assignment_id: Str) -> Points {
+  saved = db.marks.all().under((@course_id, assignment_id)).keys()
+    .map(key => @saved_mark(db, assignment_id, key.2)?.points else 0)
+  returned = db.returned.all().under((@course_id, assignment_id)).keys()
+    .map(key => @returned_mark(db, assignment_id, key.2)?.points else 0)
+  max(saved.max() else 0, returned.max() else 0)
 }
 
 // ## Students

@@ -3,7 +3,7 @@ import calls { Edit, Seen }
 import server/backend { Tx, User }
 import server/private_rows { Private }
 import ../share/late_days { Days, day }
-import ../share/points { OutOf, usual_out_of }
+import ../share/points { OutOf, in_figures, is_within, usual_out_of }
 import ./access
 import ./access { Teacher }
 import ./state { Assignment, Instructions, State, Title }
@@ -61,6 +61,7 @@ export mutation update(
   saved = teacher.assignment(db, id)
   details = change.over(Details(saved))
   check_deadline(details.due, tx.now, was: saved.due)
+  check_out_of(db, teacher, id, details.out_of)
   latest = max(saved.due, saved.moved_from else saved.due)
   moved_from = if details.due < latest { some(latest) } else { none }
   db.assignments.put((course_id, id), details.to_save(moved_from: moved_from))
@@ -68,7 +69,7 @@ export mutation update(
   details
 }
 
-// Every day that was reserved for it comes back.
+// Every day that was reserved for it comes back, and any marks for missing it go.
 export mutation delete(user: User, edit db: State, course_id: Text, id: Text, seen: Seen<Details>) {
   teacher = access.as_teacher(db, user, course_id)
   seen.check_unchanged(Details(teacher.assignment(db, id)))
@@ -77,6 +78,8 @@ export mutation delete(user: User, edit db: State, course_id: Text, id: Text, se
   }
 
   db.assignments.remove((course_id, id))
+  _ = db.marks.remove_range(:under((course_id, id)))
+  _ = db.returned.remove_range(:under((course_id, id)))
   adjust_wallets(edit db, teacher, id, :assignment_deleted)
 }
 
@@ -145,6 +148,14 @@ pub fn check_deadline(due: Moment, now: Moment, was: Moment? = none) {
 
   if due > now + day * 730 {
     fail calls.invalid("That's over two years away. Check the year.", field: "due")
+  }
+}
+
+pub fn check_out_of(db: State, teacher: Teacher, id: Str, out_of: OutOf) {
+  if out_of >= teacher.assignment(db, id).out_of { return }
+  highest = teacher.highest_mark(db, id)
+  if not is_within(highest, out_of) {
+    fail calls.invalid("A mark of {in_figures(highest)} has been saved or returned, so it can't be less.", field: "out_of")
   }
 }
 

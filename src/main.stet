@@ -26,6 +26,7 @@ claim never uses private_rows.read_as except [
   access.Teacher.wallet_of,
   access.Teacher.work_of,
   access.Teacher.saved_mark,
+  access.Teacher.returned_mark,
   state.State.rules,
   state.State.invariants,
 ]

@@ -35,3 +35,29 @@ fn clearing_takes_back(before: State, after: State) -> Bool {
     row is not none or not after.returned.has(key)
   })
 }
+
+fn fits(row: Private<Mark>?, assignment: Assignment?) -> Bool {
+  hundredths = opened_mark(row)?.points.units else return true
+  assignment?.out_of is some(out_of) and hundredths <= out_of * 100
+}
+
+// A returned mark begins as a copy of a saved one, so it's enough to look at those.
+fn marks_in_range(before: State, after: State) -> Bool {
+  after.marks.all_changes(before.marks, ((course_id, id, _), _, row) => {
+    fits(row, after.assignments.get((course_id, id)))
+  })
+}
+
+fn assignments_cover_marks(before: State, after: State) -> Bool {
+  after.assignments.all_changes(before.assignments, ((course_id, id), was, assignment) => {
+    if (assignment?.out_of else 0) >= (was?.out_of else 0) { return true }
+    after.marks.all()
+        .under((course_id, id))
+        .keys()
+        .all(key => fits(after.marks.get(key), assignment))
+      and after.returned.all()
+        .under((course_id, id))
+        .keys()
+        .all(key => fits(after.returned.get(key), assignment))
+  })
+}

@@ -2,7 +2,7 @@
 import calls { Seen }
 import server/backend { Tx, User }
 import server/private_rows { Private }
-import ../share/points { Points }
+import ../share/points { Points, is_within }
 import ./access
 import ./access { Teacher }
 import ./mark { Comment, Mark }
@@ -51,7 +51,7 @@ export mutation save(
     fail calls.invalid("This is still due, so it can't be marked yet.")
   }
 
-  if entry.points.units > assignment.out_of * 100 {
+  if not is_within(entry.points, assignment.out_of) {
     fail calls.invalid("Enter a mark from 0 to {assignment.out_of}.", field: "points")
   }
 

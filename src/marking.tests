@@ -1,5 +1,6 @@
 import tasks
-import server/scenarios { TestClient }
+import test_tabs { BrowserTab, css }
+import server/scenarios { TestClient, stored_rows }
 import ./account { signed_in }
 import ./classroom { Classroom, friday, poetry, wait_until }
 import ./main { play }
@@ -94,5 +95,38 @@ test "its student, another teacher and the admin can't save, clear or read a mar
       expect outsider.send(course.clearing("Ann", ode)) fails e and e.kind is :not_found
       expect outsider.send(reading) fails e and e.kind is :not_found
     }
+  })
+}
+
+test "a cut below a removed student's outdated mark is refused, before any question"
+    with test_tabs {
+  play(() => {
+    (course, ode, ann) = ode_handed_in()
+    course.mark("Ann", ode, 17.5)
+    course.revise(ann, ode, "Fog")
+    course.set_removed("Ann", true)
+
+    desk = course.teacher.open_tab("/teaching/{course.id}/assignments/{ode}/edit")
+    desk.type("Deadline", "2027-03-04T17:00")
+    desk.type("Out of", "17")
+    desk.click("Save changes")
+    expect desk.texts(css(".field-error, dialog"))
+      == ["A mark of 17.5 has been saved or returned, so it can't be less."]
+
+    desk.type("Out of", "18")
+    for label in ["Save changes", "Move it"] { desk.click(label) }
+    expect desk.is_visible("Out of 18")
+  })
+}
+
+test "deleting an assignment deletes its marks, and no other's" with test_tabs {
+  play(() => {
+    (course, ode, _) = ode_handed_in()
+    haiku = course.post("Haiku")
+    wait_until(friday + 1h)
+    for id in [ode, haiku] { course.mark("Ann", id, 0) }
+    desk = course.teacher.open_tab("/teaching/{course.id}/assignments/{haiku}")
+    for label in ["Delete", "Delete assignment"] { desk.click(label) }
+    expect stored_rows("marks").size == 1 and course.basis("Ann", ode).mark is not none
   })
 }

@@ -6,6 +6,7 @@ part privacy_of_changes
 import calls { Edit, Seen }
 import server/backend { Now, Tx, User }
 import ../share/late_days { Days }
+import ../share/points { OutOf }
 import ./account
 import ./assignments { Details, MoreTime }
 import ./courses { Settings }
@@ -146,10 +147,11 @@ pub fn Worlds.progress_move_warning(
   course_id: Text,
   id: Text,
   new_due: Moment,
+  new_out_of: OutOf?,
 ) -> Proof fails nothing {
   claim result
 
-  @same_reply(db => progress.move_warning(@user, db, now, course_id, id, new_due))
+  @same_reply(db => progress.move_warning(@user, db, now, course_id, id, new_due, new_out_of))
 }
 
 pub fn Worlds.roster_list(self, now: Now, course_id: Text) -> Proof fails nothing {

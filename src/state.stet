@@ -263,6 +263,16 @@ pub State is saved_state.Stored {
 
     kept_saved = checks.keeps_rule("a hand-in has saved work", hand_ins_have_work(before, after))
     proved require kept_saved
+
+    kept_in_range =
+      checks.keeps_rule("a mark isn't above what it's out of", marks_in_range(before, after))
+    proved require kept_in_range
+
+    kept_marks_covered = checks.keeps_rule(
+      "an assignment isn't cut below its marks, or deleted without them",
+      assignments_cover_marks(before, after),
+    )
+    proved require kept_marks_covered
   }
 }
 

@@ -1,5 +1,6 @@
 // These tests break each rule on purpose. The mutations never do, so nothing else would notice if a
 // rule were weakened or removed.
+import ../share/points { Points }
 import ./piece { HandIn }
 
 fn course_of(teacher_id: Str, late_days: Days = 3) -> Course {
@@ -393,4 +394,20 @@ test "clearing a mark takes back its returned one" {
     db.marks.remove(anns_ode)
     db.returned.remove(anns_ode)
   })
+}
+
+test "a mark isn't above what it's out of" {
+  points: Points = each(100, 100.01)
+  expect is_allowed_from(marked_state(), "tess", db => save_mark(edit db, Mark { ..nine, points }))
+    == (points == 100)
+}
+
+test "an assignment isn't cut below its marks, or deleted without them" {
+  var before = sample_state()
+  if each(true, false) { save_mark(edit before, nine) } else { return_mark(edit before, nine) }
+
+  cut = Assignment { ..ode, out_of: each(8, 9) }
+  expect is_allowed_from(before, "tess", db => db.assignments.put(("poetry", "ode"), cut))
+    == (cut.out_of == 9)
+  expect not is_allowed_from(before, "tess", db => delete_ode(edit db))
 }

@@ -45,7 +45,7 @@ view EditAssignmentScreen(
   fn leave() { router.push("/teaching/{course_id}/assignments/{id}") }
 
   fn save(change: Edit<Details>) {
-    if not await may_move(course_id, id, form_state.typed(change).due) { return }
+    if not await may_move(course_id, id, form_state.typed(change)) { return }
     _ = await Server.assignments.update(course_id, id, change)
     leave()
   }

@@ -1,13 +1,14 @@
 // Asks a teacher before they move the class's deadline in a way that could catch someone out.
 import widgets/dialog
+import /src/assignments { Details }
 import /src/progress { Effect, Warning }
 import ../words
 
 // The class carries on while a question is open, so it's asked again if its figures have changed.
-pub fn may_move(course_id: Text, id: Text, new_due: Moment) -> Bool {
+pub fn may_move(course_id: Text, id: Text, edited: Details) -> Bool {
   var agreed: Warning? = none
   loop {
-    current = await Server.progress.move_warning(course_id, id, new_due)
+    current = await Server.progress.move_warning(course_id, id, edited.due, edited.out_of)
     warning = current else return true
     if agreed == warning { return true }
     if not await ask(warning) { return false }

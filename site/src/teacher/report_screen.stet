@@ -48,7 +48,7 @@ view DeleteButton(course_id: Text, summary: Summary) {
   live decision = calls.deciding_on(summary.details)
 
   fn delete() {
-    detail = "Any late days that were reserved for it go back to their wallets."
+    detail = "Any late days that were reserved for it go back to their wallets, and any marks are deleted."
     if await dialog.confirm(
       "Delete {summary.details.title}?",
       detail: detail,
