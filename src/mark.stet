@@ -5,3 +5,12 @@ pub type Comment = Text where it.char_count() <= 10_000, "Keep this to 10,000 ch
 
 // `version` is that of the work that was marked, or none if the piece had been missed.
 pub data Mark { points: Points, comment: Comment, version: Int? }
+
+pub type MarkState = not_marked | outdated | marked | returned
+
+// `version` is the piece's as it is now.
+pub fn state_of(saved: Mark?, returned: Mark?, version: Int?) -> MarkState {
+  mark = saved else return :not_marked
+  if mark.version != version { return :outdated }
+  if returned == mark { :returned } else { :marked }
+}

@@ -130,3 +130,28 @@ test "deleting an assignment deletes its marks, and no other's" with test_tabs {
     expect stored_rows("marks").size == 1 and course.basis("Ann", ode).mark is not none
   })
 }
+
+pub fn open_list(course: Classroom, id: Str) -> BrowserTab {
+  course.teacher.open_tab("/teaching/{course.id}/assignments/{id}")
+}
+
+// Gives each row's mark and then its state.
+pub fn listed_marks(desk: BrowserTab) -> List<Text> {
+  desk.texts(css("td:is(:nth-child(5), :nth-child(6))"))
+}
+
+test "the list shows each saved mark, and a state to filter by" with test_tabs {
+  play(() => {
+    (course, ode, ann) = ode_handed_in()
+    for name in ["Bo", "Cy"] { course.hand_in(course.enroll(name), ode) }
+    course.mark("Ann", ode, 17.5)
+    course.mark("Bo", ode, 0)
+    course.revise(ann, ode, "Fog")
+    desk = open_list(course, ode)
+    expect listed_marks(desk) == ["17.5 / 20", "Outdated", "0 / 20", "Marked", "", "Not marked"]
+
+    desk.click(css(":not(th) > button", text: "Marking"))
+    desk.click(css("label", showing: "Outdated"))
+    expect desk.texts(css(".person b")) == ["Ann"]
+  })
+}

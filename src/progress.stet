@@ -1,11 +1,12 @@
 // Where each student stands with each assignment, for their teacher. Removed students are left out.
 import fields
 import server/backend { Now, User }
-import ../share/points { OutOf }
+import ../share/points { OutOf, Points }
 import ./access
 import ./access { Teacher }
 import ./account
 import ./assignments { Details, check_deadline, check_out_of }
+import ./mark { MarkState, state_of }
 import ./piece { Piece }
 import ./standing { Standing }
 import ./state { Assignment, State }
@@ -17,10 +18,16 @@ pub data StudentPiece {
   email: Text,
   assignment_id: Text,
   title: Text,
+  out_of: OutOf,
   standing: Standing,
 }
 
 pub StudentPiece is fields.Fields
+
+// Marks are only read for the screens that show them, since their comments may be long.
+pub data MarkedPiece { piece: StudentPiece, state: MarkState, saved: Points?, needs_marking: Bool }
+
+pub MarkedPiece is fields.Fields
 
 // `last_due` is the latest deadline of the pieces that are still open.
 pub data Summary {
@@ -32,7 +39,8 @@ pub data Summary {
   last_due: Moment?,
 }
 
-pub data Report { summary: Summary, pieces: List<StudentPiece> }
+data Report { summary: Summary, pieces: List<StudentPiece> }
+pub data MarkedReport { summary: Summary, pieces: List<MarkedPiece> }
 
 export query summaries(user: User, db: State, now: Now, course_id: Text) -> List<Summary> {
   reports(db, access.as_teacher(db, user, course_id), now).map(it => it.summary)
@@ -48,9 +56,10 @@ export query still_due(user: User, db: State, now: Now, course_id: Text) -> List
     .flat_map(it => it.pieces.filter(piece => piece.standing.status is :open))
 }
 
-export query report(user: User, db: State, now: Now, course_id: Text, id: Text) -> Report {
+export query report(user: User, db: State, now: Now, course_id: Text, id: Text) -> MarkedReport {
   teacher = access.as_teacher(db, user, course_id)
-  report_on(id, teacher.assignment(db, id), class_of(db, teacher), now)
+  Report { summary, pieces } = report_on(id, teacher.assignment(db, id), class_of(db, teacher), now)
+  MarkedReport { summary, pieces: pieces.map(piece => with_marks(db, teacher, piece)) }
 }
 
 // What a teacher should know before they move the class's deadline.
@@ -113,6 +122,7 @@ fn report_on(id: Str, assignment: Assignment, students: [ClassMember], now: Mome
     email: student.email,
     assignment_id: id,
     title: assignment.title,
+    out_of: assignment.out_of,
     standing: Standing(student.wallet.piece(id), assignment.due, now),
   })
 
@@ -127,4 +137,16 @@ fn report_on(id: Str, assignment: Assignment, students: [ClassMember], now: Mome
   }
 
   Report { summary, pieces }
+}
+
+fn with_marks(db: State, teacher: Teacher, piece: StudentPiece) -> MarkedPiece {
+  saved = teacher.saved_mark(db, piece.assignment_id, piece.student_id)
+  returned = teacher.returned_mark(db, piece.assignment_id, piece.student_id)
+  state = state_of(saved, returned, piece.standing.version)
+  MarkedPiece {
+    piece,
+    state,
+    saved: saved?.points,
+    needs_marking: piece.standing.status is :handed_in and state is :not_marked | :outdated,
+  }
 }

@@ -13,6 +13,7 @@ pub data Standing {
   days_returned: Int,
   handed_in_at: Moment?,
   granted: Moment?,
+  version: Int?,
 }
 
 pub Standing is fields.Fields
@@ -36,6 +37,7 @@ pub fn Standing.new(piece: Piece, class_due: Moment, now: Moment) -> Standing {
     days_returned: piece.reserved - piece.cost(),
     handed_in_at: piece.hand_in?.at,
     granted: piece.granted,
+    version: piece.version(),
   }
 }
 

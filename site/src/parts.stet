@@ -3,6 +3,7 @@ import avatar { Avatar }
 import icons { Icon }
 import locale
 import widgets/relative_time { RelativeTime }
+import /src/mark { MarkState }
 import /src/standing { Standing }
 import ./words
 
@@ -79,6 +80,17 @@ pub view DaysBadges(standing: Standing) {
     if standing.days_returned > 0 {
       <span class="badge success">"{standing.days_returned} came back"</span>
     }
+  </span>
+}
+
+pub view MarkStateLabel(state: MarkState) {
+  <span
+    class="mark-state"
+    class.muted={state is :not_marked}
+    class.warning={state is :outdated}
+    class.success={state is :returned}
+  >
+    {words.mark_state(state)}
   </span>
 }
 

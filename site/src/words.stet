@@ -1,5 +1,7 @@
 // How the screens put times and numbers into words.
 import locale
+import /share/points { Hundredths, in_figures }
+import /src/mark { MarkState }
 import /src/piece { Status }
 
 fn year_of(at: Moment) -> Int? { locale.local_date(at)?.year }
@@ -40,3 +42,13 @@ pub table status(given: Status) -> Str {
   :handed_in => "Handed in"
   :missed    => "Missed"
 }
+
+pub table mark_state(given: MarkState) -> Str {
+  :not_marked => "Not marked"
+  :outdated   => "Outdated"
+  :marked     => "Marked"
+  :returned   => "Returned"
+}
+
+// Gives "17.5 / 20".
+pub fn score(earned: Hundredths, out_of: Int) -> Text { "{in_figures(earned)} / {out_of}" }

@@ -15,7 +15,7 @@ view ReadingScreen(
   live paper = await Server.marking.get(course_id, id, student_id)
   live work = @paper.text else ""
   live report = await Server.progress.report(course_id, id)
-  live pile = handed_in_by_name(@report.pieces)
+  live pile = handed_in_by_name(@report.pieces.map(it => it.piece))
 
   position = @pile.find_where(it => it.student_id == student_id) else return
   piece = @pile[position]

@@ -8,10 +8,11 @@ import widgets/dialog
 import /share/late_days { Days, in_words }
 import /src/assignments
 import /src/courses
+import /src/mark { MarkState }
 import /src/piece { Status }
-import /src/progress { StudentPiece, Summary }
+import /src/progress { MarkedPiece, StudentPiece, Summary }
 import ../layout { Shell }
-import ../parts { BackLink, DaysBadges, Deadline, Person }
+import ../parts { BackLink, DaysBadges, Deadline, MarkStateLabel, Person }
 import ../words
 import ./more_time_dialog { MoreTimeDialog }
 
@@ -89,23 +90,31 @@ view Totals(summary: Summary) {
 const statuses =
   Status.all.map(it => data_table.FilterOption { value: it.name, label: words.status(it) })
 
-view PiecesTable(course_id: Text, pieces: List<StudentPiece>) {
+const mark_states =
+  MarkState.all.map(it => data_table.FilterOption { value: it.name, label: words.mark_state(it) })
+
+view PiecesTable(course_id: Text, pieces: List<MarkedPiece>) {
   live columns = [
-    data_table.column("name", "Student", also_shows: ["email"]),
-    data_table.column("standing.status", "Status", options: statuses),
-    data_table.column("standing.deadline", "Their deadline"),
+    data_table.column("piece.name", "Student", also_shows: ["piece.email"]),
+    data_table.column("piece.standing.status", "Status", options: statuses),
+    data_table.column("piece.standing.deadline", "Their deadline"),
     data_table.column("late_days", "Late days", has_data: false),
+    data_table.column("saved", "Mark"),
+    data_table.column("state", "Marking", options: mark_states),
     data_table.actions_column("Actions", width: 170),
   ]
-  live table = data_table.table(pieces, it => it.student_id, @columns, default_sort: "name")
+  live table = data_table.table(pieces, it => it.piece.student_id, @columns, default_sort: "piece.name")
   var giving_time_to: Text? = none
 
   <DataTable table={@table} label="Each student's work" empty="Nobody has joined this course yet.">
-    view cell(piece, field) {
+    view cell(row, field) {
+      piece = row.piece
       match field {
-        "name" => <Person name={piece.name} email={piece.email}/>
-        "standing.status" => <PieceStatus piece={piece}/>
-        "standing.deadline" => <Deadline standing={piece.standing}/>
+        "piece.name" => <Person name={piece.name} email={piece.email}/>
+        "piece.standing.status" => <PieceStatus piece={piece}/>
+        "piece.standing.deadline" => <Deadline standing={piece.standing}/>
+        "saved" => if row.saved is some(saved) { {words.score(saved, piece.out_of)} }
+        "state" => <MarkStateLabel state={row.state}/>
         "actions" => <PieceActions
           course_id={course_id}
           piece={piece}
@@ -115,7 +124,7 @@ view PiecesTable(course_id: Text, pieces: List<StudentPiece>) {
       }
     }
   </DataTable>
-  if pieces.first_where(it => it.student_id == @giving_time_to) is some(piece) {
+  if pieces.first_where(it => it.piece.student_id == @giving_time_to)?.piece is some(piece) {
     <MoreTimeDialog course_id={course_id} piece={piece} on.close={@giving_time_to = none}/>
   }
 }
