@@ -21,7 +21,8 @@ fn describe(mark: Mark) -> SavedMark {
 // What a teacher's mark rests on. It's refused if this has changed since they opened the piece.
 pub data Basis { version: Int?, mark: SavedMark? }
 
-pub data Paper { text: Text?, basis: Basis }
+// `returned` is the mark that the student sees.
+pub data Paper { text: Text?, basis: Basis, returned: Points? }
 
 export query get(user: User, db: State, course_id: Text, id: Text, student_id: Text) -> Paper {
   teacher = access.as_teacher(db, user, course_id)
@@ -30,6 +31,7 @@ export query get(user: User, db: State, course_id: Text, id: Text, student_id: T
   Paper {
     text: teacher.work_of(db, id, student_id)?.text,
     basis: Basis { version, mark: teacher.saved_mark(db, id, student_id).map(describe) },
+    returned: teacher.returned_mark(db, id, student_id)?.points,
   }
 }
 

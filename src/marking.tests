@@ -1,6 +1,6 @@
 import tasks
 import test_tabs { BrowserTab, css }
-import server/scenarios { TestClient, stored_rows }
+import server/scenarios { TestClient, stored_rows, wait }
 import ./account { signed_in }
 import ./classroom { Classroom, friday, poetry, wait_until }
 import ./main { play }
@@ -153,5 +153,129 @@ test "the list shows each saved mark, and a state to filter by" with test_tabs {
     desk.click(css(":not(th) > button", text: "Marking"))
     desk.click(css("label", showing: "Outdated"))
     expect desk.texts(css(".person b")) == ["Ann"]
+  })
+}
+
+pub fn open_piece(course: Classroom, name: Str, id: Str, browser: Str = "desk") -> BrowserTab {
+  address = "/teaching/{course.id}/assignments/{id}/work/{course.id_of(name)}"
+  course.teacher.open_tab(address, browser: browser)
+}
+
+pub fn save_typed(desk: BrowserTab, typed: Str, button: Str = "Save") {
+  desk.type("Mark", typed)
+  desk.click(button)
+}
+
+fn whats_saved(desk: BrowserTab) -> List<Text> { desk.texts(css(".mark-state, .saved p")) }
+
+test "a revision refuses one save, whether or not the screen had followed it" with test_tabs {
+  has_followed = each(true, false)
+  play(() => {
+    (course, ode, ann) = ode_handed_in()
+    desk = open_piece(course, "Ann", ode)
+    desk.type("Mark", "14")
+    desk.type("Comment", "Misty")
+    course.revise(ann, ode, "Fog")
+    if has_followed { wait(3s) }
+    expect desk.texts(css("article")) == [if has_followed { "Fog" } else { "Mists" }]
+
+    desk.double_click("Save")
+    expect desk.has_text(css(".form-error"), "The work has changed since you opened it")
+    expect desk.texts(css("article")) == ["Fog"] and whats_saved(desk) == ["Not marked"]
+    expect desk.value("Mark") == "14" and desk.value("Comment") == "Misty"
+
+    wait(3s)
+    desk.click("Save")
+    expect whats_saved(desk) == ["Marked", "Saved: 14 / 20", "Misty"]
+    expect desk.value("Mark") == "14"
+    for text in ["Haze", "Fog"] { course.revise(ann, ode, text) }
+    desk.click("Ode")
+    expect listed_marks(desk) == ["14 / 20", "Outdated"]
+  })
+}
+
+test "a mark from another screen refuses one save, and is shown" with test_tabs {
+  play(() => {
+    (course, ode, _) = ode_handed_in()
+    (desk, laptop) =
+      (open_piece(course, "Ann", ode), open_piece(course, "Ann", ode, browser: "laptop"))
+    laptop.type("Mark", "13")
+    laptop.type("Comment", "Good")
+    desk.type("Comment", "Fair")
+    save_typed(desk, "12")
+    wait(3s)
+
+    laptop.click("Save")
+    expect laptop.has_text(css(".form-error"), "The mark has changed on another screen")
+    expect whats_saved(laptop) == ["Marked", "Saved: 12 / 20", "Fair"]
+    expect laptop.value("Mark") == "13" and laptop.value("Comment") == "Good"
+
+    wait(3s)
+    laptop.click("Save")
+    expect whats_saved(laptop) == ["Marked", "Saved: 13 / 20", "Good"]
+  })
+}
+
+test "so does clearing it on another screen" with test_tabs {
+  play(() => {
+    (course, ode, _) = ode_handed_in()
+    course.mark("Ann", ode, 12, "Fair")
+    desk = open_piece(course, "Ann", ode)
+    desk.type("Mark", "13")
+    course.teacher.send(course.clearing("Ann", ode))
+    wait(3s)
+    desk.click("Save")
+    expect desk.has_text(css(".form-error"), "The mark has changed on another screen")
+    expect whats_saved(desk) == ["Not marked"]
+
+    wait(3s)
+    desk.click("Save")
+    expect whats_saved(desk) == ["Marked", "Saved: 13 / 20", "Fair"]
+  })
+}
+
+test "a mark or a comment that doesn't fit is refused at its field" with test_tabs {
+  play(() => {
+    (course, ode, _) = ode_handed_in()
+    wait_until(friday + 19h)
+    desk = open_piece(course, "Ann", ode)
+    desk.type("Comment", "Good")
+    for typed in ["", "20.01", "-1", "17.555", "A", "1,5"] {
+      save_typed(desk, typed)
+      expect desk.attribute("Mark", "aria-invalid") == "true"
+    }
+
+    desk.type("Comment", "")
+    desk.paste("Comment", "é".repeat(10_001))
+    save_typed(desk, "20")
+    expect desk.attribute("Comment", "aria-invalid") == "true"
+      and whats_saved(desk) == ["Not marked"]
+
+    desk.type("Comment", "")
+    for typed in ["0", "19.99", "20"] {
+      save_typed(desk, typed)
+      expect whats_saved(desk) == ["Marked", "Saved: {typed} / 20"]
+    }
+  })
+}
+
+test "a missed piece is marked from the list, and clearing its mark asks first" with test_tabs {
+  play(() => {
+    course = poetry()
+    (_, ode) = (course.enroll("Bo"), course.post("Ode", out_of: 20))
+    wait_until(friday + 1h)
+    desk = open_list(course, ode)
+    desk.click("Mark Bo's piece")
+    save_typed(desk, "0")
+    for label in ["Clear mark", "Cancel"] { desk.click(label) }
+    expect whats_saved(desk) == ["Marked", "Saved: 0 / 20"]
+    for label in ["Clear mark", "Clear it"] { desk.click(label) }
+    expect whats_saved(desk) == ["Not marked"] and desk.value("Mark") == ""
+
+    desk.set_network(:lost_reply(1))
+    save_typed(desk, "1")
+    wait(10s)
+    save_typed(desk, "2")
+    expect whats_saved(desk) == ["Marked", "Saved: 2 / 20"]
   })
 }

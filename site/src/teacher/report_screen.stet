@@ -118,6 +118,7 @@ view PiecesTable(course_id: Text, pieces: List<MarkedPiece>) {
         "actions" => <PieceActions
           course_id={course_id}
           piece={piece}
+          has_mark={row.saved is not none}
           on.give_time={@giving_time_to = piece.student_id}
         />
         else => <DaysBadges standing={piece.standing}/>
@@ -139,7 +140,7 @@ view PieceStatus(piece: StudentPiece) {
   </div>
 }
 
-view PieceActions(course_id: Text, piece: StudentPiece, on.give_time) {
+view PieceActions(course_id: Text, piece: StudentPiece, has_mark: Bool, on.give_time) {
   <div class="row-actions">
     if piece.standing.status is :handed_in {
       <a
@@ -148,6 +149,14 @@ view PieceActions(course_id: Text, piece: StudentPiece, on.give_time) {
         href="/teaching/{course_id}/assignments/{piece.assignment_id}/work/{piece.student_id}"
       >
         "Read"
+      </a>
+    } else if piece.standing.status is :missed or has_mark {
+      <a
+        class="button small"
+        aria-label="Mark {piece.name}'s piece"
+        href="/teaching/{course_id}/assignments/{piece.assignment_id}/work/{piece.student_id}"
+      >
+        "Mark"
       </a>
     }
     <button class="small ghost" aria-label="Give {piece.name} more time" on.click={on.give_time()}>
