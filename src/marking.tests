@@ -279,3 +279,46 @@ test "a missed piece is marked from the list, and clearing its mark asks first" 
     expect whats_saved(desk) == ["Marked", "Saved: 2 / 20"]
   })
 }
+
+test "saving and moving on opens the next hand-in that needs marking, or else the list"
+    with test_tabs {
+  play(() => {
+    (course, ode, ann) = ode_handed_in()
+    for name in ["Flo", "Di", "Cy", "Bo", "Gus"] { course.hand_in(course.enroll(name), ode) }
+    _ = course.enroll("Ed")
+    for name in ["Ann", "Di"] { course.mark(name, ode, 9.5) }
+    course.revise(ann, ode, "Fog")
+    course.set_removed("Gus", true)
+    wait_until(friday + 1h)
+
+    desk = open_piece(course, "Cy", ode)
+    for (next, offered) in [("Flo", ""), ("Ann", "9.5"), ("Bo", "")] {
+      save_typed(desk, "9.5", button: "Save and next")
+      expect desk.texts(css("h1")) == [next] and desk.value("Mark") == offered
+    }
+
+    save_typed(desk, "9.5", button: "Save and next")
+    expect desk.texts(css("td .mark-state"))
+      == ["Marked", "Marked", "Marked", "Marked", "Not marked", "Marked"]
+  })
+}
+
+test "leaving a piece asks first, just if there's unsaved typing" with test_tabs {
+  field = each("Mark", "Comment")
+  play(() => {
+    (course, ode, _) = ode_handed_in()
+    course.hand_in(course.enroll("Bo"), ode)
+    desk = open_piece(course, "Ann", ode)
+    save_typed(desk, "12.50")
+    desk.click("Next")
+    desk.type(field, "14")
+    for label in ["Previous", "Stay here"] { desk.click(label) }
+    desk.back()
+    desk.click("Stay here")
+    expect desk.texts(css("h1")) == ["Bo"] and desk.value(field) == "14"
+
+    for label in ["Previous", "Discard it"] { desk.click(label) }
+    expect desk.texts(css("h1")) == ["Ann"]
+    expect desk.value("Mark") == "12.5" and desk.value("Comment") == ""
+  })
+}

@@ -1,33 +1,49 @@
 // The mark that's saved for a piece, and the form that changes it.
 import calls { Seen }
+import router
 import widgets/dialog
 import /share/points { in_figures }
-import /src/marking { Basis, Entry, Paper, SavedMark }
-import /src/progress { MarkedPiece, StudentPiece }
+import /src/marking { Entry, Paper, SavedMark }
+import /src/progress { MarkedPiece }
 import ../layout { Field }
 import ../parts { MarkStateLabel }
 import ../words
 
-pub view MarkPanel(course_id: Text, row: MarkedPiece, paper: Paper) {
+data Typed { points: Text = "", comment: Text = "" }
+
+fn as_typed(mark: SavedMark?) -> Typed {
+  entry = mark?.entry else return Typed {}
+  Typed { points: in_figures(entry.points), comment: entry.comment }
+}
+
+type Afterward = stay | move_on
+
+pub view MarkPanel(course_id: Text, row: MarkedPiece, paper: Paper, on.move_on) {
   // The screen follows changes that the teacher may not notice. So this only catches up with it at
   // their own change, or once a refusal has told them what happened.
   var opened = paper.basis
 
-  // These aren't a Draft, which would merge another screen's mark into what has been typed.
-  var points = paper.basis.mark.map(it => in_figures(it.entry.points)) else ""
-  var comment: Text = paper.basis.mark?.entry.comment else ""
+  // This isn't a Draft, which would merge another screen's mark into what has been typed.
+  var typed = as_typed(paper.basis.mark)
+  var untouched = as_typed(paper.basis.mark)
+  live leaving = router.hold_before_leaving(@typed != @untouched, "Leave without saving your mark?")
   live piece = row.piece
 
-  fn save(entry: Entry) {
+  fn save(entry: Entry, afterward: Afterward = :stay) {
     // Just after a refusal, the new text may not have been drawn yet.
-    seen = if (paper.basis.version else 0) < (@opened.version else 0) { paper.basis } else { @opened }
-    @opened = await Server.marking.save(course_id, @piece.assignment_id, @piece.student_id, Seen.of(seen), entry) catch refusal {
+    is_behind = (paper.basis.version else 0) < (@opened.version else 0)
+    seen = Seen.of(if is_behind { paper.basis } else { @opened })
+    (id, student_id, sent) = (@piece.assignment_id, @piece.student_id, @typed)
+    @opened = await Server.marking.save(course_id, id, student_id, seen, entry) catch refusal {
       if refusal.code == "changed_elsewhere" {
-        @opened = (await Server.marking.get(course_id, @piece.assignment_id, @piece.student_id)).basis
+        @opened = (await Server.marking.get(course_id, id, student_id)).basis
       }
 
       fail refusal
     }
+
+    @untouched = sent
+    if afterward is :move_on { await on.move_on() }
   }
 
   fn clear(saved: SavedMark) {
@@ -39,7 +55,7 @@ pub view MarkPanel(course_id: Text, row: MarkedPiece, paper: Paper) {
     ) {
       await Server.marking.clear(course_id, @piece.assignment_id, @piece.student_id, Seen.of(saved))
       @opened.mark = none
-      (@points, @comment) = ("", "")
+      (@typed, @untouched) = (Typed {}, Typed {})
     }
   }
 
@@ -52,10 +68,10 @@ pub view MarkPanel(course_id: Text, row: MarkedPiece, paper: Paper) {
         hint="From 0 to {@piece.out_of}, with up to two decimal places."
         inputmode="decimal"
         name="points"
-        value={edit @points}
+        value={edit @typed.points}
         required
       />
-      <label>"Comment" <textarea class="tall" name="comment" value={edit @comment}></textarea></label>
+      <label>"Comment" <textarea class="tall" name="comment" value={edit @typed.comment}></textarea></label>
       if @piece.standing.status is :open {
         <p class="alert">"This is still due, so it can't be marked yet."</p>
       }
@@ -63,10 +79,23 @@ pub view MarkPanel(course_id: Text, row: MarkedPiece, paper: Paper) {
         if paper.basis.mark is some(saved) {
           <button type="button" class="ghost" on.click={await clear(saved)}>"Clear mark"</button>
         }
-        if @piece.standing.status is not :open { <button>"Save"</button> }
+        if @piece.standing.status is not :open {
+          <button>"Save"</button>
+          <button class="primary" name="afterward" value="move_on">"Save and next"</button>
+        }
       </footer>
     </form>
   </section>
+  if @leaving.is_held {
+    <dialog.AlertDialog aria-label="Unsaved mark" class="stack" on.close={@leaving.cancel()}>
+      <h2>"Leave without saving?"</h2>
+      <p>"What you've typed for {@piece.name} hasn't been saved."</p>
+      <div class="row">
+        <button class="end" autofocus on.click={@leaving.cancel()}>"Stay here"</button>
+        <button class="danger" on.click={@leaving.go_on()}>"Discard it"</button>
+      </div>
+    </dialog.AlertDialog>
+  }
 }
 
 view WhatsSaved(row: MarkedPiece, paper: Paper) {

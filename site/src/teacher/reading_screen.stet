@@ -1,6 +1,7 @@
 // Where a teacher reads and marks what has been handed in, one student after another.
 import icons { Icon }
 import locale
+import router
 import /src/marking
 import /src/progress { MarkedPiece, StudentPiece }
 import ../layout { Shell }
@@ -17,6 +18,14 @@ view ReadingScreen(
   live report = await Server.progress.report(course_id, id)
   live rows = by_name(@report.pieces)
   live pile = @rows.map(it => it.piece).filter(it => it.standing.status is :handed_in)
+
+  fn open_next() {
+    latest = by_name((await Server.progress.report(course_id, id)).pieces)
+    match next_to_mark(latest, student_id) {
+      some(next) => router.push("/teaching/{course_id}/assignments/{id}/work/{next}")
+      none => router.push("/teaching/{course_id}/assignments/{id}")
+    }
+  }
 
   row = @rows.first_where(it => it.piece.student_id == student_id) else return
   piece = row.piece
@@ -38,7 +47,7 @@ view ReadingScreen(
     } else {
       <p class="empty">"Nothing has been handed in."</p>
     }
-    <MarkPanel course_id={course_id} row={row} paper={@paper}/>
+    <MarkPanel course_id={course_id} row={row} paper={@paper} on.move_on={await open_next()}/>
     if @pile.find_where(it => it.student_id == student_id) is some(position) {
       <nav class="row" aria-label="Other students' work">
         if @pile.get(position - 1) is some(previous) {
@@ -60,4 +69,11 @@ view ReadingScreen(
 fn by_name(take rows: List<MarkedPiece>) -> List<MarkedPiece> {
   locale.sort_by(edit rows, it => it.piece.name)
   rows
+}
+
+// Returns the id of the first student after this one whose hand-in needs marking, wrapping round.
+fn next_to_mark(rows: [MarkedPiece], student_id: Str) -> Text? {
+  here = try rows.find_where(it => it.piece.student_id == student_id)
+  others = rows[here + 1..] + rows[..here]
+  others.first_where(it => it.needs_marking)?.piece.student_id
 }
