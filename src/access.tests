@@ -119,7 +119,7 @@ test "no request breaks a rule or panics" (seed: request_search.Seed) with scena
 
 const only_for_teachers = """
   /_calls/assignments/* /_calls/progress/* /_calls/roster/* /_calls/courses/* /_calls/marking/*
-  except /_calls/courses/list
+  /_calls/returning/* except /_calls/courses/list
   """
 
 // This is called for each of two classes, on one server.

@@ -11,6 +11,7 @@ import ./marking { Basis, Entry }
 import ./my_courses
 import ./my_work { Booking, MyPiece }
 import ./people { invited }
+import ./returning
 import ./roster
 
 // A scene starts on the Monday before, just after 09:00 UTC.
@@ -94,3 +95,15 @@ pub fn Classroom.clearing(self, name: Str, id: Str) -> ExportCall<()> {
   saved = @basis(name, id).mark else panic("it hasn't been marked")
   Server.marking.clear(@id, id, @id_of(name), Seen.of(saved))
 }
+
+// Gives how many go back, are held back, need marking, and can still hand in or revise.
+pub fn Classroom.figures(self, id: Str) -> (Int, Int, Int, Int) {
+  figures = @teacher.send(Server.returning.figures(@id, id))
+  (figures.going_back, figures.held_back, figures.to_mark, figures.still_writing)
+}
+
+pub fn Classroom.giving_back(self, id: Str) -> ExportCall<()> {
+  Server.returning.give_back(@id, id, Seen.of(@teacher.send(Server.returning.figures(@id, id))))
+}
+
+pub fn Classroom.return_marks(self, id: Str) { @teacher.send(@giving_back(id)) }

@@ -14,3 +14,8 @@ pub fn state_of(saved: Mark?, returned: Mark?, version: Int?) -> MarkState {
   if mark.version != version { return :outdated }
   if returned == mark { :returned } else { :marked }
 }
+
+// A missed piece may be marked, but only a hand-in needs to be.
+pub fn MarkState.needs_marking(self, version: Int?) -> Bool {
+  version is not none and self is :not_marked | :outdated
+}

@@ -36,6 +36,18 @@ fn clearing_takes_back(before: State, after: State) -> Bool {
   })
 }
 
+fn returns_wait(before: State, after: State, tx: saved_state.Tx) -> Bool {
+  after.returned.all_changes(before.returned, (key, _, row) => {
+    returned = opened_mark(row) else return true
+    assignment = after.assignments.get((key.0, key.1)) else return false
+    piece = after.piece_at(key)
+    opened_mark(after.marks.get(key)) == returned
+      and returned.version == piece.hand_in?.version
+      and tx.now > piece.deadline(assignment.due)
+      and after.is_in_course(key.0, key.2)
+  })
+}
+
 fn fits(row: Private<Mark>?, assignment: Assignment?) -> Bool {
   hundredths = opened_mark(row)?.points.units else return true
   assignment?.out_of is some(out_of) and hundredths <= out_of * 100

@@ -14,6 +14,7 @@ import ./marking { Basis, Entry, SavedMark }
 import ./my_courses
 import ./my_work { Booking }
 import ./progress
+import ./returning { Figures }
 import ./roster
 import ./state { State, UserName, WorkText }
 
@@ -152,6 +153,12 @@ pub fn Worlds.progress_move_warning(
   claim result
 
   @same_reply(db => progress.move_warning(@user, db, now, course_id, id, new_due, new_out_of))
+}
+
+pub fn Worlds.returning_figures(self, now: Now, course_id: Text, id: Text) -> Proof fails nothing {
+  claim result
+
+  @same_reply(db => returning.figures(@user, db, now, course_id, id))
 }
 
 pub fn Worlds.roster_list(self, now: Now, course_id: Text) -> Proof fails nothing {

@@ -135,7 +135,7 @@ pub fn Worlds.roster_set_removed(
   )
 }
 
-// The next three leave out the course's own teacher, for whom they walk its wallets or its work.
+// The next four leave out the course's own teacher, for whom they walk its wallets or its work.
 // A proof can't compare walks of two different tables.
 fn Worlds.teaches(self, course_id: Str) -> Bool {
   @one.courses.get(course_id)?.teacher_id == @user.id
@@ -176,6 +176,13 @@ pub fn Worlds.courses_update(self, start: Tx, course_id: Text, change: Edit<Sett
 
   if @teaches(course_id) { return proof_only(true) }
   @same_change(start, (db, _) => courses.update(@user, edit db, course_id, change))
+}
+
+pub fn Worlds.returning_give_back(self, start: Tx, course_id: Text, id: Text, seen: Seen<Figures>) -> Proof fails nothing {
+  claim result
+
+  if @teaches(course_id) { return proof_only(true) }
+  @same_change(start, (db, tx) => returning.give_back(@user, edit db, edit tx, course_id, id, seen))
 }
 
 pub type PrivateAct = reserve(Seen<Booking>, Days) | hand_in(WorkText) | revise(Edit<WorkText>)

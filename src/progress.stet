@@ -147,6 +147,6 @@ fn with_marks(db: State, teacher: Teacher, piece: StudentPiece) -> MarkedPiece {
     piece,
     state,
     saved: saved?.points,
-    needs_marking: piece.standing.status is :handed_in and state is :not_marked | :outdated,
+    needs_marking: state.needs_marking(piece.standing.version),
   }
 }

@@ -11,6 +11,7 @@ import ./my_work
 import ./people
 import ./progress
 import ./reset
+import ./returning
 import ./roster
 import ./state { database }
 
@@ -31,6 +32,7 @@ pub fn add(edit router: backend.Router) {
   people.add_routes(edit router)
   progress.add_routes(edit router)
   reset.add_routes(edit router)
+  returning.add_routes(edit router)
   roster.add_routes(edit router)
   backend.add_sign_out(edit router, database)
   router.background(() => account_mail.send_codes(database))

@@ -248,6 +248,12 @@ pub State is saved_state.Stored {
       clearing_takes_back(before, after),
     )
     proved require kept_clearing
+
+    kept_returns = tx.keeps_rule(
+      "only a current mark is returned, after its student's deadline",
+      returns_wait(before, after, tx),
+    )
+    proved require kept_returns
   }
 
   // These run after every change too, and on all of the rows when a new release starts.

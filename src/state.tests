@@ -411,3 +411,17 @@ test "an assignment isn't cut below its marks, or deleted without them" {
     == (cut.out_of == 9)
   expect not is_allowed_from(before, "tess", db => delete_ode(edit db))
 }
+
+test "only a current mark is returned, after its student's deadline" {
+  var before = marked_state()
+  expect not is_allowed_from(before, "tess", due, db => return_mark(edit db, nine))
+
+  match each(0..4) {
+    0 => save_mark(edit before, Mark { ..nine, comment: "Try again" })
+    1 => revise_ode(edit before, 2)
+    2 => set_piece(edit before, "ode", handed_in(due, 0, kept_until: due + 2h))
+    else => enroll(edit before, "ann", is_removed: true)
+  }
+
+  expect not is_allowed_from(before, "tess", due + 1h, db => return_mark(edit db, nine))
+}

@@ -15,6 +15,7 @@ import ../layout { Shell }
 import ../parts { BackLink, DaysBadges, Deadline, MarkStateLabel, Person }
 import ../words
 import ./more_time_dialog { MoreTimeDialog }
+import ./return_button { ReturnButton }
 
 view ReportScreen(course_id: Text, id: Text) at "/teaching/{course_id}/assignments/{id}" in Shell {
   live course = await Server.courses.get(course_id)
@@ -34,6 +35,7 @@ view ReportScreen(course_id: Text, id: Text) at "/teaching/{course_id}/assignmen
       <a class="button" href="/teaching/{course_id}/assignments/{id}/edit">
         <Icon name={icons.pencil}/>"Edit"
       </a>
+      <ReturnButton course_id={course_id} id={id}/>
     </header>
     <Totals summary={@report.summary}/>
     if not @details.instructions.is_blank() {

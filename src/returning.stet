@@ -1,0 +1,72 @@
+// Returning an assignment's marks to its students. Removed students are left out.
+import calls { Seen }
+import server/backend { Now, Tx, User }
+import server/private_rows { Private }
+import ./access
+import ./access { Teacher }
+import ./mark { state_of }
+import ./state { State }
+
+// What returning would do. `last_deadline` is the latest of those who can still hand in or revise.
+pub data Figures {
+  going_back: Int,
+  held_back: Int,
+  to_mark: Int,
+  still_writing: Int,
+  last_deadline: Moment?,
+}
+
+export query figures(user: User, db: State, now: Now, course_id: Text, id: Text) -> Figures {
+  add_up(survey(db, access.as_teacher(db, user, course_id), id, now))
+}
+
+export mutation give_back(
+  user: User,
+  edit db: State,
+  edit tx: Tx,
+  course_id: Text,
+  id: Text,
+  seen: Seen<Figures>,
+) {
+  teacher = access.as_teacher(db, user, course_id)
+  lines = survey(db, teacher, id, tx.now)
+  seen.check_unchanged(add_up(lines))
+  for Line { student_id, fate, .. } in lines {
+    if fate is not :goes_back { continue }
+    saved = teacher.saved_mark(db, id, student_id) else panic("only a saved mark goes back")
+    db.returned.put((course_id, id, student_id), Private(student_id, saved))
+  }
+}
+
+type Fate = goes_back | held_back | to_mark | nothing_to_do
+
+// `writing_until` is the student's own deadline, unless that has passed.
+data Line { student_id: Text, fate: Fate, writing_until: Moment? }
+
+fn survey(db: State, teacher: Teacher, id: Str, now: Moment) -> List<Line> {
+  class_due = teacher.assignment(db, id).due
+  current = teacher.enrollments(db).filter(((_, enrollment)) => not enrollment.is_removed)
+  current.map(((student_id, _)) => {
+    piece = teacher.wallet_of(db, student_id).piece(id)
+    deadline = piece.deadline(class_due)
+    saved = teacher.saved_mark(db, id, student_id)
+    state = state_of(saved, teacher.returned_mark(db, id, student_id), piece.version())
+    fate: Fate = match state {
+      :marked => if now > deadline { :goes_back } else { :held_back }
+      else => if state.needs_marking(piece.version()) { :to_mark } else { :nothing_to_do }
+    }
+
+    Line { student_id, fate, writing_until: if now <= deadline { some(deadline) } else { none } }
+  })
+}
+
+fn add_up(lines: [Line]) -> Figures {
+  deadlines = lines.filter_map(it => it.writing_until)
+  Figures {
+    going_back: lines.count(it => it.fate is :goes_back),
+    held_back: lines.count(it => it.fate is :held_back),
+    to_mark: lines.count(it => it.fate is :to_mark),
+    still_writing: deadlines.size,
+    last_deadline: deadlines.max(),
+  }
+}
