@@ -146,6 +146,11 @@ pub fn Student.work(self, db: State, assignment_id: Str) -> Work? {
   stored.read(@reader)
 }
 
+pub fn Student.returned_mark(self, db: State, assignment_id: Str) -> Mark? {
+  stored = try db.returned.get((@course_id, assignment_id, @id))
+  stored.read(@reader) else panic("a returned mark is its student's")
+}
+
 // Returns the id of the course that has this code.
 pub fn course_to_join(db: State, user: User, code: Str) -> Text {
   (id, course) = db.courses.find(it => it.join_code, code)

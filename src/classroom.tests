@@ -11,6 +11,7 @@ import ./marking { Basis, Entry }
 import ./my_courses
 import ./my_work { Booking, MyPiece }
 import ./people { invited }
+import ./progress
 import ./returning
 import ./roster
 
@@ -107,3 +108,8 @@ pub fn Classroom.giving_back(self, id: Str) -> ExportCall<()> {
 }
 
 pub fn Classroom.return_marks(self, id: Str) { @teacher.send(@giving_back(id)) }
+
+pub fn Classroom.set_out_of(self, id: Str, out_of: OutOf) {
+  was = @teacher.send(Server.progress.report(@id, id)).summary.details
+  _ = @teacher.send(Server.assignments.update(@id, id, Edit.of(was, Details { ..was, out_of })))
+}

@@ -1,5 +1,5 @@
 // What a teacher has made of one piece.
-import ../share/points { Points }
+import ../share/points { OutOf, Points }
 
 pub type Comment = Text where it.char_count() <= 10_000, "Keep this to 10,000 characters."
 
@@ -18,4 +18,13 @@ pub fn state_of(saved: Mark?, returned: Mark?, version: Int?) -> MarkState {
 // A missed piece may be marked, but only a hand-in needs to be.
 pub fn MarkState.needs_marking(self, version: Int?) -> Bool {
   version is not none and self is :not_marked | :outdated
+}
+
+// A returned mark as it's shown.
+pub data Score { points: Points, out_of: OutOf, is_outdated: Bool }
+
+// `version` is the piece's as it is now.
+pub fn score_of(returned: Mark?, version: Int?, out_of: OutOf) -> Score? {
+  mark = try returned
+  Score { points: mark.points, out_of, is_outdated: mark.version != version }
 }

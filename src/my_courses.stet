@@ -5,10 +5,17 @@ import ./access
 import ./access { Student }
 import ./account
 import ./join_codes
+import ./mark { Score, score_of }
 import ./standing { Balance, Standing }
 import ./state { Enrollment, State }
 
-pub data ListedPiece { key id: Text, title: Text, moved_from: Moment?, standing: Standing }
+pub data ListedPiece {
+  key id: Text,
+  title: Text,
+  moved_from: Moment?,
+  standing: Standing,
+  score: Score?,
+}
 
 // The pieces are in order of the student's own deadlines.
 pub data MyCourse {
@@ -27,6 +34,7 @@ fn describe(db: State, student: Student, now: Moment) -> MyCourse {
     title: assignment.title,
     moved_from: assignment.moved_from,
     standing: Standing(wallet.piece(id), assignment.due, now),
+    score: score_of(student.returned_mark(db, id), wallet.piece(id).version(), assignment.out_of),
   })
 
   MyCourse {

@@ -5,6 +5,7 @@ import server/private_rows { Private }
 import ../share/late_days { Days, days_late, in_words, max_days }
 import ./access
 import ./access { Student }
+import ./mark { Score, score_of }
 import ./standing { Standing }
 import ./state { Assignment, State, Work }
 import ./wallet { Refusal, Terms }
@@ -27,12 +28,15 @@ pub data MyPiece {
   days_begun: Int,
   may_hand_in: Bool,
   work: WorkText?,
+  score: Score?,
+  comment: Text?,
 }
 
 export query get(user: User, db: State, now: Now, course_id: Text, id: Text) -> MyPiece {
   student = access.as_student(db, user, course_id)
   Assignment { title, instructions, due, limit, moved_from, out_of } = student.assignment(db, id)
   piece = student.wallet(db).piece(id)
+  returned = student.returned_mark(db, id)
   MyPiece {
     title,
     instructions,
@@ -45,6 +49,8 @@ export query get(user: User, db: State, now: Now, course_id: Text, id: Text) -> 
     days_begun: days_late(piece.free_until(due), now),
     may_hand_in: now <= piece.deadline(due),
     work: student.work(db, id)?.text,
+    score: score_of(returned, piece.version(), out_of),
+    comment: returned?.comment,
   }
 }
 

@@ -1,12 +1,13 @@
 import tasks
 import test_tabs { BrowserTab, css }
-import server/scenarios { checkpoint, wait }
+import server/scenarios { TestClient, checkpoint, wait }
 import ../share/points { Points }
 import ./account { signed_in }
-import ./assignments { MoreTime }
+import ./assignments { MoreTime, give_ann_time }
 import ./classroom { Classroom, friday, poetry, wait_until }
 import ./main { play }
 import ./marking { listed_marks, ode_handed_in, open_list, open_piece, save_typed }
+import ./my_courses
 import ./people { invited }
 
 with scenarios
@@ -98,5 +99,124 @@ test "its student, another teacher and the admin can't return a mark, or get the
       expect outsider.send(Server.returning.figures(course.id, ode)) fails e
         and e.kind is :not_found
     }
+  })
+}
+
+// Gives the mark, any label and any comment on the assignment's screen. The course's has to agree.
+fn mark_shown(course: Classroom, student: TestClient, id: Str) -> List<Text> {
+  tab = student.open_tab("/courses/{course.id}")
+  listed = tab.texts(css("[href$='{id}'] .score > *"))
+  tab.visit("/courses/{course.id}/{id}")
+  expect tab.texts(css(".score > *")) == listed
+  shown = tab.texts(css(".score > *, .comment"))
+  tab.close()
+  shown
+}
+
+fn screens(course: Classroom, student: TestClient, id: Str) -> List<Text> {
+  ["/", "/courses/{course.id}", "/courses/{course.id}/{id}"].map(address => {
+    tab = student.open_tab(address)
+    screen = tab.screen()
+    tab.close()
+    screen
+  })
+}
+
+test "a class is marked on Friday, and each student gets their mark after their deadline"
+    with test_tabs {
+  set_time_limit(2m)
+  play(() => {
+    (course, ode, ann) = ode_handed_in()
+    [bo, cy, di, ed] =
+      ["Bo", "Cy", "Di", "Ed"].map(name => course.enroll(name)) else panic("there are four")
+    for student in [bo, di] { course.hand_in(student, ode) }
+    course.reserve(cy, ode, 2)
+    course.reserve(ed, ode, 3)
+    wait_until(friday + 30m)
+    course.hand_in(cy, ode)
+    wait_until(friday + 3h)
+
+    (unmarked, desk) = (screens(course, ann, ode), open_piece(course, "Bo", ode))
+    save_typed(desk, "12", button: "Save and next")
+    expect desk.texts(css("h1")) == ["Cy"]
+    save_typed(desk, "15")
+    course.mark("Ann", ode, 17.5, "Fine ending")
+    desk.click("Ode")
+    expect not desk.is_visible("Mark Ed's piece")
+    expect course.mark("Ed", ode, 0) fails e and e.kind is :invalid
+    expect screens(course, ann, ode) == unmarked
+
+    desk.click("Return marks")
+    expect question(desk) == [
+      "Return 2 marks?",
+      "2 marks go back, and 1 is held back for a deadline that hasn't passed. 1 hand-in needs marking. 2 students can still hand in or revise, the last until Mon, Mar 8, 5:00 PM. No mail is sent.",
+    ]
+    desk.click("Not yet")
+    for student in [ann, bo, cy] { expect mark_shown(course, student, ode).is_empty() }
+
+    for label in ["Return marks", "Return now"] { desk.click(label) }
+    desk.close()
+    expect mark_shown(course, ann, ode) == ["17.5 / 20", "Fine ending"]
+    expect mark_shown(course, bo, ode) == ["12 / 20"]
+
+    wait_until(saturday + 24h)
+    expect mark_shown(course, cy, ode).is_empty() and course.figures(ode) == (1, 0, 1, 1)
+    course.return_marks(ode)
+    expect mark_shown(course, cy, ode) == ["15 / 20"]
+  })
+}
+
+test "an outdated mark isn't returned until it's saved again" with test_tabs {
+  play(() => {
+    (course, ode, ann) = ode_handed_in()
+    course.mark("Ann", ode, 14)
+    for text in ["Fog", "Mists"] { course.revise(ann, ode, text) }
+    wait_until(saturday)
+    expect course.figures(ode) == (0, 0, 1, 0)
+    course.return_marks(ode)
+    expect mark_shown(course, ann, ode).is_empty()
+
+    desk = open_piece(course, "Ann", ode)
+    for label in ["Save and next", "Return marks", "Return now"] { desk.click(label) }
+    expect listed_marks(desk) == ["14 / 20", "Returned"]
+    expect mark_shown(course, ann, ode) == ["14 / 20"]
+  })
+}
+
+test "a comment is shown just as it was typed" with test_tabs {
+  play(() => {
+    (course, ode, ann) = ode_handed_in()
+    wait_until(saturday)
+    desk = open_piece(course, "Ann", ode)
+    desk.paste("Comment", "Be <b>bold</b>\n  & brief")
+    save_typed(desk, "20")
+    course.return_marks(ode)
+    expect course.piece(ann, ode).comment == "Be <b>bold</b>\n  & brief"
+    expect mark_shown(course, ann, ode) == ["20 / 20", "Be <b>bold</b> & brief"]
+  })
+}
+
+test "a removed student's mark is kept, and waits for a return after they're let back in"
+    with test_tabs {
+  play(() => {
+    (course, ode, ann) = ode_handed_in()
+    bo = course.enroll("Bo")
+    course.hand_in(bo, ode)
+    wait_until(saturday)
+    course.mark("Ann", ode, 10)
+    course.mark("Bo", ode, 19)
+    course.set_removed("Bo", true)
+    expect course.set_out_of(ode, 15) fails e and e.field == "out_of"
+    expect course.figures(ode) == (1, 0, 0, 0)
+    course.return_marks(ode)
+    course.set_removed("Bo", false)
+    expect mark_shown(course, ann, ode) == ["10 / 20"] and mark_shown(course, bo, ode).is_empty()
+
+    course.return_marks(ode)
+    expect mark_shown(course, bo, ode) == ["19 / 20"]
+    course.set_removed("Bo", true)
+    expect bo.send(Server.my_courses.list()).is_empty()
+    expect bo.send(Server.my_courses.get(course.id)) fails e and e.kind is :forbidden
+    expect course.piece(bo, ode) fails e and e.kind is :forbidden
   })
 }

@@ -28,3 +28,6 @@
   margin-bottom: .5rem;
   text-decoration: none;
 }
+
+.score { display: flex; flex-wrap: wrap; align-items: baseline; gap: 0 .625rem }
+.score b { font-size: 1.25rem }

@@ -3,7 +3,7 @@ import avatar { Avatar }
 import icons { Icon }
 import locale
 import widgets/relative_time { RelativeTime }
-import /src/mark { MarkState }
+import /src/mark { MarkState, Score }
 import /src/standing { Standing }
 import ./words
 
@@ -92,6 +92,13 @@ pub view MarkStateLabel(state: MarkState) {
   >
     {words.mark_state(state)}
   </span>
+}
+
+pub view ReturnedMark(score: Score) {
+  <div class="score">
+    <b>{words.score(score.points, score.out_of)}</b>
+    if score.is_outdated { <small class="warning">"Marked before your latest hand-in"</small> }
+  </div>
 }
 
 pub view BackLink(children: view(), ...a) {

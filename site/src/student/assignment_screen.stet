@@ -3,7 +3,7 @@ import /src/my_courses
 import /src/my_work { MyPiece }
 import ../coins { WalletCard }
 import ../layout { Shell }
-import ../parts { BackLink, MovedNotice, TimeLeft }
+import ../parts { BackLink, MovedNotice, ReturnedMark, TimeLeft }
 import ../words
 import ./deadline_picker { DeadlinePicker }
 import ./work_panel { WorkPanel }
@@ -34,6 +34,15 @@ view AssignmentScreen(course_id: Text, id: Text) at "/courses/{course_id}/{id}" 
         }
       </aside>
       <div class="stack">
+        if @piece.score is some(score) {
+          <section class="card stack">
+            <h2>"Your mark"</h2>
+            <ReturnedMark score={score}/>
+            if @piece.comment is some(comment) and not comment.is_blank() {
+              <p class="written comment">{comment}</p>
+            }
+          </section>
+        }
         if not @piece.instructions.is_blank() {
           <section class="card stack">
             <h2>"Instructions"</h2><p class="written">{@piece.instructions}</p>

@@ -1,6 +1,6 @@
 // One assignment in a student's list.
 import /src/my_courses { ListedPiece }
-import ../parts { DateTile, DaysBadges, MovedNotice, TimeLeft }
+import ../parts { DateTile, DaysBadges, MovedNotice, ReturnedMark, TimeLeft }
 import ../words
 
 pub view PieceRow(course_id: Str, piece: ListedPiece, course_name: Str? = none) {
@@ -21,6 +21,7 @@ pub view PieceRow(course_id: Str, piece: ListedPiece, course_name: Str? = none) 
         }
       </p>
       <MovedNotice standing={standing} moved_from={piece.moved_from}/>
+      if piece.score is some(score) { <ReturnedMark score={score}/> }
     </div>
     <DaysBadges standing={standing}/>
   </a>
