@@ -1,5 +1,6 @@
 // What a teacher has made of one piece.
-import ../share/points { OutOf, Points }
+import fields
+import ../share/points { Hundredths, OutOf, Points }
 
 pub type Comment = Text where it.char_count() <= 10_000, "Keep this to 10,000 characters."
 
@@ -28,3 +29,18 @@ pub fn score_of(returned: Mark?, version: Int?, out_of: OutOf) -> Score? {
   mark = try returned
   Score { points: mark.points, out_of, is_outdated: mark.version != version }
 }
+
+pub data Total { points: Hundredths, out_of: Int }
+
+pub Total is fields.Fields
+
+// Adds up the marks that count, if any do.
+pub fn total_of(scores: [Score?]) -> Total? {
+  if scores.all(it => counted(it) is none) { return none }
+  Total {
+    points: Hundredths.units(scores.sum(it => counted(it)?.points.units else 0)),
+    out_of: scores.sum(it => counted(it)?.out_of else 0),
+  }
+}
+
+pub fn counted(score: Score?) -> Score? { if score?.is_outdated == false { score } else { none } }

@@ -5,7 +5,7 @@ import ./access
 import ./access { Student }
 import ./account
 import ./join_codes
-import ./mark { Score, score_of }
+import ./mark { Score, Total, score_of, total_of }
 import ./standing { Balance, Standing }
 import ./state { Enrollment, State }
 
@@ -24,6 +24,7 @@ pub data MyCourse {
   term: Text,
   teacher: Text,
   balance: Balance,
+  total: Total?,
   pieces: List<ListedPiece>,
 }
 
@@ -43,6 +44,7 @@ fn describe(db: State, student: Student, now: Moment) -> MyCourse {
     term: course.term,
     teacher: account.name_of(db, course.teacher_id),
     balance: Balance(wallet, course.late_days, assignments, now),
+    total: total_of(pieces.map(it => it.score)),
     pieces: pieces.sorted_by(piece => piece.standing.deadline),
   }
 }

@@ -6,7 +6,7 @@ import ./access
 import ./access { Teacher }
 import ./account
 import ./assignments { Details, check_deadline, check_out_of }
-import ./mark { MarkState, state_of }
+import ./mark { MarkState, counted, score_of, state_of }
 import ./piece { Piece }
 import ./standing { Standing }
 import ./state { Assignment, State }
@@ -25,7 +25,13 @@ pub data StudentPiece {
 pub StudentPiece is fields.Fields
 
 // Marks are only read for the screens that show them, since their comments may be long.
-pub data MarkedPiece { piece: StudentPiece, state: MarkState, saved: Points?, needs_marking: Bool }
+pub data MarkedPiece {
+  piece: StudentPiece,
+  state: MarkState,
+  saved: Points?,
+  counted: Points?,
+  needs_marking: Bool,
+}
 
 pub MarkedPiece is fields.Fields
 
@@ -46,8 +52,9 @@ export query summaries(user: User, db: State, now: Now, course_id: Text) -> List
   reports(db, access.as_teacher(db, user, course_id), now).map(it => it.summary)
 }
 
-export query all_pieces(user: User, db: State, now: Now, course_id: Text) -> List<StudentPiece> {
-  reports(db, access.as_teacher(db, user, course_id), now).flat_map(it => it.pieces)
+export query all_pieces(user: User, db: State, now: Now, course_id: Text) -> List<MarkedPiece> {
+  teacher = access.as_teacher(db, user, course_id)
+  reports(db, teacher, now).flat_map(it => it.pieces).map(piece => with_marks(db, teacher, piece))
 }
 
 // Every piece that can still come in.
@@ -147,6 +154,7 @@ fn with_marks(db: State, teacher: Teacher, piece: StudentPiece) -> MarkedPiece {
     piece,
     state,
     saved: saved?.points,
+    counted: counted(score_of(returned, piece.standing.version, piece.out_of))?.points,
     needs_marking: state.needs_marking(piece.standing.version),
   }
 }

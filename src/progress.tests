@@ -117,11 +117,12 @@ test "the spreadsheet has a row for each student's piece" with test_tabs {
     desk = course.teacher.open_tab("/teaching/{course.id}/students")
     desk.click("Spreadsheet")
     unquoted = desk.downloads()[0].text().replace(`"`, "")
-    expect unquoted.lines()[1..] == [
-      "Ann,ann@example.com,Ode,Handed in,Mar 7, 2027, 5:00 PM,Mar 6, 2027, 11:00 PM,2",
-      "Bo,bo@example.com,Ode,Still due,Mar 8, 2027, 5:00 PM,,3",
-      "Cy,cy@example.com,Ode,Still due,Mar 7, 2027, 5:00 PM,,2",
-      "Di,di@example.com,Ode,Missed,Mar 6, 2027, 5:00 PM,,1",
+    expect unquoted.lines() == [
+      "Student,Email,Assignment,Status,Deadline,Handed in,Late days,Mark,Out of",
+      "Ann,ann@example.com,Ode,Handed in,Mar 7, 2027, 5:00 PM,Mar 6, 2027, 11:00 PM,2,,100",
+      "Bo,bo@example.com,Ode,Still due,Mar 8, 2027, 5:00 PM,,3,,100",
+      "Cy,cy@example.com,Ode,Still due,Mar 7, 2027, 5:00 PM,,2,,100",
+      "Di,di@example.com,Ode,Missed,Mar 6, 2027, 5:00 PM,,1,,100",
     ]
   })
 }

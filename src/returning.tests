@@ -1,6 +1,6 @@
 import tasks
 import test_tabs { BrowserTab, css }
-import server/scenarios { TestClient, checkpoint, wait }
+import server/scenarios { TestClient, checkpoint, kill, start, wait }
 import ../share/points { Points }
 import ./account { signed_in }
 import ./assignments { MoreTime, give_ann_time }
@@ -218,5 +218,112 @@ test "a removed student's mark is kept, and waits for a return after they're let
     expect bo.send(Server.my_courses.list()).is_empty()
     expect bo.send(Server.my_courses.get(course.id)) fails e and e.kind is :forbidden
     expect course.piece(bo, ode) fails e and e.kind is :forbidden
+  })
+}
+
+// Gives the total on the student's screen, or "". The teacher's list of students has to agree.
+fn total_shown(course: Classroom, student: TestClient, name: Str) -> Text {
+  tab = student.open_tab("/courses/{course.id}")
+  desk = course.teacher.open_tab("/teaching/{course.id}/students")
+  total = tab.texts(css(".total dd")).join("")
+  row = desk.texts(css(".person b")).find(name) else panic("they aren't listed")
+  expect desk.texts(css("td:nth-child(6)"))[row] == total
+  for opened in [tab, desk] { opened.close() }
+  total
+}
+
+// Gives the last two cells of each row.
+fn spreadsheet(course: Classroom) -> List<Text> {
+  desk = course.teacher.open_tab("/teaching/{course.id}/students")
+  desk.click("Spreadsheet")
+  sheet = desk.downloads().last()?.text() else panic("nothing was downloaded")
+  desk.close()
+  sheet.replace(`"`, "").lines()[1..].map(line => {
+    cells = line.split(',').list()
+    cells[cells.size - 2..].join(",")
+  })
+}
+
+test "a returned mark stays after a revision, labeled, and no longer counts" with test_tabs {
+  set_time_limit(2m)
+  play(() => {
+    (course, ode, ann) = ode_handed_in()
+    tuesday = friday + 96h
+    wait_until(saturday)
+    course.mark("Ann", ode, 9, "Try again")
+    course.return_marks(ode)
+    give_ann_time(course, course.teacher, ode, tuesday)
+    expect total_shown(course, ann, "Ann") == "9 / 20" and course.balance(ann) == (5, 0, 0)
+
+    wait(24h)
+    course.revise(ann, ode, "Fog")
+    expect mark_shown(course, ann, ode)
+      == ["9 / 20", "Marked before your latest hand-in", "Try again"]
+    expect total_shown(course, ann, "Ann") == "" and spreadsheet(course) == [",20"]
+
+    wait(24h)
+    before = screens(course, ann, ode)
+    course.mark("Ann", ode, 16)
+    expect screens(course, ann, ode) == before and course.balance(ann) == (5, 0, 0)
+
+    wait_until(tuesday - 1m)
+    expect course.figures(ode) == (0, 1, 0, 1)
+    wait(2m)
+    course.return_marks(ode)
+    expect mark_shown(course, ann, ode) == ["16 / 20"] and course.balance(ann) == (5, 0, 0)
+  })
+}
+
+test "a missed piece's mark counts until work comes in" with test_tabs {
+  set_time_limit(2m)
+  play(() => {
+    course = poetry()
+    (bo, cy, ode) = (course.enroll("Bo"), course.enroll("Cy"), course.post("Ode", out_of: 20))
+    course.reserve(bo, ode, 1)
+    wait_until(saturday + 24h)
+    course.mark("Bo", ode, 0)
+    expect course.figures(ode) == (1, 0, 0, 0)
+    course.return_marks(ode)
+    expect total_shown(course, bo, "Bo") == "0 / 20" and total_shown(course, cy, "Cy") == ""
+
+    later = calls.Edit.of(MoreTime { due: none }, MoreTime { due: friday + 72h })
+    _ = course.teacher.send(Server.assignments.give_time(course.id, ode, course.id_of("Bo"), later))
+    expect course.piece(bo, ode).standing.deadline == friday + 96h
+    expect total_shown(course, bo, "Bo") == "0 / 20" and mark_shown(course, bo, ode) == ["0 / 20"]
+
+    wait_until(saturday + 48h)
+    course.hand_in(bo, ode)
+    expect mark_shown(course, bo, ode) == ["0 / 20", "Marked before your latest hand-in"]
+    expect total_shown(course, bo, "Bo") == "" and course.balance(bo) == (5, 0, 0)
+  })
+}
+
+test "a total follows what's returned, and what that's out of" with test_tabs {
+  set_time_limit(2m)
+  play(() => {
+    (course, ode, ann) = ode_handed_in()
+    haiku = course.post("Haiku", out_of: 10)
+    course.hand_in(ann, haiku)
+    wait_until(saturday)
+    course.mark("Ann", ode, 17.5)
+    course.mark("Ann", haiku, 8.25)
+    for id in [ode, haiku] { course.return_marks(id) }
+    expect total_shown(course, ann, "Ann") == "25.75 / 30"
+
+    course.mark("Ann", ode, 15)
+    kill()
+    start([])
+    expect listed_marks(open_list(course, ode)) == ["15 / 20", "Marked"]
+    expect mark_shown(course, ann, ode) == ["17.5 / 20"]
+    expect spreadsheet(course) == ["17.5,20", "8.25,10"]
+
+    expect course.set_out_of(ode, 17) fails e and e.field == "out_of"
+    course.set_out_of(ode, 18)
+    expect total_shown(course, ann, "Ann") == "25.75 / 28"
+    course.return_marks(ode)
+    expect total_shown(course, ann, "Ann") == "23.25 / 28"
+    course.teacher.send(course.clearing("Ann", haiku))
+    expect total_shown(course, ann, "Ann") == "15 / 18"
+      and mark_shown(course, ann, haiku).is_empty()
   })
 }

@@ -3,22 +3,32 @@ import fields
 import server/backend { Now, User }
 import ./access
 import ./account
+import ./mark { Total, score_of, total_of }
 import ./standing { Balance }
 import ./state { State }
 
-pub data Enrolled { key id: Text, name: Text, email: Text, is_removed: Bool, balance: Balance }
+pub data Enrolled { key id: Text, name: Text, email: Text, is_removed: Bool, balance: Balance, total: Total? }
 
 pub Enrolled is fields.Fields
 
 export query list(user: User, db: State, now: Now, course_id: Text) -> List<Enrolled> {
   teacher = access.as_teacher(db, user, course_id)
   assignments = teacher.assignments(db)
-  teacher.enrollments(db).map(((id, enrollment)) => Enrolled {
-    id,
-    name: account.name_of(db, id),
-    email: enrollment.email,
-    is_removed: enrollment.is_removed,
-    balance: Balance(teacher.wallet_of(db, id), teacher.course.late_days, assignments, now),
+  teacher.enrollments(db).map(((id, enrollment)) => {
+    wallet = teacher.wallet_of(db, id)
+    scores = assignments.map(((assignment_id, assignment)) => {
+      returned = teacher.returned_mark(db, assignment_id, id)
+      score_of(returned, wallet.piece(assignment_id).version(), assignment.out_of)
+    })
+
+    Enrolled {
+      id,
+      name: account.name_of(db, id),
+      email: enrollment.email,
+      is_removed: enrollment.is_removed,
+      balance: Balance(wallet, teacher.course.late_days, assignments, now),
+      total: total_of(scores),
+    }
   })
 }
 

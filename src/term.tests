@@ -234,6 +234,7 @@ fn Term.expect_shown(self, model: Model, student: Int) {
   expect listed.first_where(it => it.id == student_id)?.balance == balance
 
   for_teacher = @course.teacher.send(Server.progress.all_pieces(@course.id))
+    .map(it => it.piece)
     .filter(it => it.student_id == student_id)
   if model.pupils[student].is_removed {
     expect for_teacher.is_empty()

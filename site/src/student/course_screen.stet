@@ -3,6 +3,7 @@ import /src/my_courses
 import /src/piece { Status }
 import ../coins { WalletCard }
 import ../layout { Shell }
+import ../words
 import ./piece_row { PieceRow }
 
 table heading(status: Status) -> Str {
@@ -20,6 +21,11 @@ view CourseScreen(course_id: Text) at "/courses/{course_id}" in Shell {
     <div class="with-sidebar">
       <aside class="stack">
         <WalletCard balance={@course.balance}/>
+        if @course.total is some(total) {
+          <dl class="stats total">
+            <div><dt>"Your total"</dt><dd>{words.score(total.points, total.out_of)}</dd></div>
+          </dl>
+        }
         <HowItWorks/>
       </aside>
       <div class="stack">

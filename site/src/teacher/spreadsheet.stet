@@ -3,7 +3,8 @@ import browser
 import csv
 import icons { Icon }
 import locale
-import /src/progress { StudentPiece }
+import /share/points { in_figures }
+import /src/progress { MarkedPiece, StudentPiece }
 import ../words
 
 pub view DownloadButton(course_id: Text, course_name: Text) {
@@ -15,12 +16,13 @@ pub view DownloadButton(course_id: Text, course_name: Text) {
   <button on.click={await download()}><Icon name={icons.download}/>"Spreadsheet"</button>
 }
 
-fn as_csv(pieces: [StudentPiece]) -> Text {
+fn as_csv(pieces: [MarkedPiece]) -> Text {
   var sheet = csv.Writer.for_people(',', [:words, :words, :words])
   sheet.write_row([
-    "Student", "Email", "Assignment", "Status", "Deadline", "Handed in", "Late days",
+    "Student", "Email", "Assignment", "Status", "Deadline", "Handed in", "Late days", "Mark", "Out of",
   ])
-  for StudentPiece { name, email, title, standing, .. } in pieces {
+  for MarkedPiece { piece, counted, .. } in pieces {
+    StudentPiece { name, email, title, out_of, standing, .. } = piece
     sheet.write_row([
       name,
       email,
@@ -29,6 +31,8 @@ fn as_csv(pieces: [StudentPiece]) -> Text {
       locale.date_time(standing.deadline),
       standing.handed_in_at.map(at => locale.date_time(at)) else "",
       "{standing.days}",
+      counted.map(it => in_figures(it)) else "",
+      "{out_of}",
     ])
   }
 

@@ -8,6 +8,7 @@ import /src/courses { TaughtCourse }
 import /src/roster { Enrolled }
 import ../coins { Coins }
 import ../parts { Person }
+import ../words
 import ./course_layout { CourseLayout }
 import ./spreadsheet { DownloadButton }
 
@@ -20,6 +21,7 @@ view StudentsScreen(course_id: Text) at "/teaching/{course_id}/students" in Cour
     data_table.column("balance.left", "Left"),
     data_table.column("balance.reserved", "Reserved"),
     data_table.column("balance.spent", "Spent"),
+    data_table.column("total.points", "Total"),
     data_table.actions_column("Actions", width: 130),
   ]
   live table = data_table.table(@students, it => it.id, @columns, default_sort: "name")
@@ -37,6 +39,9 @@ view StudentsScreen(course_id: Text) at "/teaching/{course_id}/students" in Cour
           is_removed={student.is_removed}
         />
         "wallet" => <Coins balance={student.balance}/>
+        "total.points" => if student.total is some(total) {
+          {words.score(total.points, total.out_of)}
+        }
         "actions" => <RemoveButton course_id={course_id} student={student}/>
         else => "{@table.cell_text(student, field)}"
       }
