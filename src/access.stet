@@ -89,9 +89,13 @@ pub fn Teacher.returned_mark(self, db: State, assignment_id: Str, student_id: St
 
 // This counts those that are saved or returned, even if they're outdated or a removed student's.
 pub fn Teacher.highest_mark(self, db: State, assignment_id: Str) -> Points {
-  saved = db.marks.all().under((@course_id, assignment_id)).keys()
+  saved = db.marks.all()
+    .under((@course_id, assignment_id))
+    .keys()
     .map(key => @saved_mark(db, assignment_id, key.2)?.points else 0)
-  returned = db.returned.all().under((@course_id, assignment_id)).keys()
+  returned = db.returned.all()
+    .under((@course_id, assignment_id))
+    .keys()
     .map(key => @returned_mark(db, assignment_id, key.2)?.points else 0)
   max(saved.max() else 0, returned.max() else 0)
 }

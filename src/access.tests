@@ -1,32 +1,45 @@
 import calls { Edit, Seen }
 import server/access_test { Customer }
 import server/request_search
-import server/scenarios { TestClient, anonymous }
+import server/scenarios { TestClient, anonymous, wait }
 import server/two_worlds
 import ./account { joined, signed_in }
 import ./assignments { Details, MoreTime }
 import ./classroom { Classroom, friday, poetry, reserving, wait_until }
 import ./courses { Settings }
 import ./main { play }
-import ./marking
+import ./marking { Basis, Entry, SavedMark }
 import ./people { id_of, invited }
 import ./my_work { Booking }
 import ./progress
+import ./returning
 import ./roster
+
+const for_everyone: List<access_test.Exception> = [
+  :shared("/_calls/account/join"),
+  :shared("/_calls/reset/*"),
+  :shared_input("/_calls/my_courses/join", "code"),  // It works for whoever has been given it.
+]
 
 // This fails if a user can see or change what's another's, or use what's only for admins. It finds
 // each export by itself.
 test "each route keeps users apart" with scenarios {
   set_time_limit(5m)
-  access_test.run(play, set_up_users, [
-    :shared("/_calls/account/join"),
-    :shared("/_calls/reset/*"),
-    :shared_input("/_calls/my_courses/join", "code"),  // It works for whoever has been given it.
+  access_test.run(
+    play,
+    set_up_users,
+    for_everyone + [
+      // A removed student keeps the other courses that the search makes. The next test tries these.
+      :outlives_removal("/_calls/my_courses/list"),
+      :outlives_removal("/_calls/my_courses/get"),
+    ],
+  )
+}
 
-    // A removed student keeps their other courses. roster.tests shows that they lose just the one.
-    :outlives_removal("/_calls/my_courses/list"),
-    :outlives_removal("/_calls/my_courses/get"),
-  ])
+// The search can't make a second course here, so no route is let off for a removed student.
+test "a student who is removed from their only course can get nothing of it" with scenarios {
+  set_time_limit(5m)
+  access_test.run(play, set_up_users, for_everyone + [:untested("/_calls/courses/create")])
 }
 
 test "only an admin can tell who has been invited" with scenarios {
@@ -94,8 +107,66 @@ test "a student can't tell what becomes of a classmate after the class's deadlin
   })
 }
 
+test "a student can't tell whether their own mark has been saved or corrected" with scenarios {
+  set_time_limit(10m)
+  is_correction = each(false, true)
+  two_worlds.run(play, worlds => {
+    course = poetry()
+    (ann, ode) = (course.enroll("Ann"), course.post("Ode"))
+    course.hand_in(ann, ode)
+    wait_until(friday + 1h)
+    if is_correction {
+      course.mark("Ann", ode, 9)
+      course.return_marks(ode)
+    }
+
+    saving = course.saving("Ann", ode, Entry { points: 17.5, comment: "Fine ending" })
+    _ = worlds.secretly(
+      owner: course.teacher,
+      outsiders: [ann],
+      () => course.teacher.post_call(saving),
+    )
+    _ = course.piece(ann, ode)
+    pry_after_hand_in(course, ann, ode)
+  })
+}
+
+test "a student can't tell what a classmate got" with scenarios {
+  set_time_limit(10m)
+  two_worlds.run(play, worlds => {
+    course = poetry()
+    (ann, bo, ode) = (course.enroll("Ann"), course.enroll("Bo"), course.post("Ode"))
+    for student in [ann, bo] { course.hand_in(student, ode) }
+    wait_until(friday + 1h)
+    course.mark("Bo", ode, 12)
+    low = course.saving("Ann", ode, Entry { points: 9 })
+    high = course.saving("Ann", ode, Entry { points: 17.5, comment: "Fine ending" })
+    _ = worlds.secretly_either(
+      owner: ann,
+      outsiders: [bo],
+      () => course.teacher.post_call(low),
+      () => course.teacher.post_call(high),
+    )
+    course.return_marks(ode)
+    _ = course.piece(bo, ode)
+    pry_after_hand_in(course, bo, ode)
+  })
+}
+
 // These are the calls whose arguments two_worlds can't make up by itself.
 fn pry(course: Classroom, classmate: TestClient, ode: Str) {
+  pose_as_teacher(course, classmate, ode)
+  course.reserve(classmate, ode, 5)
+  course.hand_in(classmate, ode, "Wind")
+  _ = classmate.send(Server.my_work.revise(course.id, ode, Edit.of("Wind", "West wind")))
+}
+
+fn pry_after_hand_in(course: Classroom, student: TestClient, ode: Str) {
+  pose_as_teacher(course, student, ode)
+  expect course.reserve(student, ode, 1) fails _
+}
+
+fn pose_as_teacher(course: Classroom, classmate: TestClient, ode: Str) {
   details = Details { title: "Ode", due: friday }
   settings = Settings { name: "Poetry", term: "Spring 2027", late_days: 5 }
   cut = Edit.of(settings, Settings { ..settings, late_days: 0 })
@@ -106,9 +177,15 @@ fn pry(course: Classroom, classmate: TestClient, ode: Str) {
   expect classmate.send(Server.progress.move_warning(course.id, ode, friday - 1h)) fails _
   expect classmate.send(Server.progress.report(course.id, ode)) fails _
   expect classmate.send(Server.courses.update(course.id, cut)) fails _
-  course.reserve(classmate, ode, 5)
-  course.hand_in(classmate, ode, "Wind")
-  _ = classmate.send(Server.my_work.revise(course.id, ode, Edit.of("Wind", "West wind")))
+  expect classmate.send(Server.assignments.delete(course.id, ode, Seen.of(details))) fails _
+  expect classmate.send(Server.returning.figures(course.id, ode)) fails _
+
+  // These guess that Ann has nine, which is right in one world at most.
+  (ann_id, nine) = (course.id_of("Ann"), SavedMark { entry: Entry { points: 9 }, version: 1 })
+  seen = Seen.of(Basis { version: 1, mark: nine })
+  expect classmate.send(Server.marking.save(course.id, ode, ann_id, seen, nine.entry)) fails _
+  expect classmate.send(Server.marking.clear(course.id, ode, ann_id, Seen.of(nine))) fails _
+  expect classmate.send(Server.progress.move_warning(course.id, ode, friday, 9)) fails _
 }
 
 // This sends generated requests, moves the clock and restarts the server.
@@ -126,13 +203,15 @@ const only_for_teachers = """
 fn set_up_users(name: Str) -> Customer {
   ((teacher, _), signed_out) = (invited(name, :teacher), joined("old-{name}"))
   expect signed_out.post("/_calls/sign_out", "").status() == 204
-  settings = Settings { name: "{name}'s course", term: "{name}'s term", late_days: 3 }
+  settings = Settings { name: "{name}'s course", term: "{name}'s term", late_days: 4 }
   course = Classroom { id: teacher.send(Server.courses.create(settings)), teacher }
   (student, dropout) = (course.enroll("student-{name}"), course.enroll("dropout-{name}"))
   (admin, (leaver, leaver_id)) = (signed_in("admin"), invited("left-{name}", :admin))
   removing = Server.roster.set_removed(course.id, course.id_of("dropout-{name}"), true)
   invite_by_mistake(admin, "stranger-{name}")
-  set_up_work(name, course, student)
+  set_up_work(name, course, student, dropout)
+  fewer_days = Edit.of(settings, Settings { ..settings, late_days: 3 })
+  _ = teacher.send(Server.courses.update(course.id, fewer_days))
   Customer {
     people: [copy student, copy teacher],
     staff: [copy admin],
@@ -145,7 +224,7 @@ fn set_up_users(name: Str) -> Customer {
   }
 }
 
-fn set_up_work(name: Str, course: Classroom, student: TestClient) {
+fn set_up_work(name: Str, course: Classroom, student: TestClient, dropout: TestClient) {
   essay = course.post("{name}'s essay")
   course.reserve(student, essay, 2)
   poem = course.post("{name}'s poem")
@@ -153,6 +232,13 @@ fn set_up_work(name: Str, course: Classroom, student: TestClient) {
   _ = student.send(
     Server.my_work.revise(course.id, poem, Edit.of("{name}'s draft", "{name}'s verses"))
   )
+
+  // The student who will be removed has days, work and marks to lose.
+  course.reserve(dropout, essay, 1)
+  quiz = course.post("{name}'s quiz", due: Clock.now() + 2s)
+  for author in [student, dropout] { course.hand_in(author, quiz, "{name}'s answers") }
+  wait(2s)
+  set_up_marks(name, course, poem, quiz)
 
   later = Edit.of(MoreTime { due: none }, MoreTime { due: friday + 1h })
   _ = course.teacher.send(
@@ -168,6 +254,17 @@ fn set_up_work(name: Str, course: Classroom, student: TestClient) {
   course.teacher.send(
     Server.assignments.delete(course.id, course.post(mistake.title), Seen.of(mistake))
   )
+}
+
+fn set_up_marks(name: Str, course: Classroom, poem: Str, quiz: Str) {
+  course.mark("student-{name}", poem, 1, "{name}'s slip")
+  course.teacher.send(course.clearing("student-{name}", poem))
+  for author in ["student", "dropout"] {
+    course.mark("{author}-{name}", quiz, 70, "{name}'s praise")
+  }
+
+  course.return_marks(quiz)
+  course.mark("dropout-{name}", quiz, 60, "{name}'s second thoughts")
 }
 
 // The second invitation stays open, so there's one for others to try to withdraw.

@@ -84,13 +84,15 @@ test "of two saves that race a revision, one at most is accepted, for the versio
   })
 }
 
-test "its student, another teacher and the admin can't save, clear or read a mark" {
+test "students, another teacher and the admin can't save, clear or read a mark" {
   play(() => {
     (course, ode, ann) = ode_handed_in()
     course.mark("Ann", ode, 12)
     saving = course.saving("Ann", ode, Entry { points: 20 })
     reading = Server.marking.get(course.id, ode, course.id_of("Ann"))
-    for outsider in [ann, invited("Tom", :teacher).0, signed_in("admin")] {
+    bo = course.enroll("Bo")
+    course.set_removed("Bo", true)
+    for outsider in [ann, bo, invited("Tom", :teacher).0, signed_in("admin")] {
       expect outsider.send(saving) fails e and e.kind is :not_found
       expect outsider.send(course.clearing("Ann", ode)) fails e and e.kind is :not_found
       expect outsider.send(reading) fails e and e.kind is :not_found

@@ -89,12 +89,14 @@ test "a return that races more time goes first, or not at all" {
   })
 }
 
-test "its student, another teacher and the admin can't return a mark, or get the figures" {
+test "students, another teacher and the admin can't return a mark, or get the figures" {
   play(() => {
     (course, ode, ann) = ode_handed_in()
     wait_until(saturday)
     course.mark("Ann", ode, 12)
-    for outsider in [ann, invited("Tom", :teacher).0, signed_in("admin")] {
+    bo = course.enroll("Bo")
+    course.set_removed("Bo", true)
+    for outsider in [ann, bo, invited("Tom", :teacher).0, signed_in("admin")] {
       expect outsider.send(course.giving_back(ode)) fails e and e.kind is :not_found
       expect outsider.send(Server.returning.figures(course.id, ode)) fails e
         and e.kind is :not_found
