@@ -45,6 +45,17 @@ pub fn Teacher.enrollments(self, db: State) -> List<(Text, Enrollment)> {
   db.enrollments.all().under(@course_id).map(row => (row.key().1, row.value()))
 }
 
+// Gives the ids of those who haven't been removed.
+pub fn Teacher.current_students(self, db: State) -> List<Text> {
+  claim every id in result { db.is_in_course(@course_id, id) }
+  claim every id: Text {
+    if db.is_in_course(@course_id, id) { result.has(id) }
+  }
+
+  ids = db.enrollments.all().under(@course_id).keys().map(key => key.1)
+  ids.filter(id => db.is_in_course(@course_id, id))
+}
+
 pub fn Teacher.enrollment(self, db: State, student_id: Str) -> Enrollment {
   db.enrollments.get((@course_id, student_id))
     else fail calls.not_found("That student isn't in this course.")
@@ -89,6 +100,14 @@ pub fn Teacher.returned_mark(self, db: State, assignment_id: Str, student_id: St
 
 // This counts those that are saved or returned, even if they're outdated or a removed student's.
 pub fn Teacher.highest_mark(self, db: State, assignment_id: Str) -> Points {
+  claim every student_id: Text {
+    if db.saved_mark(@course_id, assignment_id, student_id) is some(it) { it.points <= result }
+  }
+
+  claim every student_id: Text {
+    if db.returned_mark(@course_id, assignment_id, student_id) is some(it) { it.points <= result }
+  }
+
   saved = db.marks.all()
     .under((@course_id, assignment_id))
     .keys()
@@ -108,6 +127,10 @@ pub check Student {
   pub readonly course_id: Text,
   pub readonly course: Course,
   reader: Reader,
+}
+
+pub spec fn Student.reads_as(self, user_id: Str) -> Bool {
+  @id == user_id and @reader.owner == user_id
 }
 
 pub fn as_student(db: State, user: User, course_id: Str) -> Student {

@@ -185,7 +185,7 @@ fn pose_as_teacher(course: Classroom, classmate: TestClient, ode: Str) {
   seen = Seen.of(Basis { version: 1, mark: nine })
   expect classmate.send(Server.marking.save(course.id, ode, ann_id, seen, nine.entry)) fails _
   expect classmate.send(Server.marking.clear(course.id, ode, ann_id, Seen.of(nine))) fails _
-  expect classmate.send(Server.progress.move_warning(course.id, ode, friday, 9)) fails _
+  expect classmate.send(Server.assignments.try_out_of(course.id, ode, 9)) fails _
 }
 
 // This sends generated requests, moves the clock and restarts the server.

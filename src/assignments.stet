@@ -69,6 +69,11 @@ export mutation update(
   details
 }
 
+// Refuses what `update` would, so that the page needn't ask about an edit that can't be saved.
+export query try_out_of(user: User, db: State, course_id: Text, id: Text, out_of: OutOf) {
+  check_out_of(db, access.as_teacher(db, user, course_id), id, out_of)
+}
+
 // Every day that was reserved for it comes back, and any marks for missing it go.
 export mutation delete(user: User, edit db: State, course_id: Text, id: Text, seen: Seen<Details>) {
   teacher = access.as_teacher(db, user, course_id)
@@ -151,11 +156,14 @@ pub fn check_deadline(due: Moment, now: Moment, was: Moment? = none) {
   }
 }
 
-pub fn check_out_of(db: State, teacher: Teacher, id: Str, out_of: OutOf) {
+fn check_out_of(db: State, teacher: Teacher, id: Str, out_of: OutOf) {
   if out_of >= teacher.assignment(db, id).out_of { return }
   highest = teacher.highest_mark(db, id)
   if not is_within(highest, out_of) {
-    fail calls.invalid("A mark of {in_figures(highest)} has been saved or returned, so it can't be less.", field: "out_of")
+    fail calls.invalid(
+      "A mark of {in_figures(highest)} has been saved or returned, so it can't be less.",
+      field: "out_of",
+    )
   }
 }
 

@@ -41,7 +41,13 @@ pub fn Classroom.id_of(self, name: Str) -> Text {
 }
 
 // Returns the assignment's id.
-pub fn Classroom.post(self, title: Str, due: Moment = friday, limit: Days? = none, out_of: OutOf = 100) -> Text {
+pub fn Classroom.post(
+  self,
+  title: Str,
+  due: Moment = friday,
+  limit: Days? = none,
+  out_of: OutOf = 100,
+) -> Text {
   @teacher.send(Server.assignments.post(@id, Details { title, due, limit, out_of }))
 }
 

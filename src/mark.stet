@@ -43,4 +43,6 @@ pub fn total_of(scores: [Score?]) -> Total? {
   }
 }
 
-pub fn counted(score: Score?) -> Score? { if score?.is_outdated == false { score } else { none } }
+pub fn counted(score: Score?) -> Score? {
+  if score?.is_outdated == false { score } else { none }
+}

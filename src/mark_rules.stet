@@ -73,3 +73,41 @@ fn assignments_cover_marks(before: State, after: State) -> Bool {
         .all(key => fits(after.returned.get(key), assignment))
   })
 }
+
+// These let a claim say what's saved. They can't be called from code.
+pub spec fn State.saved_mark(self, course_id: Str, id: Str, student_id: Str) -> Mark? {
+  opened_mark(@marks.row((course_id, id, student_id)))
+}
+
+pub spec fn State.returned_mark(self, course_id: Str, id: Str, student_id: Str) -> Mark? {
+  opened_mark(@returned.row((course_id, id, student_id)))
+}
+
+// Whether returning an assignment's marks now would return this student's.
+pub spec fn State.is_due_back(self, course_id: Str, id: Str, student_id: Str, now: Moment) -> Bool {
+  assignment = @assignments.row((course_id, id)) else return false
+  saved = @saved_mark(course_id, id, student_id) else return false
+  piece = @saved_piece(course_id, id, student_id)
+  @is_in_course(course_id, student_id)
+    and saved.version == piece.hand_in?.version
+    and @returned_mark(course_id, id, student_id) != saved
+    and now > piece.deadline(assignment.due)
+}
+
+// No returned mark has changed but those that were due back, and each of those is the saved one.
+pub spec fn State.only_returned_due(
+  self,
+  before: State,
+  course_id: Str,
+  id: Str,
+  now: Moment,
+) -> Bool {
+  every key: (Text, Text, Text) {
+    identical(@returned.row(key), before.returned.row(key))
+      or (key.0 == course_id
+        and key.1 == id
+        and @returned.row(key)?.owner == key.2
+        and before.is_due_back(course_id, id, key.2, now)
+        and opened_mark(@returned.row(key)) == opened_mark(before.marks.row(key)))
+  }
+}

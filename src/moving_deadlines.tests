@@ -273,7 +273,8 @@ fn expect_foretold(pupils: [Pupil], now: Moment, new_due: Moment) {
 
   after = course.teacher.send(reporting)
   expect after.summary.details.due == new_due
-  refunded = before.pieces.sum(it => it.piece.standing.days) - after.pieces.sum(it => it.piece.standing.days)
+  refunded =
+    before.pieces.sum(it => it.piece.standing.days) - after.pieces.sum(it => it.piece.standing.days)
   reopened = before.summary.missed - after.summary.missed
   if asked.last() is some(detail) {
     expect detail.contains(". {refunded} day") and detail.contains(" {reopened} missed piece")

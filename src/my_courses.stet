@@ -28,7 +28,7 @@ pub data MyCourse {
   pieces: List<ListedPiece>,
 }
 
-fn describe(db: State, student: Student, now: Moment) -> MyCourse {
+pub fn describe(db: State, student: Student, now: Moment) -> MyCourse {
   (course, wallet, assignments) = (student.course, student.wallet(db), student.assignments(db))
   pieces = assignments.map(((id, assignment)) => ListedPiece {
     id,

@@ -7,6 +7,8 @@ import calls { Edit, Seen }
 import server/backend { Now, Tx, User }
 import ../share/late_days { Days }
 import ../share/points { OutOf }
+import ./access
+import ./access { Student, Teacher }
 import ./account
 import ./assignments { Details, MoreTime }
 import ./courses { Settings }
@@ -16,7 +18,7 @@ import ./my_work { Booking }
 import ./progress
 import ./returning { Figures }
 import ./roster
-import ./state { State, UserName, WorkText }
+import ./state { Assignment, Enrollment, State, UserName, WorkText }
 
 // This doesn't use access.stet, or a mistake there would change the rule along with the code.
 spec fn may_see(db: State, user_id: Str, course_id: Str, student_id: Str) -> Bool {
@@ -26,7 +28,17 @@ spec fn may_see(db: State, user_id: Str, course_id: Str, student_id: Str) -> Boo
 // Every wallet, work or mark that the user may not see can differ, or exist in only one world.
 spec fn look_alike(one: State, other: State, user_id: Str) -> Bool {
   // A new table won't compile until it's listed here.
-  State { names, courses: taught, enrollments, assignments: posted, wallets, works, marks, returned } = one
+  State {
+    names,
+    courses: taught,
+    enrollments,
+    assignments: posted,
+    wallets,
+    works,
+    marks,
+    returned,
+  } = one
+
   same_wallets = every key: (Text, Text) {
     if may_see(one, user_id, key.0, key.1) { identical(wallets.row(key), other.wallets.row(key)) }
   }
@@ -96,7 +108,27 @@ pub fn Worlds.courses_get(self, course_id: Text) -> Proof fails nothing {
 pub fn Worlds.my_courses_list(self, now: Now) -> Proof fails nothing {
   claim result
 
+  if outcome(() => access.courses_taken(@one, @user)) is :replied(students) {
+    prove every student in students {
+      if my_courses.describe(@one, student, now) returns first
+          and my_courses.describe(@other, student, now) returns second {
+        identical(first, second)
+      }
+    } by {
+      same_course(self, student, now)
+    }
+  }
+
   @same_reply(db => my_courses.list(@user, db, now))
+}
+
+// The prover can't compare a list of lists in one go.
+proof fn same_course(worlds: Worlds, student: Student, now: Moment) {
+  require student.reads_as(worlds.user.id)
+  claim if my_courses.describe(worlds.one, student, now) returns first
+      and my_courses.describe(worlds.other, student, now) returns second {
+    identical(first, second)
+  }
 }
 
 pub fn Worlds.my_courses_get(self, now: Now, course_id: Text) -> Proof fails nothing {
@@ -148,11 +180,10 @@ pub fn Worlds.progress_move_warning(
   course_id: Text,
   id: Text,
   new_due: Moment,
-  new_out_of: OutOf?,
 ) -> Proof fails nothing {
   claim result
 
-  @same_reply(db => progress.move_warning(@user, db, now, course_id, id, new_due, new_out_of))
+  @same_reply(db => progress.move_warning(@user, db, now, course_id, id, new_due))
 }
 
 pub fn Worlds.returning_figures(self, now: Now, course_id: Text, id: Text) -> Proof fails nothing {
@@ -164,5 +195,33 @@ pub fn Worlds.returning_figures(self, now: Now, course_id: Text, id: Text) -> Pr
 pub fn Worlds.roster_list(self, now: Now, course_id: Text) -> Proof fails nothing {
   claim result
 
+  if outcome(() => access.as_teacher(@one, @user, course_id)) is :replied(teacher) {
+    posted = teacher.assignments(@one)
+    enrolled = teacher.enrollments(@one)
+    prove every row in enrolled {
+      if roster.describe(@one, teacher, posted, row.0, row.1, now) returns first
+          and roster.describe(@other, teacher, posted, row.0, row.1, now) returns second {
+        identical(first, second)
+      }
+    } by {
+      same_student(self, teacher, posted, row.0, row.1, now)
+    }
+  }
+
   @same_reply(db => roster.list(@user, db, now, course_id))
+}
+
+proof fn same_student(
+  worlds: Worlds,
+  teacher: Teacher,
+  posted: [(Text, Assignment)],
+  id: Str,
+  enrollment: Enrollment,
+  now: Moment,
+) {
+  require worlds.one.courses.row(teacher.course_id)?.teacher_id == worlds.user.id
+  claim if roster.describe(worlds.one, teacher, posted, id, enrollment, now) returns first
+      and roster.describe(worlds.other, teacher, posted, id, enrollment, now) returns second {
+    identical(first, second)
+  }
 }

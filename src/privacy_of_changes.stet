@@ -88,13 +88,31 @@ pub fn Worlds.assignments_give_time(
   )
 }
 
-pub fn Worlds.marking_save(self, start: Tx, course_id: Text, id: Text, student_id: Text, seen: Seen<Basis>, entry: Entry) -> Proof fails nothing {
+pub fn Worlds.marking_save(
+  self,
+  start: Tx,
+  course_id: Text,
+  id: Text,
+  student_id: Text,
+  seen: Seen<Basis>,
+  entry: Entry,
+) -> Proof fails nothing {
   claim result
 
-  @same_change(start, (db, tx) => marking.save(@user, edit db, edit tx, course_id, id, student_id, seen, entry))
+  @same_change(
+    start,
+    (db, tx) => marking.save(@user, edit db, edit tx, course_id, id, student_id, seen, entry),
+  )
 }
 
-pub fn Worlds.marking_clear(self, start: Tx, course_id: Text, id: Text, student_id: Text, seen: Seen<SavedMark>) -> Proof fails nothing {
+pub fn Worlds.marking_clear(
+  self,
+  start: Tx,
+  course_id: Text,
+  id: Text,
+  student_id: Text,
+  seen: Seen<SavedMark>,
+) -> Proof fails nothing {
   claim result
 
   @same_change(start, (db, _) => marking.clear(@user, edit db, course_id, id, student_id, seen))
@@ -135,7 +153,7 @@ pub fn Worlds.roster_set_removed(
   )
 }
 
-// The next four leave out the course's own teacher, for whom they walk its wallets or its work.
+// The next five leave out the course's own teacher, for whom they walk its wallets, work or marks.
 // A proof can't compare walks of two different tables.
 fn Worlds.teaches(self, course_id: Str) -> Bool {
   @one.courses.get(course_id)?.teacher_id == @user.id
@@ -155,6 +173,14 @@ pub fn Worlds.assignments_update(
     start,
     (db, tx) => assignments.update(@user, edit db, edit tx, course_id, id, change),
   )
+}
+
+pub fn Worlds.assignments_try_out_of(self, course_id: Text, id: Text, out_of: OutOf) -> Proof
+    fails nothing {
+  claim result
+
+  if @teaches(course_id) { return proof_only(true) }
+  @same_reply(db => assignments.try_out_of(@user, db, course_id, id, out_of))
 }
 
 pub fn Worlds.assignments_delete(
@@ -178,7 +204,13 @@ pub fn Worlds.courses_update(self, start: Tx, course_id: Text, change: Edit<Sett
   @same_change(start, (db, _) => courses.update(@user, edit db, course_id, change))
 }
 
-pub fn Worlds.returning_give_back(self, start: Tx, course_id: Text, id: Text, seen: Seen<Figures>) -> Proof fails nothing {
+pub fn Worlds.returning_give_back(
+  self,
+  start: Tx,
+  course_id: Text,
+  id: Text,
+  seen: Seen<Figures>,
+) -> Proof fails nothing {
   claim result
 
   if @teaches(course_id) { return proof_only(true) }

@@ -5,7 +5,7 @@ import ../share/points { OutOf, Points }
 import ./access
 import ./access { Teacher }
 import ./account
-import ./assignments { Details, check_deadline, check_out_of }
+import ./assignments { Details, check_deadline }
 import ./mark { MarkState, counted, score_of, state_of }
 import ./piece { Piece }
 import ./standing { Standing }
@@ -74,7 +74,7 @@ pub data Warning { old_due: Moment, new_due: Moment, effect: Effect }
 
 pub type Effect = earlier(students_with_days: Int) | later(days_back: Int, pieces_reopened: Int)
 
-// Returns none if the move needs no question, and refuses an edit that couldn't be saved.
+// Returns none if the move needs no question, and refuses a deadline that couldn't be saved.
 export query move_warning(
   user: User,
   db: State,
@@ -82,12 +82,10 @@ export query move_warning(
   course_id: Text,
   id: Text,
   new_due: Moment,
-  new_out_of: OutOf? = none,
 ) -> Warning? {
   teacher = access.as_teacher(db, user, course_id)
   old_due = teacher.assignment(db, id).due
   check_deadline(new_due, now, was: old_due)
-  if new_out_of is some(out_of) { check_out_of(db, teacher, id, out_of) }
   if new_due == old_due or now < old_due < new_due { return none }
 
   pieces = class_of(db, teacher).map(student => student.wallet.piece(id))

@@ -31,7 +31,15 @@ export mutation give_back(
   teacher = access.as_teacher(db, user, course_id)
   lines = survey(db, teacher, id, tx.now)
   seen.check_unchanged(add_up(lines))
-  for Line { student_id, fate, .. } in lines {
+  spec before = db
+  for done, Line { student_id, fate, .. } in lines {
+    invariant db.only_returned_due(before, course_id, id, tx.now)
+    invariant every line in lines[..done] {
+      line.fate is not :goes_back
+        or db.returned_mark(course_id, id, line.student_id)
+          == before.saved_mark(course_id, id, line.student_id)
+    }
+
     if fate is not :goes_back { continue }
     saved = teacher.saved_mark(db, id, student_id) else panic("only a saved mark goes back")
     db.returned.put((course_id, id, student_id), Private(student_id, saved))
@@ -44,20 +52,43 @@ type Fate = goes_back | held_back | to_mark | nothing_to_do
 data Line { student_id: Text, fate: Fate, writing_until: Moment? }
 
 fn survey(db: State, teacher: Teacher, id: Str, now: Moment) -> List<Line> {
-  class_due = teacher.assignment(db, id).due
-  current = teacher.enrollments(db).filter(((_, enrollment)) => not enrollment.is_removed)
-  current.map(((student_id, _)) => {
-    piece = teacher.wallet_of(db, student_id).piece(id)
-    deadline = piece.deadline(class_due)
-    saved = teacher.saved_mark(db, id, student_id)
-    state = state_of(saved, teacher.returned_mark(db, id, student_id), piece.version())
-    fate: Fate = match state {
-      :marked => if now > deadline { :goes_back } else { :held_back }
-      else => if state.needs_marking(piece.version()) { :to_mark } else { :nothing_to_do }
+  claim if succeeds {
+    every line in result {
+      (line.fate is :goes_back) == db.is_due_back(teacher.course_id, id, line.student_id, now)
     }
+  }
 
-    Line { student_id, fate, writing_until: if now <= deadline { some(deadline) } else { none } }
-  })
+  claim if succeeds {
+    every student_id: Text {
+      if db.is_in_course(teacher.course_id, student_id) {
+        any line in result { line.student_id == student_id }
+      }
+    }
+  }
+
+  class_due = teacher.assignment(db, id).due
+  teacher.current_students(db)
+    .map(student_id => line_for(db, teacher, id, student_id, class_due, now))
+}
+
+fn line_for(
+  db: State,
+  teacher: Teacher,
+  id: Str,
+  student_id: Str,
+  class_due: Moment,
+  now: Moment,
+) -> Line {
+  piece = teacher.wallet_of(db, student_id).piece(id)
+  deadline = piece.deadline(class_due)
+  saved = teacher.saved_mark(db, id, student_id)
+  state = state_of(saved, teacher.returned_mark(db, id, student_id), piece.version())
+  fate: Fate = match state {
+    :marked => if now > deadline { :goes_back } else { :held_back }
+    else => if state.needs_marking(piece.version()) { :to_mark } else { :nothing_to_do }
+  }
+
+  Line { student_id, fate, writing_until: if now <= deadline { some(deadline) } else { none } }
 }
 
 fn add_up(lines: [Line]) -> Figures {

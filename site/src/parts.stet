@@ -41,7 +41,9 @@ pub view TimeLeft(until: Moment) {
   }
 
   if 24h <= @left < 48h {
-    <time datetime="{until}" title={locale.date_time(until)}>"in {@left.ms() / 1h.ms()} hours"</time>
+    <time datetime="{until}" title={locale.date_time(until)}>
+      "in {@left.ms() / 1h.ms()} hours"
+    </time>
   } else {
     <RelativeTime at={until}/>
   }
@@ -97,7 +99,9 @@ pub view MarkStateLabel(state: MarkState) {
 pub view ReturnedMark(score: Score) {
   <div class="score">
     <b>{words.score(score.points, score.out_of)}</b>
-    if score.is_outdated { <small class="warning">"Marked before your latest hand-in"</small> }
+    if score.is_outdated {
+      <small class="warning">"Marked before your latest hand-in"</small>
+    }
   </div>
 }
 

@@ -32,6 +32,8 @@ pub view MarkPanel(course_id: Text, row: MarkedPiece, paper: Paper, on.move_on) 
   fn save(entry: Entry, afterward: Afterward = :stay) {
     // Just after a refusal, the new text may not have been drawn yet.
     is_behind = (paper.basis.version else 0) < (@opened.version else 0)
+
+    // allow(unchecked-edit): no refresh changes `opened`, and the server refuses an older version.
     seen = Seen.of(if is_behind { paper.basis } else { @opened })
     (id, student_id, sent) = (@piece.assignment_id, @piece.student_id, @typed)
     @opened = await Server.marking.save(course_id, id, student_id, seen, entry) catch refusal {
@@ -48,11 +50,12 @@ pub view MarkPanel(course_id: Text, row: MarkedPiece, paper: Paper, on.move_on) 
 
   fn clear(saved: SavedMark) {
     if await dialog.confirm(
-      "Clear {@piece.name}'s mark?",
+      "Clear {@piece.name}'s mark of {in_figures(saved.entry.points)}?",
       detail: "Its comment goes too, and any mark that was returned for this piece is taken back at once.",
       accept: "Clear it",
       is_destructive: true,
     ) {
+      // allow(unchecked-edit): this is the mark that the question named.
       await Server.marking.clear(course_id, @piece.assignment_id, @piece.student_id, Seen.of(saved))
       @opened.mark = none
       (@typed, @untouched) = (Typed {}, Typed {})
@@ -71,7 +74,9 @@ pub view MarkPanel(course_id: Text, row: MarkedPiece, paper: Paper, on.move_on) 
         value={edit @typed.points}
         required
       />
-      <label>"Comment" <textarea class="tall" name="comment" value={edit @typed.comment}></textarea></label>
+      <label>
+        "Comment" <textarea class="tall" name="comment" value={edit @typed.comment}></textarea>
+      </label>
       if @piece.standing.status is :open {
         <p class="alert">"This is still due, so it can't be marked yet."</p>
       }

@@ -8,9 +8,10 @@ import ../words
 pub fn may_move(course_id: Text, id: Text, edited: Details) -> Bool {
   var agreed: Warning? = none
   loop {
-    current = await Server.progress.move_warning(course_id, id, edited.due, edited.out_of)
+    current = await Server.progress.move_warning(course_id, id, edited.due)
     warning = current else return true
     if agreed == warning { return true }
+    await Server.assignments.try_out_of(course_id, id, edited.out_of)
     if not await ask(warning) { return false }
     agreed = warning
   }

@@ -51,13 +51,19 @@ view ReadingScreen(
     if @pile.find_where(it => it.student_id == student_id) is some(position) {
       <nav class="row" aria-label="Other students' work">
         if @pile.get(position - 1) is some(previous) {
-          <a class="button" href="/teaching/{course_id}/assignments/{id}/work/{previous.student_id}">
+          <a
+            class="button"
+            href="/teaching/{course_id}/assignments/{id}/work/{previous.student_id}"
+          >
             <Icon name={icons.chevron_left}/>"Previous"
           </a>
         }
         <span class="muted">"{position + 1} of {@pile.size}"</span>
         if @pile.get(position + 1) is some(next) {
-          <a class="button end" href="/teaching/{course_id}/assignments/{id}/work/{next.student_id}">
+          <a
+            class="button end"
+            href="/teaching/{course_id}/assignments/{id}/work/{next.student_id}"
+          >
             "Next"<Icon name={icons.chevron_right}/>
           </a>
         }

@@ -51,7 +51,8 @@ view DeleteButton(course_id: Text, summary: Summary) {
   live decision = calls.deciding_on(summary.details)
 
   fn delete() {
-    detail = "Any late days that were reserved for it go back to their wallets, and any marks are deleted."
+    detail =
+      "Any late days that were reserved for it go back to their wallets, and any marks are deleted."
     if await dialog.confirm(
       "Delete {summary.details.title}?",
       detail: detail,
@@ -105,7 +106,8 @@ view PiecesTable(course_id: Text, pieces: List<MarkedPiece>) {
     data_table.column("state", "Marking", options: mark_states),
     data_table.actions_column("Actions", width: 170),
   ]
-  live table = data_table.table(pieces, it => it.piece.student_id, @columns, default_sort: "piece.name")
+  live table =
+    data_table.table(pieces, it => it.piece.student_id, @columns, default_sort: "piece.name")
   var giving_time_to: Text? = none
 
   <DataTable table={@table} label="Each student's work" empty="Nobody has joined this course yet.">

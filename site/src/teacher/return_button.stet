@@ -19,6 +19,8 @@ pub view ReturnButton(course_id: Text, id: Text) {
       }
 
       if not await ask(figures) { return }
+
+      // allow(unchecked-edit): these are the figures that the question gave.
       await Server.returning.give_back(course_id, id, Seen.of(figures)) catch refusal {
         if refusal.code == "changed_elsewhere" { continue }
         fail refusal
@@ -34,10 +36,16 @@ pub view ReturnButton(course_id: Text, id: Text) {
     <Icon name={icons.send}/>"Return marks"
   </button>
   if @nothing_to_return is some(figures) {
-    <dialog.Dialog aria-label="Nothing to return" class="stack" on.close={@nothing_to_return = none}>
+    <dialog.Dialog
+      aria-label="Nothing to return"
+      class="stack"
+      on.close={@nothing_to_return = none}
+    >
       <h2>"There's nothing to return"</h2>
       <p>{describe(figures)}</p>
-      <div class="row"><button class="end" on.click={@nothing_to_return = none}>"Close"</button></div>
+      <div class="row">
+        <button class="end" on.click={@nothing_to_return = none}>"Close"</button>
+      </div>
     </dialog.Dialog>
   }
 }

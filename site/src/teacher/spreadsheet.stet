@@ -19,7 +19,8 @@ pub view DownloadButton(course_id: Text, course_name: Text) {
 fn as_csv(pieces: [MarkedPiece]) -> Text {
   var sheet = csv.Writer.for_people(',', [:words, :words, :words])
   sheet.write_row([
-    "Student", "Email", "Assignment", "Status", "Deadline", "Handed in", "Late days", "Mark", "Out of",
+    "Student", "Email", "Assignment", "Status", "Deadline", "Handed in", "Late days", "Mark",
+    "Out of",
   ])
   for MarkedPiece { piece, counted, .. } in pieces {
     StudentPiece { name, email, title, out_of, standing, .. } = piece
