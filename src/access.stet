@@ -191,7 +191,9 @@ pub fn course_to_join(db: State, user: User, code: Str) -> Text {
 
 // Gives each with its id, in order of the class's deadline.
 fn assignments_in(db: State, course_id: Str) -> List<(Text, Assignment)> {
-  found = db.assignments.all().under(course_id).map(row => (row.key().1, row.value()))
+  claim every row in result { db.assignments.row((course_id, row.0)) == row.1 }
+
+  found = db.assignments.all().under(course_id).to_list().map(((key, row)) => (key.1, row))
   found.sorted_by(((_, assignment)) => assignment.due)
 }
 

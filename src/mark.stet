@@ -36,6 +36,17 @@ pub Total is fields.Fields
 
 // Adds up the marks that count, if any do.
 pub fn total_of(scores: [Score?]) -> Total? {
+  claim (result is not none) == any score in scores { score is some(it) and not it.is_outdated }
+  claim if result is some(total) {
+    total.points.units == scores.sum(score => if score is some(it) and not it.is_outdated {
+      it.points.units
+    } else {
+      0
+    })
+      and total.out_of
+        == scores.sum(score => if score is some(it) and not it.is_outdated { it.out_of } else { 0 })
+  }
+
   if scores.all(it => counted(it) is none) { return none }
   Total {
     points: Hundredths.units(scores.sum(it => counted(it)?.points.units else 0)),

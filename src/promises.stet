@@ -2,12 +2,19 @@
 // So each function here makes one call, and claims when that's accepted and what it saves. Nothing
 // calls them. On the mutations themselves, these claims slow the proofs of the store's rules so
 // much that those fail.
+part mark_promises
+
 import calls { Edit, Seen }
 import server/backend { Now, Tx, User }
 import ../share/late_days { Days, days_late }
 import ./assignments { Details, MoreTime }
+import ./mark { Mark, Score }
+import ./marking { Basis, Entry, Paper, SavedMark }
+import ./my_courses { MyCourse }
 import ./my_work { Booking, MyPiece }
 import ./piece { Piece }
+import ./returning { Figures }
+import ./roles { Role }
 import ./standing { Standing }
 import ./state { State, WorkText }
 
@@ -19,6 +26,11 @@ pub fn get(user: User, db: State, now: Now, course_id: Text, id: Text) -> MyPiec
       and result.may_hand_in == (now <= result.standing.deadline)
       and result.moved_from == assignment.moved_from
       and result.work == db.saved_text(course_id, id, user.id)
+  }
+
+  claim if succeeds {
+    is_score_of(result.score, db, course_id, id, user.id)
+      and result.comment == db.returned_mark(course_id, id, user.id)?.comment
   }
 
   my_work.get(user, db, now, course_id, id)

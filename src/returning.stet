@@ -31,9 +31,26 @@ export mutation give_back(
   teacher = access.as_teacher(db, user, course_id)
   lines = survey(db, teacher, id, tx.now)
   seen.check_unchanged(add_up(lines))
+  copy_to_students(edit db, teacher, id, lines, tx.now)
+}
+
+fn copy_to_students(edit db: State, teacher: Teacher, id: Str, lines: [Line], now: Moment) {
+  proved require every line in lines {
+    line.fate is not :goes_back or db.is_due_back(teacher.course_id, id, line.student_id, now)
+  }
+
+  claim db.only_returned_due(old db, teacher.course_id, id, now)
+  claim identical(db, State { ..old db, returned: db.returned })
+  claim every line in lines {
+    line.fate is not :goes_back
+      or db.returned_mark(teacher.course_id, id, line.student_id)
+        == db.saved_mark(teacher.course_id, id, line.student_id)
+  }
+
+  course_id = teacher.course_id
   spec before = db
   for done, Line { student_id, fate, .. } in lines {
-    invariant db.only_returned_due(before, course_id, id, tx.now)
+    invariant db.only_returned_due(before, course_id, id, now)
     invariant every line in lines[..done] {
       line.fate is not :goes_back
         or db.returned_mark(course_id, id, line.student_id)
