@@ -3,15 +3,19 @@
 import calls { Edit, Seen }
 import server/scenarios { TestClient }
 import ../share/late_days { Days }
+import ../share/points { Hundredths, OutOf }
 import ./account { signed_in }
 import ./assignments { Details, MoreTime }
 import ./classroom { Classroom, friday, poetry, wait_until }
 import ./courses { Settings }
 import ./main { play }
+import ./mark { MarkState, Score, Total }
+import ./marking { SavedMark }
 import ./my_courses
 import ./my_work
 import ./piece { Status }
 import ./progress
+import ./returning { Figures }
 import ./roster
 import ./standing { Balance, Standing }
 
@@ -37,7 +41,7 @@ type Steps = List<Step> where 12 <= it.size <= 24
 
 // ## The model
 
-data Task { due: Int = 0, limit: Days = 4, is_deleted: Bool = false }
+data Task { due: Int = 0, limit: Days = 4, out_of: OutOf = 100, is_deleted: Bool = false }
 
 data Entry {
   reserved: Int = 0,
@@ -122,7 +126,7 @@ fn Model.apply(edit self, step: Step) -> Bool {
     }
     :change(task, from_now, limit) => {
       was = @tasks[task]
-      @tasks[task] = Task { due: @now + from_now, limit }
+      @tasks[task] = Task { ..was, due: @now + from_now, limit }
       for student in 0..2 { @refund_and_keep(student, task, before) }
       not was.is_deleted and (from_now >= 0 or @now + from_now >= was.due)
     }
@@ -210,7 +214,7 @@ fn Term.send(self, step: Step, model: Model) {
 }
 
 fn details_of(task: Task) -> Details {
-  Details { title: "Ode", due: moment(task.due), limit: task.limit }
+  Details { title: "Ode", due: moment(task.due), limit: task.limit, out_of: task.out_of }
 }
 
 fn Term.accepts(self, step: Step, model: Model) -> Bool {
@@ -271,15 +275,18 @@ test "it still does in a term that outlasts everyone's session" with scenarios {
   play_term(opening + List.filled(17, Step.pass(3)))
 }
 
+fn begin_term() -> Term {
+  course = poetry()
+  students = ["Ann", "Bo"].map(name => course.enroll(name))
+  student_ids = ["Ann", "Bo"].map(name => course.id_of(name))
+  task_ids = List.filled_by(2, _ => course.post("Ode", limit: 4))
+  wait_until(friday - 1h)
+  Term { course, students, student_ids, task_ids }
+}
+
 fn play_term(steps: [Step]) {
   play(() => {
-    course = poetry()
-    students = ["Ann", "Bo"].map(name => course.enroll(name))
-    student_ids = ["Ann", "Bo"].map(name => course.id_of(name))
-    task_ids = List.filled_by(2, _ => course.post("Ode", limit: 4))
-    var term = Term { course, students, student_ids, task_ids }
-    wait_until(friday - 1h)
-
+    var term = begin_term()
     var model = Model {}
     for step in steps {
       var next = copy model
@@ -288,6 +295,190 @@ fn play_term(steps: [Step]) {
       if next.now / 40 > model.now / 40 { term.sign_in_again() }  // A session lasts 60 half days.
       if is_allowed { model = next }
       for student in 0..2 { term.expect_shown(model, student) }
+    }
+  })
+}
+
+// ## A term with marks
+// Only the first task is marked, so that the steps meet often.
+
+type MarkingStep =
+  | other(Step)
+  | pass
+  | write(student: Which)
+  | mark(student: Which, points: Few)
+  | clear(student: Which)
+  | give_back
+  | rescale(Few)
+
+type MarkingSteps = List<MarkingStep> where 12 <= it.size <= 24
+
+data Given { points: Int, is_outdated: Bool = false }
+
+// The lists are by student.
+data Book {
+  model: Model = Model {},
+  saved: List<Given?> = [none, none],
+  returned: List<Given?> = [none, none],
+}
+
+fn Book.state(self, student: Int) -> MarkState {
+  saved = @saved[student] else return :not_marked
+  if saved.is_outdated {
+    :outdated
+  } else if @returned[student] == saved {
+    :returned
+  } else {
+    :marked
+  }
+}
+
+// As with `Model.apply`, the caller drops this if the step isn't allowed.
+fn Book.apply(edit self, step: MarkingStep) -> Bool {
+  is_posted = not @model.tasks[0].is_deleted
+  match step {
+    :pass | :write(_) => panic("`spelled_out` replaces these")
+    :other(other) => {
+      if other is :delete(0) { (@saved, @returned) = ([none, none], [none, none]) }
+      if other is :hand_in(student, 0) {
+        if edit @saved[student] is some(given) { given.is_outdated = true }
+        if edit @returned[student] is some(given) { given.is_outdated = true }
+      }
+
+      @model.apply(other)
+    }
+    :mark(student, points) => {
+      @saved[student] = Given { points }
+      is_posted
+        and not @model.pupils[student].is_removed
+        and @model.status(student, 0) is not :open
+        and points <= @model.tasks[0].out_of
+    }
+    :clear(student) => {
+      had_mark = @saved[student] is not none
+      (@saved[student], @returned[student]) = (none, none)
+      had_mark and not @model.pupils[student].is_removed
+    }
+    :give_back => {
+      for student in 0..2 {
+        if @model.pupils[student].is_removed or @model.may_act(student, 0) { continue }
+        if @state(student) is :marked { @returned[student] = @saved[student] }
+      }
+
+      is_posted
+    }
+    :rescale(few) => {
+      @model.tasks[0].out_of = few + 1
+      is_posted and (@saved + @returned).all(it => (it?.points else 0) <= few + 1)
+    }
+  }
+}
+
+fn spelled_out(step: MarkingStep) -> MarkingStep {
+  match step {
+    :pass => :other(:pass(1))
+    :write(student) => :other(:hand_in(student, 0))
+    else => step
+  }
+}
+
+fn as_points(whole: Int) -> Hundredths { Hundredths.units(whole * 100) }
+
+fn Term.send_marking(self, step: MarkingStep, model: Model) {
+  (course, id, names) = (@course, @task_ids[0], ["Ann", "Bo"])
+  match step {
+    :pass | :write(_) => panic("`spelled_out` replaces these")
+    :other(other) => @send(other, model)
+    :mark(student, points) => course.mark(names[student], id, as_points(points))
+    :clear(student) => {
+      seen = course.basis(names[student], id).mark
+        else SavedMark { entry: marking.Entry { points: 0 }, version: none }
+      course.teacher.send(Server.marking.clear(course.id, id, @student_ids[student], Seen.of(seen)))
+    }
+    :give_back => course.return_marks(id)
+    :rescale(few) => course.set_out_of(id, few + 1)
+  }
+}
+
+fn Term.expect_marks(self, book: Book) {
+  (course, id, model) = (@course, @task_ids[0], book.model)
+  Task { out_of, is_deleted, .. } = model.tasks[0]
+  if is_deleted { return }
+
+  var figures = Figures {
+    going_back: 0,
+    held_back: 0,
+    to_mark: 0,
+    still_writing: 0,
+    last_deadline: none,
+  }
+
+  rows = course.teacher.send(Server.progress.report(course.id, id)).pieces
+  enrolled = course.teacher.send(Server.roster.list(course.id))
+  for student, student_id in @student_ids {
+    (state, returned) = (book.state(student), book.returned[student])
+    total: Total? = if returned is some(given) and not given.is_outdated {
+      Total { points: as_points(given.points), out_of }
+    } else {
+      none
+    }
+
+    expect enrolled.first_where(it => it.id == student_id)?.total == total
+    if model.pupils[student].is_removed { continue }
+
+    own = @students[student].send(Server.my_courses.get(course.id))
+    score = returned.map(it => Score {
+      points: as_points(it.points),
+      out_of,
+      is_outdated: it.is_outdated,
+    })
+
+    expect own.total == total and own.pieces.first_where(it => it.id == id)?.score == score
+
+    row = rows.first_where(it => it.piece.student_id == student_id) else panic("they aren't listed")
+    needs_marking = model.status(student, 0) is :handed_in and state is :not_marked | :outdated
+    expect row.state == state
+      and row.needs_marking == needs_marking
+      and row.counted == total?.points
+    expect row.saved == book.saved[student].map(it => as_points(it.points))
+
+    if needs_marking { figures.to_mark += 1 }
+    if model.may_act(student, 0) {
+      deadline = moment(model.deadline(student, 0))
+      figures.still_writing += 1
+      figures.last_deadline = max(deadline, figures.last_deadline else deadline)
+      if state is :marked { figures.held_back += 1 }
+    } else if state is :marked {
+      figures.going_back += 1
+    }
+  }
+
+  expect course.teacher.send(Server.returning.figures(course.id, id)) == figures
+}
+
+// Random steps seldom reopen a returned piece, so a term may begin with these.
+const reopening: List<MarkingStep> = [
+  :write(0), :pass, :mark(0, 3), :mark(1, 0), :give_back, :other(:change(0, 1, 4)),
+]
+
+test "the server agrees with a plain model of marking" (is_reopened: Bool, steps: MarkingSteps)
+    with scenarios {
+  set_time_limit(5m)
+  play(() => {
+    var term = begin_term(), book = Book {}
+    for step in (if is_reopened { reopening + steps } else { steps }).map(spelled_out) {
+      var next = copy book, is_accepted = true
+      term.send_marking(step, book.model) catch refusal {
+        expect refusal.kind is :invalid | :forbidden | :not_found
+        is_accepted = false
+      }
+
+      is_allowed = next.apply(step)
+      expect is_accepted == is_allowed
+      if next.model.now / 40 > book.model.now / 40 { term.sign_in_again() }
+      if is_allowed { book = next }
+      term.expect_marks(book)
+      for student in 0..2 { term.expect_shown(book.model, student) }
     }
   })
 }
