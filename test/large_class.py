@@ -1,78 +1,17 @@
 #!/usr/bin/env python3
 """Runs a large class through the built server, with real races and the longest allowed work."""
-import json
-import os
-import re
-import subprocess
 import time
-import uuid
 from concurrent.futures import ThreadPoolExecutor
 from datetime import datetime, timedelta, timezone
-from http.client import HTTPConnection
+
+from served import enroll_students, in_days, serve, signed_in
 
 STUDENTS = 200
 ASSIGNMENTS = 20
-PASSWORD = "a-password"
-
-
-class Client:
-    cookie = ""
-
-    def post(self, export, **arguments):
-        connection = HTTPConnection("127.0.0.1", int(os.environ["PORT"]), timeout=60)
-        headers = {
-            "content-type": "application/json",
-            "cookie": self.cookie,
-            "origin": f"http://127.0.0.1:{os.environ['PORT']}",
-            "idempotency-key": str(uuid.uuid4()),
-        }
-        body = json.dumps(arguments, ensure_ascii=False).encode()
-        connection.request("POST", f"/_calls/{export}", body, headers)
-        reply = connection.getresponse()
-        if cookies := reply.headers.get_all("set-cookie"):
-            self.cookie = "; ".join(cookie.split(";")[0] for cookie in cookies)
-        result = json.load(reply)
-        connection.close()
-        return reply.status, result
-
-    def call(self, export, **arguments):
-        status, result = self.post(export, **arguments)
-        assert status == 200, (export, status, result)
-        return result
-
-
-def wait_for_log(pattern, count):
-    for _ in range(1200):
-        with open("server.log") as log:
-            found = re.findall(pattern, log.read())
-        if len(found) >= count:
-            return found
-        time.sleep(0.1)
-    raise TimeoutError(pattern)
-
-
-def in_days(days):
-    return (datetime.now(timezone.utc) + timedelta(days=days)).strftime("%Y-%m-%dT%H:%M:00.000Z")
-
-
-def enroll_students(join_code):
-    def join(email, code):
-        student = Client()
-        student.call("account/join", name=email, email=email, password=PASSWORD, code=code)
-        return student
-
-    for number in range(STUDENTS):
-        join(f"student{number}@example.com", None)
-    mailed = wait_for_log(r'not sent, to "(\S+)".*\n(?:.*\n)*?.*mail:   (\S+)', STUDENTS)
-    students = [join(email, code) for email, code in mailed]
-    for student in students:
-        student.call("my_courses/join", code=join_code)
-    return students
 
 
 def run_term():
-    teacher = Client()
-    teacher.call("account/sign_in", email="admin@example.com", password=PASSWORD)
+    teacher = signed_in("admin")
     settings = {"name": "Poetry", "term": "Spring", "late_days": 5}
     course = teacher.call("courses/create", settings=settings)
     details = {"title": "Ode", "instructions": "", "due": in_days(7), "limit": None}
@@ -80,7 +19,8 @@ def run_term():
         teacher.call("assignments/post", course_id=course, details=details)
         for _ in range(ASSIGNMENTS)
     ]
-    students = enroll_students(teacher.call("courses/get", course_id=course)["join_code"])
+    names = [f"student{number}" for number in range(STUDENTS)]
+    students = enroll_students(names, teacher.call("courses/get", course_id=course)["join_code"])
 
     # Each student asks for two days from four screens at once, and has enough for only two of them.
     def reserve(student, id):
@@ -108,19 +48,33 @@ def run_term():
     balances = [row["balance"] for row in teacher.call("roster/list", course_id=course)]
     assert balances == [{"left": 1, "reserved": 4, "spent": 0}] * STUDENTS
     print(f"The teacher's four largest calls took {time.monotonic() - started:.2f} s.")
+    mark_everyone(teacher, course, students[0])
 
 
-environment = {
-    **os.environ,
-    "SMTP": "log",
-    "ADMIN_EMAIL": "admin@example.com",
-    "ADMIN_PASSWORD": PASSWORD,
-}
-with open("server.log", "w") as log:
-    server = subprocess.Popen([os.environ["PROGRAM"]], env=environment, stdout=log, stderr=log)
-try:
-    wait_for_log(r"(?m)^ready ", 1)
-    run_term()
-finally:
-    server.terminate()
-    server.wait()
+def mark_everyone(teacher, course, student):
+    """Everyone misses a quiz, and gets the longest allowed comment."""
+    soon = (datetime.now(timezone.utc) + timedelta(seconds=5)).strftime("%Y-%m-%dT%H:%M:%S.000Z")
+    details = {"title": "Quiz", "instructions": "", "due": soon, "limit": None, "out_of": 1000}
+    id = teacher.call("assignments/post", course_id=course, details=details)
+    quiz = {"course_id": course, "id": id}
+    time.sleep(5)
+
+    entry = {"points": 999.99, "comment": "🍂" * 10_000}
+    for row in teacher.call("roster/list", course_id=course):
+        teacher.call("marking/save", **quiz, student_id=row["id"], seen={}, entry=entry)
+
+    started = time.monotonic()
+    figures = teacher.call("returning/figures", **quiz)
+    assert figures["going_back"] == STUDENTS, figures
+    teacher.call("returning/give_back", **quiz, seen=figures)
+    totals = [row["total"] for row in teacher.call("roster/list", course_id=course)]
+    assert totals == [{"points": 999.99, "out_of": 1000}] * STUDENTS
+    rows = teacher.call("progress/all_pieces", course_id=course)
+    assert [row["state"] for row in rows].count("returned") == STUDENTS
+    assert student.call("my_work/get", **quiz)["comment"] == entry["comment"]
+    assert teacher.post("assignments/try_out_of", **quiz, out_of=999)[0] == 400
+    teacher.call("assignments/delete", **quiz, seen=details)
+    print(f"Returning, listing and deleting the marks took {time.monotonic() - started:.2f} s.")
+
+
+serve(run_term)
