@@ -2,6 +2,7 @@ import tasks
 import test_tabs { BrowserTab, css }
 import server/scenarios { TestClient, stored_rows, wait }
 import ./account { signed_in }
+import ./assignments { move }
 import ./classroom { Classroom, friday, poetry, wait_until }
 import ./main { play }
 import ./people { invited }
@@ -322,5 +323,44 @@ test "leaving a piece asks first, just if there's unsaved typing" with test_tabs
     for label in ["Previous", "Discard it"] { desk.click(label) }
     expect desk.texts(css("h1")) == ["Ann"]
     expect desk.value("Mark") == "12.5" and desk.value("Comment") == ""
+  })
+}
+
+test "typing isn't lost if its student is removed meanwhile" with test_tabs {
+  play(() => {
+    (course, ode, _) = ode_handed_in()
+    desk = open_piece(course, "Ann", ode)
+    desk.type("Comment", "Fine ending")
+    course.set_removed("Ann", true)
+    wait(5s)
+    expect desk.screen().contains("has been removed") and desk.screen().contains("Fine ending")
+  })
+}
+
+test "a missed piece that's due again can have its mark cleared, but not changed" with test_tabs {
+  play(() => {
+    course = poetry()
+    (_, ode) = (course.enroll("Bo"), course.post("Ode", out_of: 20))
+    wait_until(friday + 1h)
+    course.mark("Bo", ode, 0)
+    move(course, ode, friday + 24h)
+    desk = open_list(course, ode)
+    desk.click("Mark Bo's piece")
+    expect desk.texts(css("form button")) == ["Clear mark"]
+    for label in ["Clear mark", "Clear it"] { desk.click(label) }
+    expect whats_saved(desk) == ["Not marked"]
+  })
+}
+
+test "a revision that overtakes a save refuses it, and the screen doesn't move on" with test_tabs {
+  play(() => {
+    (course, ode, ann) = ode_handed_in()
+    desk = open_piece(course, "Ann", ode)
+    desk.set_network(:late_request(5s))
+    save_typed(desk, "14", button: "Save and next")
+    course.revise(ann, ode, "Fog")
+    wait(10s)
+    expect desk.has_text(css(".form-error"), "The work has changed since you opened it")
+    expect whats_saved(desk) == ["Not marked"] and desk.value("Mark") == "14"
   })
 }

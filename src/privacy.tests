@@ -104,9 +104,9 @@ test "nor is one who finds a tab that was left open, or presses Back" with test_
 }
 
 // Anyone at a browser can read all of its storage. A test is only shown the signed-in account's
-// part, so Ann signs in again to look at hers.
-fn expect_nothing_stored(tab: BrowserTab) {
-  sign_in_by_form(tab, "ann", "a-password")
+// part, so the author signs in again to look at theirs.
+fn expect_nothing_stored(tab: BrowserTab, author: Str = "ann") {
+  sign_in_by_form(tab, author, "a-password")
   for area in TabStorageArea.all {
     for key in tab.stored_keys(area) {
       expect not (tab.stored(area, key) else "").contains("mists")
@@ -149,6 +149,24 @@ test "nor does a hand-in that's refused just after its author has signed out" wi
     course.hand_in(ann, ode, "From the phone")
     wait(1m)
     expect_nothing_stored(tab)
+  })
+}
+
+test "a teacher who signs out leaves nothing of a mark in the browser" with test_tabs {
+  is_saved = each(true, false)
+  play(() => {
+    course = poetry()
+    (ann, ode) = (course.enroll("Ann"), course.post("Ode"))
+    course.hand_in(ann, ode)
+    tab = open_tab("/teaching/{course.id}/assignments/{ode}/work/{course.id_of("Ann")}")
+    sign_in_by_form(tab, "tess", "a-password")
+    tab.type("Mark", "14")
+    tab.type("Comment", "Too many mists")
+    if is_saved { tab.click("Save") }
+    wait(5s)
+    tab.set_allowed(:dialogs, true)
+    sign_out(tab)
+    expect_nothing_stored(tab, author: "tess")
   })
 }
 
