@@ -5,7 +5,7 @@ import server/private_rows { Private }
 import ../share/points { Points, is_within }
 import ./access
 import ./access { Teacher }
-import ./mark { Comment, Mark }
+import ./mark { Comment, Mark, Score, score_of }
 import ./piece { Piece }
 import ./state { State }
 
@@ -22,16 +22,16 @@ fn describe(mark: Mark) -> SavedMark {
 pub data Basis { version: Int?, mark: SavedMark? }
 
 // `returned` is the mark that the student sees.
-pub data Paper { text: Text?, basis: Basis, returned: Points? }
+pub data Paper { text: Text?, basis: Basis, returned: Score? }
 
 export query get(user: User, db: State, course_id: Text, id: Text, student_id: Text) -> Paper {
   teacher = access.as_teacher(db, user, course_id)
-  _ = teacher.assignment(db, id)
+  out_of = teacher.assignment(db, id).out_of
   version = piece_of(db, teacher, id, student_id).version()
   Paper {
     text: teacher.work_of(db, id, student_id)?.text,
     basis: Basis { version, mark: teacher.saved_mark(db, id, student_id).map(describe) },
-    returned: teacher.returned_mark(db, id, student_id)?.points,
+    returned: score_of(teacher.returned_mark(db, id, student_id), version, out_of),
   }
 }
 

@@ -17,7 +17,7 @@ const saturday = friday + 19h
 fn question(desk: BrowserTab) -> List<Text> { desk.texts(css("dialog :is(h2, p)")) }
 
 fn returned(course: Classroom, name: Str, id: Str) -> Points? {
-  course.teacher.send(Server.marking.get(course.id, id, course.id_of(name))).returned
+  course.teacher.send(Server.marking.get(course.id, id, course.id_of(name))).returned?.points
 }
 
 test "a mark is held back until its student's deadline, and never goes by itself" with test_tabs {
@@ -265,7 +265,13 @@ test "a returned mark stays after a revision, labeled, and no longer counts" wit
 
     wait(24h)
     before = screens(course, ann, ode)
-    course.mark("Ann", ode, 16)
+    desk = open_piece(course, "Ann", ode)
+    outdated = "9 / 20, marked before the latest hand-in"
+    expect desk.is_visible("Saved: {outdated}")
+    desk.type("Comment", "")
+    save_typed(desk, "16")
+    expect desk.texts(css(".saved p")) == ["Saved: 16 / 20", "Last returned: {outdated}"]
+    desk.close()
     expect screens(course, ann, ode) == before and course.balance(ann) == (5, 0, 0)
 
     wait_until(tuesday - 1m)

@@ -64,7 +64,7 @@ pub view MarkPanel(course_id: Text, row: MarkedPiece, paper: Paper, on.move_on) 
 
   <section class="card stack">
     <div class="row"><h2>"Your mark"</h2><MarkStateLabel state={row.state}/></div>
-    <WhatsSaved row={row} paper={paper}/>
+    <WhatsSaved paper={paper} out_of={@piece.out_of}/>
     <form key={@piece.student_id} on.submit={await save(form)}>
       <Field
         label="Mark"
@@ -103,17 +103,20 @@ pub view MarkPanel(course_id: Text, row: MarkedPiece, paper: Paper, on.move_on) 
   }
 }
 
-view WhatsSaved(row: MarkedPiece, paper: Paper) {
-  entry = paper.basis.mark?.entry else return
+view WhatsSaved(paper: Paper, out_of: Int) {
+  SavedMark { entry, version } = paper.basis.mark else return
 
   <div class="saved">
     <p>
-      <b>"Saved: {words.score(entry.points, row.piece.out_of)}"</b>
-      if row.state is :outdated { ", before the latest hand-in" }
-      if paper.returned is some(returned) {
-        " · Returned: {words.score(returned, row.piece.out_of)}"
-      }
+      <b>"Saved: {words.score(entry.points, out_of)}"</b>
+      if version != paper.basis.version { ", marked before the latest hand-in" }
     </p>
     if not entry.comment.is_blank() { <p class="written">{entry.comment}</p> }
+    if paper.returned is some(returned) {
+      <p class="muted">
+        "Last returned: {words.score(returned.points, out_of)}"
+        if returned.is_outdated { ", marked before the latest hand-in" }
+      </p>
+    }
   </div>
 }
