@@ -67,7 +67,7 @@ None.
 - A mark is from 0 to that number, with at most two decimal places, and may have a plain-text comment of up to 10,000 characters.
 - A piece can be marked once it's handed in or missed. A missed piece's mark is for no work, so it stands until work comes in. While that piece is due again, its mark can be cleared but not changed.
 - A save is refused if the work or its saved mark has changed elsewhere since the teacher opened it, even if her screen has followed the change. She's told why, sees what's there now, keeps what she typed, and can save again. Returning a mark doesn't change it.
-- "Save and next" opens the next hand-in by name that needs marking, wrapping round, or else the assignment's list. Leaving a piece with unsaved typing asks first.
+- "Save and next" opens the next hand-in by name that needs marking, wrapping round, or else the assignment's list. Leaving a piece with unsaved typing asks first. Previous and Next go through the hand-ins, so a missed piece is opened from the list.
 - Clearing a mark asks first, and at once takes back any returned one.
 - The assignment's list shows each saved mark and its state: Not marked, Outdated, Returned if its number, comment and version are those that were last returned, or else Marked. A hand-in in the first two needs marking.
 - "Return marks" returns an assignment's Marked pieces, and holds back each whose student's own deadline hasn't passed. No mail is sent.
