@@ -46,7 +46,7 @@ test "an extra hour gives a day back, and leaves the time that it had paid for" 
     desk.visit("/teaching/{course.id}/students")
     desk.click("Spreadsheet")
     expect desk.downloads()[0].text().replace(`"`, "").lines()[1..]
-      == ["Ann,ann@example.com,Ode,Handed in,Mar 6, 2027, 5:00 PM,Mar 5, 2027, 5:30 PM,0"]
+      == ["Ann,ann@example.com,Ode,Handed in,Mar 6, 2027, 5:00 PM,Mar 5, 2027, 5:30 PM,0,,100"]
     desk.close()
 
     // The two calls take about 5 ms. wallet.tests tries the very last instant.
