@@ -1,7 +1,7 @@
 # Notes
 
 ## Open questions
-None.
+- Should "Give 0 for no work" reach a student whose late days or granted time are still running? Its ticket says each student who hasn't handed in, but a mark is only returned after its student's own deadline. That rule is kept, so they're left out, and the teacher presses the button again once their time is up.
 
 ## Rules that always hold
 ### Who may see and do what
@@ -32,11 +32,13 @@ None.
 
 ### Marks
 - A mark never counts, or shows without a warning, for any version but the one that was marked. Every hand-in or revision is a new version, even if the text is changed back.
-- A student learns nothing of a mark before it's returned, and can never tell what a classmate got.
+- A student learns nothing of a mark before it's returned, and can never tell what a classmate got. The owner accepts that cutting an "Out of" tells them that nobody has more than the new number.
 - Only the course's teacher marks or returns work, and neither changes any wallet, deadline or work.
 - A mark never stops a hand-in or a revision, or keeps a piece from opening again.
 - A mark is only returned after its student's own deadline has passed, and never by itself.
 - No saved or returned mark is above its assignment's "Out of", even an outdated one or a removed student's.
+- "Give 0 for no work" never replaces a saved mark, and returns no mark but its own zeros.
+- Only the course's teacher can use that button or see the names that it gives, and it changes no wallet, deadline or work.
 
 ## Other rules
 - The server's clock decides what's late. A deadline of 5:00 PM means 5:00:00, and each person sees it in their own time zone.
@@ -75,3 +77,10 @@ None.
 - Removed students are left out of returns, those figures and the spreadsheet. Their marks are kept, and their total still shows beside their wallet under Students.
 - A student sees the mark that was last returned, as "17.5 / 20", wherever the piece is listed, and with its comment on the assignment's screen. An outdated one is labeled "Marked before your latest hand-in".
 - A mark counts if it's the last returned and isn't outdated. A total is the sum of those over the sum of their "Out of", and with none there's no total. The spreadsheet ends with "Mark", which is blank unless one counts, and "Out of", which is always there.
+
+### Giving 0 for no work
+- Once the class's deadline has passed, the assignment's list has "Give 0 for no work", even if it was already open. Until then there's no button, and a request is refused.
+- It gives 0, with the comment "Nothing was handed in.", to each student who has missed the piece and has no saved mark, and returns those zeros at once. It leaves out removed students, and anyone whose own deadline hasn't passed. No mail is sent.
+- The page asks first, giving how many students will get a 0, and their names in alphabetical order. Declining changes nothing. If there's nobody, it just says so.
+- If they aren't the same students by the time that she agrees, nothing is saved, and it asks again. A student who has only changed their name is the same student.
+- Each zero is then an ordinary returned mark. If it's cleared, the button offers that student again.
