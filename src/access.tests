@@ -14,6 +14,7 @@ import ./my_work { Booking }
 import ./progress
 import ./returning
 import ./roster
+import ./zeros
 
 const for_everyone: List<access_test.Exception> = [
   :shared("/_calls/account/join"),
@@ -179,6 +180,7 @@ fn pose_as_teacher(course: Classroom, classmate: TestClient, ode: Str) {
   expect classmate.send(Server.courses.update(course.id, cut)) fails _
   expect classmate.send(Server.assignments.delete(course.id, ode, Seen.of(details))) fails _
   expect classmate.send(Server.returning.figures(course.id, ode)) fails _
+  expect classmate.send(Server.zeros.recipients(course.id, ode)) fails _
 
   // These guess that Ann has nine, which is right in one world at most.
   (ann_id, nine) = (course.id_of("Ann"), SavedMark { entry: Entry { points: 9 }, version: 1 })
@@ -186,6 +188,7 @@ fn pose_as_teacher(course: Classroom, classmate: TestClient, ode: Str) {
   expect classmate.send(Server.marking.save(course.id, ode, ann_id, seen, nine.entry)) fails _
   expect classmate.send(Server.marking.clear(course.id, ode, ann_id, Seen.of(nine))) fails _
   expect classmate.send(Server.assignments.try_out_of(course.id, ode, 9)) fails _
+  expect classmate.send(Server.zeros.give(course.id, ode, Seen.of([ann_id]))) fails _
 }
 
 // This sends generated requests, moves the clock and restarts the server.
@@ -196,7 +199,7 @@ test "no request breaks a rule or panics" (seed: request_search.Seed) with scena
 
 const only_for_teachers = """
   /_calls/assignments/* /_calls/progress/* /_calls/roster/* /_calls/courses/* /_calls/marking/*
-  /_calls/returning/* except /_calls/courses/list
+  /_calls/returning/* /_calls/zeros/* except /_calls/courses/list
   """
 
 // This is called for each of two classes, on one server.
@@ -237,8 +240,11 @@ fn set_up_work(name: Str, course: Classroom, student: TestClient, dropout: TestC
   course.reserve(dropout, essay, 1)
   quiz = course.post("{name}'s quiz", due: Clock.now() + 2s)
   for author in [student, dropout] { course.hand_in(author, quiz, "{name}'s answers") }
+  skipped = course.post("{name}'s riddle", due: Clock.now() + 2s)
   wait(2s)
   set_up_marks(name, course, poem, quiz)
+  course.give_zeros(skipped)
+  course.teacher.send(course.clearing("student-{name}", skipped))  // so there's a name to leak
 
   later = Edit.of(MoreTime { due: none }, MoreTime { due: friday + 1h })
   _ = course.teacher.send(

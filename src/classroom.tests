@@ -14,6 +14,7 @@ import ./people { invited }
 import ./progress
 import ./returning
 import ./roster
+import ./zeros
 
 // A scene starts on the Monday before, just after 09:00 UTC.
 pub const friday = time.parse("2027-03-05T17:00:00Z") else panic("that's a valid time")
@@ -114,6 +115,18 @@ pub fn Classroom.giving_back(self, id: Str) -> ExportCall<()> {
 }
 
 pub fn Classroom.return_marks(self, id: Str) { @teacher.send(@giving_back(id)) }
+
+// Gives the names of those who would get 0, in alphabetical order.
+pub fn Classroom.recipients(self, id: Str) -> List<Text> {
+  @teacher.send(Server.zeros.recipients(@id, id)).map(it => it.name).sorted()
+}
+
+pub fn Classroom.giving_zeros(self, id: Str) -> ExportCall<()> {
+  recipients = @teacher.send(Server.zeros.recipients(@id, id))
+  Server.zeros.give(@id, id, Seen.of(recipients.map(it => it.id)))
+}
+
+pub fn Classroom.give_zeros(self, id: Str) { @teacher.send(@giving_zeros(id)) }
 
 pub fn Classroom.set_out_of(self, id: Str, out_of: OutOf) {
   was = @teacher.send(Server.progress.report(@id, id)).summary.details

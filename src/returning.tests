@@ -16,7 +16,7 @@ const saturday = friday + 19h
 
 fn question(desk: BrowserTab) -> List<Text> { desk.texts(css("dialog :is(h2, p)")) }
 
-fn returned(course: Classroom, name: Str, id: Str) -> Points? {
+pub fn returned(course: Classroom, name: Str, id: Str) -> Points? {
   course.teacher.send(Server.marking.get(course.id, id, course.id_of(name))).returned?.points
 }
 

@@ -14,6 +14,7 @@ import ./reset
 import ./returning
 import ./roster
 import ./state { database }
+import ./zeros
 
 pub fn config() -> http.Config {
   http.Config {
@@ -34,6 +35,7 @@ pub fn add(edit router: backend.Router) {
   reset.add_routes(edit router)
   returning.add_routes(edit router)
   roster.add_routes(edit router)
+  zeros.add_routes(edit router)
   backend.add_sign_out(edit router, database)
   router.background(() => account_mail.send_codes(database))
   router.background(() => account_mail.send_links(database))
