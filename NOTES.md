@@ -82,5 +82,5 @@
 - Once the class's deadline has passed, the assignment's list has "Give 0 for no work", even if it was already open. Until then there's no button, and a request is refused.
 - It gives 0, with the comment "Nothing was handed in.", to each student who has missed the piece and has no saved mark, and returns those zeros at once. It leaves out removed students, and anyone whose own deadline hasn't passed. No mail is sent.
 - The page asks first, giving how many students will get a 0, and their names in alphabetical order. Declining changes nothing. If there's nobody, it just says so.
-- If they aren't the same students by the time that she agrees, nothing is saved, and it asks again. A student who has only changed their name is the same student.
+- If they aren't the same students by the time that she agrees, nothing is saved, and it asks again. A student who has only changed their name is the same student. If the class's deadline is moved into the future, an open question goes away with the button.
 - Each zero is then an ordinary returned mark. If it's cleared, the button offers that student again.

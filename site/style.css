@@ -14,6 +14,9 @@ h2 { font-family: var(--font-heading); font-size: 1.3125rem }
 main.narrow > form.card { max-width: none }
 .hint { display: block; margin-top: .375rem; color: var(--muted-foreground) }
 
+/* A question may name a whole class, and its title and buttons have to stay in view. */
+dialog[role=alertdialog] p { max-height: 50dvh; overflow-y: auto; overflow-wrap: anywhere }
+
 /* Lists of courses and assignments */
 .courses {
   display: grid;

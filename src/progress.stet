@@ -39,6 +39,7 @@ pub MarkedPiece is fields.Fields
 pub data Summary {
   key id: Text,
   details: Details,
+  is_past_due: Bool,
   handed_in: Int,
   open: Int,
   missed: Int,
@@ -135,6 +136,7 @@ fn report_on(id: Str, assignment: Assignment, students: [ClassMember], now: Mome
   summary = Summary {
     id,
     details: Details(assignment),
+    is_past_due: now > assignment.due,
     handed_in: pieces.count(it => it.standing.status is :handed_in),
     open: open.size,
     missed: pieces.count(it => it.standing.status is :missed),

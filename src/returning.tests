@@ -14,7 +14,7 @@ with scenarios
 
 const saturday = friday + 19h
 
-fn question(desk: BrowserTab) -> List<Text> { desk.texts(css("dialog :is(h2, p)")) }
+pub fn question(desk: BrowserTab) -> List<Text> { desk.texts(css("dialog :is(h2, p)")) }
 
 pub fn returned(course: Classroom, name: Str, id: Str) -> Points? {
   course.teacher.send(Server.marking.get(course.id, id, course.id_of(name))).returned?.points
@@ -105,7 +105,7 @@ test "students, another teacher and the admin can't return a mark, or get the fi
 }
 
 // Gives the mark, any label and any comment on the assignment's screen. The course's has to agree.
-fn mark_shown(course: Classroom, student: TestClient, id: Str) -> List<Text> {
+pub fn mark_shown(course: Classroom, student: TestClient, id: Str) -> List<Text> {
   tab = student.open_tab("/courses/{course.id}")
   listed = tab.texts(css("[href$='{id}'] .score > *"))
   tab.visit("/courses/{course.id}/{id}")
@@ -224,7 +224,7 @@ test "a removed student's mark is kept, and waits for a return after they're let
 }
 
 // Gives the total on the student's screen, or "". The teacher's list of students has to agree.
-fn total_shown(course: Classroom, student: TestClient, name: Str) -> Text {
+pub fn total_shown(course: Classroom, student: TestClient, name: Str) -> Text {
   tab = student.open_tab("/courses/{course.id}")
   desk = course.teacher.open_tab("/teaching/{course.id}/students")
   total = tab.texts(css(".total dd")).join("")
@@ -235,7 +235,7 @@ fn total_shown(course: Classroom, student: TestClient, name: Str) -> Text {
 }
 
 // Gives the last two cells of each row.
-fn spreadsheet(course: Classroom) -> List<Text> {
+pub fn spreadsheet(course: Classroom) -> List<Text> {
   desk = course.teacher.open_tab("/teaching/{course.id}/students")
   desk.click("Spreadsheet")
   sheet = desk.downloads().last()?.text() else panic("nothing was downloaded")

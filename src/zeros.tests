@@ -1,13 +1,14 @@
 import calls { Edit }
 import tasks
-import server/scenarios { TestClient, checkpoint, wait }
+import test_tabs { BrowserTab }
+import server/scenarios { TestClient, checkpoint, kill, start, wait }
 import ./account { signed_in }
-import ./assignments { give_ann_time }
+import ./assignments { give_ann_time, move }
 import ./classroom { Classroom, friday, poetry, wait_until }
 import ./main { play }
-import ./marking { Entry }
+import ./marking { Entry, listed_marks, open_list }
 import ./people { invited }
-import ./returning { returned }
+import ./returning { mark_shown, question, returned, spreadsheet, total_shown }
 import ./roster
 
 with scenarios
@@ -120,5 +121,167 @@ test "of zeros and a mark that race for one piece, just one is saved" {
       expect course.basis("Ann", ode).mark?.entry.points == if accepted[2] { 4 } else { 0 }
       for name in ["Ann", "Bo"] { expect (returned(course, name, ode) is none) == accepted[2] }
     })
+  })
+}
+
+// ## The button
+
+const button = "Give 0 for no work"
+const nobody = "There's nobody to give 0 to."
+const zero_of_20: List<Text> = ["0 / 20", "Nothing was handed in."]
+
+fn naming(how_many: Str, names: Str) -> List<Text> {
+  [
+    "Give 0 to {how_many}?",
+    "{names} will see a 0 at once. Anyone who has a saved mark or still has time to hand in is left out. No mail is sent.",
+  ]
+}
+
+test "an open list gains the button when the deadline passes" with test_tabs {
+  play(() => {
+    (course, ode, _, _) = ode_skipped()
+    wait_until(friday - 1m)
+    desk = open_list(course, ode)
+    expect desk.is_visible("Return marks") and not desk.is_visible(button)
+    wait(2m)
+    expect desk.is_visible(button)
+  })
+}
+
+test "a skipped piece counts as 0 once the teacher agrees, and after a restart" with test_tabs {
+  set_time_limit(2m)
+  play(() => {
+    (course, ode, ann, bo) = ode_skipped()
+    haiku = course.post("Haiku", out_of: 10)
+    for (student, id) in [(ann, ode), (bo, ode), (bo, haiku)] { course.hand_in(student, id) }
+    wait_until(saturday)
+    for name in ["Ann", "Bo"] { course.mark(name, ode, 17.5) }
+    course.mark("Bo", haiku, 6)
+    for id in [ode, haiku] { course.return_marks(id) }
+
+    desk = open_list(course, haiku)
+    desk.click(button)
+    expect question(desk) == naming("1 student", "Ann")
+    desk.click("Not yet")
+    expect total_shown(course, ann, "Ann") == "17.5 / 20"
+    expect listed_marks(desk) == ["", "Not marked", "6 / 10", "Returned"]
+
+    for label in [button, "Give 0"] { desk.click(label) }
+    expect desk.is_visible("1 student has been given 0.")
+    expect listed_marks(desk) == ["0 / 10", "Returned", "6 / 10", "Returned"]
+    desk.close()
+    for is_restarted in [false, true] {
+      if is_restarted {
+        kill()
+        start([])
+      }
+
+      expect mark_shown(course, ann, haiku) == ["0 / 10", "Nothing was handed in."]
+      expect total_shown(course, ann, "Ann") == "17.5 / 30"
+      expect total_shown(course, bo, "Bo") == "23.5 / 30"
+      expect spreadsheet(course) == ["17.5,20", "17.5,20", "0,10", "6,10"]
+    }
+  })
+}
+
+test "the question has the names in order, and no saved mark is replaced or returned"
+    with test_tabs {
+  set_time_limit(2m)
+  play(() => {
+    (course, ode, ann, bo) = ode_skipped()
+    for student in [ann, bo] { course.hand_in(student, ode) }
+    (ed, di, cy) = (course.enroll("Ed"), course.enroll("Di"), course.enroll("Cy"))
+    wait_until(saturday)
+    course.mark("Ann", ode, 15)
+    course.mark("Cy", ode, 5)
+    desk = open_list(course, ode)
+    desk.click(button)
+    expect question(desk) == naming("2 students", "Di and Ed")
+    desk.click("Give 0")
+    for student in [di, ed] { expect mark_shown(course, student, ode) == zero_of_20 }
+    for student in [ann, bo, cy] { expect mark_shown(course, student, ode).is_empty() }
+    expect listed_marks(desk) == [
+      "15 / 20", "Marked", "", "Not marked", "5 / 20", "Marked",
+      "0 / 20", "Returned", "0 / 20", "Returned",
+    ]
+
+    desk.click(button)
+    expect desk.is_visible(nobody) and question(desk).is_empty()
+  })
+}
+
+test "the question is asked again if its students change while it's open" with test_tabs {
+  set_time_limit(2m)
+  play(() => {
+    (course, ode, ann, bo) = ode_skipped()
+    wait_until(saturday)
+    desk = open_list(course, ode)
+    desk.click(button)
+    expect question(desk) == naming("2 students", "Ann and Bo")
+
+    course.mark("Ann", ode, 4)
+    cy = course.enroll("Cy")
+    desk.click("Give 0")
+    expect question(desk) == naming("2 students", "Bo and Cy")
+    for name in ["Bo", "Cy"] { expect course.basis(name, ode).mark is none }
+
+    desk.click("Give 0")
+    for student in [bo, cy] { expect mark_shown(course, student, ode) == zero_of_20 }
+    expect mark_shown(course, ann, ode).is_empty()
+    expect listed_marks(desk) == ["4 / 20", "Marked", "0 / 20", "Returned", "0 / 20", "Returned"]
+  })
+}
+
+test "if nobody is left by the time that she agrees, she's told so" with test_tabs {
+  play(() => {
+    (course, ode, _, _) = ode_skipped()
+    wait_until(saturday)
+    desk = open_list(course, ode)
+    desk.click(button)
+    give_ann_time(course, course.teacher, ode, friday + 96h)
+    course.set_removed("Bo", true)
+    desk.click("Give 0")
+    expect desk.is_visible(nobody) and question(desk).is_empty()
+    expect listed_marks(desk) == ["", "Not marked"]
+  })
+}
+
+test "postponing the deadline takes away the button and its open question" with test_tabs {
+  play(() => {
+    (course, ode, _, _) = ode_skipped()
+    wait_until(saturday)
+    desk = open_list(course, ode)
+    desk.click(button)
+    agreeing = course.giving_zeros(ode)
+    move(course, ode, friday + 96h)
+    expect course.teacher.send(agreeing) fails e and e.kind is :invalid
+    wait(10s)
+    expect listed_marks(desk) == ["", "Not marked", "", "Not marked"]
+    expect not desk.is_visible(button) and question(desk).is_empty()
+  })
+}
+
+test "a zero can be cleared or corrected, and is outdated by work that comes in" with test_tabs {
+  set_time_limit(2m)
+  play(() => {
+    (course, ode, ann, bo) = ode_skipped()
+    wait_until(saturday)
+    course.give_zeros(ode)
+    course.teacher.send(course.clearing("Bo", ode))
+    expect mark_shown(course, bo, ode).is_empty() and total_shown(course, bo, "Bo") == ""
+
+    give_ann_time(course, course.teacher, ode, friday + 96h)
+    wait(24h)
+    course.hand_in(ann, ode)
+    expect mark_shown(course, ann, ode)
+      == ["0 / 20", "Marked before your latest hand-in", "Nothing was handed in."]
+    expect total_shown(course, ann, "Ann") == ""
+    expect listed_marks(open_list(course, ode)) == ["0 / 20", "Outdated", "", "Not marked"]
+
+    course.give_zeros(ode)
+    course.mark("Bo", ode, 3)
+    expect mark_shown(course, bo, ode) == zero_of_20
+    course.return_marks(ode)
+    expect mark_shown(course, bo, ode) == ["3 / 20"]
   })
 }

@@ -16,6 +16,7 @@ import ../parts { BackLink, DaysBadges, Deadline, MarkStateLabel, Person }
 import ../words
 import ./more_time_dialog { MoreTimeDialog }
 import ./return_button { ReturnButton }
+import ./zeros_button { ZerosButton }
 
 view ReportScreen(course_id: Text, id: Text) at "/teaching/{course_id}/assignments/{id}" in Shell {
   live course = await Server.courses.get(course_id)
@@ -35,6 +36,7 @@ view ReportScreen(course_id: Text, id: Text) at "/teaching/{course_id}/assignmen
       <a class="button" href="/teaching/{course_id}/assignments/{id}/edit">
         <Icon name={icons.pencil}/>"Edit"
       </a>
+      if @report.summary.is_past_due { <ZerosButton course_id={course_id} id={id}/> }
       <ReturnButton course_id={course_id} id={id}/>
     </header>
     <Totals summary={@report.summary}/>
