@@ -309,11 +309,12 @@ type MarkingStep =
   | mark(student: Which, points: Few)
   | clear(student: Which)
   | give_back
+  | give_zeros
   | rescale(Few)
 
 type MarkingSteps = List<MarkingStep> where 12 <= it.size <= 24
 
-data Given { points: Int, is_outdated: Bool = false }
+data Given { points: Int, comment: Text = "", is_outdated: Bool = false }
 
 // The lists are by student.
 data Book {
@@ -331,6 +332,15 @@ fn Book.state(self, student: Int) -> MarkState {
   } else {
     :marked
   }
+}
+
+fn Book.is_past_due(self) -> Bool { @model.now > @model.tasks[0].due }
+
+fn Book.would_get_zero(self, student: Int) -> Bool {
+  @model.entry(student, 0).handed_in is none
+    and @saved[student] is none
+    and not @model.pupils[student].is_removed
+    and not @model.may_act(student, 0)
 }
 
 // As with `Model.apply`, the caller drops this if the step isn't allowed.
@@ -367,6 +377,15 @@ fn Book.apply(edit self, step: MarkingStep) -> Bool {
 
       is_posted
     }
+    :give_zeros => {
+      for student in 0..2 {
+        if not @would_get_zero(student) { continue }
+        @saved[student] = Given { points: 0, comment: "Nothing was handed in." }
+        @returned[student] = @saved[student]
+      }
+
+      is_posted and @is_past_due()
+    }
     :rescale(few) => {
       @model.tasks[0].out_of = few + 1
       is_posted and (@saved + @returned).all(it => (it?.points else 0) <= few + 1)
@@ -384,8 +403,10 @@ fn spelled_out(step: MarkingStep) -> MarkingStep {
 
 fn as_points(whole: Int) -> Hundredths { Hundredths.units(whole * 100) }
 
+const names: List<Text> = ["Ann", "Bo"]
+
 fn Term.send_marking(self, step: MarkingStep, model: Model) {
-  (course, id, names) = (@course, @task_ids[0], ["Ann", "Bo"])
+  (course, id) = (@course, @task_ids[0])
   match step {
     :pass | :write(_) => panic("`spelled_out` replaces these")
     :other(other) => @send(other, model)
@@ -396,6 +417,7 @@ fn Term.send_marking(self, step: MarkingStep, model: Model) {
       course.teacher.send(Server.marking.clear(course.id, id, @student_ids[student], Seen.of(seen)))
     }
     :give_back => course.return_marks(id)
+    :give_zeros => course.give_zeros(id)
     :rescale(few) => course.set_out_of(id, few + 1)
   }
 }
@@ -413,7 +435,14 @@ fn Term.expect_marks(self, book: Book) {
     last_deadline: none,
   }
 
-  rows = course.teacher.send(Server.progress.report(course.id, id)).pieces
+  report = course.teacher.send(Server.progress.report(course.id, id))
+  expect report.summary.is_past_due == book.is_past_due()
+  if book.is_past_due() {
+    expect course.recipients(id)
+      == [0, 1].filter(student => book.would_get_zero(student)).map(student => names[student])
+  }
+
+  rows = report.pieces
   enrolled = course.teacher.send(Server.roster.list(course.id))
   for student, student_id in @student_ids {
     (state, returned) = (book.state(student), book.returned[student])
@@ -464,9 +493,21 @@ const reopening: List<MarkingStep> = [
 test "the server agrees with a plain model of marking" (is_reopened: Bool, steps: MarkingSteps)
     with scenarios {
   set_time_limit(5m)
+  play_marking(if is_reopened { reopening + steps } else { steps })
+}
+
+// Ann gets a 0, while Bo still has a late day to run.
+const zeros_given: List<MarkingStep> = [:other(:reserve(1, 0, 1)), :give_zeros, :pass, :give_zeros]
+
+test "it still does once zeros have been given" (steps: MarkingSteps) with scenarios {
+  set_time_limit(5m)
+  play_marking(zeros_given + steps)
+}
+
+fn play_marking(steps: [MarkingStep]) {
   play(() => {
     var term = begin_term(), book = Book {}
-    for step in (if is_reopened { reopening + steps } else { steps }).map(spelled_out) {
+    for step in steps.map(spelled_out) {
       var next = copy book, is_accepted = true
       term.send_marking(step, book.model) catch refusal {
         expect refusal.kind is :invalid | :forbidden | :not_found
