@@ -240,11 +240,12 @@ fn set_up_work(name: Str, course: Classroom, student: TestClient, dropout: TestC
   course.reserve(dropout, essay, 1)
   quiz = course.post("{name}'s quiz", due: Clock.now() + 2s)
   for author in [student, dropout] { course.hand_in(author, quiz, "{name}'s answers") }
-  skipped = course.post("{name}'s riddle", due: Clock.now() + 2s)
+  zeroed = course.post("{name}'s riddle", due: Clock.now() + 2s)
+  unmarked = course.post("{name}'s limerick", due: Clock.now() + 2s)
   wait(2s)
   set_up_marks(name, course, poem, quiz)
-  course.give_zeros(skipped)
-  course.teacher.send(course.clearing("student-{name}", skipped))  // so there's a name to leak
+  _ = course.recipients(unmarked)  // It's the first call that's replayed, so this keeps its names.
+  course.give_zeros(zeroed)
 
   later = Edit.of(MoreTime { due: none }, MoreTime { due: friday + 1h })
   _ = course.teacher.send(
