@@ -49,16 +49,21 @@ def run_term():
     assert balances == [{"left": 1, "reserved": 4, "spent": 0}] * STUDENTS
     print(f"The teacher's four largest calls took {time.monotonic() - started:.2f} s.")
     mark_everyone(teacher, course, students[0])
+    give_zeros(teacher, course, students)
+
+
+def miss_quiz(teacher, course):
+    """Posts a quiz, and waits out its deadline. Returns its details, and the arguments that name it."""
+    soon = (datetime.now(timezone.utc) + timedelta(seconds=5)).strftime("%Y-%m-%dT%H:%M:%S.000Z")
+    details = {"title": "Quiz", "instructions": "", "due": soon, "limit": None, "out_of": 1000}
+    id = teacher.call("assignments/post", course_id=course, details=details)
+    time.sleep(5)
+    return details, {"course_id": course, "id": id}
 
 
 def mark_everyone(teacher, course, student):
     """Everyone misses a quiz, and gets the longest allowed comment."""
-    soon = (datetime.now(timezone.utc) + timedelta(seconds=5)).strftime("%Y-%m-%dT%H:%M:%S.000Z")
-    details = {"title": "Quiz", "instructions": "", "due": soon, "limit": None, "out_of": 1000}
-    id = teacher.call("assignments/post", course_id=course, details=details)
-    quiz = {"course_id": course, "id": id}
-    time.sleep(5)
-
+    details, quiz = miss_quiz(teacher, course)
     entry = {"points": 999.99, "comment": "🍂" * 10_000}
     for row in teacher.call("roster/list", course_id=course):
         teacher.call("marking/save", **quiz, student_id=row["id"], seen={}, entry=entry)
@@ -75,6 +80,29 @@ def mark_everyone(teacher, course, student):
     assert teacher.post("assignments/try_out_of", **quiz, out_of=999)[0] == 400
     teacher.call("assignments/delete", **quiz, seen=details)
     print(f"Returning, listing and deleting the marks took {time.monotonic() - started:.2f} s.")
+
+
+def give_zeros(teacher, course, students):
+    """Everyone takes the longest allowed name and misses a quiz. Four screens give them 0 at once."""
+    longest = "🍂" * 100
+    for student in students:
+        name = student.call("account/me")["name"]
+        student.call("account/rename", change={"was": name, "now": longest})
+    _, quiz = miss_quiz(teacher, course)
+
+    started = time.monotonic()
+    recipients = teacher.call("zeros/recipients", **quiz)
+    assert [row["name"] for row in recipients] == [longest] * STUDENTS
+    seen = [row["id"] for row in recipients]
+    with ThreadPoolExecutor(4) as screens:
+        replies = list(screens.map(lambda _: teacher.post("zeros/give", **quiz, seen=seen), range(4)))
+    refusals = [reply["code"] for status, reply in replies if status != 200]
+    assert refusals == ["changed_elsewhere"] * 3, replies
+    print(f"Naming the students and giving them 0 took {time.monotonic() - started:.2f} s.")
+
+    totals = [row["total"] for row in teacher.call("roster/list", course_id=course)]
+    assert totals == [{"points": 0, "out_of": 1000}] * STUDENTS
+    assert teacher.call("zeros/recipients", **quiz) == []
 
 
 serve(run_term)
