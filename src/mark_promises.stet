@@ -1,4 +1,5 @@
-// When a mark is accepted, what marking and returning change, and what a student is shown.
+// When a mark is accepted, what marking, returning and giving 0 change, and what a student is
+// shown.
 part of promises
 
 // It's the mark that was last returned, with a warning just if that was for another version.
@@ -125,4 +126,93 @@ pub fn return_marks(
   claim only_marks_differ(old db, db) and identical(db.marks, old db.marks)
 
   returning.give_back(user, edit db, edit tx, course_id, id, seen)
+}
+
+spec fn may_give_zeros(db: State, user: User, course_id: Str, id: Str, now: Moment) -> Bool {
+  assignment = db.assignments.row((course_id, id)) else return false
+  db.courses.row(course_id)?.teacher_id == user.id
+    and user.role >= Role.teacher.rank()
+    and now > assignment.due
+}
+
+pub fn get_recipients(
+  user: User,
+  db: State,
+  now: Now,
+  course_id: Text,
+  id: Text,
+) -> List<Recipient> {
+  claim succeeds == may_give_zeros(db, user, course_id, id, now)
+  claim if succeeds {
+    every named in result {
+      db.is_due_zero(course_id, id, named.id, now)
+        and named.name == (db.names.row(named.id) else "")
+    }
+  }
+
+  claim if succeeds {
+    every student_id: Text {
+      if db.is_due_zero(course_id, id, student_id, now) {
+        any named in result { named.id == student_id }
+      }
+    }
+  }
+
+  zeros.recipients(user, db, now, course_id, id)
+}
+
+pub fn give_zeros(
+  user: User,
+  edit db: State,
+  edit tx: Tx,
+  course_id: Text,
+  id: Text,
+  seen: Seen<List<Text>>,
+) {
+  claim if succeeds { may_give_zeros(old db, user, course_id, id, tx.now) }
+  claim db.only_gave_zeros(old db, user.id, course_id, id, tx.now)
+  claim only_marks_differ(old db, db)
+
+  // Those who get one are just those whom the teacher agreed to.
+  claim if succeeds {
+    every student_id: Text {
+      seen.value.has(student_id) == (old db).is_due_zero(course_id, id, student_id, tx.now)
+    }
+  }
+
+  claim if succeeds {
+    every student_id in seen.value { db.has_zero(course_id, id, student_id) }
+  }
+
+  // Whoever is due one, it never touches a piece that has a saved mark, has been handed in, or
+  // still could be.
+  claim every key: (Text, Text, Text) {
+    piece = (old db).saved_piece(key.0, key.1, key.2)
+    has_time = (old db).assignments.row((key.0, key.1)) is some(assignment)
+      and tx.now <= piece.deadline(assignment.due)
+    if (old db).marks.row(key) is not none or piece.hand_in is not none or has_time {
+      identical(db.marks.row(key), (old db).marks.row(key))
+        and identical(db.returned.row(key), (old db).returned.row(key))
+    }
+  }
+
+  zeros.give(user, edit db, edit tx, course_id, id, seen)
+}
+
+// If nothing has changed since the question, agreeing to it is accepted.
+pub fn give_zeros_as_asked(
+  user: User,
+  edit db: State,
+  edit tx: Tx,
+  course_id: Text,
+  id: Text,
+) -> Bool fails nothing {
+  claim result
+
+  named = zeros.recipients(user, db, tx.now, course_id, id) catch _ { return true }
+  zeros.give(user, edit db, edit tx, course_id, id, Seen.of(named.map(it => it.id))) catch _ {
+    return false
+  }
+
+  true
 }

@@ -111,3 +111,40 @@ pub spec fn State.only_returned_due(
         and opened_mark(@returned.row(key)) == opened_mark(before.marks.row(key)))
   }
 }
+
+// Whether "Give 0 for no work" would give this student one now.
+pub spec fn State.is_due_zero(self, course_id: Str, id: Str, student_id: Str, now: Moment) -> Bool {
+  assignment = @assignments.row((course_id, id)) else return false
+  piece = @saved_piece(course_id, id, student_id)
+  @is_in_course(course_id, student_id)
+    and piece.hand_in is none
+    and now > piece.deadline(assignment.due)
+    and @marks.row((course_id, id, student_id)) is none
+}
+
+pub spec fn State.has_zero(self, course_id: Str, id: Str, student_id: Str) -> Bool {
+  zero = Mark { points: 0, comment: "Nothing was handed in.", version: none }
+  @saved_mark(course_id, id, student_id) == zero
+    and @returned_mark(course_id, id, student_id) == zero
+}
+
+// No mark has changed but for those who were due a zero, and each of those is saved and returned.
+pub spec fn State.only_gave_zeros(
+  self,
+  before: State,
+  teacher_id: Str,
+  course_id: Str,
+  id: Str,
+  now: Moment,
+) -> Bool {
+  every key: (Text, Text, Text) {
+    (identical(@marks.row(key), before.marks.row(key))
+        and identical(@returned.row(key), before.returned.row(key)))
+      or (key.0 == course_id
+        and key.1 == id
+        and @marks.row(key)?.owner == teacher_id
+        and @returned.row(key)?.owner == key.2
+        and before.is_due_zero(course_id, id, key.2, now)
+        and @has_zero(course_id, id, key.2))
+  }
+}

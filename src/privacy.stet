@@ -19,6 +19,7 @@ import ./progress
 import ./returning { Figures }
 import ./roster
 import ./state { Assignment, Enrollment, State, UserName, WorkText }
+import ./zeros
 
 // This doesn't use access.stet, or a mistake there would change the rule along with the code.
 spec fn may_see(db: State, user_id: Str, course_id: Str, student_id: Str) -> Bool {
@@ -190,6 +191,12 @@ pub fn Worlds.returning_figures(self, now: Now, course_id: Text, id: Text) -> Pr
   claim result
 
   @same_reply(db => returning.figures(@user, db, now, course_id, id))
+}
+
+pub fn Worlds.zeros_recipients(self, now: Now, course_id: Text, id: Text) -> Proof fails nothing {
+  claim result
+
+  @same_reply(db => zeros.recipients(@user, db, now, course_id, id))
 }
 
 pub fn Worlds.roster_list(self, now: Now, course_id: Text) -> Proof fails nothing {

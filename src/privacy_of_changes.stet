@@ -153,7 +153,7 @@ pub fn Worlds.roster_set_removed(
   )
 }
 
-// The next five leave out the course's own teacher, for whom they walk its wallets, work or marks.
+// The next six leave out the course's own teacher, for whom they walk its wallets, work or marks.
 // A proof can't compare walks of two different tables.
 fn Worlds.teaches(self, course_id: Str) -> Bool {
   @one.courses.get(course_id)?.teacher_id == @user.id
@@ -215,6 +215,19 @@ pub fn Worlds.returning_give_back(
 
   if @teaches(course_id) { return proof_only(true) }
   @same_change(start, (db, tx) => returning.give_back(@user, edit db, edit tx, course_id, id, seen))
+}
+
+pub fn Worlds.zeros_give(
+  self,
+  start: Tx,
+  course_id: Text,
+  id: Text,
+  seen: Seen<List<Text>>,
+) -> Proof fails nothing {
+  claim result
+
+  if @teaches(course_id) { return proof_only(true) }
+  @same_change(start, (db, tx) => zeros.give(@user, edit db, edit tx, course_id, id, seen))
 }
 
 pub type PrivateAct = reserve(Seen<Booking>, Days) | hand_in(WorkText) | revise(Edit<WorkText>)

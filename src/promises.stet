@@ -17,6 +17,7 @@ import ./returning { Figures }
 import ./roles { Role }
 import ./standing { Standing }
 import ./state { State, WorkText }
+import ./zeros { Recipient }
 
 pub fn get(user: User, db: State, now: Now, course_id: Text, id: Text) -> MyPiece {
   spec posted = db.assignments.row((course_id, id))
