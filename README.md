@@ -1,6 +1,6 @@
 # Late Day Wallet
 
-A hand-in page where students book their own extensions. A teacher posts assignments and gives everyone in the course the same number of late days. A student reserves some to push a deadline back, hands in their work as text, and gets back the days that they didn't need. The teacher sees when each remaining piece is now due, can give one student more time, and reads and marks the work. Marks stay hidden until the teacher returns them, and each is held back until its student's own deadline has passed.
+A hand-in page where students book their own extensions. A teacher posts assignments and gives everyone in the course the same number of late days. A student reserves some to push a deadline back, hands in their work as text, and gets back the days that they didn't need. The teacher sees when each remaining piece is now due, can give one student more time, and reads and marks the work. Marks stay hidden until the teacher returns them, and each is held back until its student's own deadline has passed. One button gives 0 to everyone who has missed an assignment and has no mark.
 
     ADMIN_EMAIL=you@example.com ADMIN_PASSWORD='a long passphrase' stet run --watch
 
@@ -38,7 +38,7 @@ src/privacy.stet makes each call in two worlds, in which the wallets, work and m
 - So does each mutation of courses, work, marks or one's own name, and none of a student's copies anything hidden to where they could see it.
 - Reserving, handing in and revising change no row that a classmate may see.
 
-That covers the calls that it lists, so a new one has to be added there. It leaves out signing in and managing accounts, and a teacher who edits their own course's settings, edits or deletes its assignments, tries an "Out of" for one, or returns its marks. It says nothing of timing, of who has been removed, or of the browser. For code that's added later, the compiler checks that only five functions in src/access.stet and the store's rules can open those rows. It doesn't guard their keys, which say who has handed in what, and who has a mark.
+That covers the calls that it lists, so a new one has to be added there. It leaves out signing in and managing accounts, and a teacher who edits their own course's settings, edits or deletes its assignments, tries an "Out of" for one, returns its marks, or gives zeros. It says nothing of timing, of who has been removed, or of the browser. For code that's added later, the compiler checks that only five functions in src/access.stet and the store's rules can open those rows. It doesn't guard their keys, which say who has handed in what, and who has a mark.
 
 ### What's accepted, and what's shown
 These are in src/promises.stet, src/mark_promises.stet, src/wallet.stet, src/mark.stet and src/standing.stet.
@@ -50,7 +50,9 @@ These are in src/promises.stet, src/mark_promises.stet, src/wallet.stet, src/mar
 - Of the assignments that a balance is given, it counts as reserved just the days of the pieces that are still open. Every other day that's taken counts as spent.
 - The teacher is sent a text together with its version. A mark that the rules allow is accepted just if the version and the saved mark that its screen names are still current. It's saved as it was sent, and changes nothing that's been returned.
 - A return that's accepted gives each student whose mark is due back their own mark, and changes no other.
-- Saving, clearing and returning change nothing but marks, so no wallet, deadline or work.
+- Only the course's teacher can get the names for "Give 0 for no work" or give those zeros, and only once the class's deadline has passed. The names are of just the students who haven't been removed, haven't handed in, have no saved mark, and whose own deadline has passed.
+- Giving zeros is accepted if nothing has changed since those names were sent, and only if it's for just the students who would be named now. Each of them gets a saved and returned 0 with "Nothing was handed in.", and no other mark is saved, replaced or returned.
+- Saving, clearing, returning and giving zeros change nothing but marks, so no wallet, deadline or work.
 - The replies for a student's course and assignment have the mark that was last returned, flagged as outdated just if it was for another version.
 - Of the marks that a total is given, it adds up just those that aren't outdated, and there's no total without one.
 
@@ -61,6 +63,7 @@ Only an admin can set someone else's name. A change that breaks that isn't saved
 - That the course screens and the teacher's lists work from the right wallets and assignments, and that a valid change by the teacher is accepted and saved as it was sent. src/term.tests compares generated terms with a plain model.
 - The states in an assignment's list, the figures before a return, that a valid return or clearing is accepted, and which marks reach the totals and the spreadsheet. src/term.tests has a model of those too.
 - That the page names the version that the teacher opened, keeps what she typed, and opens the right hand-in next, in src/marking.tests.
+- When "Give 0 for no work" shows, that its question lists the names in order and is asked again if the students change, and that no mail is sent, in src/zeros.tests.
 - Privacy through the whole server, for every route. src/access.tests plays a scene with and without a reservation, a hand-in on time or late, a revision, days given back, more time or a removal, and compares everything that a classmate is sent. It does the same for a classmate's mark, and for one's own before it's returned. It also tries the routes as a removed student who had days, work and marks.
 - That a classmate who signs in at the same browser isn't shown a draft, and that Sign out leaves none in its storage, in src/privacy.tests.
 - The two questions before a deadline moves, their counts, and the notice to students, in src/moving_deadlines.tests. It's the page that asks, so the server would save a teacher's move without a question.
