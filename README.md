@@ -11,50 +11,72 @@ Open http://127.0.0.1:8081 and sign in with those. Create a course, or make some
 NOTES.md has the rules in full. Start reading the code at src/wallet.stet and src/mark.stet, then src/state.stet for what's saved and src/access.stet for who may see it. The screens are in site/src/.
 
 ## What's proved
-`stet prove` shows all of this. It takes Stet's store and sign-in on trust, and says nothing of a call that panics.
+`stet prove` shows all of this. It's about the server, and not the page. It takes Stet's store and sign-in on trust, and says nothing of a call that panics. A *piece* is one student's part in one assignment, and a *mutation* is a call that changes what's saved.
 
 ### Rules that no call can break
 These cover every mutation, including any that's added later, and are also checked before each change is saved. They're listed in src/state.stet.
+
+**Late days**
 - Nobody takes more late days than their course gives, and that number is never cut below what someone has taken.
 - Only a student who is in the course, and hasn't been removed, can reserve days, hand in or revise.
 - A reservation never grows past its assignment's limit, or after a hand-in.
 - A student only reserves days, gives them back or hands in until their own deadline, and can't give back a day that has begun.
-- A first hand-in uses one whole day for each day or part of a day that it's late, and keeps no other day out of the wallet. A revision never changes what its piece costs.
-- A hand-in is never recorded without saved work, nor work saved without a hand-in. Only its author can write it. It's never deleted, and nor is its assignment, any wallet, or the record of who has joined.
-- Only its owner and the course's teacher can change a wallet. The teacher can't add to the days that a piece holds, or change when it was handed in. An earlier deadline can still make a later hand-in use more of them.
-- A teacher can't drop a reservation, except by deleting its assignment. Changing an assignment leaves the time that was granted on it as it is. The deadline of a piece that's still to be handed in can't be pulled into the past.
-- When a deadline moves or more time is given, each hand-in that it bears on gets back just the days that it no longer needs. Deleting an assignment frees the days that are still reserved for it. Both reach removed students too.
-- When a teacher's change gives a hand-in's days back, the student keeps the deadline that they had just before it. Nothing else gives kept time, and nothing takes it away.
-- While the class's deadline is earlier than the latest that it has had, that latest one is saved with it.
-- Only a course's teacher can change it or its assignments, remove a student, or save, clear or return a mark.
-- Each change to a piece of work gives it a version number that it hasn't had before, and a teacher can't change that number.
-- A mark is only saved for the current version of a hand-in, or for no work on a missed piece.
-- What's returned is a copy of the saved mark, for the current version, after its student's own deadline, and never to a removed student. Clearing a mark takes back its returned one.
-- A mark is never saved above its "Out of". That's never cut below a saved or returned mark, and a deleted assignment leaves none behind.
+- A first hand-in uses one whole day for each day or part of a day that it's late, and the other reserved days come back. A revision never changes what its piece costs.
+- Only its owner and the course's teacher can change a wallet. No wallet is ever deleted, and nor is the record of who has joined.
+
+**Work**
+- Only its author can write a piece of work. A hand-in and its text are always saved together.
+- Work is never deleted, and nor is an assignment that has any. A revision does replace the earlier text, and gets a new version number.
+
+**A teacher's changes**
+- Only a course's teacher can change it or its assignments, or remove a student.
+- A teacher can't add to the days that a piece has reserved or spent, or change a hand-in's time or version number. An earlier deadline can still make a later hand-in use more of its reserved days.
+- A teacher can't drop a reservation, except by deleting its assignment, which gives those days back. Editing an assignment leaves any time that was granted to a student as it is.
+- The deadline of a piece that's still to be handed in can't be pulled into the past.
+- When a deadline moves or more time is given, a hand-in gets back just the days that it no longer needs, going by the time of its newest version. Removed students get their days back too.
+- A student who gets days back that way can still revise until the deadline that they had just before. That's their *kept time*. Nothing else gives it, and nothing takes it away.
+- While the class's deadline is earlier than it once was, the latest that it has been is saved too, for the notice to students.
+
+**Marks**
+- Only the course's teacher can save, clear or return a mark.
+- A mark is only saved for the current version of a hand-in, or for a missed piece.
+- What's returned is a copy of the saved mark, for the current version. It's only returned after its student's own deadline, and never to a removed student. Clearing a mark takes back its returned one.
+- A mark is never saved above its "Out of", and that's never cut below a saved or returned mark. A deleted assignment leaves no mark behind.
 
 ### Students never see each other's work, wallets or marks, or a mark that's only saved
-src/privacy.stet makes each call in two worlds, in which the wallets, work and marks that the caller may not see differ in any way at all.
-- Each query about courses, work, marks or one's own account gives the same reply or refusal in both.
-- So does each mutation of courses, work, marks or one's own name, and none of a student's copies anything hidden to where they could see it.
-- Reserving, handing in and revising change no row that a classmate may see.
+src/privacy.stet proves this much of that rule, by making each call in two worlds that differ only in the wallets, work and marks that the caller may not see.
+- No reply or refusal to a student depends on the wallets, work or marks that are hidden from them. That covers each call about courses, work, marks or their own name.
+- None of a student's calls copies anything hidden to where they could see it.
+- Reserving, handing in and revising change nothing that a classmate may see.
+- A teacher learns nothing of the wallets, work or marks in a course that she doesn't teach. That isn't proved of the calls that edit her own course's settings, edit or delete its assignments, return its marks or give its zeros.
 
-That covers the calls that it lists, so a new one has to be added there. It leaves out signing in and managing accounts, and a teacher who edits their own course's settings, edits or deletes its assignments, tries an "Out of" for one, returns its marks, or gives zeros. It says nothing of timing, of who has been removed, or of the browser. For code that's added later, the compiler checks that only five functions in src/access.stet and the store's rules can open those rows. It doesn't guard their keys, which say who has handed in what, and who has a mark.
+It leaves these out:
+- **What a teacher's change reveals to students.** It isn't proved that giving time, editing an assignment or the like copies nothing private to where the class can see it. What marking, returning and giving zeros change is proved below.
+- **Other secrets.** Who may see the class list, email addresses, the course's code or who has been removed is only tested. It says nothing of timing, signing in or managing accounts.
+- **New calls,** until they're added to it. The compiler still checks that only five functions in src/access.stet and the store's rules can open a wallet, work or a mark. Any of the server's code can tell who has handed in what, and who has a mark.
 
 ### What's accepted, and what's shown
 These are in src/promises.stet, src/mark_promises.stet, src/wallet.stet, src/mark.stet and src/standing.stet.
+
+**Late days and work**
 - The server accepts every first hand-in that the rules allow, and every such reservation from a screen that's up to date. It saves the text or the number of days that was sent.
-- A changed text from an up-to-date screen is accepted as a revision until exactly the deadline that the server gave that screen. Revising a hand-in changes no balance.
+- A revision from an up-to-date screen is accepted until exactly the deadline that the server gave that screen, and changes no balance. That it saves the text that was sent is only tested.
+- A student's own deadline is the class's, or their granted one if that's later, plus 24 hours for each day that the piece has reserved or spent. If their kept time ends later, it's that instead. A hand-in is accepted until exactly then, and a piece without one is then missed.
+- A student who opens an assignment is sent that deadline and status, the piece's days, and their saved text.
 - Postponing a deadline, for the class or for one student, never makes anyone's own deadline earlier, before or after a hand-in.
-- More time changes just one piece of one student's. Adjusting a wallet for one assignment touches none of its other pieces.
-- The deadline that's worked out for a piece is the class's, or the granted one if that's later, plus 24 hours for each day that the piece holds. If its kept time ends later, it's that instead. Unless that deadline changes, the wallet accepts a hand-in until exactly then, and the status is "missed" just when that has passed with no hand-in. For a student's own assignment, it's also proved that the reply has those figures and their saved text.
-- Of the assignments that a balance is given, it counts as reserved just the days of the pieces that are still open. Every other day that's taken counts as spent.
-- The teacher is sent a text together with its version. A mark that the rules allow is accepted just if the version and the saved mark that its screen names are still current. It's saved as it was sent, and changes nothing that's been returned.
-- A return that's accepted gives each student whose mark is due back their own mark, and changes no other.
-- Only the course's teacher can get the names for "Give 0 for no work" or give those zeros, and only once the class's deadline has passed. The names are of just the students who haven't been removed, haven't handed in, have no saved mark, and whose own deadline has passed.
-- Giving zeros is accepted if nothing has changed since those names were sent, and only if it's for just the students who would be named now. Each of them gets a saved and returned 0 with "Nothing was handed in.", and no other mark is saved, replaced or returned.
-- Saving, clearing, returning and giving zeros change nothing but marks, so no wallet, deadline or work.
-- The replies for a student's course and assignment have the mark that was last returned, flagged as outdated just if it was for another version.
-- Of the marks that a total is given, it adds up just those that aren't outdated, and there's no total without one.
+- More time changes just one piece of one student's. A refund for one assignment touches no other.
+- A balance counts a day as reserved while its piece is still due, and as spent after that.
+
+**Marks**
+- The teacher is sent a text together with its version number. A mark that the rules allow is accepted if the work and the saved mark are still the ones that her screen names, and refused otherwise. It's saved as it was sent, and changes nothing that's been returned.
+- Once "Return marks" is accepted, each student whose mark may be returned has their own, and no other mark has changed.
+- Only the course's teacher can get the names for "Give 0 for no work" or give those zeros, and only once the class's deadline has passed. The names are of just the students who have missed the piece, have no saved mark and haven't been removed.
+- Giving zeros is accepted if nothing has changed since those names were sent, and refused if the students are no longer the same. Each of them gets a saved and returned 0 with "Nothing was handed in.", and no other mark is saved, replaced or returned.
+- Saving, clearing, returning and giving zeros change no wallet, deadline or work.
+- A student who opens a course or an assignment is sent the mark that was last returned. It's flagged as outdated if it was for another version, and not otherwise.
+- A total adds up just the marks that aren't outdated, and there's no total without one.
+
+For a balance and a total, it's the arithmetic that's proved. That they're given the right assignments and marks is only tested.
 
 ## What's only checked as it runs
 Only an admin can set someone else's name. A change that breaks that isn't saved.
