@@ -3,7 +3,7 @@ import calls { Edit }
 import test_tabs { BrowserTab, css }
 import server/scenarios { wait }
 import ./assignments { MoreTime }
-import ./classroom { friday, poetry, wait_until }
+import ./classroom { Classroom, friday, poetry, wait_until }
 import ./main { play }
 import ./marking { Entry, SavedMark, listed_marks, ode_handed_in, open_piece, save_typed }
 
@@ -13,12 +13,24 @@ fn is_told(desk: BrowserTab) -> Bool {
   desk.texts(css(".form-error")).any(it => it.starts_with("The work has changed"))
 }
 
-fn leave_and_come_back(desk: BrowserTab) {
-  desk.visit("/healthz")  // This is no screen of the page's, so it stands for another site.
-  desk.back()
-}
-
 type Return = reload | back | closed_tab
+
+// Returns the tab that she's then in.
+fn come_back(desk: BrowserTab, way: Return, course: Classroom, ode: Str) -> BrowserTab {
+  match way {
+    :reload => desk.reload()
+    :back => {
+      desk.visit("/healthz")  // This is no screen of the page's, so it stands for another site.
+      desk.back()
+    }
+    :closed_tab => {
+      desk.close()
+      return open_piece(course, "Ann", ode)
+    }
+  }
+
+  desk
+}
 
 test "typing that comes back is refused once, just if the work has been revised" with test_tabs {
   (way, is_revised) = (each(Return.all), each(true, false))
@@ -31,14 +43,7 @@ test "typing that comes back is refused once, just if the work has been revised"
     desk.type("Mark", "8")
     desk.type("Comment", "There is no thesis")
     if is_revised { course.revise(ann, ode, "A fine thesis.{rest}") }
-    match way {
-      :reload => desk.reload()
-      :back => leave_and_come_back(desk)
-      :closed_tab => {
-        desk.close()
-        desk = open_piece(course, "Ann", ode)
-      }
-    }
+    desk = come_back(desk, way, course, ode)
 
     desk.click("Save")
     expect is_told(desk) == is_revised
@@ -88,4 +93,98 @@ test "she's told of a revision that comes just after a refusal about the mark" w
     wait(3s)
     expect is_told(desk) and desk.value("Mark") == "8"
   })
+}
+
+type Ending = left_open | discarded | saved
+
+// Using the menu has the page quote her typing after a reload, where it would have put it back.
+type Move = revise | type_again | use_menu | save | come_back(Return) | type_in_another_tab(Ending)
+type Moves = List<Move> where it.size <= 4
+
+// The comment names the version that she's reading as she types it.
+fn type_for_whats_shown(desk: BrowserTab, mark: Str = "8") {
+  desk.type("Mark", mark)
+  desk.type("Comment", "For {desk.texts(css("article")).join("")}.")
+}
+
+// If her typing is only quoted, she copies it into the form.
+fn save_what_came_back(desk: BrowserTab) {
+  if desk.screen().cut_text("You had typed:").1?.cut_text("For ").1 is some(quoted) {
+    desk.type("Comment", "For {quoted.cut('.').0}.")
+    desk.click("Dismiss")
+  }
+
+  wait(3s)
+  save_typed(desk, "8")
+}
+
+// She types a mark, makes these moves, and saves.
+fn expect_no_mark_for_unread_work(moves: [Move]) {
+  play(() => {
+    course = poetry()
+    (ann, ode) = (course.enroll("Ann"), course.post("Ode", out_of: 20))
+    course.hand_in(ann, ode, "Version 1")
+    var desk = open_piece(course, "Ann", ode), version = 1, told_of = 0
+    type_for_whats_shown(desk)
+    for move in moves + [Move.save] {
+      match move {
+        :revise => {
+          version += 1
+          course.revise(ann, ode, "Version {version}")
+        }
+        :type_again => type_for_whats_shown(desk)
+        :use_menu => {
+          desk.click("Account menu")
+          desk.press("escape")
+        }
+        :come_back(way) => desk = come_back(desk, way, course, ode)
+        :type_in_another_tab(ending) => {
+          other = open_piece(course, "Ann", ode)
+          type_for_whats_shown(other, mark: "{Int(ending)}")
+          match ending {
+            :left_open => {}
+            :discarded => for label in ["Ode", "Discard it"] { other.click(label) }
+            :saved => other.click("Save")
+          }
+        }
+        :save => {
+          earlier = course.basis("Ann", ode).mark?.entry.comment
+          save_what_came_back(desk)
+          if is_told(desk) { told_of = version }
+          expect told_of != 1
+
+          // One refusal is all that it takes.
+          if desk.count(css(".form-error")) > 0 { save_what_came_back(desk) }
+          saved = course.basis("Ann", ode).mark else panic("her second try was refused too")
+          expect saved.version == version and saved.entry.comment == desk.value("Comment")
+
+          // She may save an outdated mark again, which the screen labels as that.
+          expect saved.entry.comment == "For Version {version}."
+            or told_of == version
+            or saved.entry.comment == earlier
+        }
+      }
+    }
+  })
+}
+
+test "whatever she does before saving, a mark is for the version that she read or was told of" (
+  before: Moves,
+  after: Moves,
+) with test_tabs {
+  set_time_limit(5m)
+  expect_no_mark_for_unread_work(before + [Move.revise] + after)
+}
+
+test "so it is for each way back, and any one move on either side of the revision" with test_tabs {
+  set_time_limit(5m)
+  moves = [Move.type_again, :use_menu, :save]
+    + Return.all.map(way => Move.come_back(way))
+    + Ending.all.map(ending => Move.type_in_another_tab(ending))
+  (move, way) = (each(moves), each(Return.all))
+  if each(true, false) {
+    expect_no_mark_for_unread_work([move, :type_again, :revise, :come_back(way)])
+  } else {
+    expect_no_mark_for_unread_work([:revise, move, :come_back(way)])
+  }
 }
