@@ -32,6 +32,7 @@
 
 ### Marks
 - A mark never counts, or shows without a warning, for any version but the one that was marked. Every hand-in or revision is a new version, even if the text is changed back.
+- A mark that was typed for one version is never saved for another unless the teacher was told that the work changed.
 - A student learns nothing of a mark before it's returned, and can never tell what a classmate got. The owner accepts that cutting an "Out of" tells them that nobody has more than the new number.
 - Only the course's teacher marks or returns work, and neither changes any wallet, deadline or work.
 - A mark never stops a hand-in or a revision, or keeps a piece from opening again.
@@ -69,6 +70,7 @@
 - A mark is from 0 to that number, with at most two decimal places, and may have a plain-text comment of up to 10,000 characters.
 - A piece can be marked once it's handed in or missed. A missed piece's mark is for no work, so it stands until work comes in. While that piece is due again, its mark can be cleared but not changed.
 - A save is refused if the work or its saved mark has changed elsewhere since the teacher opened it, even if her screen has followed the change. She's told why, sees what's there now, keeps what she typed, and can save again. Returning a mark doesn't change it.
+- Her unsaved typing may come back after a reload, Back or a closed tab. If the work has changed since she typed it, her first save is refused in the same way. So is her first save of that piece in any other tab that she opens in that browser, since she could copy it there.
 - "Save and next" opens the next hand-in by name that needs marking, wrapping round, or else the assignment's list. Leaving a piece with unsaved typing asks first. Previous and Next go through the hand-ins, so a missed piece is opened from the list.
 - Clearing a mark asks first, and at once takes back any returned one.
 - The assignment's list shows each saved mark and its state: Not marked, Outdated, Returned if its number, comment and version are those that were last returned, or else Marked. A hand-in in the first two needs marking.

@@ -24,6 +24,7 @@ fn come_back(desk: BrowserTab, way: Return, course: Classroom, ode: Str) -> Brow
       desk.back()
     }
     :closed_tab => {
+      wait(5s)  // Stet takes a moment to keep typing on the device.
       desk.close()
       return open_piece(course, "Ann", ode)
     }
@@ -125,11 +126,13 @@ fn expect_no_mark_for_unread_work(moves: [Move]) {
     (ann, ode) = (course.enroll("Ann"), course.post("Ode", out_of: 20))
     course.hand_in(ann, ode, "Version 1")
     var desk = open_piece(course, "Ann", ode), version = 1, told_of = 0
+    var outdated = List<Text>()
     type_for_whats_shown(desk)
     for move in moves + [Move.save] {
       match move {
         :revise => {
           version += 1
+          outdated.clear()
           course.revise(ann, ode, "Version {version}")
         }
         :type_again => type_for_whats_shown(desk)
@@ -137,7 +140,10 @@ fn expect_no_mark_for_unread_work(moves: [Move]) {
           desk.click("Account menu")
           desk.press("escape")
         }
-        :come_back(way) => desk = come_back(desk, way, course, ode)
+        :come_back(way) => {
+          desk = come_back(desk, way, course, ode)
+          if desk.is_visible("Outdated") { outdated += desk.texts(css(".saved .written")) }
+        }
         :type_in_another_tab(ending) => {
           other = open_piece(course, "Ann", ode)
           type_for_whats_shown(other, mark: "{Int(ending)}")
@@ -148,7 +154,6 @@ fn expect_no_mark_for_unread_work(moves: [Move]) {
           }
         }
         :save => {
-          earlier = course.basis("Ann", ode).mark?.entry.comment
           save_what_came_back(desk)
           if is_told(desk) { told_of = version }
           expect told_of != 1
@@ -158,10 +163,10 @@ fn expect_no_mark_for_unread_work(moves: [Move]) {
           saved = course.basis("Ann", ode).mark else panic("her second try was refused too")
           expect saved.version == version and saved.entry.comment == desk.value("Comment")
 
-          // She may save an outdated mark again, which the screen labels as that.
+          // She may save a mark again if the screen opened with it labeled as outdated.
           expect saved.entry.comment == "For Version {version}."
             or told_of == version
-            or saved.entry.comment == earlier
+            or outdated.has(saved.entry.comment)
         }
       }
     }
@@ -187,4 +192,32 @@ test "so it is for each way back, and any one move on either side of the revisio
   } else {
     expect_no_mark_for_unread_work([:revise, move, :come_back(way)])
   }
+}
+
+type Fate = saved | discarded | erased
+
+test "typing that has gone doesn't refuse a mark for a later version" with test_tabs {
+  (fate, way) = (each(Fate.all), each(Return.all))
+  play(() => {
+    (course, ode, ann) = ode_handed_in()
+    var desk = open_piece(course, "Ann", ode)
+    desk.type("Mark", "8")
+    desk = come_back(desk, way, course, ode)
+    match fate {
+      :saved => desk.click("Save and next")
+      :discarded => for label in ["Ode", "Discard it"] { desk.click(label) }
+      :erased => {
+        desk.type("Mark", "")
+        desk.click("Ode")
+      }
+    }
+
+    course.revise(ann, ode, "Fog")
+    desk.back()
+    wait(3s)
+    expect desk.value("Mark") == if fate is :saved { "8" } else { "" }
+    desk.reload()
+    save_typed(desk, "15")
+    expect course.basis("Ann", ode).mark == SavedMark { entry: Entry { points: 15 }, version: 2 }
+  })
 }

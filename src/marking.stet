@@ -3,6 +3,7 @@ import calls { Seen }
 import server/backend { Tx, User }
 import server/private_rows { Private }
 import ../share/points { Points, is_within }
+import ../share/refusals { work_changed }
 import ./access
 import ./access { Teacher }
 import ./mark { Comment, Mark, Score, score_of }
@@ -59,7 +60,7 @@ export mutation save(
 
   version = piece.version()
   why = if seen.value.version != version {
-    "The work has changed since you opened it, so your mark wasn't saved. Read it, and save again."
+    work_changed
   } else {
     "The mark has changed on another screen, so yours wasn't saved. Save again to replace it."
   }

@@ -1,13 +1,15 @@
 // The mark that's saved for a piece, and the form that changes it.
-import calls { Seen }
+import calls { CallError, Seen }
 import router
 import widgets/dialog
 import /share/points { in_figures }
-import /src/marking { Entry, Paper, SavedMark }
+import /share/refusals { work_changed }
+import /src/marking { Basis, Entry, Paper, SavedMark }
 import /src/progress { MarkedPiece }
 import ../layout { Field }
 import ../parts { MarkStateLabel }
 import ../words
+import ./version_notes
 
 data Typed { points: Text = "", comment: Text = "" }
 
@@ -16,17 +18,24 @@ fn as_typed(mark: SavedMark?) -> Typed {
   Typed { points: in_figures(entry.points), comment: entry.comment }
 }
 
+fn prefix_of(row: MarkedPiece) -> Text {
+  "typed for/{row.piece.assignment_id}/{row.piece.student_id}/"
+}
+
 type Afterward = stay | move_on
 
 pub view MarkPanel(course_id: Text, row: MarkedPiece, paper: Paper, on.move_on) {
   // The screen follows changes that the teacher may not notice. So this only catches up with it at
-  // their own change, or once a refusal has told them what happened.
-  var opened = paper.basis
+  // their own change, or once a refusal has told them what happened. It starts behind if typing
+  // for an older version may come back.
+  var opened =
+    Basis { ..paper.basis, version: version_notes.oldest(prefix_of(row), paper.basis.version) }
 
   // This isn't a Draft, which would merge another screen's mark into what has been typed.
   var typed = as_typed(paper.basis.mark)
   var untouched = as_typed(paper.basis.mark)
   live leaving = router.hold_before_leaving(@typed != @untouched, "Leave without saving your mark?")
+  live notes = version_notes.keeper(prefix_of(row), @opened.version, @typed != @untouched)
   live piece = row.piece
 
   fn save(entry: Entry, afterward: Afterward = :stay) {
@@ -39,12 +48,19 @@ pub view MarkPanel(course_id: Text, row: MarkedPiece, paper: Paper, on.move_on) 
     @opened = await Server.marking.save(course_id, id, student_id, seen, entry) catch refusal {
       if refusal.code == "changed_elsewhere" {
         @opened = (await Server.marking.get(course_id, id, student_id)).basis
+
+        // The refusal may have been about the mark, with a revision coming just after it.
+        if @opened.version != seen.value.version {
+          @notes.erase_earlier()
+          fail CallError { ..refusal, message: work_changed }
+        }
       }
 
       fail refusal
     }
 
     @untouched = sent
+    @notes.erase_earlier()
     if afterward is :move_on { await on.move_on() }
   }
 
@@ -60,6 +76,12 @@ pub view MarkPanel(course_id: Text, row: MarkedPiece, paper: Paper, on.move_on) 
       @opened.mark = none
       (@typed, @untouched) = (Typed {}, Typed {})
     }
+  }
+
+  fn discard() {
+    @typed = @untouched
+    @notes.erase_all()
+    @leaving.go_on()
   }
 
   <section class="card stack">
@@ -97,7 +119,7 @@ pub view MarkPanel(course_id: Text, row: MarkedPiece, paper: Paper, on.move_on) 
       <p>"What you've typed for {@piece.name} hasn't been saved."</p>
       <div class="row">
         <button class="end" autofocus on.click={@leaving.cancel()}>"Stay here"</button>
-        <button class="danger" on.click={@leaving.go_on()}>"Discard it"</button>
+        <button class="danger" on.click={discard()}>"Discard it"</button>
       </div>
     </dialog.AlertDialog>
   }
