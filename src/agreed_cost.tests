@@ -1,7 +1,8 @@
 // A student isn't charged more than the question said, unless a day begins while the work is sent.
-import calls { Edit }
+import clock { FakeClock }
+import test_server { every_time }
 import test_tabs { BrowserTab, css }
-import server/scenarios { TestClient, wait }
+import server/scenarios { TestClient, move_clock, wait }
 import ../share/late_days { Days }
 import ./assignments { give_ann_time, move }
 import ./classroom { Classroom, friday, poetry, wait_until }
@@ -11,12 +12,19 @@ with scenarios
 
 // Ann has reserved these days, and presses "Hand in" at this time. Returns the course, the ode's
 // id, Ann and her tab.
-fn ann_is_asked(reserved: Days, at: Moment) -> (Classroom, Text, TestClient, BrowserTab) {
+fn ann_is_asked(
+  reserved: Days,
+  at: Moment,
+  clock_error: Duration = 0s,
+) -> (Classroom, Text, TestClient, BrowserTab) {
   course = poetry()
   (ann, ode) = (course.enroll("Ann"), course.post("Ode", out_of: 20))
   course.reserve(ann, ode, reserved)
   wait_until(at - 5s)
-  tab = ann.open_tab("/courses/{course.id}/{ode}")
+  tab = with Clock = FakeClock { ms: (Clock.now() + clock_error).ms() } {
+    ann.open_tab("/courses/{course.id}/{ode}")
+  }
+
   tab.type("Text to hand in", "Mists")
   wait_until(at)
   tab.click("Hand in")
@@ -99,5 +107,61 @@ test "agreeing once the last day is over is refused, and the text stays" with te
     expect tab.has_text(css(".form-error"), "Your deadline has passed.")
     expect tab.count(css("dialog")) == 0 and tab.value("Text to hand in") == "Mists"
     expect course.piece(ann, ode).work is none
+  })
+}
+
+// A day begins 20 seconds after she's asked, unless the teacher changes that.
+type Meanwhile = nothing | brought_forward | more_time
+type Pause = short | just_before_the_day | just_after_it | asleep_for_an_hour
+
+// Her screen may not be hearing of changes, and her request may be slow.
+type Line = good | behind | slow
+
+test "she's asked again just if it costs more when she agrees, and otherwise it's handed in"
+    with test_tabs {
+  set_time_limit(5m)
+  (meanwhile, pause, line) = (each(Meanwhile.all), each(Pause.all), each(Line.all))
+  clock_error = each(0s, 1h, -1h)
+  play(() => {
+    (course, ode, ann, tab) = ann_is_asked(2, friday - 20s, clock_error: clock_error)
+    if line is :behind {
+      tab.set_network(:lost_request(every_time), only: "/_calls/live")
+    }
+
+    var due = friday
+    match meanwhile {
+      :nothing => {}
+      :brought_forward => {
+        due = friday - 15s
+        move(course, ode, due)
+      }
+      :more_time => {
+        due = friday + 96h
+        give_ann_time(course, course.teacher, ode, due)
+      }
+    }
+
+    match pause {
+      :short => wait(1s)
+      :just_before_the_day => wait_until(friday - 1s)
+      :just_after_it => wait_until(friday + 1s)
+      :asleep_for_an_hour => move_clock(1h)
+    }
+
+    costs_more = Clock.now() > due
+    if line is :slow { tab.set_network(:late_request(5s), optional: true) }
+    tab.click(yes)
+    wait(10s)
+    expect asks(tab, "1 late day, and you get 1 back.") == costs_more
+    if costs_more {
+      expect course.piece(ann, ode).work is none and course.balance(ann) == (3, 2, 0)
+      expect tab.value("Text to hand in") == "Mists"
+      tab.click(yes)
+      wait(10s)
+    }
+
+    piece = course.piece(ann, ode)
+    arrived = piece.standing.handed_in_at else panic("nothing was handed in")
+    expect piece.work == "Mists" and course.balance(ann).2 == if arrived > due { 1 } else { 0 }
   })
 }
