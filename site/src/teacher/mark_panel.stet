@@ -28,8 +28,10 @@ pub view MarkPanel(course_id: Text, row: MarkedPiece, paper: Paper, on.move_on) 
   // The screen follows changes that the teacher may not notice. So this only catches up with it at
   // their own change, or once a refusal has told them what happened. It starts behind if typing
   // for an older version may come back.
-  var opened =
-    Basis { ..paper.basis, version: version_notes.oldest(prefix_of(row), paper.basis.version) }
+  var opened = Basis {
+    ..paper.basis,
+    version: version_notes.oldest(prefix_of(row), paper.basis.version),
+  }
 
   // This isn't a Draft, which would merge another screen's mark into what has been typed.
   var typed = as_typed(paper.basis.mark)

@@ -1,5 +1,5 @@
-// Stet brings a mark's unsaved typing back after a reload, Back or a closed tab, but not the version
-// that it was typed for. So a form that has any keeps a note of that, which lasts as long.
+// Stet brings a mark's unsaved typing back after a reload, Back or a closed tab, but not the
+// version that it was typed for. So a form that has any keeps a note of that, which lasts as long.
 import page { StorageArea }
 import storage
 
@@ -8,9 +8,11 @@ const areas: [StorageArea] = [:session, :local]
 
 // Each note's key starts with its piece's `prefix`. Versions count from 1, so 0 is for no work.
 fn notes_under(prefix: Str) -> List<(Text, Int)> {
-  areas.flat_map(area => Storage.keys(area)
-    .filter(key => key.starts_with(prefix))
-    .filter_map(key => (copy key, try Storage.get(area, key)?.to_int())))
+  areas.flat_map(
+    area => Storage.keys(area)
+      .filter(key => key.starts_with(prefix))
+      .filter_map(key => (copy key, try Storage.get(area, key)?.to_int()))
+  )
 }
 
 // The oldest version that any typing for this piece may be for, in a form that opens on `shown`.
@@ -31,11 +33,7 @@ pub helper keeper(prefix: Text, version: Int?, has_typing: Bool) {
   task follow_typing {
     restart on version, has_typing
 
-    if has_typing {
-      write()
-    } else if Storage.get(:session, @own_key) is not none {
-      erase_all()
-    }
+    if has_typing { write() } else if Storage.get(:session, @own_key) is not none { erase_all() }
   }
 
   fn write() { set(@own_key, "{version else 0}") }
