@@ -20,6 +20,7 @@
 - More days may be reserved during an extension, though the class's deadline has passed.
 - Work after one's own deadline is refused, and reserved days are spent if nothing comes in. More time from the teacher opens the piece again.
 - Any part of a day late uses one whole day, and the other reserved days come back at hand-in.
+- A hand-in never uses more days than its question gave, unless a reserved day begins while it's on its way.
 - No change by a teacher takes a day from a wallet, or makes a hand-in cost more than it did.
 - Postponing a deadline, for the class or for one student, never makes anyone's own deadline earlier, before or after a hand-in.
 - When a teacher's change gives a hand-in's days back, the student keeps, for free, the time to revise that they had just before it. No later change takes kept time away.
@@ -29,6 +30,7 @@
 ### Work
 - Only its author can write or change a piece of work.
 - Every hand-in has its text saved, and that's never deleted.
+- Asking again or declining never loses what someone typed, or changes a wallet.
 
 ### Marks
 - A mark never counts, or shows without a warning, for any version but the one that was marked. Every hand-in or revision is a new version, even if the text is changed back.
@@ -49,6 +51,7 @@
 - An assignment may limit its late days, or allow none. Lowering the limit takes away no days that are already reserved.
 - Work is plain text of up to 100,000 characters. A draft is kept only in the student's browser, and is listed on their first screen, even if its assignment has been deleted. Sign out asks first if there are any, and then erases them.
 - A draft outlasts a session that merely ends, as after 30 days or a new password. A classmate who signs in there isn't shown it, but could dig it out of the browser's storage.
+- The page asks before a first hand-in, and gives its cost. If it would use more days by the time that the student agrees, nothing is handed in, and they're asked again with the true cost. Otherwise it's sent at once. One that's already on its way when a reserved day begins is accepted, and charged by the server's clock.
 - After a hand-in, no more days can be reserved for that piece. It can be revised until the end of the last day that was paid for, or until the deadline if it was on time. If the student's kept time ends later, that's their deadline, wherever it's shown. Only the newest version and its time are kept.
 - A new deadline has to be in the next two years. An existing one can also be postponed to a time that has passed, which forgives lateness afterward.
 - When a deadline moves, either way, reserved days count from the new one. Spent days that it makes needless come back at once, going by the newest version's time. A refund that was saved by a release without kept time keeps none.

@@ -12,19 +12,12 @@ with scenarios
 
 // Ann has reserved these days, and presses "Hand in" at this time. Returns the course, the ode's
 // id, Ann and her tab.
-fn ann_is_asked(
-  reserved: Days,
-  at: Moment,
-  clock_error: Duration = 0s,
-) -> (Classroom, Text, TestClient, BrowserTab) {
+fn ann_is_asked(reserved: Days, at: Moment) -> (Classroom, Text, TestClient, BrowserTab) {
   course = poetry()
   (ann, ode) = (course.enroll("Ann"), course.post("Ode", out_of: 20))
   course.reserve(ann, ode, reserved)
   wait_until(at - 5s)
-  tab = with Clock = FakeClock { ms: (Clock.now() + clock_error).ms() } {
-    ann.open_tab("/courses/{course.id}/{ode}")
-  }
-
+  tab = ann.open_tab("/courses/{course.id}/{ode}")
   tab.type("Text to hand in", "Mists")
   wait_until(at)
   tab.click("Hand in")
@@ -121,9 +114,8 @@ test "she's asked again just if it costs more when she agrees, and otherwise it'
     with test_tabs {
   set_time_limit(5m)
   (meanwhile, pause, line) = (each(Meanwhile.all), each(Pause.all), each(Line.all))
-  clock_error = each(0s, 1h, -1h)
   play(() => {
-    (course, ode, ann, tab) = ann_is_asked(2, friday - 20s, clock_error: clock_error)
+    (course, ode, ann, tab) = ann_is_asked(2, friday - 20s)
     if line is :behind {
       tab.set_network(:lost_request(every_time), only: "/_calls/live")
     }
@@ -163,5 +155,25 @@ test "she's asked again just if it costs more when she agrees, and otherwise it'
     piece = course.piece(ann, ode)
     arrived = piece.standing.handed_in_at else panic("nothing was handed in")
     expect piece.work == "Mists" and course.balance(ann).2 == if arrived > due { 1 } else { 0 }
+  })
+}
+
+test "so she is if her device's clock is put right while the question is open" with test_tabs {
+  (error, pause) = (each(1h, -1h), each(10s, 30s))
+  play(() => {
+    course = poetry()
+    ann = course.enroll("Ann")
+    ode = course.post("Ode", due: Clock.now() + 20s)
+    course.reserve(ann, ode, 2)
+    tab = with Clock = FakeClock { ms: FakeClock {}.ms + error.ms() } {
+      ann.open_tab("/courses/{course.id}/{ode}")
+    }
+
+    tab.type("Text to hand in", "Mists")
+    tab.click("Hand in")
+    wait(pause)  // This gives the tab the scene's time.
+    tab.click(yes)
+    expect asks(tab, "1 late day") == (pause > 20s)
+    expect (course.piece(ann, ode).work is none) == (pause > 20s)
   })
 }

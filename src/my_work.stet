@@ -75,6 +75,13 @@ export mutation reserve(
   db.wallets.put((course_id, user.id), Private(user.id, wallet))
 }
 
+export query clock(_: User, now: Now) -> Moment { now }
+
+// The late days that a student was told a hand-in would use, and when they said yes, by our clock.
+pub data Agreement { days: Int, at: Moment }
+
+// It's refused if it already used more days when it was agreed to. A day that begins while it's on
+// its way is just charged. An Agreement only protects its sender, so it's taken on trust.
 export mutation hand_in(
   user: User,
   edit db: State,
@@ -82,9 +89,18 @@ export mutation hand_in(
   course_id: Text,
   id: Text,
   text: WorkText,
+  agreed: Agreement? = none,
 ) {
   student = access.as_student(db, user, course_id)
   if student.work(db, id) is not none { fail explain(:already_handed_in) }
+  (piece, due) = (student.wallet(db).piece(id), student.assignment(db, id).due)
+  if agreed is some(told)
+      and tx.now <= piece.deadline(due)
+      and days_late(piece.free_until(due), min(told.at, tx.now)) > told.days {
+    refusal = calls.invalid("This now uses more late days, so it wasn't handed in.")
+    fail refusal.with_code("costs_more")
+  }
+
   save_work(edit db, student, id, text, tx.now)
 }
 

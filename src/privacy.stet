@@ -14,7 +14,7 @@ import ./assignments { Details, MoreTime }
 import ./courses { Settings }
 import ./marking { Basis, Entry, SavedMark }
 import ./my_courses
-import ./my_work { Booking }
+import ./my_work { Agreement, Booking }
 import ./progress
 import ./returning { Figures }
 import ./roster

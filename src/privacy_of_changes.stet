@@ -34,11 +34,20 @@ pub fn Worlds.my_work_reserve(
   )
 }
 
-pub fn Worlds.my_work_hand_in(self, start: Tx, course_id: Text, id: Text, text: WorkText) -> Proof
-    fails nothing {
+pub fn Worlds.my_work_hand_in(
+  self,
+  start: Tx,
+  course_id: Text,
+  id: Text,
+  text: WorkText,
+  agreed: Agreement?,
+) -> Proof fails nothing {
   claim result
 
-  @same_change(start, (db, tx) => my_work.hand_in(@user, edit db, edit tx, course_id, id, text))
+  @same_change(
+    start,
+    (db, tx) => my_work.hand_in(@user, edit db, edit tx, course_id, id, text, agreed: agreed),
+  )
 }
 
 pub fn Worlds.my_work_revise(
@@ -230,7 +239,10 @@ pub fn Worlds.zeros_give(
   @same_change(start, (db, tx) => zeros.give(@user, edit db, edit tx, course_id, id, seen))
 }
 
-pub type PrivateAct = reserve(Seen<Booking>, Days) | hand_in(WorkText) | revise(Edit<WorkText>)
+pub type PrivateAct =
+  | reserve(Seen<Booking>, Days)
+  | hand_in(WorkText, Agreement?)
+  | revise(Edit<WorkText>)
 
 // Nothing of a student's act is copied to a row that a classmate may see, not even that it
 // happened.
@@ -247,7 +259,8 @@ pub fn leaves_no_trace(
 
   (_, after) = attempt(copy before, copy start, (db, tx) => match act {
     :reserve(seen, days) => my_work.reserve(author, edit db, edit tx, course_id, id, seen, days)
-    :hand_in(text) => my_work.hand_in(author, edit db, edit tx, course_id, id, text)
+    :hand_in(text, agreed) =>
+      my_work.hand_in(author, edit db, edit tx, course_id, id, text, agreed: agreed)
     :revise(change) => {
       _ = my_work.revise(author, edit db, edit tx, course_id, id, change)
     }

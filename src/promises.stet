@@ -11,7 +11,7 @@ import ./assignments { Details, MoreTime }
 import ./mark { Mark, Score }
 import ./marking { Basis, Entry, Paper, SavedMark }
 import ./my_courses { MyCourse }
-import ./my_work { Booking, MyPiece }
+import ./my_work { Agreement, Booking, MyPiece }
 import ./piece { Piece }
 import ./returning { Figures }
 import ./roles { Role }
@@ -76,18 +76,38 @@ spec fn may_reserve(
     and db.saved_wallet(course_id, student_id).taken() - piece.reserved + days <= course.late_days
 }
 
-pub fn hand_in(user: User, edit db: State, edit tx: Tx, course_id: Text, id: Text, text: WorkText) {
+pub fn hand_in(
+  user: User,
+  edit db: State,
+  edit tx: Tx,
+  course_id: Text,
+  id: Text,
+  text: WorkText,
+  agreed: Agreement?,
+) {
+  spec was = (old db).saved_piece(course_id, id, user.id)
   claim succeeds
     == ((old db).is_in_course(course_id, user.id)
       and (old db).saved_text(course_id, id, user.id) is none
       and (old db).assignments.row((course_id, id)) is some(assignment)
-      and tx.now <= (old db).saved_piece(course_id, id, user.id).deadline(assignment.due))
+      and tx.now <= was.deadline(assignment.due)
+      and if agreed is some(told) {
+        days_late(was.free_until(assignment.due), min(told.at, tx.now)) <= told.days
+      })
+
   claim if succeeds {
     db.saved_text(course_id, id, user.id) == text
       and db.saved_piece(course_id, id, user.id).hand_in?.at == tx.now
   }
 
-  my_work.hand_in(user, edit db, edit tx, course_id, id, text)
+  // Nobody pays more than they agreed to, apart from the time that it took to arrive.
+  claim if succeeds and was.hand_in is none and agreed is some(told) {
+    db.saved_piece(course_id, id, user.id).cost() <= told.days + days_late(told.at, tx.now)
+  }
+
+  claim if fails { identical(db, old db) }
+
+  my_work.hand_in(user, edit db, edit tx, course_id, id, text, agreed: agreed)
 }
 
 pub fn revise(

@@ -4,7 +4,8 @@ import editing { Draft }
 import icons { Icon }
 import widgets/dialog
 import /share/late_days { in_words }
-import /src/my_work { MyPiece, WorkText }
+import /src/my_work { Agreement, MyPiece, WorkText }
+import ../server_clock
 import ../words
 
 pub view WorkPanel(course_id: Text, id: Text, piece: MyPiece) {
@@ -29,15 +30,30 @@ pub view WorkPanel(course_id: Text, id: Text, piece: MyPiece) {
 // The form stays after the deadline, so that a draft is still there if the teacher gives more time.
 view HandInForm(course_id: Text, id: Text, piece: MyPiece) {
   var draft = Draft<WorkText>.blank()
-  live cost = cost_in_words(piece.days_begun, piece.booking.reserved)
+
+  // This isn't left until they agree, when the hand-in mustn't wait for anything. It's done again
+  // as each day begins, in case the device's clock has been put back.
+  task set_clock {
+    restart on piece.days_begun
+
+    await server_clock.set()
+  }
 
   <form
     edits={edit @draft}
     key={id}
     on.submit={
-      detail = "{@cost} Afterward you can't reserve more days for it."
-      if await dialog.confirm("Hand in {piece.title}?", detail: detail, accept: "Yes, hand it in") {
-        await Server.my_work.hand_in(course_id, id, form)
+      var asked = piece, is_again = false
+      while await agrees(asked, is_again) {
+        agreed = Agreement { days: asked.days_begun, at: server_clock.now() }
+        await Server.my_work.hand_in(course_id, id, form, agreed: agreed) catch refusal {
+          if refusal.code != "costs_more" { fail refusal }
+          asked = await Server.my_work.get(course_id, id)
+          is_again = true
+          continue
+        }
+
+        return
       }
     }
   >
@@ -45,13 +61,22 @@ view HandInForm(course_id: Text, id: Text, piece: MyPiece) {
     <drafts.Autosave name="work {id}"/>
     if piece.may_hand_in {
       <footer>
-        <p class="cost">{@cost}</p>
+        <p class="cost">{cost_in_words(piece)}</p>
         <button class="primary"><Icon name={icons.send}/>"Hand in"</button>
       </footer>
     } else {
       <TooLate/>
     }
   </form>
+}
+
+fn agrees(piece: MyPiece, is_again: Bool) -> Bool {
+  why = if is_again { "The cost has gone up since you were asked. " } else { "" }
+  await dialog.confirm(
+    "Hand in {piece.title}?",
+    detail: "{why}{cost_in_words(piece)} Afterward you can't reserve more days for it.",
+    accept: "Yes, hand it in",
+  )
 }
 
 view ReviseForm(course_id: Text, id: Text, text: WorkText, may_hand_in: Bool, on.close) {
@@ -118,7 +143,8 @@ view Receipt(piece: MyPiece, text: Str, on.revise) {
   }
 }
 
-fn cost_in_words(used: Int, reserved: Int) -> Text {
+fn cost_in_words(piece: MyPiece) -> Text {
+  (used, reserved) = (piece.days_begun, piece.booking.reserved)
   spending = if used == 0 { "no late days" } else { in_words(used) }
   if reserved <= used { return "Handing in now uses {spending}." }
   "Handing in now uses {spending}, and you get {reserved - used} back."
