@@ -45,3 +45,55 @@ test "a revision outlasts its deadline and a declined Cancel, and goes once that
     expect course.piece(ann, ode).work == "A better one"
   })
 }
+
+// What has happened since she typed.
+type Since = nothing | deadline_passed | reloaded | revised_elsewhere
+
+type Answer = keep | escape | erase
+
+test "whatever she has typed, it's only lost if it's what's handed in, or she has agreed"
+    with test_tabs {
+  set_time_limit(5m)
+  typed = each("Mists", "Mists ", "mists", "", "Fog")
+  (since, answer) = (each(Since.all), each(Answer.all))
+  play(() => {
+    course = poetry()
+    ann = course.enroll("Ann")
+    ode = course.post("Ode", due: Clock.now() + 20s)
+    course.hand_in(ann, ode, "Mists")
+    course.reserve(ann, course.post("Haiku"), 2)
+    tab = ann.open_tab("/courses/{course.id}/{ode}")
+    tab.click("Revise")
+    tab.type(field, "Mists and")
+    tab.type(field, typed)
+    match since {
+      :nothing => {}
+      :deadline_passed => wait(30s)
+      :reloaded => {
+        tab.reload()
+        tab.click("Revise")
+      }
+      :revised_elsewhere => {
+        course.revise(ann, ode, "Fog")
+        wait(5s)
+      }
+    }
+
+    (text, handed_in) = (tab.value(field), course.piece(ann, ode).work)
+    tab.click("Cancel")
+    expect is_asking(tab) == (text != handed_in)
+    if is_asking(tab) {
+      match answer {
+        :keep => tab.click("Keep them")
+        :escape => tab.press("escape")
+        :erase => tab.click("Erase them")
+      }
+    }
+
+    is_kept = text != handed_in and answer is not :erase
+    expect tab.is_visible(field) == is_kept
+    if is_kept { expect tab.value(field) == typed }
+    expect listed_drafts(tab).size == if is_kept { 1 } else { 0 }
+    expect course.piece(ann, ode).work == handed_in and course.balance(ann) == (3, 2, 0)
+  })
+}
