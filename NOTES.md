@@ -53,6 +53,7 @@
 - A draft outlasts a session that merely ends, as after 30 days or a new password. A classmate who signs in there isn't shown it, but could dig it out of the browser's storage.
 - The page asks before a first hand-in, and gives its cost. If it would use more days by the time that the student agrees, nothing is handed in, and they're asked again with the true cost. Otherwise it's sent at once. One that's already on its way when a reserved day begins is accepted, and charged by the server's clock.
 - After a hand-in, no more days can be reserved for that piece. It can be revised until the end of the last day that was paid for, or until the deadline if it was on time. If the student's kept time ends later, that's their deadline, wherever it's shown. Only the newest version and its time are kept.
+- Cancel on a revision asks first if its text differs from the version that's handed in, before or after the deadline. Declining keeps the form and the draft, and agreeing erases the draft. With no difference, it just closes.
 - A new deadline has to be in the next two years. An existing one can also be postponed to a time that has passed, which forgives lateness afterward.
 - When a deadline moves, either way, reserved days count from the new one. Spent days that it makes needless come back at once, going by the newest version's time. A refund that was saved by a release without kept time keeps none.
 - The page asks before it brings the class's deadline forward. It gives both deadlines, how far apart they are and how many students have days reserved for it, and says that no mail is sent, so the teacher should tell the class.

@@ -87,6 +87,7 @@ Only an admin can set someone else's name. A change that breaks that isn't saved
 - The states in an assignment's list, the figures before a return, that a valid return or clearing is accepted, and which marks reach the totals and the spreadsheet. src/term.tests has a model of those too.
 - That the page names the version that the teacher opened, keeps what she typed, and opens the right hand-in next, in src/marking.tests. That it still names that version when her typing comes back, as after a reload, is in src/marked_version.tests.
 - That the page sends the cost that its question gave and the time of the answer, and asks again after that refusal, in src/agreed_cost.tests.
+- That Cancel asks before it erases a revision, in src/cancel_revision.tests.
 - When "Give 0 for no work" shows, that its question lists the names in order and is asked again if the students change, and that no mail is sent, in src/zeros.tests.
 - Privacy through the whole server, for every route. src/access.tests plays a scene with and without a reservation, a hand-in on time or late, a revision, days given back, more time or a removal, and compares everything that a classmate is sent. It does the same for a classmate's mark, and for one's own before it's returned. It also tries the routes as a removed student who had days, work and marks.
 - That a classmate who signs in at the same browser isn't shown a draft, and that Sign out leaves none in its storage, in src/privacy.tests.

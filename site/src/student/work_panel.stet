@@ -98,8 +98,10 @@ view ReviseForm(course_id: Text, id: Text, text: WorkText, may_hand_in: Bool, on
       <button
         type="button"
         on.click={
-          form.reset()
-          on.close()
+          if @draft.text() == text or await may_erase() {
+            form.reset()
+            on.close()
+          }
         }
       >
         "Cancel"
@@ -107,6 +109,16 @@ view ReviseForm(course_id: Text, id: Text, text: WorkText, may_hand_in: Bool, on
       if may_hand_in { <button class="primary">"Hand in this version"</button> }
     </footer>
   </form>
+}
+
+fn may_erase() -> Bool {
+  await dialog.confirm(
+    "Erase your changes?",
+    detail: "They haven't been handed in, and you can't get them back. The version that you handed in stays as it is.",
+    accept: "Erase them",
+    decline: "Keep them",
+    is_destructive: true,
+  )
 }
 
 view TooLate() {
