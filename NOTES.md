@@ -10,6 +10,7 @@
 - A **teacher** creates courses. In their own, and in no other, they post assignments, set the number of late days, give a student more time, remove a student, mark and return work, and see every student's deadlines, wallet, work and marks.
 - An **admin** makes people teachers, and invites or disables accounts. They can teach too, but see nothing of anyone else's course.
 - Students never see each other's work or wallets. A teacher's change may still reveal something of the class as a whole: if an assignment is deleted, nobody had handed it in, and if the late days or an "Out of" are cut, nobody had more than the new number.
+- On every screen, no name changes the direction or the order of the names and words around it, even one that was saved earlier.
 
 ### Late days
 - Every student in a course gets the same number of late days.
@@ -68,6 +69,7 @@
 - A teacher who is made a student can't open their courses until they're a teacher again. Those courses stay open to their students.
 - A course can't be deleted, or handed to another teacher.
 - People choose their own names, so the teacher also sees each student's email address.
+- A name may be in any script, and reads in its own direction. It's saved as it was typed, and drawn without any control that embeds, isolates or overrides a direction, such as U+202E. So is a course's name, its term or a title, where it's part of a sentence. The spreadsheet has each as it's saved, in a cell of its own.
 
 ### Marking and returning
 - An assignment is out of a whole number from 1 to 1,000, which students see. That's 100 by default, and for one that a release without marks saved. Changing it scales no mark.

@@ -92,6 +92,7 @@ Only an admin can set someone else's name. A change that breaks that isn't saved
 - Privacy through the whole server, for every route. src/access.tests plays a scene with and without a reservation, a hand-in on time or late, a revision, days given back, more time or a removal, and compares everything that a classmate is sent. It does the same for a classmate's mark, and for one's own before it's returned. It also tries the routes as a removed student who had days, work and marks.
 - That a classmate who signs in at the same browser isn't shown a draft, and that Sign out leaves none in its storage, in src/privacy.tests.
 - The two questions before a deadline moves, their counts, and the notice to students, in src/moving_deadlines.tests. It's the page that asks, so the server would save a teacher's move without a question.
+- That no name turns the words around it round, in src/names.tests. It checks each screen's text against Unicode's rules, and not the picture.
 - That a date shows its year when it should, in src/dates.tests.
 - Joining by code, accounts, invitations and roles.
 - Everything on the page: its figures, lists, coins and messages, and the spreadsheet.

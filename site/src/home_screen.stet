@@ -6,6 +6,7 @@ import /src/account
 import /src/courses { TaughtCourse }
 import /src/my_courses { MyCourse }
 import ./coins { Coins }
+import ./direction { sealed_off }
 import ./layout { Shell }
 import ./student/piece_row { PieceRow }
 import ./teacher/course_forms { NewCourseDialog }
@@ -48,7 +49,9 @@ view HomeScreen() at "/" in Shell {
 
 view TakenCard(course: MyCourse) {
   <a class="course card" href="/courses/{course.id}" aria-label={course.name}>
-    <hgroup><h3>{course.name}</h3><p>"{course.term} · {course.teacher}"</p></hgroup>
+    <hgroup>
+      <h3>{course.name}</h3><p>"{sealed_off(course.term)} · {sealed_off(course.teacher)}"</p>
+    </hgroup>
     <p class="row"><Coins balance={course.balance}/>"{in_words(course.balance.left)} left"</p>
   </a>
 }
@@ -57,7 +60,7 @@ view TaughtCard(course: TaughtCourse) {
   settings = course.settings
 
   <a class="course card" href="/teaching/{course.id}" aria-label={settings.name}>
-    <hgroup><h3>{settings.name}</h3><p>"{settings.term} · You teach this"</p></hgroup>
+    <hgroup><h3>{settings.name}</h3><p>"{sealed_off(settings.term)} · You teach this"</p></hgroup>
     <p>
       "{course.students.with_noun("student", "students")} · {in_words(settings.late_days)} each"
     </p>

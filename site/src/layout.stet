@@ -7,6 +7,7 @@ import widgets/dialog
 import widgets/menus
 import widgets/toasts
 import /src/account
+import ./direction { sealed_off }
 import ./sign_in { SignInAgain }
 import ./signing_out { sign_out }
 
@@ -53,7 +54,7 @@ pub view Shell(children: view()) in Layout {
       <div class="row">
         <menus.Menu class="ghost" aria-label="Account menu">
           view label() {
-            <Avatar name={@me.name}/><span class="wide-only">{@me.name}</span>
+            <Avatar name={@me.name}/><span class="wide-only">{sealed_off(@me.name)}</span>
           }
           <menus.MenuLink href="/account">"Your account"</menus.MenuLink>
           <menus.MenuItem on.click={await sign_out()}>"Sign out"</menus.MenuItem>

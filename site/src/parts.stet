@@ -5,12 +5,13 @@ import locale
 import widgets/relative_time { RelativeTime }
 import /src/mark { MarkState, Score }
 import /src/standing { Standing }
+import ./direction { sealed_off }
 import ./words
 
 pub view Person(name: Str, email: Str, is_removed: Bool = false) {
   <div class="person">
     <Avatar name={name}/>
-    <div class="two-lines"><b>{name}</b><small>{email}</small></div>
+    <div class="two-lines"><b>{sealed_off(name)}</b><small>{email}</small></div>
     if is_removed { <span class="badge">"Removed"</span> }
   </div>
 }

@@ -5,6 +5,7 @@ import widgets/dialog
 import widgets/menus
 import /src/people { Person }
 import /src/roles { Role }
+import ./direction { sealed_off }
 import ./layout { Field, Shell }
 
 view PeopleScreen() at "/people" in Shell {
@@ -43,7 +44,7 @@ view PeopleScreen() at "/people" in Shell {
 }
 
 view PersonName(person: Person) {
-  "{person.name} "
+  "{sealed_off(person.name)} "
   if person.is_invited { <span class="badge">"Invited"</span> }
   if person.is_disabled { <span class="badge danger">"Disabled"</span> }
 }

@@ -2,6 +2,7 @@
 import /src/my_courses
 import /src/piece { Status }
 import ../coins { WalletCard }
+import ../direction { sealed_off }
 import ../layout { Shell }
 import ../words
 import ./piece_row { PieceRow }
@@ -17,7 +18,9 @@ view CourseScreen(course_id: Text) at "/courses/{course_id}" in Shell {
 
   <title>{@course.name}</title>
   <main class="flow">
-    <hgroup><h1>{@course.name}</h1><p>"{@course.term} · {@course.teacher}"</p></hgroup>
+    <hgroup>
+      <h1>{@course.name}</h1><p>"{sealed_off(@course.term)} · {sealed_off(@course.teacher)}"</p>
+    </hgroup>
     <div class="with-sidebar">
       <aside class="stack">
         <WalletCard balance={@course.balance}/>
@@ -30,7 +33,7 @@ view CourseScreen(course_id: Text) at "/courses/{course_id}" in Shell {
       </aside>
       <div class="stack">
         if @course.pieces.is_empty() {
-          <p class="empty">"{@course.teacher} hasn't posted anything yet."</p>
+          <p class="empty">"{sealed_off(@course.teacher)} hasn't posted anything yet."</p>
         }
         for status in Status.all key status {
           pieces = @course.pieces.filter(it => it.standing.status == status)

@@ -1,5 +1,6 @@
 // One assignment in a student's list.
 import /src/my_courses { ListedPiece }
+import ../direction { sealed_off }
 import ../parts { DateTile, DaysBadges, MovedNotice, ReturnedMark, TimeLeft }
 import ../words
 
@@ -11,7 +12,7 @@ pub view PieceRow(course_id: Str, piece: ListedPiece, course_name: Str? = none) 
     <div>
       <h3>{piece.title}</h3>
       <p class="muted">
-        if course_name is some(name) { "{name} · " }
+        if course_name is some(name) { "{sealed_off(name)} · " }
         if standing.handed_in_at is some(at) {
           "Handed in {words.when(at)}"
         } else if standing.status is :open {

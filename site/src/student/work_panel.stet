@@ -5,6 +5,7 @@ import icons { Icon }
 import widgets/dialog
 import /share/late_days { in_words }
 import /src/my_work { Agreement, MyPiece, WorkText }
+import ../direction { sealed_off }
 import ../server_clock
 import ../words
 
@@ -73,7 +74,7 @@ view HandInForm(course_id: Text, id: Text, piece: MyPiece) {
 fn agrees(piece: MyPiece, is_again: Bool) -> Bool {
   why = if is_again { "The cost has gone up since you were asked. " } else { "" }
   await dialog.confirm(
-    "Hand in {piece.title}?",
+    "Hand in {sealed_off(piece.title)}?",
     detail: "{why}{cost_in_words(piece)} Afterward you can't reserve more days for it.",
     accept: "Yes, hand it in",
   )

@@ -6,6 +6,7 @@ import locale
 import router
 import /src/assignments { Details }
 import /src/progress
+import ../direction { sealed_off }
 import ../layout { Field, Shell }
 import /src/courses
 import ./move_question { may_move }
@@ -16,7 +17,7 @@ view NewAssignmentScreen(course_id: Text) at "/teaching/{course_id}/new" in Shel
 
   <title>"New assignment"</title>
   <main class="flow narrow">
-    <hgroup><h1>"New assignment"</h1><p>{@course.settings.name}</p></hgroup>
+    <hgroup><h1>"New assignment"</h1><p>{sealed_off(@course.settings.name)}</p></hgroup>
     <form
       class="card"
       edits={edit @draft}

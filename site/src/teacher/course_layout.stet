@@ -4,6 +4,7 @@ import router
 import widgets/tabs
 import /share/late_days { in_words }
 import /src/courses
+import ../direction { sealed_off }
 import ../layout { Shell }
 
 table Section | label: Str {
@@ -29,7 +30,7 @@ pub view CourseLayout(course_id: Text, children: view()) at "/teaching/{course_i
       <hgroup>
         <h1>{@settings.name}</h1>
         <p>
-          "{@settings.term} · {@course.students.with_noun("student", "students")} · {in_words(@settings.late_days)} each"
+          "{sealed_off(@settings.term)} · {@course.students.with_noun("student", "students")} · {in_words(@settings.late_days)} each"
         </p>
       </hgroup>
       <a class="button primary" href="/teaching/{course_id}/new">

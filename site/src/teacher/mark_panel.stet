@@ -6,6 +6,7 @@ import /share/points { in_figures }
 import /share/refusals { work_changed }
 import /src/marking { Basis, Entry, Paper, SavedMark }
 import /src/progress { MarkedPiece }
+import ../direction { sealed_off }
 import ../layout { Field }
 import ../parts { MarkStateLabel }
 import ../words
@@ -68,7 +69,7 @@ pub view MarkPanel(course_id: Text, row: MarkedPiece, paper: Paper, on.move_on) 
 
   fn clear(saved: SavedMark) {
     if await dialog.confirm(
-      "Clear {@piece.name}'s mark of {in_figures(saved.entry.points)}?",
+      "Clear {sealed_off(@piece.name)}'s mark of {in_figures(saved.entry.points)}?",
       detail: "Its comment goes too, and any mark that was returned for this piece is taken back at once.",
       accept: "Clear it",
       is_destructive: true,
@@ -118,7 +119,7 @@ pub view MarkPanel(course_id: Text, row: MarkedPiece, paper: Paper, on.move_on) 
   if @leaving.is_held {
     <dialog.AlertDialog aria-label="Unsaved mark" class="stack" on.close={@leaving.cancel()}>
       <h2>"Leave without saving?"</h2>
-      <p>"What you've typed for {@piece.name} hasn't been saved."</p>
+      <p>"What you've typed for {sealed_off(@piece.name)} hasn't been saved."</p>
       <div class="row">
         <button class="end" autofocus on.click={@leaving.cancel()}>"Stay here"</button>
         <button class="danger" on.click={discard()}>"Discard it"</button>

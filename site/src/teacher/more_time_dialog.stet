@@ -3,6 +3,7 @@ import editing { Draft }
 import widgets/dialog
 import /src/assignments { MoreTime }
 import /src/progress { StudentPiece }
+import ../direction { sealed_off }
 import ../layout { Field }
 
 pub view MoreTimeDialog(course_id: Text, piece: StudentPiece, on.close) {
@@ -17,7 +18,7 @@ pub view MoreTimeDialog(course_id: Text, piece: StudentPiece, on.close) {
         on.close()
       }
     >
-      <h2>"More time for {piece.name}"</h2>
+      <h2>"More time for {sealed_off(piece.name)}"</h2>
       <p class="muted">
         if piece.standing.status is :handed_in {
           "They'll get back any late days that they spent on this, and can revise it until at least then."

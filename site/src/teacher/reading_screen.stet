@@ -4,6 +4,7 @@ import locale
 import router
 import /src/marking
 import /src/progress { MarkedPiece, StudentPiece }
+import ../direction { sealed_off }
 import ../layout { Shell }
 import ../parts { BackLink, DaysBadges }
 import ../words
@@ -30,11 +31,11 @@ view ReadingScreen(
   row = @rows.first_where(it => it.piece.student_id == student_id) else return
   piece = row.piece
 
-  <title>"{piece.name}: {piece.title}"</title>
+  <title>"{sealed_off(piece.name)}: {sealed_off(piece.title)}"</title>
   <main class="flow narrow">
     <hgroup>
       <BackLink href="/teaching/{course_id}/assignments/{id}">{piece.title}</BackLink>
-      <h1>{piece.name}</h1>
+      <h1>{sealed_off(piece.name)}</h1>
       <p>{piece.email}</p>
       <p>
         if piece.standing.handed_in_at is some(at) { "Handed in {words.when(at)} · " }

@@ -11,6 +11,7 @@ import /src/courses
 import /src/mark { MarkState }
 import /src/piece { Status }
 import /src/progress { MarkedPiece, StudentPiece, Summary }
+import ../direction { sealed_off }
 import ../layout { Shell }
 import ../parts { BackLink, DaysBadges, Deadline, MarkStateLabel, Person }
 import ../words
@@ -56,7 +57,7 @@ view DeleteButton(course_id: Text, summary: Summary) {
     detail =
       "Any late days that were reserved for it go back to their wallets, and any marks are deleted."
     if await dialog.confirm(
-      "Delete {summary.details.title}?",
+      "Delete {sealed_off(summary.details.title)}?",
       detail: detail,
       accept: "Delete assignment",
       is_destructive: true,

@@ -7,6 +7,7 @@ import widgets/toasts
 import /src/courses { TaughtCourse }
 import /src/roster { Enrolled }
 import ../coins { Coins }
+import ../direction { sealed_off }
 import ../parts { Person }
 import ../words
 import ./course_layout { CourseLayout }
@@ -81,7 +82,7 @@ view RemoveButton(course_id: Text, student: Enrolled) {
   fn remove() {
     detail = "They won't be able to open the course. Their wallet and their work are kept."
     if await dialog.confirm(
-      "Remove {student.name}?",
+      "Remove {sealed_off(student.name)}?",
       detail: detail,
       accept: "Remove student",
       is_destructive: true,

@@ -4,6 +4,7 @@ import locale
 import widgets/dialog
 import widgets/toasts
 import /src/zeros { Recipient }
+import ../direction { sealed_off }
 
 const left_out = "Anyone who has a saved mark or still has time to hand in is left out."
 
@@ -39,7 +40,7 @@ fn ask(recipients: List<Recipient>) -> Bool {
   locale.sort_by(edit names, name => name)
   await dialog.confirm(
     "Give 0 to {names.size.with_noun("student", "students")}?",
-    detail: "{locale.list(names)} will see a 0 at once. {left_out} No mail is sent.",
+    detail: "{locale.list(names.map(name => sealed_off(name)))} will see a 0 at once. {left_out} No mail is sent.",
     accept: "Give 0",
     decline: "Not yet",
   )
