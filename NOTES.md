@@ -51,6 +51,7 @@
 - A course gives 0 to 30 late days, and each course has its own wallet. The teacher can change the number, but not to fewer than any student has taken, even one who has been removed.
 - An assignment may limit its late days, or allow none. Lowering the limit takes away no days that are already reserved.
 - Work is plain text of up to 100,000 characters. A draft is kept only in the student's browser, and is listed on their first screen, even if its assignment has been deleted. Sign out asks first if there are any, and then erases them.
+- Any Unicode white space separates words, including a no-break space. Wherever words are counted, the characters are given too, as the limit counts them: "4 words, 18 characters".
 - A draft outlasts a session that merely ends, as after 30 days or a new password. A classmate who signs in there isn't shown it, but could dig it out of the browser's storage.
 - The page asks before a first hand-in, and gives its cost. If it would use more days by the time that the student agrees, nothing is handed in, and they're asked again with the true cost. Otherwise it's sent at once. One that's already on its way when a reserved day begins is accepted, and charged by the server's clock.
 - After a hand-in, no more days can be reserved for that piece. It can be revised until the end of the last day that was paid for, or until the deadline if it was on time. If the student's kept time ends later, that's their deadline, wherever it's shown. Only the newest version and its time are kept.

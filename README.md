@@ -8,6 +8,8 @@ Open http://127.0.0.1:8081 and sign in with those. Create a course, or make some
 
 **Teachers: replace the course's code once your class is in.** Nobody approves who joins, so a student who joins again with a second email address gets a second wallet. The code and everyone's address are under Students.
 
+Work is counted in words and characters. Writing with no spaces, such as Japanese, is measured only by its characters, since a whole passage of it counts as one word.
+
 NOTES.md has the rules in full. Start reading the code at src/wallet.stet and src/mark.stet, then src/state.stet for what's saved and src/access.stet for who may see it. The screens are in site/src/.
 
 ## What's proved

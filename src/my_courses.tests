@@ -115,7 +115,7 @@ test "a student who is 25 hours late pays two of three days, and revises for fre
     wait_until(friday + 25h + 1s)
     tab = ann.open_tab("/courses/{course.id}/{ode}")
     tab.type("Text to hand in", "O wild west wind")
-    expect tab.is_visible("4 words")
+    expect tab.is_visible("4 words, 16 characters")
     expect tab.is_visible("Handing in now uses 2 late days, and you get 1 back.")
     tab.click("Hand in")
     tab.click("Yes, hand it in")

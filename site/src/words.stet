@@ -1,5 +1,6 @@
 // How the screens put times and numbers into words.
 import locale
+import unicode
 import /share/points { Hundredths, in_figures }
 import /src/mark { MarkState }
 import /src/piece { Status }
@@ -35,7 +36,11 @@ pub fn length(time: Duration) -> Text {
   )
 }
 
-pub fn word_count(text: Str) -> Text { text.words().list().size.with_noun("word", "words") }
+// Gives "4 words, 18 characters". Writing that has no spaces is only measured by its characters.
+pub fn word_count(text: Str) -> Text {
+  words = unicode.words(text).size.with_noun("word", "words")
+  "{words}, {text.char_count().with_noun("character", "characters")}"
+}
 
 pub table status(given: Status) -> Str {
   :open      => "Still due"
