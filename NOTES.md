@@ -1,7 +1,7 @@
 # Notes
 
 ## Open questions
-- Should "Give 0 for no work" reach a student whose late days or granted time are still running? Its ticket says each student who hasn't handed in, but a mark is only returned after its student's own deadline. That rule is kept, so they're left out, and the teacher presses the button again once their time is up.
+None.
 
 ## Rules that always hold
 ### Who may see and do what
@@ -36,7 +36,7 @@
 ### Marks
 - A mark never counts, or shows without a warning, for any version but the one that was marked. Every hand-in or revision is a new version, even if the text is changed back.
 - A mark that was typed for one version is never saved for another unless the teacher was told that the work changed.
-- A student learns nothing of a mark before it's returned, and can never tell what a classmate got. The owner accepts that cutting an "Out of" tells them that nobody has more than the new number.
+- A student learns nothing of a mark before it's returned, and can never tell what a classmate got. The owner accepts that cutting an "Out of" tells them that nobody has more than the new number, and that a student who got no 0 can guess that a mark is saved for them.
 - Only the course's teacher marks or returns work, and neither changes any wallet, deadline or work.
 - A mark never stops a hand-in or a revision, or keeps a piece from opening again.
 - A mark is only returned after its student's own deadline has passed, and never by itself.
@@ -89,7 +89,7 @@
 
 ### Giving 0 for no work
 - Once the class's deadline has passed, the assignment's list has "Give 0 for no work", even if it was already open. Until then there's no button, and a request is refused.
-- It gives 0, with the comment "Nothing was handed in.", to each student who has missed the piece and has no saved mark, and returns those zeros at once. It leaves out removed students, and anyone whose own deadline hasn't passed. No mail is sent.
+- It gives 0, with the comment "Nothing was handed in.", to each student who has missed the piece and has no saved mark, and returns those zeros at once. It leaves out removed students, and anyone whose late days or granted time are still running, for whom she presses it again once their time is up. No mail is sent.
 - The page asks first, giving how many students will get a 0, and their names in alphabetical order. Declining changes nothing. If there's nobody, it just says so.
 - If they aren't the same students by the time that she agrees, nothing is saved, and it asks again. A student who has only changed their name is the same student. If the class's deadline is moved into the future, an open question goes away with the button.
 - Each zero is then an ordinary returned mark. If it's cleared, the button offers that student again.
