@@ -1,7 +1,8 @@
 // A mark that was typed for one version isn't saved for another until the teacher has been told.
 import calls { Edit }
-import test_tabs { BrowserTab, css }
+import test_tabs { BrowserTab, css, open_tab }
 import server/scenarios { wait }
+import ./account { sign_in_by_form }
 import ./assignments { MoreTime }
 import ./classroom { Classroom, friday, poetry, wait_until }
 import ./main { play }
@@ -58,6 +59,21 @@ test "typing that comes back is refused once, just if the work has been revised"
     expect course.basis("Ann", ode).mark?.entry.comment == "There is no thesis"
     desk.click("Ode")
     expect listed_marks(desk) == [if is_revised { "15 / 20" } else { "8 / 20" }, "Marked"]
+  })
+}
+
+test "so is typing that comes back after her session has ended" with test_tabs {
+  play(() => {
+    (course, ode, ann) = ode_handed_in()
+    desk = open_tab("/teaching/{course.id}/assignments/{ode}/work/{course.id_of("Ann")}")
+    sign_in_by_form(desk, "tess", "a-password")
+    desk.type("Mark", "8")
+    course.teacher.send(Server.account.change_password("a-password", "another-password"))
+    course.revise(ann, ode, "Fog")
+    desk.reload()
+    sign_in_by_form(desk, "tess", "another-password")
+    desk.click("Save")
+    expect is_told(desk) and desk.value("Mark") == "8"
   })
 }
 
