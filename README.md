@@ -62,7 +62,8 @@ These are in src/promises.stet, src/mark_promises.stet, src/wallet.stet, src/mar
 
 **Late days and work**
 - The server accepts every reservation that the rules allow from a screen that's up to date, and saves the number of days that was sent.
-- The page sends a first hand-in with the cost that the student agreed to, and when they agreed. It's refused, and changes nothing, if it already used more days by then. Every other one that the rules allow is accepted, even if a day has begun since, and its text is saved as it was sent. It then uses at most the agreed days, plus one for each day or part of a day that it took to arrive.
+- A first hand-in may say what cost its student agreed to, and when. It's refused, and changes nothing, if it already used more days by then. So it uses at most the agreed days, plus one for each day or part of a day that it took to arrive. That the page sends the right cost and time is only tested.
+- Every other first hand-in that the rules allow is accepted, even if a day began on its way, and its text is saved as it was sent.
 - A revision from an up-to-date screen is accepted until exactly the deadline that the server gave that screen, and changes no balance. That it saves the text that was sent is only tested.
 - A student's own deadline is the class's, or their granted one if that's later, plus 24 hours for each day that the piece has reserved or spent. If their kept time ends later, it's that instead. A hand-in is accepted until exactly then, and a piece without one is then missed.
 - A student who opens an assignment is sent that deadline and status, the piece's days, and their saved text.
@@ -88,13 +89,13 @@ Only an admin can set someone else's name. A change that breaks that isn't saved
 - That the course screens and the teacher's lists work from the right wallets and assignments, and that a valid change by the teacher is accepted and saved as it was sent. src/term.tests compares generated terms with a plain model.
 - The states in an assignment's list, the figures before a return, that a valid return or clearing is accepted, and which marks reach the totals and the spreadsheet. src/term.tests has a model of those too.
 - That the page names the version that the teacher opened, keeps what she typed, and opens the right hand-in next, in src/marking.tests. That it still names that version when her typing comes back, as after a reload, is in src/marked_version.tests.
-- That the page sends the cost that its question gave and the time of the answer, and asks again after that refusal, in src/agreed_cost.tests.
+- That the page sends the cost that its question gave and the time of the answer, and asks again if it has gone up, in src/agreed_cost.tests.
 - That Cancel asks before it erases a revision, in src/cancel_revision.tests.
 - When "Give 0 for no work" shows, that its question lists the names in order and is asked again if the students change, and that no mail is sent, in src/zeros.tests.
 - Privacy through the whole server, for every route. src/access.tests plays a scene with and without a reservation, a hand-in on time or late, a revision, days given back, more time or a removal, and compares everything that a classmate is sent. It does the same for a classmate's mark, and for one's own before it's returned. It also tries the routes as a removed student who had days, work and marks.
 - That a classmate who signs in at the same browser isn't shown a draft, and that Sign out leaves none in its storage, in src/privacy.tests.
 - The two questions before a deadline moves, their counts, and the notice to students, in src/moving_deadlines.tests. It's the page that asks, so the server would save a teacher's move without a question.
-- That no name turns the words around it round, in src/names.tests. It checks each screen's text against Unicode's rules, and not the picture.
+- That no name changes the direction or order of the words around it, in src/names.tests. It checks each screen's text against Unicode's rules, and not the picture.
 - That a date shows its year when it should, in src/dates.tests.
 - Joining by code, accounts, invitations and roles.
 - Everything on the page: its figures, lists, coins and messages, and the spreadsheet.

@@ -32,8 +32,8 @@ pub view WorkPanel(course_id: Text, id: Text, piece: MyPiece) {
 view HandInForm(course_id: Text, id: Text, piece: MyPiece) {
   var draft = Draft<WorkText>.blank()
 
-  // This isn't left until they agree, when the hand-in mustn't wait for anything. It's done again
-  // as each day begins, in case the device's clock has been put back.
+  // This is done ahead, so that a hand-in waits for nothing. It's done again as each day begins, in
+  // case the device's clock has been put back.
   task set_clock {
     restart on piece.days_begun
 
