@@ -4,8 +4,8 @@ import test_server { every_time }
 import test_tabs { BrowserTab, css }
 import server/scenarios { TestClient, move_clock, wait }
 import ../share/late_days { Days }
-import ./assignments { give_ann_time, move }
-import ./classroom { Classroom, friday, poetry, wait_until }
+import ./assignments { give_ann_time }
+import ./classroom { Classroom, friday, poetry, saturday, wait_until }
 import ./main { play }
 
 with scenarios
@@ -61,7 +61,7 @@ test "so does a deadline that's brought forward under it" with test_tabs {
   play(() => {
     thursday_noon = friday - 29h
     (course, ode, ann, tab) = ann_is_asked(2, thursday_noon)
-    move(course, ode, thursday_noon + 5m)
+    course.move(ode, thursday_noon + 5m)
     wait_until(thursday_noon + 10m)
     tab.click(yes)
     expect asks(tab, "1 late day, and you get 1 back.") and course.piece(ann, ode).work is none
@@ -82,7 +82,7 @@ test "a hand-in that's on its way as a day begins is accepted, and charged that 
 
 test "a cost that has fallen isn't asked about again" with test_tabs {
   play(() => {
-    (course, ode, ann, tab) = ann_is_asked(2, friday + 19h)
+    (course, ode, ann, tab) = ann_is_asked(2, saturday)
     expect asks(tab, "1 late day, and you get 1 back.")
     give_ann_time(course, course.teacher, ode, friday + 96h)
     wait(each(0s, 5s))
@@ -125,7 +125,7 @@ test "she's asked again just if it costs more when she agrees, and otherwise it'
       :nothing => {}
       :brought_forward => {
         due = friday - 15s
-        move(course, ode, due)
+        course.move(ode, due)
       }
       :more_time => {
         due = friday + 96h

@@ -6,6 +6,7 @@ import ./main { play }
 import ./people { invited }
 import ./progress
 import ./roster
+import ./screens { open_list }
 
 with scenarios
 
@@ -53,14 +54,6 @@ test "neither a student nor another teacher can post, edit or delete" {
   })
 }
 
-pub fn move(course: Classroom, id: Str, due: Moment) {
-  details = course.teacher.send(Server.progress.report(course.id, id)).summary.details
-  _ = course.teacher.send(Server.assignments.update(course.id, id, Edit.of(details, Details {
-    ..details,
-    due,
-  })))
-}
-
 test "postponing refunds the days that it makes needless, and reserved days move with it"
     with test_tabs {
   play(() => {
@@ -72,7 +65,7 @@ test "postponing refunds the days that it makes needless, and reserved days move
     course.hand_in(ann, ode)
     expect course.balance(ann) == (2, 0, 3)
 
-    desk = course.teacher.open_tab("/teaching/{course.id}/assignments/{ode}")
+    desk = open_list(course, ode)
     desk.click("Edit")
     desk.type("Deadline", "2027-03-06T23:00")
     desk.click("Save changes")
@@ -88,8 +81,8 @@ test "a deadline can be brought forward, but not into the past" {
     course = poetry()
     (ann, ode) = (course.enroll("Ann"), course.post("Ode"))
     wait_until(friday - 24h)
-    expect move(course, ode, friday - 25h) fails e and e.message == "That time has already passed."
-    move(course, ode, friday - 1h)
+    expect course.move(ode, friday - 25h) fails e and e.message == "That time has already passed."
+    course.move(ode, friday - 1h)
     expect course.piece(ann, ode).standing.deadline == friday - 1h
   })
 }
@@ -102,7 +95,7 @@ test "deleting an assignment returns its days, even to someone who is out of the
     course.reserve(ann, ode, 3)
     course.reserve(ann, course.post("Haiku"), 1)
     course.teacher.send(Server.roster.set_removed(course.id, course.id_of("Ann"), true))
-    desk = course.teacher.open_tab("/teaching/{course.id}/assignments/{ode}")
+    desk = open_list(course, ode)
     desk.click("Delete")
     desk.click("Delete assignment")
     expect desk.texts(css(".assignment h3")) == ["Haiku"]
@@ -117,7 +110,7 @@ test "work that comes in while the teacher is confirming stops the deletion" wit
   play(() => {
     course = poetry()
     (ann, ode) = (course.enroll("Ann"), course.post("Ode"))
-    desk = course.teacher.open_tab("/teaching/{course.id}/assignments/{ode}")
+    desk = open_list(course, ode)
     desk.click("Delete")
     course.hand_in(ann, ode)
     desk.click("Delete assignment")
@@ -132,7 +125,7 @@ test "more time reopens a missed piece for one student, at no cost" with test_ta
     (ann, bo, ode) = (course.enroll("Ann"), course.enroll("Bo"), course.post("Ode"))
     course.reserve(ann, ode, 1)
     wait_until(friday + 50h)
-    desk = course.teacher.open_tab("/teaching/{course.id}/assignments/{ode}")
+    desk = open_list(course, ode)
     desk.click("Give Ann more time")
     desk.click("Save deadline")
     expect desk.is_visible("The class's deadline has passed, so choose a new one.")

@@ -1,4 +1,5 @@
-// The course that most scenes start from.
+// The course that most scenes start from, and the calls that they make to the server. A helper that
+// ends in "ing" only builds its call, for a scene to send later or as someone else.
 import calls { Edit, ExportCall, Seen }
 import time
 import server/scenarios { TestClient, wait }
@@ -18,6 +19,7 @@ import ./zeros
 
 // A scene starts on the Monday before, just after 09:00 UTC.
 pub const friday = time.parse("2027-03-05T17:00:00Z") else panic("that's a valid time")
+pub const saturday = friday + 19h  // It's noon.
 
 pub data Classroom { id: Text, teacher: TestClient }
 
@@ -26,6 +28,14 @@ pub fn poetry() -> Classroom {
   (teacher, _) = invited("Tess", :teacher)
   settings = Settings { name: "Poetry", term: "Spring 2027", late_days: 5 }
   Classroom { id: teacher.send(Server.courses.create(settings)), teacher }
+}
+
+// Ann has handed in the ode, which is out of 20. Returns the course, the ode's id and Ann.
+pub fn ode_handed_in() -> (Classroom, Text, TestClient) {
+  course = poetry()
+  (ann, ode) = (course.enroll("Ann"), course.post("Ode", out_of: 20))
+  course.hand_in(ann, ode, "Mists")
+  (course, ode, ann)
 }
 
 pub fn Classroom.code(self) -> Text { @teacher.send(Server.courses.get(@id)).join_code }
@@ -41,6 +51,10 @@ pub fn Classroom.id_of(self, name: Str) -> Text {
   students.first_where(it => it.name == name)?.id else panic("they aren't in the course")
 }
 
+pub fn rename(person: TestClient, name: Str) {
+  _ = person.send(Server.account.rename(Edit.of(person.send(Server.account.me()).name, name)))
+}
+
 // Returns the assignment's id.
 pub fn Classroom.post(
   self,
@@ -50,6 +64,11 @@ pub fn Classroom.post(
   out_of: OutOf = 100,
 ) -> Text {
   @teacher.send(Server.assignments.post(@id, Details { title, due, limit, out_of }))
+}
+
+pub fn Classroom.move(self, id: Str, due: Moment) {
+  was = @teacher.send(Server.progress.report(@id, id)).summary.details
+  _ = @teacher.send(Server.assignments.update(@id, id, Edit.of(was, Details { ..was, due })))
 }
 
 pub fn Classroom.piece(self, student: TestClient, id: Str) -> MyPiece {
@@ -115,6 +134,10 @@ pub fn Classroom.giving_back(self, id: Str) -> ExportCall<()> {
 }
 
 pub fn Classroom.return_marks(self, id: Str) { @teacher.send(@giving_back(id)) }
+
+pub fn Classroom.returned(self, name: Str, id: Str) -> Points? {
+  @teacher.send(Server.marking.get(@id, id, @id_of(name))).returned?.points
+}
 
 // Gives the names of those who would get 0, in alphabetical order.
 pub fn Classroom.recipients(self, id: Str) -> List<Text> {

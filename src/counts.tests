@@ -2,7 +2,7 @@ import test_tabs { css }
 import server/scenarios
 import ./classroom { poetry }
 import ./main { play }
-import ./marking { open_piece }
+import ./screens { open_piece }
 
 with scenarios
 

@@ -4,7 +4,6 @@ import test_tabs { BrowserTab, css, open_blank_tab }
 import time
 import server/scenarios { wait }
 import ./account { sign_in_by_form }
-import ./assignments { move }
 import ./classroom { friday, poetry, wait_until }
 import ./main { play }
 
@@ -65,7 +64,7 @@ test "on every screen, just the dates of another year show it" with test_tabs {
     (ode, haiku) = (course.post("Ode", due: due), course.post("Haiku", due: due))
     course.hand_in(ann, ode)
     course.reserve(ann, haiku, 1)
-    move(course, haiku, due - 48h)
+    course.move(haiku, due - 48h)
     wait_until(utc("2028-01-01T02:00"))
 
     tab = open_in_zone("ann", zone)

@@ -4,11 +4,12 @@ import tasks
 import test_tabs { css }
 import server/scenarios { TestClient, kill, start }
 import ../share/late_days { Days }
-import ./assignments { Details, MoreTime, give_ann_time, move }
-import ./classroom { Classroom, friday, poetry, wait_until }
+import ./assignments { Details, MoreTime, give_ann_time }
+import ./classroom { Classroom, friday, poetry, saturday, wait_until }
 import ./main { play }
 import ./my_work
 import ./roster
+import ./screens { open_list }
 
 with scenarios
 
@@ -32,7 +33,7 @@ test "an extra hour gives a day back, and leaves the time that it had paid for" 
     (course, ode, ann) = handed_in_late(2, 30m)
     expect course.balance(ann) == (4, 0, 1)
     wait_until(friday + 3h)
-    move(course, ode, friday + 1h)
+    course.move(ode, friday + 1h)
     expect course.balance(ann) == (5, 0, 0)
 
     tab = ann.open_tab("/courses/{course.id}/{ode}")
@@ -40,7 +41,7 @@ test "an extra hour gives a day back, and leaves the time that it had paid for" 
     expect tab.is_visible("Due for the class Fri, Mar 5, 6:00 PM, and for you Sat, Mar 6, 5:00 PM")
     tab.close()
 
-    desk = course.teacher.open_tab("/teaching/{course.id}/assignments/{ode}")
+    desk = open_list(course, ode)
     expect desk.is_visible("Sat, Mar 6, 5:00 PM")
     expect desk.texts(css("td .badge")) == ["On time", "2 came back"]
     desk.visit("/teaching/{course.id}/students")
@@ -61,11 +62,11 @@ test "an extra hour gives a day back, and leaves the time that it had paid for" 
 test "the time that's kept is what the student had just before the refund" {
   play(() => {
     (course, ode, ann) = handed_in_late(3, 25h)
-    move(course, ode, friday + 10m)
+    course.move(ode, friday + 10m)
     expect course.balance(ann) == (3, 0, 2)
     expect course.piece(ann, ode).standing.deadline == friday + 48h + 10m
 
-    move(course, ode, friday + 2h)
+    course.move(ode, friday + 2h)
     expect course.balance(ann) == (4, 0, 1)
     expect course.piece(ann, ode).standing.deadline == friday + 48h + 10m
 
@@ -87,7 +88,7 @@ test "cutting granted time leaves kept time, which needs no day in the wallet" {
     _ = course.teacher.send(Server.assignments.give_time(course.id, ode, course.id_of("Ann"), cut))
     expect course.piece(ann, ode).standing.deadline == friday + 24h
 
-    wait_until(friday + 19h)
+    wait_until(saturday)
     revise(course, ann, ode)
     expect course.balance(ann) == (0, 5, 0)
   })
@@ -97,7 +98,7 @@ test "a removed student keeps their time too, and it outlasts a restart" {
   play(() => {
     (course, ode, ann) = handed_in_late(2, 30m)
     course.teacher.send(Server.roster.set_removed(course.id, course.id_of("Ann"), true))
-    move(course, ode, friday + 1h)
+    course.move(ode, friday + 1h)
     kill()
     start([])
     course.teacher.send(Server.roster.set_removed(course.id, course.id_of("Ann"), false))

@@ -4,9 +4,10 @@ import test_tabs { BrowserTab, css, open_tab }
 import server/scenarios { wait }
 import ./account { sign_in_by_form }
 import ./assignments { MoreTime }
-import ./classroom { Classroom, friday, poetry, wait_until }
+import ./classroom { Classroom, friday, ode_handed_in, poetry, saturday, wait_until }
 import ./main { play }
-import ./marking { Entry, SavedMark, listed_marks, ode_handed_in, open_piece, save_typed }
+import ./marking { Entry, SavedMark }
+import ./screens { listed_marks, open_piece, save_typed }
 
 with scenarios
 
@@ -81,7 +82,7 @@ test "a 0 that was typed for no work isn't saved for a hand-in until she's told"
   play(() => {
     course = poetry()
     (bo, ode) = (course.enroll("Bo"), course.post("Ode", out_of: 20))
-    wait_until(friday + 19h)
+    wait_until(saturday)
     desk = open_piece(course, "Bo", ode)
     desk.type("Mark", "0")
     tuesday = Edit.of(MoreTime { due: none }, MoreTime { due: friday + 96h })

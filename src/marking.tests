@@ -2,21 +2,13 @@ import tasks
 import test_tabs { BrowserTab, css }
 import server/scenarios { TestClient, stored_rows, wait }
 import ./account { signed_in }
-import ./assignments { move }
-import ./classroom { Classroom, friday, poetry, wait_until }
+import ./classroom { Classroom, friday, ode_handed_in, poetry, saturday, wait_until }
 import ./main { play }
 import ./people { invited }
 import ./my_work
+import ./screens { listed_marks, open_edit_form, open_list, open_piece, save_typed }
 
 with scenarios
-
-// Ann has handed in the ode, which is out of 20. Returns the course, the ode's id and Ann.
-pub fn ode_handed_in() -> (Classroom, Text, TestClient) {
-  course = poetry()
-  (ann, ode) = (course.enroll("Ann"), course.post("Ode", out_of: 20))
-  course.hand_in(ann, ode, "Mists")
-  (course, ode, ann)
-}
 
 test "a piece can be marked once it's handed in or missed, and not while it's still due" {
   play(() => {
@@ -109,7 +101,7 @@ test "a cut below a removed student's outdated mark is refused, before any quest
     course.revise(ann, ode, "Fog")
     course.set_removed("Ann", true)
 
-    desk = course.teacher.open_tab("/teaching/{course.id}/assignments/{ode}/edit")
+    desk = open_edit_form(course, ode)
     desk.type("Deadline", "2027-03-04T17:00")
     desk.type("Out of", "17")
     desk.click("Save changes")
@@ -128,19 +120,10 @@ test "deleting an assignment deletes its marks, and no other's" with test_tabs {
     haiku = course.post("Haiku")
     wait_until(friday + 1h)
     for id in [ode, haiku] { course.mark("Ann", id, 0) }
-    desk = course.teacher.open_tab("/teaching/{course.id}/assignments/{haiku}")
+    desk = open_list(course, haiku)
     for label in ["Delete", "Delete assignment"] { desk.click(label) }
     expect stored_rows("marks").size == 1 and course.basis("Ann", ode).mark is not none
   })
-}
-
-pub fn open_list(course: Classroom, id: Str) -> BrowserTab {
-  course.teacher.open_tab("/teaching/{course.id}/assignments/{id}")
-}
-
-// Gives each row's mark and then its state.
-pub fn listed_marks(desk: BrowserTab) -> List<Text> {
-  desk.texts(css("td:is(:nth-child(5), :nth-child(6))"))
 }
 
 test "the list shows each saved mark, and a state to filter by" with test_tabs {
@@ -157,16 +140,6 @@ test "the list shows each saved mark, and a state to filter by" with test_tabs {
     desk.click(css("label", showing: "Outdated"))
     expect desk.texts(css(".person b")) == ["Ann"]
   })
-}
-
-pub fn open_piece(course: Classroom, name: Str, id: Str, browser: Str = "desk") -> BrowserTab {
-  address = "/teaching/{course.id}/assignments/{id}/work/{course.id_of(name)}"
-  course.teacher.open_tab(address, browser: browser)
-}
-
-pub fn save_typed(desk: BrowserTab, typed: Str, button: Str = "Save") {
-  desk.type("Mark", typed)
-  desk.click(button)
 }
 
 fn whats_saved(desk: BrowserTab) -> List<Text> { desk.texts(css(".mark-state, .saved p")) }
@@ -240,7 +213,7 @@ test "so does clearing it on another screen" with test_tabs {
 test "a mark or a comment that doesn't fit is refused at its field" with test_tabs {
   play(() => {
     (course, ode, _) = ode_handed_in()
-    wait_until(friday + 19h)
+    wait_until(saturday)
     desk = open_piece(course, "Ann", ode)
     desk.type("Comment", "Good")
     for typed in ["", "20.01", "-1", "17.555", "A", "1,5"] {
@@ -343,7 +316,7 @@ test "a missed piece that's due again can have its mark cleared, but not changed
     (_, ode) = (course.enroll("Bo"), course.post("Ode", out_of: 20))
     wait_until(friday + 1h)
     course.mark("Bo", ode, 0)
-    move(course, ode, friday + 24h)
+    course.move(ode, friday + 24h)
     desk = open_list(course, ode)
     desk.click("Mark Bo's piece")
     expect desk.texts(css("form button")) == ["Clear mark"]

@@ -2,25 +2,19 @@
 import calls { Edit }
 import test_tabs { BrowserTab, css }
 import server/scenarios { TestClient, kill, start }
-import ./assignments { MoreTime, give_ann_time, move }
+import ./assignments { MoreTime, give_ann_time }
 import ./classroom { Classroom, friday, poetry, wait_until }
 import ./main { play }
 import ./progress
 import ./roster
+import ./screens { open_edit_form, open_list, question }
 
 with scenarios
-
-fn open_form(course: Classroom, id: Str) -> BrowserTab {
-  course.teacher.open_tab("/teaching/{course.id}/assignments/{id}/edit")
-}
 
 fn save_deadline(desk: BrowserTab, due: Moment) {
   desk.type("Deadline", "{due}".first_bytes(16))
   desk.click("Save changes")
 }
-
-// Gives its title and its detail, or nothing if no question is open.
-fn question(desk: BrowserTab) -> List<Text> { desk.texts(css("dialog :is(h2, p)")) }
 
 // Expects the same on the first screen, the course's and the assignment's.
 fn expect_notice(course: Classroom, student: TestClient, id: Str, from: Str?) {
@@ -48,7 +42,7 @@ test "bringing a deadline forward asks the teacher, and tells those who are stil
     course.reserve(cy, ode, 1)
     course.teacher.send(Server.roster.set_removed(course.id, course.id_of("Cy"), true))
 
-    desk = open_form(course, ode)
+    desk = open_edit_form(course, ode)
     save_deadline(desk, friday - 48h)
     expect question(desk) == [
       "Move the deadline 2 days earlier?",
@@ -72,8 +66,8 @@ test "the notice outlasts other edits and a restart, until the deadline is back"
   play(() => {
     course = poetry()
     (ann, ode) = (course.enroll("Ann"), course.post("Ode"))
-    move(course, ode, friday - 48h)
-    desk = open_form(course, ode)
+    course.move(ode, friday - 48h)
+    desk = open_edit_form(course, ode)
     save_deadline(desk, friday - 24h)
     desk.click("Edit")
     desk.type("Title", "Ode to autumn")
@@ -85,7 +79,7 @@ test "the notice outlasts other edits and a restart, until the deadline is back"
     kill()
     start([])
     expect_notice(course, ann, ode, "Fri, Mar 5, 5:00 PM")
-    save_deadline(open_form(course, ode), friday)
+    save_deadline(open_edit_form(course, ode), friday)
     expect_notice(course, ann, ode, none)
   })
 }
@@ -95,7 +89,7 @@ test "cutting one student's granted time needs neither question nor notice" with
     course = poetry()
     (ann, ode) = (course.enroll("Ann"), course.post("Ode"))
     give_ann_time(course, course.teacher, ode, friday + 72h)
-    desk = course.teacher.open_tab("/teaching/{course.id}/assignments/{ode}")
+    desk = open_list(course, ode)
     desk.click("Give Ann more time")
     desk.type("New deadline", "2027-03-05T21:00")
     desk.click("Save deadline")
@@ -107,7 +101,7 @@ test "cutting one student's granted time needs neither question nor notice" with
 test "an edit that can't be saved is refused at its field, with no question" with test_tabs {
   play(() => {
     course = poetry()
-    desk = open_form(course, course.post("Ode"))
+    desk = open_edit_form(course, course.post("Ode"))
     save_deadline(desk, friday - 168h)
     expect desk.texts(css(".field-error")) == ["That time has already passed."]
     expect question(desk).is_empty()
@@ -123,7 +117,7 @@ test "a question is asked again if its figures change while it's open" with test
   play(() => {
     course = poetry()
     (ann, ode) = (course.enroll("Ann"), course.post("Ode"))
-    desk = open_form(course, ode)
+    desk = open_edit_form(course, ode)
     save_deadline(desk, friday - 25h - 10m)
     expect question(desk)[0] == "Move the deadline 1 day, 1 hour, and 10 minutes earlier?"
     expect question(desk)[1].contains("0 students have days reserved")
@@ -141,9 +135,9 @@ test "agreeing doesn't undo a move that another screen made meanwhile" with test
   play(() => {
     course = poetry()
     (ann, ode) = (course.enroll("Ann"), course.post("Ode"))
-    desk = open_form(course, ode)
+    desk = open_edit_form(course, ode)
     save_deadline(desk, friday - 24h)
-    move(course, ode, friday - 48h)
+    course.move(ode, friday - 48h)
     desk.click("Move it")
     expect course.piece(ann, ode).class_due == friday - 48h
     expect desk.value("Deadline") == "2027-03-04T17:00"
@@ -171,7 +165,7 @@ test "however a deadline moves, each cut is asked about, and students see the la
 
     var history: List<Choice> = [:as_posted]
     for choice in choices {
-      (desk, due) = (open_form(course, ode), friday + choice.from_friday)
+      (desk, due) = (open_edit_form(course, ode), friday + choice.from_friday)
       is_cut = due < course.piece(ann, ode).class_due
       save_deadline(desk, due)
       expect question(desk).is_empty() != is_cut
@@ -197,7 +191,7 @@ test "postponing a deadline that has passed asks first, and says what it would d
     course.hand_in(ann, ode)
     wait_until(friday + 50h)
 
-    desk = open_form(course, ode)
+    desk = open_edit_form(course, ode)
     save_deadline(desk, friday + 24h * 31)
     expect question(desk) == [
       "Move the deadline 31 days later?",
@@ -262,7 +256,7 @@ fn play_class(pupils: [Pupil], now: Moment) -> (Classroom, Text) {
 fn expect_foretold(pupils: [Pupil], now: Moment, new_due: Moment) {
   (course, ode) = play_class(pupils, now)
   reporting = Server.progress.report(course.id, ode)
-  (before, desk) = (course.teacher.send(reporting), open_form(course, ode))
+  (before, desk) = (course.teacher.send(reporting), open_edit_form(course, ode))
   save_deadline(desk, new_due)
   asked = question(desk)
   expect asked.is_empty() == (now < friday)

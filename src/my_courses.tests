@@ -2,7 +2,7 @@
 import calls { Edit, Seen }
 import test_tabs { BrowserTab, css }
 import server/scenarios { becomes_true, wait }
-import ./assignments { Details, give_ann_time, move }
+import ./assignments { Details, give_ann_time }
 import ./classroom { Classroom, friday, poetry, reserving, wait_until }
 import ./courses { Settings }
 import ./main { play }
@@ -12,7 +12,7 @@ import ./roster
 with scenarios
 
 // Counts the coins that are drawn as left, reserved and spent.
-pub fn coins(tab: BrowserTab) -> (Int, Int, Int) {
+fn coins(tab: BrowserTab) -> (Int, Int, Int) {
   (
     tab.count(css(".coins .left")),
     tab.count(css(".coins .reserved")),
@@ -299,8 +299,8 @@ test "an open form offers to hand in just when the server would accept it" with 
 
     match ending {
       :unchanged => {}
-      :postponed => move(course, ode, friday + 1h)
-      :brought_forward => move(course, ode, friday - 20s)
+      :postponed => course.move(ode, friday + 1h)
+      :brought_forward => course.move(ode, friday - 20s)
       :more_time => give_ann_time(course, course.teacher, ode, friday + 1h)
     }
 

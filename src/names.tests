@@ -2,22 +2,17 @@
 import calls { Edit }
 import test_tabs { BrowserTab, css }
 import server/scenarios { TestClient, wait }
-import ./classroom { friday, poetry, wait_until }
+import ./classroom { friday, poetry, rename, saturday, wait_until }
 import ./courses { Settings }
 import ./main { play }
-import ./marking { open_list, open_piece }
-import ./returning { question }
 import ./account { signed_in }
+import ./screens { open_list, open_piece, question }
 
 with scenarios
 
 // A test can't see where a letter is drawn. So this puts brackets where Unicode's rules for
 // direction seal some text off from the rest, and leaves any other control for the test to trip on.
 fn bracketed(text: Str) -> Text { text.replace("\u{2068}", "«").replace("\u{2069}", "»") }
-
-fn rename(person: TestClient, name: Str) {
-  _ = person.send(Server.account.rename(Edit.of(person.send(Server.account.me()).name, name)))
-}
 
 test "a name that ends in an override doesn't turn a question round" with test_tabs {
   name = each("Ann\u{202e}", "Ann\u{2069}\u{202e}")
@@ -26,7 +21,7 @@ test "a name that ends in an override doesn't turn a question round" with test_t
     ode = course.post("Ode", out_of: 20)
     rename(course.enroll("Ann"), name)
     for other in ["Bo", "Mira"] { _ = course.enroll(other) }
-    wait_until(friday + 19h)
+    wait_until(saturday)
     list = open_list(course, ode)
     list.click("Give 0 for no work")
     expect question(list)[1].starts_with("Ann, Bo, and Mira will see a 0 at once. Anyone")
@@ -46,7 +41,7 @@ test "Hebrew names keep their places in a list" with test_tabs {
       rename(course.enroll(account), name)
     }
 
-    wait_until(friday + 19h)
+    wait_until(saturday)
     desk = open_list(course, ode)
     desk.click("Give 0 for no work")
     expect bracketed(question(desk)[1]).starts_with("Ann, «דוד», «שרה», and «תמר» will see a 0")

@@ -8,6 +8,7 @@ import ./marking
 import ./people { invited }
 import ./roster
 import ./courses
+import ./screens { open_list }
 
 with scenarios
 
@@ -47,7 +48,7 @@ test "the teacher sees when each remaining piece is now due, soonest first" with
 test "an assignment's report has its totals, and each student's days" with test_tabs {
   play(() => {
     (course, ode, _) = busy_weekend()
-    desk = course.teacher.open_tab("/teaching/{course.id}/assignments/{ode}")
+    desk = open_list(course, ode)
     expect desk.texts(css("dd")) == ["1", "2", "1", "Mon, Mar 8", "5:00 PM"]
     expect desk.texts(css("td .status")) == ["Handed in", "Still due", "Still due", "Missed"]
     expect desk.is_visible("Sat, Mar 6, 11:00 PM")
@@ -91,7 +92,7 @@ test "the teacher reads through the work, in order of name" with test_tabs {
     course.hand_in(course.enroll("Cy"), ode, "<b>Season</b> of mists")
     _ = course.enroll("Bo")
     course.hand_in(course.enroll("Ann"), ode, "O wild west wind")
-    desk = course.teacher.open_tab("/teaching/{course.id}/assignments/{ode}")
+    desk = open_list(course, ode)
     expect not desk.is_visible("Read Bo's work")
     desk.click("Read Ann's work")
     expect desk.texts(css("h1, article")) == ["Ann", "O wild west wind"]

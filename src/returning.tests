@@ -1,24 +1,17 @@
 import tasks
 import test_tabs { BrowserTab, css }
 import server/scenarios { TestClient, checkpoint, kill, start, wait }
-import ../share/points { Points }
 import ./account { signed_in }
 import ./assignments { MoreTime, give_ann_time }
-import ./classroom { Classroom, friday, poetry, wait_until }
+import ./classroom { Classroom, friday, ode_handed_in, poetry, saturday, wait_until }
 import ./main { play }
-import ./marking { listed_marks, ode_handed_in, open_list, open_piece, save_typed }
 import ./my_courses
 import ./people { invited }
+import ./screens {
+  listed_marks, mark_shown, open_list, open_piece, question, save_typed, spreadsheet, total_shown,
+}
 
 with scenarios
-
-const saturday = friday + 19h
-
-pub fn question(desk: BrowserTab) -> List<Text> { desk.texts(css("dialog :is(h2, p)")) }
-
-pub fn returned(course: Classroom, name: Str, id: Str) -> Points? {
-  course.teacher.send(Server.marking.get(course.id, id, course.id_of(name))).returned?.points
-}
 
 test "a mark is held back until its student's deadline, and never goes by itself" with test_tabs {
   play(() => {
@@ -62,9 +55,9 @@ test "the question is asked again if its figures change while it's open" with te
     course.reserve(bo, ode, 2)
     desk.click("Return now")
     expect question(desk)[1].contains("the last until Sun, Mar 7, 5:00 PM")
-    expect returned(course, "Ann", ode) is none
+    expect course.returned("Ann", ode) is none
     desk.click("Return now")
-    expect question(desk).is_empty() and returned(course, "Ann", ode) == 16
+    expect question(desk).is_empty() and course.returned("Ann", ode) == 16
   })
 }
 
@@ -83,7 +76,7 @@ test "a return that races more time goes first, or not at all" {
 
     simulate(only: [], () => {
       accepted = tasks.map_index(2, i => racing[i].send().status() == 200)
-      expect accepted[1] and (returned(course, "Ann", ode) is not none) == accepted[0]
+      expect accepted[1] and (course.returned("Ann", ode) is not none) == accepted[0]
       expect course.figures(ode) == (0, if accepted[0] { 0 } else { 1 }, 0, 1)
     })
   })
@@ -102,17 +95,6 @@ test "students, another teacher and the admin can't return a mark, or get the fi
         and e.kind is :not_found
     }
   })
-}
-
-// Gives the mark, any label and any comment on the assignment's screen. The course's has to agree.
-pub fn mark_shown(course: Classroom, student: TestClient, id: Str) -> List<Text> {
-  tab = student.open_tab("/courses/{course.id}")
-  listed = tab.texts(css("[href$='{id}'] .score > *"))
-  tab.visit("/courses/{course.id}/{id}")
-  expect tab.texts(css(".score > *")) == listed
-  shown = tab.texts(css(".score > *, .comment"))
-  tab.close()
-  shown
 }
 
 fn screens(course: Classroom, student: TestClient, id: Str) -> List<Text> {
@@ -220,29 +202,6 @@ test "a removed student's mark is kept, and waits for a return after they're let
     expect bo.send(Server.my_courses.list()).is_empty()
     expect bo.send(Server.my_courses.get(course.id)) fails e and e.kind is :forbidden
     expect course.piece(bo, ode) fails e and e.kind is :forbidden
-  })
-}
-
-// Gives the total on the student's screen, or "". The teacher's list of students has to agree.
-pub fn total_shown(course: Classroom, student: TestClient, name: Str) -> Text {
-  tab = student.open_tab("/courses/{course.id}")
-  desk = course.teacher.open_tab("/teaching/{course.id}/students")
-  total = tab.texts(css(".total dd")).join("")
-  row = desk.texts(css(".person b")).find(name) else panic("they aren't listed")
-  expect desk.texts(css("td:nth-child(6)"))[row] == total
-  for opened in [tab, desk] { opened.close() }
-  total
-}
-
-// Gives the last two cells of each row.
-pub fn spreadsheet(course: Classroom) -> List<Text> {
-  desk = course.teacher.open_tab("/teaching/{course.id}/students")
-  desk.click("Spreadsheet")
-  sheet = desk.downloads().last()?.text() else panic("nothing was downloaded")
-  desk.close()
-  sheet.replace(`"`, "").lines()[1..].map(line => {
-    cells = line.split(',').list()
-    cells[cells.size - 2..].join(",")
   })
 }
 

@@ -3,17 +3,15 @@ import tasks
 import test_tabs { BrowserTab }
 import server/scenarios { TestClient, checkpoint, kill, start, wait }
 import ./account { signed_in }
-import ./assignments { give_ann_time, move }
-import ./classroom { Classroom, friday, poetry, wait_until }
+import ./assignments { give_ann_time }
+import ./classroom { Classroom, friday, poetry, rename, saturday, wait_until }
 import ./main { play }
-import ./marking { Entry, listed_marks, open_list }
+import ./marking { Entry }
 import ./people { invited }
-import ./returning { mark_shown, question, returned, spreadsheet, total_shown }
 import ./roster
+import ./screens { listed_marks, mark_shown, open_list, question, spreadsheet, total_shown }
 
 with scenarios
-
-const saturday = friday + 19h
 
 // Neither Ann nor Bo has handed in the ode, which is out of 20. Returns the course, its id and
 // them.
@@ -40,11 +38,11 @@ test "only the teacher gets the names or gives zeros, and only after the deadlin
       expect outsider.send(giving) fails e and e.kind is :not_found
     }
 
-    expect course.recipients(ode) == ["Ann"] and returned(course, "Ann", ode) is none
+    expect course.recipients(ode) == ["Ann"] and course.returned("Ann", ode) is none
     since = checkpoint()
     course.teacher.send(giving)
     wait(1m)
-    expect returned(course, "Ann", ode) == 0 and since.outgoing_calls("MAIL").is_empty()
+    expect course.returned("Ann", ode) == 0 and since.outgoing_calls("MAIL").is_empty()
     expect course.piece(ann, ode).standing.status is :missed and course.balance(ann) == (5, 0, 0)
   })
 }
@@ -64,7 +62,7 @@ test "a student with late days or more time gets no 0 until their own deadline h
     wait(2m)
     expect course.recipients(ode) == ["Bo"]
     course.give_zeros(ode)
-    expect returned(course, "Bo", ode) == 0 and course.balance(bo) == (4, 0, 1)
+    expect course.returned("Bo", ode) == 0 and course.balance(bo) == (4, 0, 1)
 
     wait_until(friday + 48h + 1m)
     expect course.recipients(ode) == ["Ann"]
@@ -79,7 +77,7 @@ test "a removed student gets no 0 until they're let back in, and it's given agai
     expect course.recipients(ode) == ["Ann"]
     course.give_zeros(ode)
     course.set_removed("Bo", false)
-    expect returned(course, "Ann", ode) == 0 and course.piece(bo, ode).score is none
+    expect course.returned("Ann", ode) == 0 and course.piece(bo, ode).score is none
     expect course.recipients(ode) == ["Bo"]
   })
 }
@@ -91,17 +89,17 @@ test "it's who the students are that has to stay the same, and not their names" 
     wait_until(saturday)
     course.set_removed("Bo", true)
     for_ann = course.giving_zeros(ode)
-    _ = bo.send(Server.account.rename(Edit.of("Bo", "Ann")))
+    rename(bo, "Ann")
     course.teacher.send(Server.roster.set_removed(course.id, ann_id, true))
     course.teacher.send(Server.roster.set_removed(course.id, bo_id, false))
     expect course.recipients(ode) == ["Ann"]
     expect course.teacher.send(for_ann) fails e and e.code == "changed_elsewhere"
 
     for_bo = course.giving_zeros(ode)
-    _ = bo.send(Server.account.rename(Edit.of("Ann", "Bob")))
+    rename(bo, "Bob")
     course.teacher.send(for_bo)
     course.set_removed("Ann", false)
-    expect returned(course, "Bob", ode) == 0 and course.piece(ann, ode).score is none
+    expect course.returned("Bob", ode) == 0 and course.piece(ann, ode).score is none
   })
 }
 
@@ -119,7 +117,7 @@ test "of zeros and a mark that race for one piece, just one is saved" {
       accepted = tasks.map_index(3, i => racing[i].send().status() == 200)
       expect accepted.count(it => it) == 1
       expect course.basis("Ann", ode).mark?.entry.points == if accepted[2] { 4 } else { 0 }
-      for name in ["Ann", "Bo"] { expect (returned(course, name, ode) is none) == accepted[2] }
+      for name in ["Ann", "Bo"] { expect (course.returned(name, ode) is none) == accepted[2] }
     })
   })
 }
@@ -253,7 +251,7 @@ test "postponing the deadline takes away the button and its open question" with 
     desk = open_list(course, ode)
     desk.click(button)
     agreeing = course.giving_zeros(ode)
-    move(course, ode, friday + 96h)
+    course.move(ode, friday + 96h)
     expect course.teacher.send(agreeing) fails e and e.kind is :invalid
     wait(10s)
     expect listed_marks(desk) == ["", "Not marked", "", "Not marked"]
