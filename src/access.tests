@@ -4,7 +4,7 @@ import server/request_search
 import server/scenarios { TestClient, anonymous, wait }
 import server/two_worlds
 import ./account { joined, signed_in }
-import ./assignments { Details, MoreTime }
+import ./assignments { Details }
 import ./classroom { Classroom, friday, poetry, reserving, wait_until }
 import ./courses { Settings }
 import ./main { play }
@@ -13,7 +13,6 @@ import ./people { id_of, invited }
 import ./my_work { Booking }
 import ./progress
 import ./returning
-import ./roster
 import ./zeros
 
 const for_everyone: List<access_test.Exception> = [
@@ -87,20 +86,19 @@ test "a student can't tell what becomes of a classmate after the class's deadlin
   two_worlds.run(play, worlds => {
     course = poetry()
     (ann, bo, ode) = (course.enroll("Ann"), course.enroll("Bo"), course.post("Ode"))
-    ann_id = course.id_of("Ann")
     for student in [ann, bo] { course.reserve(student, ode, 3) }
     wait_until(friday + 25h)
     if secret is :revision { course.hand_in(ann, ode, "Mists") }
 
     booking = Seen.of(Booking { free_until: friday, reserved: 3 })
-    later = Edit.of(MoreTime { due: none }, MoreTime { due: friday + 90h })
+    granting = course.giving_time("Ann", ode, friday + 90h)
+    removing = course.setting_removed("Ann", true)
     _ = worlds.secretly(owner: ann, outsiders: [bo], () => match secret {
       :late_hand_in => ann.post_call(Server.my_work.hand_in(course.id, ode, "Mists"))
       :revision => ann.post_call(Server.my_work.revise(course.id, ode, Edit.of("Mists", "Fog")))
       :days_given_back => ann.post_call(Server.my_work.reserve(course.id, ode, booking, 2))
-      :more_time =>
-        course.teacher.post_call(Server.assignments.give_time(course.id, ode, ann_id, later))
-      :removal => course.teacher.post_call(Server.roster.set_removed(course.id, ann_id, true))
+      :more_time => course.teacher.post_call(granting)
+      :removal => course.teacher.post_call(removing)
     })
 
     _ = course.post("Haiku", due: friday + 100h)  // A new id mustn't count the changes before it.
@@ -210,7 +208,7 @@ fn set_up_users(name: Str) -> Customer {
   course = Classroom { id: teacher.send(Server.courses.create(settings)), teacher }
   (student, dropout) = (course.enroll("student-{name}"), course.enroll("dropout-{name}"))
   (admin, (leaver, leaver_id)) = (signed_in("admin"), invited("left-{name}", :admin))
-  removing = Server.roster.set_removed(course.id, course.id_of("dropout-{name}"), true)
+  removing = course.setting_removed("dropout-{name}", true)
   invite_by_mistake(admin, "stranger-{name}")
   set_up_work(name, course, student, dropout)
   fewer_days = Edit.of(settings, Settings { ..settings, late_days: 3 })
@@ -247,10 +245,7 @@ fn set_up_work(name: Str, course: Classroom, student: TestClient, dropout: TestC
   _ = course.recipients(unmarked)  // It's the first call that's replayed, so this keeps its names.
   course.give_zeros(zeroed)
 
-  later = Edit.of(MoreTime { due: none }, MoreTime { due: friday + 1h })
-  _ = course.teacher.send(
-    Server.assignments.give_time(course.id, essay, course.id_of("student-{name}"), later)
-  )
+  course.give_time("student-{name}", essay, friday + 1h)
 
   posted = Details { title: "{name}'s essay", due: friday }
   sooner = Details { ..posted, due: friday - 1h }

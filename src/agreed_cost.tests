@@ -4,7 +4,6 @@ import test_server { every_time }
 import test_tabs { BrowserTab, css }
 import server/scenarios { TestClient, move_clock, wait }
 import ../share/late_days { Days }
-import ./assignments { give_ann_time }
 import ./classroom { Classroom, friday, poetry, saturday, wait_until }
 import ./main { play }
 
@@ -84,7 +83,7 @@ test "a cost that has fallen isn't asked about again" with test_tabs {
   play(() => {
     (course, ode, ann, tab) = ann_is_asked(2, saturday)
     expect asks(tab, "1 late day, and you get 1 back.")
-    give_ann_time(course, course.teacher, ode, friday + 96h)
+    course.give_time("Ann", ode, friday + 96h)
     wait(each(0s, 5s))
     tab.click(yes)
     expect course.piece(ann, ode).work == "Mists" and course.balance(ann) == (5, 0, 0)
@@ -129,7 +128,7 @@ test "she's asked again just if it costs more when she agrees, and otherwise it'
       }
       :more_time => {
         due = friday + 96h
-        give_ann_time(course, course.teacher, ode, due)
+        course.give_time("Ann", ode, due)
       }
     }
 

@@ -5,7 +5,6 @@ import ./classroom { Classroom, friday, poetry, wait_until }
 import ./main { play }
 import ./people { invited }
 import ./progress
-import ./roster
 import ./screens { open_list }
 
 with scenarios
@@ -94,12 +93,12 @@ test "deleting an assignment returns its days, even to someone who is out of the
     (ann, ode) = (course.enroll("Ann"), course.post("Ode"))
     course.reserve(ann, ode, 3)
     course.reserve(ann, course.post("Haiku"), 1)
-    course.teacher.send(Server.roster.set_removed(course.id, course.id_of("Ann"), true))
+    course.set_removed("Ann", true)
     desk = open_list(course, ode)
     desk.click("Delete")
     desk.click("Delete assignment")
     expect desk.texts(css(".assignment h3")) == ["Haiku"]
-    course.teacher.send(Server.roster.set_removed(course.id, course.id_of("Ann"), false))
+    course.set_removed("Ann", false)
     expect course.balance(ann) == (4, 1, 0)
     expect course.hand_in(ann, ode) fails e
       and e.message == "That assignment is no longer in the course."
@@ -143,22 +142,17 @@ test "more time reopens a missed piece for one student, at no cost" with test_ta
   })
 }
 
-pub fn give_ann_time(course: Classroom, caller: TestClient, id: Str, due: Moment) {
-  change = Edit.of(MoreTime { due: none }, MoreTime { due })
-  _ = caller.send(Server.assignments.give_time(course.id, id, course.id_of("Ann"), change))
-}
-
 test "more time refunds a late hand-in, and only the teacher can give it" {
   play(() => {
     course = poetry()
     (ann, ode) = (course.enroll("Ann"), course.post("Ode"))
-    expect give_ann_time(course, course.teacher, ode, friday - 1h) fails e
+    expect course.give_time("Ann", ode, friday - 1h) fails e
       and e.message == "Choose a time after the class's deadline."
     course.reserve(ann, ode, 2)
     wait_until(friday + 30h)
     course.hand_in(ann, ode)
-    expect give_ann_time(course, ann, ode, friday + 31h) fails e and e.kind is :not_found
-    give_ann_time(course, course.teacher, ode, friday + 31h)
+    expect ann.send(course.giving_time("Ann", ode, friday + 31h)) fails e and e.kind is :not_found
+    course.give_time("Ann", ode, friday + 31h)
     expect course.balance(ann) == (5, 0, 0)
   })
 }

@@ -1,7 +1,6 @@
 // Cancel erases a revision's draft, so it asks first if that would lose anything.
 import test_tabs { BrowserTab, css }
 import server/scenarios { wait }
-import ./assignments { give_ann_time }
 import ./classroom { friday, poetry, wait_until }
 import ./main { play }
 
@@ -33,7 +32,7 @@ test "a revision outlasts its deadline and a declined Cancel, and goes once that
     tab.click("Cancel")
     expect is_asking(tab)
     tab.click("Keep them")
-    give_ann_time(course, course.teacher, ode, friday + 96h)
+    course.give_time("Ann", ode, friday + 96h)
     wait(5s)
     tab.click("Hand in this version")
     expect course.piece(ann, ode).work == "A better one"

@@ -1,12 +1,12 @@
-// The course that most scenes start from, and the calls that they make to the server. A helper that
-// ends in "ing" only builds its call, for a scene to send later or as someone else.
+// The course that most scenes start from, and the calls that they make to the server. A helper such
+// as `saving` or `giving_time` only builds its call, for a scene to send later or as someone else.
 import calls { Edit, ExportCall, Seen }
 import time
 import server/scenarios { TestClient, wait }
 import ../share/late_days { Days }
 import ../share/points { OutOf, Points }
 import ./account { joined }
-import ./assignments { Details }
+import ./assignments { Details, MoreTime }
 import ./courses { Settings }
 import ./marking { Basis, Entry }
 import ./my_courses
@@ -71,6 +71,22 @@ pub fn Classroom.move(self, id: Str, due: Moment) {
   _ = @teacher.send(Server.assignments.update(@id, id, Edit.of(was, Details { ..was, due })))
 }
 
+// `was` is the time that they've already been given, if any.
+pub fn Classroom.giving_time(
+  self,
+  name: Str,
+  id: Str,
+  due: Moment?,
+  was: Moment? = none,
+) -> ExportCall<MoreTime> {
+  change = Edit.of(MoreTime { due: was }, MoreTime { due })
+  Server.assignments.give_time(@id, id, @id_of(name), change)
+}
+
+pub fn Classroom.give_time(self, name: Str, id: Str, due: Moment?, was: Moment? = none) {
+  _ = @teacher.send(@giving_time(name, id, due, was: was))
+}
+
 pub fn Classroom.piece(self, student: TestClient, id: Str) -> MyPiece {
   student.send(Server.my_work.get(@id, id))
 }
@@ -101,8 +117,12 @@ pub fn Classroom.revise(self, student: TestClient, id: Str, text: Str) {
   _ = student.send(Server.my_work.revise(@id, id, Edit.of(saved, text)))
 }
 
+pub fn Classroom.setting_removed(self, name: Str, is_removed: Bool) -> ExportCall<()> {
+  Server.roster.set_removed(@id, @id_of(name), is_removed)
+}
+
 pub fn Classroom.set_removed(self, name: Str, is_removed: Bool) {
-  @teacher.send(Server.roster.set_removed(@id, @id_of(name), is_removed))
+  @teacher.send(@setting_removed(name, is_removed))
 }
 
 pub fn Classroom.basis(self, name: Str, id: Str) -> Basis {

@@ -4,11 +4,10 @@ import tasks
 import test_tabs { css }
 import server/scenarios { TestClient, kill, start }
 import ../share/late_days { Days }
-import ./assignments { Details, MoreTime, give_ann_time }
+import ./assignments { Details }
 import ./classroom { Classroom, friday, poetry, saturday, wait_until }
 import ./main { play }
 import ./my_work
-import ./roster
 import ./screens { open_list }
 
 with scenarios
@@ -21,11 +20,6 @@ fn handed_in_late(reserved: Days, late: Duration) -> (Classroom, Text, TestClien
   wait_until(friday + late)
   course.hand_in(ann, ode, "Fog")
   (course, ode, ann)
-}
-
-fn revise(course: Classroom, student: TestClient, id: Str) {
-  saved = course.piece(student, id).work else panic("it hasn't been handed in")
-  _ = student.send(Server.my_work.revise(course.id, id, Edit.of(saved, "{saved}!")))
 }
 
 test "an extra hour gives a day back, and leaves the time that it had paid for" with test_tabs {
@@ -52,10 +46,11 @@ test "an extra hour gives a day back, and leaves the time that it had paid for" 
 
     // The two calls take about 5 ms. wallet.tests tries the very last instant.
     wait_until(friday + 24h - 10ms)
-    revise(course, ann, ode)
+    course.revise(ann, ode, "Mists")
     expect course.balance(ann) == (5, 0, 0)
     wait_until(friday + 24h + 1s)
-    expect revise(course, ann, ode) fails e and e.message.starts_with("Your deadline has passed.")
+    expect course.revise(ann, ode, "Haze") fails e
+      and e.message.starts_with("Your deadline has passed.")
   })
 }
 
@@ -71,7 +66,7 @@ test "the time that's kept is what the student had just before the refund" {
     expect course.piece(ann, ode).standing.deadline == friday + 48h + 10m
 
     wait_until(friday + 47h)
-    revise(course, ann, ode)
+    course.revise(ann, ode, "Mists")
     expect course.balance(ann) == (4, 0, 1)
   })
 }
@@ -80,16 +75,15 @@ test "cutting granted time leaves kept time, which needs no day in the wallet" {
   play(() => {
     (course, ode, ann) = handed_in_late(2, 30m)
     wait_until(friday + 3h)
-    give_ann_time(course, course.teacher, ode, friday + 72h)
+    course.give_time("Ann", ode, friday + 72h)
     expect course.balance(ann) == (5, 0, 0)
     course.reserve(ann, course.post("Haiku", due: friday + 168h), 5)
 
-    cut = Edit.of(MoreTime { due: friday + 72h }, MoreTime { due: friday + 4h })
-    _ = course.teacher.send(Server.assignments.give_time(course.id, ode, course.id_of("Ann"), cut))
+    course.give_time("Ann", ode, friday + 4h, was: friday + 72h)
     expect course.piece(ann, ode).standing.deadline == friday + 24h
 
     wait_until(saturday)
-    revise(course, ann, ode)
+    course.revise(ann, ode, "Mists")
     expect course.balance(ann) == (0, 5, 0)
   })
 }
@@ -97,11 +91,11 @@ test "cutting granted time leaves kept time, which needs no day in the wallet" {
 test "a removed student keeps their time too, and it outlasts a restart" {
   play(() => {
     (course, ode, ann) = handed_in_late(2, 30m)
-    course.teacher.send(Server.roster.set_removed(course.id, course.id_of("Ann"), true))
+    course.set_removed("Ann", true)
     course.move(ode, friday + 1h)
     kill()
     start([])
-    course.teacher.send(Server.roster.set_removed(course.id, course.id_of("Ann"), false))
+    course.set_removed("Ann", false)
     expect course.piece(ann, ode).standing.deadline == friday + 24h
   })
 }

@@ -1,9 +1,7 @@
 // A mark that was typed for one version isn't saved for another until the teacher has been told.
-import calls { Edit }
 import test_tabs { BrowserTab, css, open_tab }
 import server/scenarios { wait }
 import ./account { sign_in_by_form }
-import ./assignments { MoreTime }
 import ./classroom { Classroom, friday, ode_handed_in, poetry, saturday, wait_until }
 import ./main { play }
 import ./marking { Entry, SavedMark }
@@ -85,10 +83,7 @@ test "a 0 that was typed for no work isn't saved for a hand-in until she's told"
     wait_until(saturday)
     desk = open_piece(course, "Bo", ode)
     desk.type("Mark", "0")
-    tuesday = Edit.of(MoreTime { due: none }, MoreTime { due: friday + 96h })
-    _ = course.teacher.send(
-      Server.assignments.give_time(course.id, ode, course.id_of("Bo"), tuesday)
-    )
+    course.give_time("Bo", ode, friday + 96h)
     course.hand_in(bo, ode)
 
     desk.reload()

@@ -1,12 +1,9 @@
 // What a teacher is asked, and a student is told, when the class's deadline moves.
-import calls { Edit }
 import test_tabs { BrowserTab, css }
 import server/scenarios { TestClient, kill, start }
-import ./assignments { MoreTime, give_ann_time }
 import ./classroom { Classroom, friday, poetry, wait_until }
 import ./main { play }
 import ./progress
-import ./roster
 import ./screens { open_edit_form, open_list, question }
 
 with scenarios
@@ -40,7 +37,7 @@ test "bringing a deadline forward asks the teacher, and tells those who are stil
     for student in [ann, bo] { course.reserve(student, ode, 2) }
     course.hand_in(bo, ode)
     course.reserve(cy, ode, 1)
-    course.teacher.send(Server.roster.set_removed(course.id, course.id_of("Cy"), true))
+    course.set_removed("Cy", true)
 
     desk = open_edit_form(course, ode)
     save_deadline(desk, friday - 48h)
@@ -88,7 +85,7 @@ test "cutting one student's granted time needs neither question nor notice" with
   play(() => {
     course = poetry()
     (ann, ode) = (course.enroll("Ann"), course.post("Ode"))
-    give_ann_time(course, course.teacher, ode, friday + 72h)
+    course.give_time("Ann", ode, friday + 72h)
     desk = open_list(course, ode)
     desk.click("Give Ann more time")
     desk.type("New deadline", "2027-03-05T21:00")
@@ -161,7 +158,7 @@ test "however a deadline moves, each cut is asked about, and students see the la
   play(() => {
     course = poetry()
     (ann, ode) = (course.enroll("Ann"), course.post("Ode"))
-    if has_more_time { give_ann_time(course, course.teacher, ode, friday + 90h) }
+    if has_more_time { course.give_time("Ann", ode, friday + 90h) }
 
     var history: List<Choice> = [:as_posted]
     for choice in choices {
@@ -226,12 +223,7 @@ fn play_class(pupils: [Pupil], now: Moment) -> (Classroom, Text) {
   for number, pupil in pupils {
     student = course.enroll("pupil{number}")
     course.reserve(student, ode, pupil.reserved)
-    if pupil.has_more_time {
-      change = Edit.of(MoreTime { due: none }, MoreTime { due: friday + 12h })
-      _ = course.teacher.send(
-        Server.assignments.give_time(course.id, ode, course.id_of("pupil{number}"), change)
-      )
-    }
+    if pupil.has_more_time { course.give_time("pupil{number}", ode, friday + 12h) }
 
     at = course.piece(student, ode).standing.deadline - 1h
     if pupil.hands_in and at < now { hand_ins.push((at + 1s * number, student)) }
@@ -242,11 +234,7 @@ fn play_class(pupils: [Pupil], now: Moment) -> (Classroom, Text) {
     course.hand_in(student, ode)
   }
 
-  for number, pupil in pupils {
-    course.teacher.send(
-      Server.roster.set_removed(course.id, course.id_of("pupil{number}"), pupil.is_removed)
-    )
-  }
+  for number, pupil in pupils { course.set_removed("pupil{number}", pupil.is_removed) }
 
   wait_until(now)
   (course, ode)

@@ -2,12 +2,11 @@
 import calls { Edit, Seen }
 import test_tabs { BrowserTab, css }
 import server/scenarios { becomes_true, wait }
-import ./assignments { Details, give_ann_time }
+import ./assignments { Details }
 import ./classroom { Classroom, friday, poetry, reserving, wait_until }
 import ./courses { Settings }
 import ./main { play }
 import ./my_work
-import ./roster
 
 with scenarios
 
@@ -240,11 +239,10 @@ test "whatever becomes of its assignment, a draft can be found from the first sc
 
     match mishap {
       :deleted => delete_ode(course, ode)
-      :removed =>
-        course.teacher.send(Server.roster.set_removed(course.id, course.id_of("Ann"), true))
+      :removed => course.set_removed("Ann", true)
       :too_late => wait_until(friday + 1s)
       :handed_in_elsewhere => if is_revision {
-        _ = ann.send(Server.my_work.revise(course.id, ode, Edit.of("Fog", "Rain")))
+        course.revise(ann, ode, "Rain")
       } else {
         course.hand_in(ann, ode)
       }
@@ -301,7 +299,7 @@ test "an open form offers to hand in just when the server would accept it" with 
       :unchanged => {}
       :postponed => course.move(ode, friday + 1h)
       :brought_forward => course.move(ode, friday - 20s)
-      :more_time => give_ann_time(course, course.teacher, ode, friday + 1h)
+      :more_time => course.give_time("Ann", ode, friday + 1h)
     }
 
     wait(waited)

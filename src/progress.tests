@@ -23,7 +23,7 @@ fn busy_weekend() -> (Classroom, Text, TestClient) {
     course.reserve(course.enroll(name), ode, days)
   }
 
-  course.teacher.send(Server.roster.set_removed(course.id, course.id_of("Ed"), true))
+  course.set_removed("Ed", true)
   wait_until(friday + 30h + 1s)
   course.hand_in(ann, ode)
   (course, ode, ann)

@@ -2,7 +2,6 @@ import tasks
 import test_tabs { BrowserTab, css }
 import server/scenarios { TestClient, checkpoint, kill, start, wait }
 import ./account { signed_in }
-import ./assignments { MoreTime, give_ann_time }
 import ./classroom { Classroom, friday, ode_handed_in, poetry, saturday, wait_until }
 import ./main { play }
 import ./my_courses
@@ -66,12 +65,9 @@ test "a return that races more time goes first, or not at all" {
     (course, ode, _) = ode_handed_in()
     wait_until(saturday)
     course.mark("Ann", ode, 16)
-    later = calls.Edit.of(MoreTime { due: none }, MoreTime { due: friday + 90h })
     racing = [
       course.teacher.new_call(course.giving_back(ode)),
-      course.teacher.new_call(
-        Server.assignments.give_time(course.id, ode, course.id_of("Ann"), later)
-      ),
+      course.teacher.new_call(course.giving_time("Ann", ode, friday + 90h)),
     ]
 
     simulate(only: [], () => {
@@ -213,7 +209,7 @@ test "a returned mark stays after a revision, labeled, and no longer counts" wit
     wait_until(saturday)
     course.mark("Ann", ode, 9, "Try again")
     course.return_marks(ode)
-    give_ann_time(course, course.teacher, ode, tuesday)
+    course.give_time("Ann", ode, tuesday)
     expect total_shown(course, ann, "Ann") == "9 / 20" and course.balance(ann) == (5, 0, 0)
 
     wait(24h)
@@ -253,8 +249,7 @@ test "a missed piece's mark counts until work comes in" with test_tabs {
     course.return_marks(ode)
     expect total_shown(course, bo, "Bo") == "0 / 20" and total_shown(course, cy, "Cy") == ""
 
-    later = calls.Edit.of(MoreTime { due: none }, MoreTime { due: friday + 72h })
-    _ = course.teacher.send(Server.assignments.give_time(course.id, ode, course.id_of("Bo"), later))
+    course.give_time("Bo", ode, friday + 72h)
     expect course.piece(bo, ode).standing.deadline == friday + 96h
     expect total_shown(course, bo, "Bo") == "0 / 20" and mark_shown(course, bo, ode) == ["0 / 20"]
 

@@ -64,7 +64,7 @@ test "a removed student is kept out until the teacher lets them back in" with te
     expect ann.send(Server.my_courses.list()).is_empty()
     expect ann.send(Server.my_courses.get(course.id)) fails e and e.kind is :forbidden
     expect ann.send(Server.my_courses.join(course.code())) fails e and e.kind is :forbidden
-    letting_in = Server.roster.set_removed(course.id, course.id_of("Ann"), false)
+    letting_in = course.setting_removed("Ann", false)
     expect ann.send(letting_in) fails e and e.kind is :not_found
 
     desk.click("Let Ann back in")
@@ -79,7 +79,7 @@ test "a removed student keeps the same teacher's other course" {
     prose = Classroom { ..course, id: course.teacher.send(Server.courses.create(settings)) }
     ann = course.enroll("Ann")
     _ = ann.send(Server.my_courses.join(prose.code()))
-    course.teacher.send(Server.roster.set_removed(course.id, course.id_of("Ann"), true))
+    course.set_removed("Ann", true)
     expect ann.send(Server.my_courses.list()) == [ann.send(Server.my_courses.get(prose.id))]
     expect ann.send(Server.my_courses.get(course.id)) fails e and e.kind is :forbidden
   })

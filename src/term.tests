@@ -5,14 +5,13 @@ import server/scenarios { TestClient }
 import ../share/late_days { Days }
 import ../share/points { Hundredths, OutOf }
 import ./account { signed_in }
-import ./assignments { Details, MoreTime }
+import ./assignments { Details }
 import ./classroom { Classroom, friday, poetry, wait_until }
 import ./courses { Settings }
 import ./main { play }
 import ./mark { MarkState, Score, Total }
 import ./marking { SavedMark }
 import ./my_courses
-import ./my_work
 import ./piece { Status }
 import ./progress
 import ./returning { Figures }
@@ -160,6 +159,8 @@ fn Model.apply(edit self, step: Step) -> Bool {
 
 // ## The server
 
+const names: List<Text> = ["Ann", "Bo"]
+
 data Term {
   course: Classroom,
   students: List<TestClient>,
@@ -181,7 +182,7 @@ fn Term.send(self, step: Step, model: Model) {
     :hand_in(student, task) => {
       (author, id) = (@students[student], @task_ids[task])
       saved = course.piece(author, id).work else return course.hand_in(author, id)
-      _ = author.send(Server.my_work.revise(course.id, id, Edit.of(saved, "{saved}!")))
+      course.revise(author, id, "{saved}!")
     }
     :change(task, from_now, limit) => {
       was = details_of(model.tasks[task])
@@ -189,20 +190,16 @@ fn Term.send(self, step: Step, model: Model) {
       _ = teacher.send(Server.assignments.update(course.id, @task_ids[task], change))
     }
     :grant(student, task, from_now) => {
-      was = MoreTime { due: model.entry(student, task).granted.map(moment) }
-      change = Edit.of(was, MoreTime { due: from_now.map(it => moment(model.now + it)) })
-      _ = teacher.send(
-        Server.assignments.give_time(course.id, @task_ids[task], @student_ids[student], change)
-      )
+      was = model.entry(student, task).granted.map(moment)
+      due = from_now.map(it => moment(model.now + it))
+      course.give_time(names[student], @task_ids[task], due, was: was)
     }
     :delete(task) => {
       seen = Seen.of(details_of(model.tasks[task]))
       teacher.send(Server.assignments.delete(course.id, @task_ids[task], seen))
     }
-    :remove_or_restore(student) => {
-      is_removed = not model.pupils[student].is_removed
-      teacher.send(Server.roster.set_removed(course.id, @student_ids[student], is_removed))
-    }
+    :remove_or_restore(student) =>
+      course.set_removed(names[student], not model.pupils[student].is_removed)
     :allow(late_days) => {
       was = teacher.send(Server.courses.get(course.id)).settings
       _ = teacher.send(Server.courses.update(course.id, Edit.of(was, Settings {
@@ -277,8 +274,8 @@ test "it still does in a term that outlasts everyone's session" with scenarios {
 
 fn begin_term() -> Term {
   course = poetry()
-  students = ["Ann", "Bo"].map(name => course.enroll(name))
-  student_ids = ["Ann", "Bo"].map(name => course.id_of(name))
+  students = names.map(name => course.enroll(name))
+  student_ids = names.map(name => course.id_of(name))
   task_ids = List.filled_by(2, _ => course.post("Ode", limit: 4))
   wait_until(friday - 1h)
   Term { course, students, student_ids, task_ids }
@@ -402,8 +399,6 @@ fn spelled_out(step: MarkingStep) -> MarkingStep {
 }
 
 fn as_points(whole: Int) -> Hundredths { Hundredths.units(whole * 100) }
-
-const names: List<Text> = ["Ann", "Bo"]
 
 fn Term.send_marking(self, step: MarkingStep, model: Model) {
   (course, id) = (@course, @task_ids[0])

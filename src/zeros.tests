@@ -1,14 +1,11 @@
-import calls { Edit }
 import tasks
 import test_tabs { BrowserTab }
 import server/scenarios { TestClient, checkpoint, kill, start, wait }
 import ./account { signed_in }
-import ./assignments { give_ann_time }
 import ./classroom { Classroom, friday, poetry, rename, saturday, wait_until }
 import ./main { play }
 import ./marking { Entry }
 import ./people { invited }
-import ./roster
 import ./screens { listed_marks, mark_shown, open_list, question, spreadsheet, total_shown }
 
 with scenarios
@@ -51,7 +48,7 @@ test "a student with late days or more time gets no 0 until their own deadline h
   play(() => {
     (course, ode, ann, bo) = ode_skipped()
     _ = course.enroll("Cy")
-    give_ann_time(course, course.teacher, ode, friday + 48h)
+    course.give_time("Ann", ode, friday + 48h)
     course.reserve(bo, ode, 1)
     wait_until(friday + 24h - 1m)
     expect course.recipients(ode) == ["Cy"]
@@ -85,13 +82,12 @@ test "a removed student gets no 0 until they're let back in, and it's given agai
 test "it's who the students are that has to stay the same, and not their names" {
   play(() => {
     (course, ode, ann, bo) = ode_skipped()
-    (ann_id, bo_id) = (course.id_of("Ann"), course.id_of("Bo"))
     wait_until(saturday)
     course.set_removed("Bo", true)
     for_ann = course.giving_zeros(ode)
+    swap = [course.setting_removed("Ann", true), course.setting_removed("Bo", false)]
     rename(bo, "Ann")
-    course.teacher.send(Server.roster.set_removed(course.id, ann_id, true))
-    course.teacher.send(Server.roster.set_removed(course.id, bo_id, false))
+    for call in swap { course.teacher.send(call) }
     expect course.recipients(ode) == ["Ann"]
     expect course.teacher.send(for_ann) fails e and e.code == "changed_elsewhere"
 
@@ -236,7 +232,7 @@ test "if nobody is left by the time that she agrees, she's told so" with test_ta
     wait_until(saturday)
     desk = open_list(course, ode)
     desk.click(button)
-    give_ann_time(course, course.teacher, ode, friday + 96h)
+    course.give_time("Ann", ode, friday + 96h)
     course.set_removed("Bo", true)
     desk.click("Give 0")
     expect desk.is_visible(nobody) and question(desk).is_empty()
@@ -268,7 +264,7 @@ test "a zero can be cleared or corrected, and is outdated by work that comes in"
     course.teacher.send(course.clearing("Bo", ode))
     expect mark_shown(course, bo, ode).is_empty() and total_shown(course, bo, "Bo") == ""
 
-    give_ann_time(course, course.teacher, ode, friday + 96h)
+    course.give_time("Ann", ode, friday + 96h)
     wait(24h)
     course.hand_in(ann, ode)
     expect mark_shown(course, ann, ode)
