@@ -29,7 +29,7 @@ fn asks(tab: BrowserTab, cost: Str) -> Bool {
 
 const yes = "Yes, hand it in"
 
-test "a day that begins under the question has it asked again, and declining changes nothing"
+test "a hand-in is asked about again if a day begins meanwhile, and declining changes nothing"
     with test_tabs {
   play(() => {
     (course, ode, ann, tab) = ann_is_asked(2, friday - 20s)
@@ -45,7 +45,8 @@ test "a day that begins under the question has it asked again, and declining cha
   })
 }
 
-test "so does a second day, and agreeing to that hands in" with test_tabs {
+test "a hand-in is asked about again if a second day begins, and agreeing then hands it in"
+    with test_tabs {
   play(() => {
     (course, ode, ann, tab) = ann_is_asked(3, friday + 24h - 20s)
     wait_until(friday + 24h + 2m)
@@ -56,7 +57,7 @@ test "so does a second day, and agreeing to that hands in" with test_tabs {
   })
 }
 
-test "so does a deadline that's brought forward under it" with test_tabs {
+test "a hand-in is asked about again if its deadline is brought forward meanwhile" with test_tabs {
   play(() => {
     thursday_noon = friday - 29h
     (course, ode, ann, tab) = ann_is_asked(2, thursday_noon)
@@ -90,7 +91,7 @@ test "a cost that has fallen isn't asked about again" with test_tabs {
   })
 }
 
-test "agreeing once the last day is over is refused, and the text stays" with test_tabs {
+test "a hand-in that's agreed to after its last day is refused, and the text stays" with test_tabs {
   reserved: Days = each(0, 2)
   play(() => {
     (course, ode, ann, tab) = ann_is_asked(reserved, friday + 24h * reserved - 20s)
@@ -109,7 +110,7 @@ type Pause = short | just_before_the_day | just_after_it | asleep_for_an_hour
 // Her screen may not be hearing of changes, and her request may be slow.
 type Line = good | behind | slow
 
-test "she's asked again just if it costs more when she agrees, and otherwise it's handed in"
+test "a student is asked again just if a hand-in costs more by the time that she agrees"
     with test_tabs {
   set_time_limit(5m)
   (meanwhile, pause, line) = (each(Meanwhile.all), each(Pause.all), each(Line.all))
@@ -157,7 +158,8 @@ test "she's asked again just if it costs more when she agrees, and otherwise it'
   })
 }
 
-test "so she is if her device's clock is put right while the question is open" with test_tabs {
+test "a hand-in's cost goes by the server's clock, even if the device's is put right meanwhile"
+    with test_tabs {
   (error, pause) = (each(1h, -1h), each(10s, 30s))
   play(() => {
     course = poetry()

@@ -50,7 +50,7 @@ type Since = nothing | deadline_passed | reloaded | revised_elsewhere
 
 type Answer = keep | escape | erase
 
-test "whatever she has typed, it's only lost if it's what's handed in, or she has agreed"
+test "Cancel only loses a revision's text if that's what's handed in, or the student agrees"
     with test_tabs {
   set_time_limit(5m)
   typed = each("Mists", "Mists ", "mists", "", "Fog")

@@ -25,7 +25,7 @@ test "a student and their teacher are both given the words and the characters" w
   })
 }
 
-test "an empty form has none of either" with test_tabs {
+test "an empty form has 0 words and 0 characters" with test_tabs {
   play(() => {
     course = poetry()
     tab = course.enroll("Ann").open_tab("/courses/{course.id}/{course.post("Ode")}")

@@ -124,7 +124,7 @@ test "every screen gives a deadline that's 47 hours away in hours" with test_tab
   })
 }
 
-test "an open screen counts down into those hours, through them and out of them" with test_tabs {
+test "an open screen counts down in hours from 48 hours before a deadline to 24" with test_tabs {
   (left, before, after) = each(
     (48h, "in 2 days", "in 47 hours"),
     (30h, "in 30 hours", "in 29 hours"),

@@ -88,7 +88,7 @@ test "cutting granted time leaves kept time, which needs no day in the wallet" {
   })
 }
 
-test "a removed student keeps their time too, and it outlasts a restart" {
+test "a removed student gets kept time, and it outlasts a restart" {
   play(() => {
     (course, ode, ann) = handed_in_late(2, 30m)
     course.set_removed("Ann", true)

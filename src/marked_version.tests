@@ -61,7 +61,8 @@ test "typing that comes back is refused once, just if the work has been revised"
   })
 }
 
-test "so is typing that comes back after her session has ended" with test_tabs {
+test "typing that comes back after the teacher's session has ended is refused for revised work"
+    with test_tabs {
   play(() => {
     (course, ode, ann) = ode_handed_in()
     desk = open_tab("/teaching/{course.id}/assignments/{ode}/work/{course.id_of("Ann")}")
@@ -76,7 +77,8 @@ test "so is typing that comes back after her session has ended" with test_tabs {
   })
 }
 
-test "a 0 that was typed for no work isn't saved for a hand-in until she's told" with test_tabs {
+test "a 0 that was typed for no work isn't saved for a hand-in until the teacher is told"
+    with test_tabs {
   play(() => {
     course = poetry()
     (bo, ode) = (course.enroll("Bo"), course.post("Ode", out_of: 20))
@@ -95,7 +97,8 @@ test "a 0 that was typed for no work isn't saved for a hand-in until she's told"
   })
 }
 
-test "she's told of a revision that comes just after a refusal about the mark" with test_tabs {
+test "the teacher is told of a revision that comes just after a refusal about the mark"
+    with test_tabs {
   play(() => {
     (course, ode, ann) = ode_handed_in()
     desk = open_piece(course, "Ann", ode)
@@ -185,7 +188,7 @@ fn expect_no_mark_for_unread_work(moves: [Move]) {
   })
 }
 
-test "whatever she does before saving, a mark is for the version that she read or was told of" (
+test "whatever the teacher does first, a mark is for the version that she read or was told of" (
   before: Moves,
   after: Moves,
 ) with test_tabs {
@@ -193,7 +196,8 @@ test "whatever she does before saving, a mark is for the version that she read o
   expect_no_mark_for_unread_work(before + [Move.revise] + after)
 }
 
-test "so it is for each way back, and any one move on either side of the revision" with test_tabs {
+test "no way back to a mark's typing, with any one other move, saves it for unread work"
+    with test_tabs {
   set_time_limit(5m)
   moves = [Move.type_again, :use_menu, :save]
     + Return.all.map(way => Move.come_back(way))

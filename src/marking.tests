@@ -192,7 +192,7 @@ test "a mark from another screen refuses one save, and is shown" with test_tabs 
   })
 }
 
-test "so does clearing it on another screen" with test_tabs {
+test "clearing a mark on another screen refuses one save" with test_tabs {
   play(() => {
     (course, ode, _) = ode_handed_in()
     course.mark("Ann", ode, 12, "Fair")

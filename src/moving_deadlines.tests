@@ -59,7 +59,8 @@ test "bringing a deadline forward asks the teacher, and tells those who are stil
   })
 }
 
-test "the notice outlasts other edits and a restart, until the deadline is back" with test_tabs {
+test "an earlier deadline's notice outlasts edits and a restart, until the deadline is back"
+    with test_tabs {
   play(() => {
     course = poetry()
     (ann, ode) = (course.enroll("Ann"), course.post("Ode"))
@@ -110,7 +111,7 @@ test "an edit that can't be saved is refused at its field, with no question" wit
   })
 }
 
-test "a question is asked again if its figures change while it's open" with test_tabs {
+test "the question before a deadline moves is asked again if its figures change" with test_tabs {
   play(() => {
     course = poetry()
     (ann, ode) = (course.enroll("Ann"), course.post("Ode"))
@@ -128,7 +129,8 @@ test "a question is asked again if its figures change while it's open" with test
   })
 }
 
-test "agreeing doesn't undo a move that another screen made meanwhile" with test_tabs {
+test "agreeing to move a deadline doesn't undo a move that another screen made meanwhile"
+    with test_tabs {
   play(() => {
     course = poetry()
     (ann, ode) = (course.enroll("Ann"), course.post("Ode"))

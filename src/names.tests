@@ -123,7 +123,8 @@ test "on every screen, a person's name is sealed off from what's around it" with
   }))
 }
 
-test "so is a course's name, its term or a title, wherever it's in a sentence" with test_tabs {
+test "a course's name, its term or a title is sealed off wherever it's in a sentence"
+    with test_tabs {
   set_time_limit(2m)
   play(() => tour(people: "Ann", things: unruly, tab => {
     for text in tab.texts(css("p, h2")) { expect is_orderly(text) }

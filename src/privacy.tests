@@ -56,22 +56,8 @@ test "a classmate who signs in next isn't shown a draft" with test_tabs {
   })
 }
 
-test "a draft isn't erased unless its author agrees, even if their session expires" with test_tabs {
-  writing = each(Writing.all)
-  play(() => {
-    (_, tab) = ann_types(writing)
-    address = tab.address()
-    for label in ["Account menu", "Sign out", "Stay signed in"] { tab.click(label) }
-    tab.close()
-    wait(24h * 31)
-
-    later = open_tab(address)
-    sign_in_by_form(later, "ann", "a-password")
-    expect later.screen().contains("Season of mists")
-  })
-}
-
-test "nor is one who signs in over a screen whose session has ended" with test_tabs {
+test "a classmate who signs in over a screen whose session has ended isn't shown a draft"
+    with test_tabs {
   writing = each(Writing.all)
   play(() => {
     (ann, tab) = ann_types(writing)
@@ -83,7 +69,8 @@ test "nor is one who signs in over a screen whose session has ended" with test_t
   })
 }
 
-test "nor is one who finds a tab that was left open, or presses Back" with test_tabs {
+test "a classmate who finds a tab that was left open, or presses Back, isn't shown a draft"
+    with test_tabs {
   writing = each(Writing.all)
   play(() => {
     (_, forgotten) = ann_types(writing)
@@ -100,6 +87,21 @@ test "nor is one who finds a tab that was left open, or presses Back" with test_
     tab.back()
     expect tab.address() == address
     expect_nothing_of_anns(tab)
+  })
+}
+
+test "a draft isn't erased unless its author agrees, even if their session expires" with test_tabs {
+  writing = each(Writing.all)
+  play(() => {
+    (_, tab) = ann_types(writing)
+    address = tab.address()
+    for label in ["Account menu", "Sign out", "Stay signed in"] { tab.click(label) }
+    tab.close()
+    wait(24h * 31)
+
+    later = open_tab(address)
+    sign_in_by_form(later, "ann", "a-password")
+    expect later.screen().contains("Season of mists")
   })
 }
 
@@ -122,7 +124,7 @@ test "signing out leaves no draft in the browser's storage" with test_tabs {
   })
 }
 
-test "nor does signing out while a hand-in is stuck on its way" with test_tabs {
+test "signing out while a hand-in is stuck on its way leaves no draft in storage" with test_tabs {
   writing = each(Writing.all)
   play(() => {
     (_, tab) = ann_types(writing)
@@ -136,7 +138,8 @@ test "nor does signing out while a hand-in is stuck on its way" with test_tabs {
   })
 }
 
-test "nor does a hand-in that's refused just after its author has signed out" with test_tabs {
+test "a hand-in that's refused just after its author has signed out leaves no draft in storage"
+    with test_tabs {
   play(() => {
     course = poetry()
     (ann, ode) = (course.enroll("Ann"), course.post("Ode"))

@@ -40,7 +40,7 @@ test "a mark is held back until its student's deadline, and never goes by itself
   })
 }
 
-test "the question is asked again if its figures change while it's open" with test_tabs {
+test "the question before marks are returned is asked again if its figures change" with test_tabs {
   play(() => {
     (course, ode, _) = ode_handed_in()
     bo = course.enroll("Bo")

@@ -267,7 +267,7 @@ test "the server agrees with a plain model of a term" (is_under_way: Bool, steps
   play_term(if is_under_way { opening + steps } else { steps })
 }
 
-test "it still does in a term that outlasts everyone's session" with scenarios {
+test "the server agrees with the model in a term that outlasts everyone's session" with scenarios {
   set_time_limit(5m)
   play_term(opening + List.filled(17, Step.pass(3)))
 }
@@ -494,7 +494,8 @@ test "the server agrees with a plain model of marking" (is_reopened: Bool, steps
 // Ann gets a 0, while Bo still has a late day to run.
 const zeros_given: List<MarkingStep> = [:other(:reserve(1, 0, 1)), :give_zeros, :pass, :give_zeros]
 
-test "it still does once zeros have been given" (steps: MarkingSteps) with scenarios {
+test "the server agrees with the model of marking once zeros have been given" (steps: MarkingSteps)
+    with scenarios {
   set_time_limit(5m)
   play_marking(zeros_given + steps)
 }

@@ -79,7 +79,7 @@ test "a removed student gets no 0 until they're let back in, and it's given agai
   })
 }
 
-test "it's who the students are that has to stay the same, and not their names" {
+test "zeros are refused if their students have changed, but not if only a name has" {
   play(() => {
     (course, ode, ann, bo) = ode_skipped()
     wait_until(saturday)
@@ -131,7 +131,7 @@ fn naming(how_many: Str, names: Str) -> List<Text> {
   ]
 }
 
-test "an open list gains the button when the deadline passes" with test_tabs {
+test "an open list gains the button for zeros when the deadline passes" with test_tabs {
   play(() => {
     (course, ode, _, _) = ode_skipped()
     wait_until(friday - 1m)
@@ -178,7 +178,7 @@ test "a skipped piece counts as 0 once the teacher agrees, and after a restart" 
   })
 }
 
-test "the question has the names in order, and no saved mark is replaced or returned"
+test "the question before zeros has the names in order, and saved marks are left alone"
     with test_tabs {
   set_time_limit(2m)
   play(() => {
@@ -204,7 +204,7 @@ test "the question has the names in order, and no saved mark is replaced or retu
   })
 }
 
-test "the question is asked again if its students change while it's open" with test_tabs {
+test "the question before zeros is asked again if its students change" with test_tabs {
   set_time_limit(2m)
   play(() => {
     (course, ode, ann, bo) = ode_skipped()
@@ -226,7 +226,7 @@ test "the question is asked again if its students change while it's open" with t
   })
 }
 
-test "if nobody is left by the time that she agrees, she's told so" with test_tabs {
+test "the teacher is told if nobody is left to get a 0 by the time that she agrees" with test_tabs {
   play(() => {
     (course, ode, _, _) = ode_skipped()
     wait_until(saturday)
@@ -240,7 +240,8 @@ test "if nobody is left by the time that she agrees, she's told so" with test_ta
   })
 }
 
-test "postponing the deadline takes away the button and its open question" with test_tabs {
+test "postponing the deadline takes away the button for zeros, and its open question"
+    with test_tabs {
   play(() => {
     (course, ode, _, _) = ode_skipped()
     wait_until(saturday)
