@@ -6,6 +6,7 @@ import server/scenarios { TestClient, move_clock, wait }
 import ../share/late_days { Days }
 import ./classroom { Classroom, friday, poetry, saturday, wait_until }
 import ./main { play }
+import ./screens { question }
 
 with scenarios
 
@@ -42,6 +43,21 @@ test "a hand-in is asked about again if a day begins meanwhile, and declining ch
     expect tab.value("Text to hand in") == "Mists" and course.balance(ann) == (3, 2, 0)
     for label in ["Hand in", yes] { tab.click(label) }
     expect course.piece(ann, ode).work == "Mists" and course.balance(ann) == (4, 0, 1)
+  })
+}
+
+test "only the question that's asked again says that a hand-in's cost has gone up" with test_tabs {
+  play(() => {
+    (course, _, ann, tab) = ann_is_asked(2, friday - 20s)
+    cost = "Handing in now uses 1 late day, and you get 1 back. Afterward you can't reserve more days for it."
+    wait_until(friday + 2m)
+    tab.click(yes)
+    expect question(tab) == ["Hand in Ode?", "The cost has gone up since you were asked. {cost}"]
+
+    for label in ["Cancel", "Hand in"] { tab.click(label) }
+    expect question(tab) == ["Hand in Ode?", cost]
+    tab.click(yes)
+    expect course.balance(ann) == (4, 0, 1)
   })
 }
 

@@ -43,6 +43,20 @@ test "a deadline in another year says so, going by the reader's time zone" with 
   })
 }
 
+test "a late day is 24 hours, so it ends an hour later once the clocks go forward" with test_tabs {
+  play(() => {
+    course = poetry()
+    epic = course.post("Epic", due: utc("2027-03-13T04:59"))
+    course.reserve(course.enroll("Ann"), epic, 2)
+    tab = open_in_zone("ann", "America/New_York")
+    tab.visit("/courses/{course.id}/{epic}")
+    expect tab.has_text(
+      css(".due-line"),
+      "Due for the class Fri, Mar 12, 11:59 PM, and for you Mon, Mar 15, 12:59 AM",
+    )
+  })
+}
+
 // Expects the screen to have a date in that month, and the year in all of those or in none.
 fn expect_year(tab: BrowserTab, month: Str, year: Str, is_shown: Bool) {
   screen = tab.screen()

@@ -111,6 +111,32 @@ test "the teacher is told of a revision that comes just after a refusal about th
   })
 }
 
+test "unsaved typing for one piece refuses no save of another, and just one of its own"
+    with test_tabs {
+  play(() => {
+    (course, ode, ann) = ode_handed_in()
+    (bo, haiku) = (course.enroll("Bo"), course.post("Haiku", out_of: 10))
+    for (student, id) in [(ann, haiku), (bo, ode)] { course.hand_in(student, id) }
+    desk = open_piece(course, "Ann", ode)
+    desk.type("Mark", "8")
+    for text in ["Fog", "Haze"] { course.revise(ann, ode, text) }
+    for (student, id) in [(ann, haiku), (bo, ode)] { course.revise(student, id, "Rain") }
+
+    for (name, id, typed, saved) in [("Bo", ode, "12", "12 / 20"), ("Ann", haiku, "7", "7 / 10")] {
+      other = open_piece(course, name, id)
+      save_typed(other, typed)
+      expect not is_told(other) and other.is_visible("Saved: {saved}")
+    }
+
+    desk.reload()
+    desk.click("Save")
+    expect is_told(desk) and course.basis("Ann", ode).mark is none
+    wait(3s)
+    desk.click("Save")
+    expect desk.is_visible("Saved: 8 / 20")
+  })
+}
+
 type Ending = left_open | discarded | saved
 
 // Using the menu has the page quote her typing after a reload, where it would have put it back.

@@ -37,6 +37,20 @@ test "a save is refused after a revision, even if the text has been changed back
   })
 }
 
+test "handing in the same text again is no new version, so its mark stands" with test_tabs {
+  play(() => {
+    (course, ode, ann) = ode_handed_in()
+    course.mark("Ann", ode, 14)
+    wait(1h)
+    tab = ann.open_tab("/courses/{course.id}/{ode}")
+    for label in ["Revise", "Hand in this version"] { tab.click(label) }
+    expect not tab.is_visible("Text to hand in")
+    expect tab.is_visible("Handed in Mon, Mar 1, 9:00 AM, on time.")
+    expect course.basis("Ann", ode).version == 1
+    expect listed_marks(open_list(course, ode)) == ["14 / 20", "Marked"]
+  })
+}
+
 test "a mark isn't cleared from an outdated screen, or while its student is removed" {
   play(() => {
     (course, ode, _) = ode_handed_in()

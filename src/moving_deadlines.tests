@@ -1,7 +1,7 @@
 // What a teacher is asked, and a student is told, when the class's deadline moves.
 import test_tabs { BrowserTab, css }
 import server/scenarios { TestClient, kill, start }
-import ./classroom { Classroom, friday, poetry, wait_until }
+import ./classroom { Classroom, friday, ode_handed_in, poetry, wait_until }
 import ./main { play }
 import ./progress
 import ./screens { open_edit_form, open_list, question }
@@ -108,6 +108,27 @@ test "an edit that can't be saved is refused at its field, with no question" wit
     save_deadline(desk, friday - 48h)
     expect desk.texts(css(".field-error")) == ["Enter up to 100 characters."]
     expect question(desk).is_empty()
+  })
+}
+
+test "an edit is refused for its deadline first, and then for cutting below a mark" with test_tabs {
+  play(() => {
+    (course, ode, ann) = ode_handed_in()
+    course.mark("Ann", ode, 17.5)
+    desk = open_edit_form(course, ode)
+    desk.type("Out of", "17")
+    for (due, refusal) in [
+      (friday - 168h, "That time has already passed."),
+      (friday + 72h, "A mark of 17.5 has been saved or returned, so it can't be less."),
+    ] {
+      save_deadline(desk, due)
+      expect desk.texts(css(".field-error, .form-error, dialog")) == [refusal]
+    }
+
+    desk.type("Out of", "18")
+    desk.click("Save changes")
+    piece = course.piece(ann, ode)
+    expect question(desk).is_empty() and (piece.class_due, piece.out_of) == (friday + 72h, 18)
   })
 }
 

@@ -2,13 +2,13 @@
 import test_tabs { css }
 import server/scenarios { TestClient }
 import ./account { signed_in }
-import ./classroom { Classroom, friday, poetry, wait_until }
+import ./classroom { Classroom, friday, poetry, rename, wait_until }
 import ./main { play }
 import ./marking
 import ./people { invited }
 import ./roster
 import ./courses
-import ./screens { open_list }
+import ./screens { open_list, spreadsheet }
 
 with scenarios
 
@@ -112,6 +112,25 @@ test "someone who is no longer a teacher can't open their course" {
   })
 }
 
+test "a course carries on while its teacher is a student, and she sees that afterward"
+    with test_tabs {
+  play(() => {
+    (course, admin) = (poetry(), signed_in("admin"))
+    (ann, _, ode) = (course.enroll("Ann"), course.enroll("Bo"), course.post("Ode", out_of: 20))
+    tess_id = people.id_of(admin, "Tess")
+    admin.send(Server.people.set_role(tess_id, :student))
+    course.reserve(ann, ode, 2)
+    wait_until(friday + 1h)
+    course.hand_in(ann, ode)
+    expect course.balance(ann) == (4, 0, 1)
+
+    admin.send(Server.people.set_role(tess_id, :teacher))
+    desk = open_list(course, ode)
+    expect desk.texts(css("td :is(.person b, .status, .badge)"))
+      == ["Ann", "Handed in", "1 day spent", "1 came back", "Bo", "Missed"]
+  })
+}
+
 test "the spreadsheet has a row for each student's piece" with test_tabs {
   play(() => {
     (course, _, _) = busy_weekend()
@@ -125,5 +144,15 @@ test "the spreadsheet has a row for each student's piece" with test_tabs {
       "Cy,cy@example.com,Ode,Still due,Mar 7, 2027, 5:00 PM,,2,,100",
       "Di,di@example.com,Ode,Missed,Mar 6, 2027, 5:00 PM,,1,,100",
     ]
+  })
+}
+
+test "the spreadsheet keeps a name from running as a formula, and adds nothing to Hebrew"
+    with test_tabs {
+  play(() => {
+    course = poetry()
+    _ = course.post("Ode", out_of: 20)
+    for (account, name) in [("Ann", "=1+1"), ("Bo", "דוד")] { rename(course.enroll(account), name) }
+    expect spreadsheet(course).map(row => Text(row.cut(',').0)) == ["'=1+1", "דוד"]
   })
 }

@@ -7,7 +7,8 @@ import ./main { play }
 import ./my_courses
 import ./people { invited }
 import ./screens {
-  listed_marks, mark_shown, open_list, open_piece, question, save_typed, spreadsheet, total_shown,
+  listed_marks, mark_shown, open_list, open_piece, question, save_typed, spreadsheet_marks,
+  total_shown,
 }
 
 with scenarios
@@ -216,7 +217,7 @@ test "a returned mark stays after a revision, labeled, and no longer counts" wit
     course.revise(ann, ode, "Fog")
     expect mark_shown(course, ann, ode)
       == ["9 / 20", "Marked before your latest hand-in", "Try again"]
-    expect total_shown(course, ann, "Ann") == "" and spreadsheet(course) == [",20"]
+    expect total_shown(course, ann, "Ann") == "" and spreadsheet_marks(course) == [",20"]
 
     wait(24h)
     before = screens(course, ann, ode)
@@ -277,7 +278,7 @@ test "a total follows what's returned, and what that's out of" with test_tabs {
     start([])
     expect listed_marks(open_list(course, ode)) == ["15 / 20", "Marked"]
     expect mark_shown(course, ann, ode) == ["17.5 / 20"]
-    expect spreadsheet(course) == ["17.5,20", "8.25,10"]
+    expect spreadsheet_marks(course) == ["17.5,20", "8.25,10"]
 
     expect course.set_out_of(ode, 17) fails e and e.field == "out_of"
     course.set_out_of(ode, 18)

@@ -5,6 +5,7 @@ import ./classroom { Classroom, poetry }
 import ./main { play }
 import ./courses { Settings }
 import ./my_courses
+import ./screens { question }
 
 with scenarios
 
@@ -43,6 +44,20 @@ test "a replaced code stops working, and those who used it stay" {
     course.teacher.send(Server.courses.replace_code(course.id))
     expect joined("Bo").send(Server.my_courses.join(old_code)) fails e and e.kind is :invalid
     expect ann.send(Server.my_courses.list()).size == 1
+  })
+}
+
+test "replacing the code asks first, and then shows the new one" with test_tabs {
+  play(() => {
+    course = poetry()
+    (desk, old_code) = (course.teacher.open_tab("/teaching/{course.id}/students"), course.code())
+    desk.click("Replace code")
+    expect question(desk)[0] == "Replace the code?"
+    desk.click("Cancel")
+    expect course.code() == old_code and desk.texts(css(".join-code")) == [old_code]
+
+    for label in ["Replace code", "Replace it"] { desk.click(label) }
+    expect course.code() != old_code and desk.texts(css(".join-code")) == [course.code()]
   })
 }
 

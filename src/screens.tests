@@ -51,14 +51,19 @@ pub fn total_shown(course: Classroom, student: TestClient, name: Str) -> Text {
   total
 }
 
-// Gives the last two cells of each row.
+// Gives each row after the headings, without its quotes.
 pub fn spreadsheet(course: Classroom) -> List<Text> {
   desk = course.teacher.open_tab("/teaching/{course.id}/students")
   desk.click("Spreadsheet")
   sheet = desk.downloads().last()?.text() else panic("nothing was downloaded")
   desk.close()
-  sheet.replace(`"`, "").lines()[1..].map(line => {
-    cells = line.split(',').list()
+  sheet.replace(`"`, "").lines()[1..].map(row => Text(row))
+}
+
+// Gives the last two cells of each row.
+pub fn spreadsheet_marks(course: Classroom) -> List<Text> {
+  spreadsheet(course).map(row => {
+    cells = row.split(',').list()
     cells[cells.size - 2..].join(",")
   })
 }

@@ -6,7 +6,7 @@ import ./classroom { Classroom, friday, poetry, rename, saturday, wait_until }
 import ./main { play }
 import ./marking { Entry }
 import ./people { invited }
-import ./screens { listed_marks, mark_shown, open_list, question, spreadsheet, total_shown }
+import ./screens { listed_marks, mark_shown, open_list, question, spreadsheet_marks, total_shown }
 
 with scenarios
 
@@ -173,7 +173,7 @@ test "a skipped piece counts as 0 once the teacher agrees, and after a restart" 
       expect mark_shown(course, ann, haiku) == ["0 / 10", "Nothing was handed in."]
       expect total_shown(course, ann, "Ann") == "17.5 / 30"
       expect total_shown(course, bo, "Bo") == "23.5 / 30"
-      expect spreadsheet(course) == ["17.5,20", "17.5,20", "0,10", "6,10"]
+      expect spreadsheet_marks(course) == ["17.5,20", "17.5,20", "0,10", "6,10"]
     }
   })
 }
