@@ -3,7 +3,7 @@ import calls { Seen }
 import server/backend { Tx, User }
 import server/private_rows { Private }
 import ../share/points { Points, is_within }
-import ../share/refusals { work_changed }
+import ../share/refusals { still_due, work_changed }
 import ./access
 import ./access { Teacher }
 import ./mark { Comment, Mark, Score, score_of }
@@ -50,9 +50,7 @@ export mutation save(
   teacher = access.as_teacher(db, user, course_id)
   assignment = teacher.assignment(db, id)
   piece = piece_of(db, teacher, id, student_id)
-  if piece.status(assignment.due, tx.now) is :open {
-    fail calls.invalid("This is still due, so it can't be marked yet.")
-  }
+  if piece.status(assignment.due, tx.now) is :open { fail calls.invalid(still_due) }
 
   if not is_within(entry.points, assignment.out_of) {
     fail calls.invalid("Enter a mark from 0 to {assignment.out_of}.", field: "points")

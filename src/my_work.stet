@@ -3,9 +3,11 @@ import calls { CallError, Edit, Seen }
 import server/backend { Now, Tx, User }
 import server/private_rows { Private }
 import ../share/late_days { Days, days_late, in_words, max_days }
+import ../share/refusals { costs_more_code, deadline_passed }
 import ./access
 import ./access { Student }
 import ./mark { Score, score_of }
+import ./piece { Piece }
 import ./standing { Standing }
 import ./state { Assignment, State, Work }
 import ./wallet { Refusal, Terms }
@@ -75,13 +77,19 @@ export mutation reserve(
   db.wallets.put((course_id, user.id), Private(user.id, wallet))
 }
 
-export query clock(_: User, now: Now) -> Moment { now }
-
 // The late days that a student was told a hand-in would use, and when they said yes, by our clock.
+// It only protects its sender, so it's taken on trust.
 pub data Agreement { days: Int, at: Moment }
 
-// It's refused if it already used more days when it was agreed to. A day that begins while it's on
-// its way is just charged. An Agreement only protects its sender, so it's taken on trust.
+// The page sets its own time by this, so that a device's wrong clock can't misdate an Agreement.
+export query clock(_: User, now: Now) -> Moment { now }
+
+// Whether the hand-in already used more days when it was agreed to. A day that begins while it's on
+// its way is just charged.
+fn Agreement.was_outdated(self, piece: Piece, class_due: Moment, now: Moment) -> Bool {
+  days_late(piece.free_until(class_due), min(@at, now)) > @days
+}
+
 export mutation hand_in(
   user: User,
   edit db: State,
@@ -94,11 +102,11 @@ export mutation hand_in(
   student = access.as_student(db, user, course_id)
   if student.work(db, id) is not none { fail explain(:already_handed_in) }
   (piece, due) = (student.wallet(db).piece(id), student.assignment(db, id).due)
-  if agreed is some(told)
-      and tx.now <= piece.deadline(due)
-      and days_late(piece.free_until(due), min(told.at, tx.now)) > told.days {
-    refusal = calls.invalid("This now uses more late days, so it wasn't handed in.")
-    fail refusal.with_code("costs_more")
+
+  // Once it's too late, the student is told that, and isn't asked to agree to a higher cost.
+  if tx.now > piece.deadline(due) { fail explain(:deadline_passed) }
+  if agreed is some(told) and told.was_outdated(piece, due, tx.now) {
+    fail explain(:costs_more_than_agreed)
   }
 
   save_work(edit db, student, id, text, tx.now)
@@ -129,13 +137,16 @@ fn save_work(edit db: State, student: Student, id: Str, text: WorkText, now: Mom
 }
 
 fn explain(refusal: Refusal) -> CallError {
-  calls.invalid(match refusal {
-    :deadline_passed => "Your deadline has passed. Ask your teacher if you need more time."
+  error = calls.invalid(match refusal {
+    :deadline_passed => deadline_passed
     :already_handed_in => "You've already handed this in."
+    :costs_more_than_agreed => "This now uses more late days, so it wasn't handed in."
     :days_begun(days) => "You have to keep {in_words(days)}, since a day that has begun is used."
     :over_limit(0) => "Late days can't be used on this assignment."
     :over_limit(limit) => "This assignment allows at most {in_words(limit)}."
     :too_few_left(0) => "You have no late days left."
     :too_few_left(left) => "You have only {in_words(left)} left."
   })
+
+  if refusal is :costs_more_than_agreed { error.with_code(costs_more_code) } else { error }
 }

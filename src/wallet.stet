@@ -12,6 +12,7 @@ pub data Terms { due: Moment, limit: Days, allowance: Days }
 pub type Refusal =
   | deadline_passed
   | already_handed_in
+  | costs_more_than_agreed
   | days_begun(Int)
   | over_limit(Int)
   | too_few_left(Int)

@@ -4,6 +4,7 @@ import editing { Draft }
 import icons { Icon }
 import widgets/dialog
 import /share/late_days { in_words }
+import /share/refusals { costs_more_code, deadline_passed }
 import /src/my_work { Agreement, MyPiece, WorkText }
 import ../direction { sealed_off }
 import ../server_clock
@@ -48,7 +49,7 @@ view HandInForm(course_id: Text, id: Text, piece: MyPiece) {
       while await agrees(asked, is_again) {
         agreed = Agreement { days: asked.days_begun, at: server_clock.now() }
         await Server.my_work.hand_in(course_id, id, form, agreed: agreed) catch refusal {
-          if refusal.code != "costs_more" { fail refusal }
+          if refusal.code != costs_more_code { fail refusal }
           asked = await Server.my_work.get(course_id, id)
           is_again = true
           continue
@@ -123,7 +124,7 @@ fn may_erase() -> Bool {
 }
 
 view TooLate() {
-  <p class="alert danger">"Your deadline has passed. Ask your teacher if you need more time."</p>
+  <p class="alert danger">{deadline_passed}</p>
 }
 
 view Editor(edit text: Draft<WorkText>) {

@@ -3,7 +3,7 @@ import calls { CallError, Seen }
 import router
 import widgets/dialog
 import /share/points { in_figures }
-import /share/refusals { work_changed }
+import /share/refusals { still_due, work_changed }
 import /src/marking { Basis, Entry, Paper, SavedMark }
 import /src/progress { MarkedPiece }
 import ../direction { sealed_off }
@@ -103,7 +103,7 @@ pub view MarkPanel(course_id: Text, row: MarkedPiece, paper: Paper, on.move_on) 
         "Comment" <textarea class="tall" name="comment" value={edit @typed.comment}></textarea>
       </label>
       if @piece.standing.status is :open {
-        <p class="alert">"This is still due, so it can't be marked yet."</p>
+        <p class="alert">{still_due}</p>
       }
       <footer>
         if paper.basis.mark is some(saved) {
