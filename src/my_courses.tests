@@ -1,5 +1,6 @@
 // What a student's screens show of their deadlines and their wallet.
 import calls { Edit, Seen }
+import test_server { every_time }
 import test_tabs { BrowserTab, css }
 import server/scenarios { becomes_true, wait }
 import ./assignments { Details }
@@ -160,6 +161,23 @@ test "work is handed in once, whatever the network does" with test_tabs {
     wait(45s)
     expect tab.is_visible("Handed in Mon, Mar 1, 9:00 AM, on time. You got 2 late days back.")
     expect coins(tab) == (5, 0, 0) and not tab.has_text(css("body"), "already")
+  })
+}
+
+test "a reload after a hand-in's reply was lost says that it was saved, and drops the draft"
+    with test_tabs {
+  play(() => {
+    course = poetry()
+    tab = course.enroll("Ann").open_tab("/courses/{course.id}/{course.post("Ode")}")
+    tab.type("Text to hand in", "O wild west wind")
+    tab.click("Hand in")
+    tab.set_network(:lost_reply(every_time))
+    tab.click("Yes, hand it in")
+    tab.set_network(:ok)
+    tab.reload()
+    wait(20s)
+    expect tab.screen().contains("The form that you sent before this page loaded was saved.")
+    expect tab.stored_keys(:unsent).is_empty()
   })
 }
 

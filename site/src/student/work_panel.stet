@@ -4,11 +4,11 @@ import editing { Draft }
 import icons { Icon }
 import widgets/dialog
 import /share/late_days { in_words }
-import /share/refusals { costs_more_code, deadline_passed }
-import /src/my_work { Agreement, MyPiece, WorkText }
-import ../direction { sealed_off }
+import /share/refusals { deadline_passed }
+import /src/my_work { MyPiece, WorkText }
 import ../server_clock
 import ../words
+import ./cost_question { cost_in_words }
 
 pub view WorkPanel(course_id: Text, id: Text, piece: MyPiece) {
   var is_revising = false
@@ -45,17 +45,13 @@ view HandInForm(course_id: Text, id: Text, piece: MyPiece) {
     edits={edit @draft}
     key={id}
     on.submit={
-      var asked = piece, is_again = false
-      while await agrees(asked, is_again) {
-        agreed = Agreement { days: asked.days_begun, at: server_clock.now() }
+      // The call has to be made here, with `form` itself. If a function sent the text, a reload
+      // after a lost reply couldn't tell that the draft had been handed in.
+      var answer = await cost_question.ask(piece)
+      while answer.take() is some(agreed) {
         await Server.my_work.hand_in(course_id, id, form, agreed: agreed) catch refusal {
-          if refusal.code != costs_more_code { fail refusal }
-          asked = await Server.my_work.get(course_id, id)
-          is_again = true
-          continue
+          answer = await cost_question.ask_again(course_id, id, refusal)
         }
-
-        return
       }
     }
   >
@@ -70,15 +66,6 @@ view HandInForm(course_id: Text, id: Text, piece: MyPiece) {
       <TooLate/>
     }
   </form>
-}
-
-fn agrees(piece: MyPiece, is_again: Bool) -> Bool {
-  why = if is_again { "The cost has gone up since you were asked. " } else { "" }
-  await dialog.confirm(
-    "Hand in {sealed_off(piece.title)}?",
-    detail: "{why}{cost_in_words(piece)} Afterward you can't reserve more days for it.",
-    accept: "Yes, hand it in",
-  )
 }
 
 view ReviseForm(course_id: Text, id: Text, text: WorkText, may_hand_in: Bool, on.close) {
@@ -155,11 +142,4 @@ view Receipt(piece: MyPiece, text: Str, on.revise) {
       <button on.click={on.revise()}><Icon name={icons.pencil}/>"Revise"</button>
     </div>
   }
-}
-
-fn cost_in_words(piece: MyPiece) -> Text {
-  (used, reserved) = (piece.days_begun, piece.booking.reserved)
-  spending = if used == 0 { "no late days" } else { in_words(used) }
-  if reserved <= used { return "Handing in now uses {spending}." }
-  "Handing in now uses {spending}, and you get {reserved - used} back."
 }
