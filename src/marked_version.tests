@@ -263,3 +263,17 @@ test "typing that has gone doesn't refuse a mark for a later version" with test_
     expect course.basis("Ann", ode).mark == SavedMark { entry: Entry { points: 15 }, version: 2 }
   })
 }
+
+test "a browser's note of the version that was typed for is read as earlier releases wrote it"
+    with test_tabs {
+  (noted, is_outdated) = each(("0", true), ("1", true), ("2", false))
+  play(() => {
+    (course, ode, ann) = ode_handed_in()
+    course.revise(ann, ode, "Fog")
+    desk = open_piece(course, "Ann", ode)
+    desk.store(:local, "typed for/{ode}/{course.id_of("Ann")}/a closed tab", noted)
+    desk.reload()
+    save_typed(desk, "8")
+    expect is_told(desk) == is_outdated
+  })
+}

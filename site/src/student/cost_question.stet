@@ -1,5 +1,5 @@
-// Asks a student to agree to what a first hand-in costs. A day may begin while the question is open,
-// so the server checks the answer, and the question is asked again if the cost had gone up.
+// Asks a student to agree to what a first hand-in costs. A day may begin while the question is
+// open, so the server checks the answer, and the question is asked again if the cost had gone up.
 import calls { CallError }
 import widgets/dialog
 import /share/late_days { in_words }

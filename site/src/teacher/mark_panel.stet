@@ -1,16 +1,15 @@
 // The mark that's saved for a piece, and the form that changes it.
-import calls { CallError, Seen }
 import router
 import widgets/dialog
 import /share/points { in_figures }
-import /share/refusals { still_due, work_changed }
-import /src/marking { Basis, Entry, Paper, SavedMark }
+import /share/refusals { still_due }
+import /src/marking { Entry, Paper, SavedMark }
 import /src/progress { MarkedPiece }
 import ../direction { sealed_off }
 import ../layout { Field }
 import ../parts { MarkStateLabel }
 import ../words
-import ./version_notes
+import ./marked_version
 
 data Typed { points: Text = "", comment: Text = "" }
 
@@ -19,51 +18,21 @@ fn as_typed(mark: SavedMark?) -> Typed {
   Typed { points: in_figures(entry.points), comment: entry.comment }
 }
 
-fn prefix_of(row: MarkedPiece) -> Text {
-  "typed for/{row.piece.assignment_id}/{row.piece.student_id}/"
-}
-
 type Afterward = stay | move_on
 
 pub view MarkPanel(course_id: Text, row: MarkedPiece, paper: Paper, on.move_on) {
-  // The screen follows changes that the teacher may not notice. So this only catches up with it at
-  // their own change, or once a refusal has told them what happened. It starts behind if typing
-  // for an older version may come back.
-  var opened = Basis {
-    ..paper.basis,
-    version: version_notes.oldest(prefix_of(row), paper.basis.version),
-  }
-
   // This isn't a Draft, which would merge another screen's mark into what has been typed.
   var typed = as_typed(paper.basis.mark)
   var untouched = as_typed(paper.basis.mark)
-  live leaving = router.hold_before_leaving(@typed != @untouched, "Leave without saving your mark?")
-  live notes = version_notes.keeper(prefix_of(row), @opened.version, @typed != @untouched)
+  live has_typing = @typed != @untouched
+  live leaving = router.hold_before_leaving(@has_typing, "Leave without saving your mark?")
+  live saver = marked_version.saver(course_id, row.piece, paper.basis, @has_typing)
   live piece = row.piece
 
   fn save(entry: Entry, afterward: Afterward = :stay) {
-    // Just after a refusal, the new text may not have been drawn yet.
-    is_behind = (paper.basis.version else 0) < (@opened.version else 0)
-
-    // allow(unchecked-edit): no refresh changes `opened`, and the server refuses an older version.
-    seen = Seen.of(if is_behind { paper.basis } else { @opened })
-    (id, student_id, sent) = (@piece.assignment_id, @piece.student_id, @typed)
-    @opened = await Server.marking.save(course_id, id, student_id, seen, entry) catch refusal {
-      if refusal.code == "changed_elsewhere" {
-        @opened = (await Server.marking.get(course_id, id, student_id)).basis
-
-        // The refusal may have been about the mark, with a revision coming just after it.
-        if @opened.version != seen.value.version {
-          @notes.erase_earlier()
-          fail CallError { ..refusal, message: work_changed }
-        }
-      }
-
-      fail refusal
-    }
-
+    sent = @typed
+    await @saver.save(entry)
     @untouched = sent
-    @notes.erase_earlier()
     if afterward is :move_on { await on.move_on() }
   }
 
@@ -74,16 +43,14 @@ pub view MarkPanel(course_id: Text, row: MarkedPiece, paper: Paper, on.move_on) 
       accept: "Clear it",
       is_destructive: true,
     ) {
-      // allow(unchecked-edit): this is the mark that the question named.
-      await Server.marking.clear(course_id, @piece.assignment_id, @piece.student_id, Seen.of(saved))
-      @opened.mark = none
+      await @saver.clear(saved)
       (@typed, @untouched) = (Typed {}, Typed {})
     }
   }
 
   fn discard() {
     @typed = @untouched
-    @notes.erase_all()
+    @saver.forget_typing()
     @leaving.go_on()
   }
 
