@@ -9,6 +9,11 @@ fn State.is_teacher(self, tx: saved_state.Tx, course_id: Str) -> Bool {
   @courses.get(course_id) is some(course) and course.is_taught_by(tx.user_id, tx.role)
 }
 
+// Whether they've joined it, and haven't been removed.
+pub fn State.is_in_course(self, course_id: Str, student_id: Str) -> Bool {
+  @enrollments.get((course_id, student_id))?.is_removed == false
+}
+
 // A course can't be removed or handed over either.
 fn only_own_courses(before: State, after: State, tx: saved_state.Tx) -> Bool {
   after.courses.all_changes(before.courses, (id, was, _) => {

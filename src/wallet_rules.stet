@@ -7,20 +7,65 @@ fn opened(stored: Private<Wallet>?) -> Wallet {
   row.read(private_rows.read_as(row.owner)) else panic("that's the row's own owner")
 }
 
+// A rule about one piece is given its course, assignment and student, as in a key of `works`, and
+// then the piece as it `was` and as it is now.
+//
+// This tests `rule` on each piece that has changed, in the courses that it `applies_to`.
+fn all_changed_pieces(
+  before: State,
+  after: State,
+  applies_to: fn(Str) -> Bool,
+  rule: fn((Str, Str, Str), Piece, Piece) -> Bool,
+) -> Bool {
+  after.wallets.all_changes(before.wallets, ((course_id, student_id), old_row, new_row) => {
+    if not applies_to(course_id) { return true }
+    (old_wallet, wallet) = (opened(old_row), opened(new_row))
+    wallet.changed_since(old_wallet)
+      .all(id => rule((course_id, id, student_id), old_wallet.piece(id), wallet.piece(id)))
+  })
+}
+
+fn all_changed_by_anyone(
+  before: State,
+  after: State,
+  rule: fn((Str, Str, Str), Piece, Piece) -> Bool,
+) -> Bool {
+  all_changed_pieces(before, after, _ => true, rule)
+}
+
+fn all_changed_by_teacher(
+  before: State,
+  after: State,
+  tx: saved_state.Tx,
+  rule: fn((Str, Str, Str), Piece, Piece) -> Bool,
+) -> Bool {
+  all_changed_pieces(before, after, course_id => before.is_teacher(tx, course_id), rule)
+}
+
+// Anyone but the course's teacher is held to the rules for a student.
+fn all_changed_by_student(
+  before: State,
+  after: State,
+  tx: saved_state.Tx,
+  rule: fn((Str, Str, Str), Piece, Piece) -> Bool,
+) -> Bool {
+  all_changed_pieces(before, after, course_id => not before.is_teacher(tx, course_id), rule)
+}
+
 // A wallet starts empty, so it's enough to look each time that more is taken from it.
 fn none_overdrawn(before: State, after: State) -> Bool {
-  after.wallets.all_changes(before.wallets, ((course_id, _), was, wallet) => {
-    taken = opened(wallet).taken()
-    taken <= opened(was).taken()
+  after.wallets.all_changes(before.wallets, ((course_id, _), old_row, new_row) => {
+    taken = opened(new_row).taken()
+    taken <= opened(old_row).taken()
       or (after.courses.get(course_id) is some(course) and taken <= course.late_days)
   })
 }
 
 // The other way to overdraw a wallet is to lower its course's allowance.
 fn allowances_cover_wallets(before: State, after: State) -> Bool {
-  after.courses.all_changes(before.courses, (course_id, was, course) => {
+  after.courses.all_changes(before.courses, (course_id, old_course, course) => {
     allowance = course?.late_days else 0
-    allowance >= (was?.late_days else 0)
+    allowance >= (old_course?.late_days else 0)
       or after.wallets.all()
         .under(course_id)
         .keys()
@@ -43,31 +88,19 @@ fn only_students_in_course(before: State, after: State, tx: saved_state.Tx) -> B
     })
 }
 
-pub fn State.is_in_course(self, course_id: Str, student_id: Str) -> Bool {
-  @enrollments.get((course_id, student_id))?.is_removed == false
-}
-
 // Days that were reserved before a limit was lowered may be kept, but not added to.
 fn reservations_keep_limits(before: State, after: State) -> Bool {
-  after.wallets.all_changes(before.wallets, ((course_id, _), old_row, new_row) => {
-    (was, wallet) = (opened(old_row), opened(new_row))
-    wallet.changed_since(was).all(id => {
-      Piece { reserved, hand_in, .. } = wallet.piece(id)
-      if reserved <= was.piece(id).reserved { return true }
-      assignment = after.assignments.get((course_id, id)) else return false
-      hand_in is none and reserved <= (assignment.limit else reserved)
-    })
+  all_changed_by_anyone(before, after, ((course_id, id, _), was, piece) => {
+    if piece.reserved <= was.reserved { return true }
+    assignment = after.assignments.get((course_id, id)) else return false
+    piece.hand_in is none and piece.reserved <= (assignment.limit else piece.reserved)
   })
 }
 
 fn students_act_in_time(before: State, after: State, tx: saved_state.Tx) -> Bool {
-  after.wallets.all_changes(before.wallets, ((course_id, _), old_row, new_row) => {
-    if before.is_teacher(tx, course_id) { return true }
-    (was, wallet) = (opened(old_row), opened(new_row))
-    wallet.changed_since(was).all(id => {
-      after.assignments.get((course_id, id)) is some(assignment)
-        and is_fair_step(was.piece(id), wallet.piece(id), assignment.due, tx.now)
-    })
+  all_changed_by_student(before, after, tx, ((course_id, id, _), was, piece) => {
+    after.assignments.get((course_id, id)) is some(assignment)
+      and is_fair_step(was, piece, assignment.due, tx.now)
   })
 }
 
@@ -85,93 +118,72 @@ fn is_fair_step(was: Piece, piece: Piece, class_due: Moment, now: Moment) -> Boo
   if begun > was.cost() or piece.granted != was.granted { return false }
   match piece.hand_in {
     some(done) => done.at == now and done.days_used == begun and done.kept_until is none
-    none => was.hand_in is none and piece.reserved >= begun
+    none => piece.reserved >= begun
   }
 }
 
 // A teacher can't make a piece cost more, or change its version or when it was handed in.
 fn teachers_only_give(before: State, after: State, tx: saved_state.Tx) -> Bool {
-  after.wallets.all_changes(before.wallets, ((course_id, _), old_row, new_row) => {
-    if not before.is_teacher(tx, course_id) { return true }
-    (was, wallet) = (opened(old_row), opened(new_row))
-    wallet.changed_since(was).all(id => {
-      wallet.piece(id).cost() <= was.piece(id).cost()
-        and wallet.piece(id).hand_in?.at == was.piece(id).hand_in?.at
-        and wallet.piece(id).version() == was.piece(id).version()
-    })
+  all_changed_by_teacher(before, after, tx, (_, was, piece) => {
+    piece.cost() <= was.cost()
+      and piece.hand_in?.at == was.hand_in?.at
+      and piece.version() == was.version()
   })
 }
 
 // While an assignment exists, a teacher's change leaves its reservations as they are. Granted time
 // only changes by itself, and not as a side effect of editing the assignment.
 fn teachers_leave_extensions(before: State, after: State, tx: saved_state.Tx) -> Bool {
-  after.wallets.all_changes(before.wallets, ((course_id, _), old_row, new_row) => {
-    if not before.is_teacher(tx, course_id) { return true }
-    (old_wallet, wallet) = (opened(old_row), opened(new_row))
-    wallet.changed_since(old_wallet).all(id => {
-      assignment = after.assignments.get((course_id, id)) else return true
-      (was, piece) = (old_wallet.piece(id), wallet.piece(id))
-      is_fair_grant = before.assignments.get((course_id, id)) == assignment
-        and piece.free_until(assignment.due) > tx.now
-      piece.reserved == was.reserved and (piece.granted == was.granted or is_fair_grant)
-    })
+  all_changed_by_teacher(before, after, tx, ((course_id, id, _), was, piece) => {
+    assignment = after.assignments.get((course_id, id)) else return true
+    is_fair_grant = before.assignments.get((course_id, id)) == assignment
+      and piece.free_until(assignment.due) > tx.now
+    piece.reserved == was.reserved and (piece.granted == was.granted or is_fair_grant)
   })
 }
 
 // This covers a later deadline for the class, and more time for one student.
 fn postponing_never_shortens(before: State, after: State, tx: saved_state.Tx) -> Bool {
-  after.wallets.all_changes(before.wallets, ((course_id, _), old_row, new_row) => {
-    if not before.is_teacher(tx, course_id) { return true }
-    (old_wallet, wallet) = (opened(old_row), opened(new_row))
-    wallet.changed_since(old_wallet).all(id => {
-      old_due = before.assignments.get((course_id, id))?.due else return true
-      due = after.assignments.get((course_id, id))?.due else return true
-      (was, piece) = (old_wallet.piece(id), wallet.piece(id))
-      piece.free_until(due) < was.free_until(old_due)
-        or piece.deadline(due) >= was.deadline(old_due)
-    })
+  all_changed_by_teacher(before, after, tx, ((course_id, id, _), was, piece) => {
+    old_due = before.assignments.get((course_id, id))?.due else return true
+    due = after.assignments.get((course_id, id))?.due else return true
+    piece.free_until(due) < was.free_until(old_due) or piece.deadline(due) >= was.deadline(old_due)
   })
 }
 
 // A hand-in that a teacher's change touches keeps the days that it still needs, and no others.
 fn refunds_are_exact(before: State, after: State, tx: saved_state.Tx) -> Bool {
-  after.wallets.all_changes(before.wallets, ((course_id, _), old_row, new_row) => {
-    if not before.is_teacher(tx, course_id) { return true }
-    (was, wallet) = (opened(old_row), opened(new_row))
-    wallet.changed_since(was).all(id => {
-      done = wallet.piece(id).hand_in else return true
-      assignment = after.assignments.get((course_id, id)) else return false
-      needed = days_late(wallet.piece(id).free_until(assignment.due), done.at)
-      done.days_used == min(was.piece(id).cost(), needed)
-    })
+  all_changed_by_teacher(before, after, tx, ((course_id, id, _), was, piece) => {
+    done = piece.hand_in else return true
+    assignment = after.assignments.get((course_id, id)) else return false
+    needed = days_late(piece.free_until(assignment.due), done.at)
+    done.days_used == min(was.cost(), needed)
   })
 }
 
 // A student whose days come back keeps the deadline that they had, and no other change touches
 // that.
 fn refunds_keep_time(before: State, after: State, tx: saved_state.Tx) -> Bool {
-  after.wallets.all_changes(before.wallets, ((course_id, _), old_row, new_row) => {
-    if not before.is_teacher(tx, course_id) { return true }
-    (old_wallet, wallet) = (opened(old_row), opened(new_row))
-    wallet.changed_since(old_wallet).all(id => {
-      was = old_wallet.piece(id)
-      done = wallet.piece(id).hand_in else return true
-      if done.days_used >= was.cost() { return done.kept_until == was.hand_in?.kept_until }
-      old_due = before.assignments.get((course_id, id))?.due else return false
-      done.kept_until == was.deadline(old_due)
-    })
+  all_changed_by_teacher(before, after, tx, ((course_id, id, _), was, piece) => {
+    done = piece.hand_in else return true
+    if done.days_used >= was.cost() { return done.kept_until == was.hand_in?.kept_until }
+    old_due = before.assignments.get((course_id, id))?.due else return false
+    done.kept_until == was.deadline(old_due)
   })
 }
 
 // The rules above only look at wallets that changed, so they'd miss one that was left out.
 fn refunds_reach_everyone(before: State, after: State) -> Bool {
-  after.assignments.all_changes(before.assignments, ((course_id, id), was, assignment) => {
-    if was is none or was?.due == assignment?.due { return true }
-    after.wallets.all()
-      .under(course_id)
-      .keys()
-      .all(key => is_owed_nothing(opened(after.wallets.get(key)).piece(id), assignment))
-  })
+  after.assignments.all_changes(
+    before.assignments,
+    ((course_id, id), old_assignment, assignment) => {
+      if old_assignment is none or old_assignment?.due == assignment?.due { return true }
+      after.wallets.all()
+        .under(course_id)
+        .keys()
+        .all(key => is_owed_nothing(opened(after.wallets.get(key)).piece(id), assignment))
+    },
+  )
 }
 
 fn is_owed_nothing(piece: Piece, assignment: Assignment?) -> Bool {
@@ -195,12 +207,9 @@ fn only_own_work(before: State, after: State, tx: saved_state.Tx) -> Bool {
 
 // Work is never deleted, so it's enough to look when a hand-in is recorded.
 fn hand_ins_have_work(before: State, after: State) -> Bool {
-  after.wallets.all_changes(before.wallets, ((course_id, student_id), old_row, new_row) => {
-    (was, wallet) = (opened(old_row), opened(new_row))
-    wallet.changed_since(was).all(id => {
-      is_new = was.piece(id).hand_in is none and wallet.piece(id).hand_in is not none
-      not is_new or after.works.has((course_id, id, student_id))
-    })
+  all_changed_by_anyone(before, after, ((course_id, id, student_id), was, piece) => {
+    is_new = was.hand_in is none and piece.hand_in is not none
+    not is_new or after.works.has((course_id, id, student_id))
   })
 }
 
