@@ -42,18 +42,22 @@ pub fn courses_taught(db: State, user: User) -> List<Teacher> {
 
 // Gives each with its student's id, including those who have been removed.
 pub fn Teacher.enrollments(self, db: State) -> List<(Text, Enrollment)> {
-  db.enrollments.all().under(@course_id).map(row => (row.key().1, row.value()))
+  db.enrollments.all().under(@course_id).to_list().map(((key, row)) => (key.1, row))
 }
 
-// Gives the ids of those who haven't been removed.
+// Leaves out those who have been removed.
+pub fn Teacher.current_enrollments(self, db: State) -> List<(Text, Enrollment)> {
+  @enrollments(db).filter(((_, enrollment)) => not enrollment.is_removed)
+}
+
+// Gives just their ids.
 pub fn Teacher.current_students(self, db: State) -> List<Text> {
   claim every id in result { db.is_in_course(@course_id, id) }
   claim every id: Text {
     if db.is_in_course(@course_id, id) { result.has(id) }
   }
 
-  ids = db.enrollments.all().under(@course_id).keys().map(key => key.1)
-  ids.filter(id => db.is_in_course(@course_id, id))
+  @current_enrollments(db).map(((id, _)) => id)
 }
 
 pub fn Teacher.enrollment(self, db: State, student_id: Str) -> Enrollment {

@@ -20,7 +20,7 @@ fn describe(db: State, teacher: Teacher) -> TaughtCourse {
     id: teacher.course_id,
     settings: Settings(teacher.course),
     join_code: teacher.course.join_code,
-    students: teacher.enrollments(db).count(((_, enrollment)) => not enrollment.is_removed),
+    students: teacher.current_enrollments(db).size,
   }
 }
 

@@ -107,8 +107,7 @@ fn effect_of_move(pieces: [Piece], old_due: Moment, new_due: Moment, now: Moment
 data ClassMember { id: Text, name: Text, email: Text, wallet: Wallet }
 
 fn class_of(db: State, teacher: Teacher) -> List<ClassMember> {
-  current = teacher.enrollments(db).filter(((_, enrollment)) => not enrollment.is_removed)
-  current.map(((id, enrollment)) => ClassMember {
+  teacher.current_enrollments(db).map(((id, enrollment)) => ClassMember {
     id,
     name: account.name_of(db, id),
     email: enrollment.email,
