@@ -173,7 +173,7 @@ fn pose_as_teacher(course: Classroom, classmate: TestClient, ode: Str) {
   expect classmate.send(
     Server.assignments.update(course.id, ode, Edit.of(details, details))
   ) fails _
-  expect classmate.send(Server.progress.move_warning(course.id, ode, friday - 1h)) fails _
+  expect classmate.send(Server.assignments.move_warning(course.id, ode, friday - 1h)) fails _
   expect classmate.send(Server.progress.report(course.id, ode)) fails _
   expect classmate.send(Server.courses.update(course.id, cut)) fails _
   expect classmate.send(Server.assignments.delete(course.id, ode, Seen.of(details))) fails _
@@ -249,7 +249,7 @@ fn set_up_work(name: Str, course: Classroom, student: TestClient, dropout: TestC
 
   posted = Details { title: "{name}'s essay", due: friday }
   sooner = Details { ..posted, due: friday - 1h }
-  _ = course.teacher.send(Server.progress.move_warning(course.id, essay, sooner.due))
+  _ = course.teacher.send(Server.assignments.move_warning(course.id, essay, sooner.due))
   _ = course.teacher.send(Server.assignments.update(course.id, essay, Edit.of(posted, sooner)))
 
   mistake = Details { title: "{name}'s mistake", due: friday }

@@ -1,11 +1,12 @@
 // Posting and changing a course's assignments.
 import calls { Edit, Seen }
-import server/backend { Tx, User }
+import server/backend { Now, Tx, User }
 import server/private_rows { Private }
 import ../share/late_days { Days, day }
 import ../share/points { OutOf, in_figures, is_within, usual_out_of }
 import ./access
 import ./access { Teacher }
+import ./piece { Piece }
 import ./state { Assignment, Instructions, State, Title }
 import ./wallet { Adjustment }
 
@@ -67,11 +68,6 @@ export mutation update(
   db.assignments.put((course_id, id), details.to_save(moved_from: moved_from))
   adjust_wallets(edit db, teacher, id, :deadline_moved(saved.due, details.due))
   details
-}
-
-// Refuses what `update` would, so that the page needn't ask about an edit that can't be saved.
-export query try_out_of(user: User, db: State, course_id: Text, id: Text, out_of: OutOf) {
-  check_out_of(db, access.as_teacher(db, user, course_id), id, out_of)
 }
 
 // Every day that was reserved for it comes back, and any marks for missing it go.
@@ -145,7 +141,7 @@ fn adjust_wallet(
 
 // A deadline may only be set in the past if that's later than it `was`, as when lateness is
 // forgiven afterward. Otherwise it would shut students out with no warning.
-pub fn check_deadline(due: Moment, now: Moment, was: Moment? = none) {
+fn check_deadline(due: Moment, now: Moment, was: Moment? = none) {
   is_postponed = was is some(earlier) and due >= earlier
   if due <= now and not is_postponed {
     fail calls.invalid("That time has already passed.", field: "due")
@@ -176,4 +172,48 @@ fn check_more_time(given: MoreTime, class_due: Moment, now: Moment) {
   } else if class_due <= now {
     fail calls.invalid("The class's deadline has passed, so choose a new one.", field: "due")
   }
+}
+
+// ## Before an edit
+// The page calls these two ahead of `update`, to ask about a move of the class's deadline. They
+// refuse the deadline and the "Out of" that it would, so that it needn't ask about those.
+
+// What a teacher should know before they move the class's deadline.
+pub data Warning { old_due: Moment, new_due: Moment, effect: Effect }
+
+pub type Effect = earlier(students_with_days: Int) | later(days_back: Int, pieces_reopened: Int)
+
+// Returns none if the move needs no question. Removed students aren't counted.
+export query move_warning(
+  user: User,
+  db: State,
+  now: Now,
+  course_id: Text,
+  id: Text,
+  new_due: Moment,
+) -> Warning? {
+  teacher = access.as_teacher(db, user, course_id)
+  old_due = teacher.assignment(db, id).due
+  check_deadline(new_due, now, was: old_due)
+  if new_due == old_due or now < old_due < new_due { return none }
+
+  pieces =
+    teacher.current_students(db).map(student_id => teacher.wallet_of(db, student_id).piece(id))
+  Warning { old_due, new_due, effect: effect_of_move(pieces, old_due, new_due, now) }
+}
+
+fn effect_of_move(pieces: [Piece], old_due: Moment, new_due: Moment, now: Moment) -> Effect {
+  if new_due < old_due {
+    return :earlier(pieces.count(it => it.hand_in is none and it.reserved > 0))
+  }
+
+  :later(
+    pieces.sum(it => it.cost() - it.recounted(new_due, it.deadline(old_due)).cost()),
+    pieces.count(it => it.status(old_due, now) is :missed and it.status(new_due, now) is :open),
+  )
+}
+
+// This isn't part of `move_warning`, whose privacy proof couldn't then cover the course's teacher.
+export query try_out_of(user: User, db: State, course_id: Text, id: Text, out_of: OutOf) {
+  check_out_of(db, access.as_teacher(db, user, course_id), id, out_of)
 }

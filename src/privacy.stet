@@ -175,7 +175,7 @@ pub fn Worlds.marking_get(self, course_id: Text, id: Text, student_id: Text) -> 
   @same_reply(db => marking.get(@user, db, course_id, id, student_id))
 }
 
-pub fn Worlds.progress_move_warning(
+pub fn Worlds.assignments_move_warning(
   self,
   now: Now,
   course_id: Text,
@@ -184,7 +184,7 @@ pub fn Worlds.progress_move_warning(
 ) -> Proof fails nothing {
   claim result
 
-  @same_reply(db => progress.move_warning(@user, db, now, course_id, id, new_due))
+  @same_reply(db => assignments.move_warning(@user, db, now, course_id, id, new_due))
 }
 
 pub fn Worlds.returning_figures(self, now: Now, course_id: Text, id: Text) -> Proof fails nothing {

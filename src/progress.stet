@@ -5,9 +5,8 @@ import ../share/points { OutOf, Points }
 import ./access
 import ./access { Teacher }
 import ./account
-import ./assignments { Details, check_deadline }
+import ./assignments { Details }
 import ./mark { MarkState, counted, score_of, state_of }
-import ./piece { Piece }
 import ./standing { Standing }
 import ./state { Assignment, State }
 import ./wallet { Wallet }
@@ -68,40 +67,6 @@ export query report(user: User, db: State, now: Now, course_id: Text, id: Text) 
   teacher = access.as_teacher(db, user, course_id)
   Report { summary, pieces } = report_on(id, teacher.assignment(db, id), class_of(db, teacher), now)
   MarkedReport { summary, pieces: pieces.map(piece => with_marks(db, teacher, piece)) }
-}
-
-// What a teacher should know before they move the class's deadline.
-pub data Warning { old_due: Moment, new_due: Moment, effect: Effect }
-
-pub type Effect = earlier(students_with_days: Int) | later(days_back: Int, pieces_reopened: Int)
-
-// Returns none if the move needs no question, and refuses a deadline that couldn't be saved.
-export query move_warning(
-  user: User,
-  db: State,
-  now: Now,
-  course_id: Text,
-  id: Text,
-  new_due: Moment,
-) -> Warning? {
-  teacher = access.as_teacher(db, user, course_id)
-  old_due = teacher.assignment(db, id).due
-  check_deadline(new_due, now, was: old_due)
-  if new_due == old_due or now < old_due < new_due { return none }
-
-  pieces = class_of(db, teacher).map(student => student.wallet.piece(id))
-  Warning { old_due, new_due, effect: effect_of_move(pieces, old_due, new_due, now) }
-}
-
-fn effect_of_move(pieces: [Piece], old_due: Moment, new_due: Moment, now: Moment) -> Effect {
-  if new_due < old_due {
-    return :earlier(pieces.count(it => it.hand_in is none and it.reserved > 0))
-  }
-
-  :later(
-    pieces.sum(it => it.cost() - it.recounted(new_due, it.deadline(old_due)).cost()),
-    pieces.count(it => it.status(old_due, now) is :missed and it.status(new_due, now) is :open),
-  )
 }
 
 data ClassMember { id: Text, name: Text, email: Text, wallet: Wallet }

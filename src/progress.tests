@@ -72,7 +72,7 @@ test "a student, another teacher and the admin see none of the class" {
   play(() => {
     (course, ode, ann) = busy_weekend()
     reading = Server.marking.get(course.id, ode, course.id_of("Ann"))
-    asking = Server.progress.move_warning(course.id, ode, friday + 90h)
+    asking = Server.assignments.move_warning(course.id, ode, friday + 90h)
     for outsider in [ann, course.enroll("Flo"), invited("Tom", :teacher).0, signed_in("admin")] {
       expect outsider.send(Server.progress.summaries(course.id)) fails e and e.kind is :not_found
       expect outsider.send(Server.progress.still_due(course.id)) fails e and e.kind is :not_found

@@ -40,7 +40,7 @@ def run_term():
     students[0].call("my_work/revise", course_id=course, id=ids[-1], change=longest)
 
     started = time.monotonic()
-    warning = teacher.call("progress/move_warning", course_id=course, id=ids[0], new_due=in_days(6))
+    warning = teacher.call("assignments/move_warning", course_id=course, id=ids[0], new_due=in_days(6))
     assert warning["effect"] == {"earlier": holders}, warning
     postponed = {"was": details, "now": {**details, "due": in_days(9)}}
     teacher.call("assignments/update", course_id=course, id=ids[0], change=postponed)

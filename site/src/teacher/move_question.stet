@@ -1,16 +1,17 @@
 // Asks a teacher before they move the class's deadline in a way that could catch someone out.
 import widgets/dialog
-import /src/assignments { Details }
-import /src/progress { Effect, Warning }
+import /src/assignments { Details, Effect, Warning }
 import ../words
 
 // The class carries on while a question is open, so it's asked again if its figures have changed.
 pub fn may_move(course_id: Text, id: Text, edited: Details) -> Bool {
   var agreed: Warning? = none
   loop {
-    current = await Server.progress.move_warning(course_id, id, edited.due)
+    current = await Server.assignments.move_warning(course_id, id, edited.due)
     warning = current else return true
     if agreed == warning { return true }
+
+    // This fails if the edit would be refused for its "Out of", which spares her the question.
     await Server.assignments.try_out_of(course_id, id, edited.out_of)
     if not await ask(warning) { return false }
     agreed = warning
