@@ -73,6 +73,12 @@ pub type Worlds { user: User, one: State, other: State }
 
 pub type Proof = ProofOnly<Bool>
 
+// A proof can't compare walks of two different tables. So for a call that walks a course's wallets,
+// work or marks, it uses this to leave out that course's own teacher.
+fn Worlds.teaches(self, course_id: Str) -> Bool {
+  @one.courses.get(course_id)?.teacher_id == @user.id
+}
+
 // A refusal can give a secret away too.
 type Outcome<T, E> = replied(T) | refused(E)
 
@@ -185,6 +191,14 @@ pub fn Worlds.assignments_move_warning(
   claim result
 
   @same_reply(db => assignments.move_warning(@user, db, now, course_id, id, new_due))
+}
+
+pub fn Worlds.assignments_try_out_of(self, course_id: Text, id: Text, out_of: OutOf) -> Proof
+    fails nothing {
+  claim result
+
+  if @teaches(course_id) { return proof_only(true) }
+  @same_reply(db => assignments.try_out_of(@user, db, course_id, id, out_of))
 }
 
 pub fn Worlds.returning_figures(self, now: Now, course_id: Text, id: Text) -> Proof fails nothing {

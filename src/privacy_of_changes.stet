@@ -162,12 +162,7 @@ pub fn Worlds.roster_set_removed(
   )
 }
 
-// The next six leave out the course's own teacher, for whom they walk its wallets, work or marks.
-// A proof can't compare walks of two different tables.
-fn Worlds.teaches(self, course_id: Str) -> Bool {
-  @one.courses.get(course_id)?.teacher_id == @user.id
-}
-
+// The next five leave out the course's own teacher, for the reason that `Worlds.teaches` gives.
 pub fn Worlds.assignments_update(
   self,
   start: Tx,
@@ -182,14 +177,6 @@ pub fn Worlds.assignments_update(
     start,
     (db, tx) => assignments.update(@user, edit db, edit tx, course_id, id, change),
   )
-}
-
-pub fn Worlds.assignments_try_out_of(self, course_id: Text, id: Text, out_of: OutOf) -> Proof
-    fails nothing {
-  claim result
-
-  if @teaches(course_id) { return proof_only(true) }
-  @same_reply(db => assignments.try_out_of(@user, db, course_id, id, out_of))
 }
 
 pub fn Worlds.assignments_delete(

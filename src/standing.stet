@@ -41,8 +41,8 @@ pub fn Standing.new(piece: Piece, class_due: Moment, now: Moment) -> Standing {
   }
 }
 
-// While a piece and the class's deadline stay as they are, a hand-in is accepted until just the
-// deadline that was shown.
+// Nothing calls this, and it's only here for its claim: while a piece and the class's deadline stay
+// as they are, a hand-in is accepted until just the deadline that was shown.
 pub fn shown_deadline_is_kept(
   take wallet: Wallet,
   id: Str,

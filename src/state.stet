@@ -183,11 +183,11 @@ pub State is saved_state.Stored {
     )
     proved require kept_limits
 
-    kept_time = tx.keeps_rule(
+    kept_students_in_time = tx.keeps_rule(
       "a student acts in time, and pays for each day begun",
       students_act_in_time(before, after, tx),
     )
-    proved require kept_time
+    proved require kept_students_in_time
 
     kept_days = tx.keeps_rule(
       "a teacher's change never costs a student a day",

@@ -1,5 +1,4 @@
-// The page. Each screen is a view with an address. To add one, write it in a file of its own and
-// import that file here.
+// The page. A screen only has its address if its file is imported here.
 import calls { CallError }
 import site
 import ./layout { Layout }
@@ -19,7 +18,7 @@ import ./teacher/report_screen
 import ./teacher/students_screen
 import ./welcome { Welcome }
 
-// The page's settings, which an ordinary app leaves as they are.
+// `erase_unsent_at_sign_out` is left off on purpose, and signing_out.stet says why.
 const config = site.Config {}
 
 // This takes a screen's place if there's no such address, or if a query that the screen awaits is
