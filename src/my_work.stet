@@ -103,9 +103,9 @@ export mutation hand_in(
   if student.work(db, id) is not none { fail explain(:already_handed_in) }
   (piece, due) = (student.wallet(db).piece(id), student.assignment(db, id).due)
 
-  // Once it's too late, the student is told that, and isn't asked to agree to a higher cost.
-  if tx.now > piece.deadline(due) { fail explain(:deadline_passed) }
-  if agreed is some(told) and told.was_outdated(piece, due, tx.now) {
+  // If it's too late, `save_work` says so, and nobody is asked to agree to a higher cost in vain.
+  is_in_time = tx.now <= piece.deadline(due)
+  if is_in_time and agreed is some(told) and told.was_outdated(piece, due, tx.now) {
     fail explain(:costs_more_than_agreed)
   }
 
