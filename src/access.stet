@@ -40,7 +40,8 @@ pub fn courses_taught(db: State, user: User) -> List<Teacher> {
   ids.reversed().map(id => as_teacher(db, user, id))
 }
 
-// Gives each with its student's id, including those who have been removed.
+// Gives each with its student's id, including those who have been removed. The proof of
+// `current_students` needs the `to_list`.
 pub fn Teacher.enrollments(self, db: State) -> List<(Text, Enrollment)> {
   db.enrollments.all().under(@course_id).to_list().map(((key, row)) => (key.1, row))
 }

@@ -174,16 +174,13 @@ fn refunds_keep_time(before: State, after: State, tx: saved_state.Tx) -> Bool {
 
 // The rules above only look at wallets that changed, so they'd miss one that was left out.
 fn refunds_reach_everyone(before: State, after: State) -> Bool {
-  after.assignments.all_changes(
-    before.assignments,
-    ((course_id, id), old_assignment, assignment) => {
-      if old_assignment is none or old_assignment?.due == assignment?.due { return true }
-      after.wallets.all()
-        .under(course_id)
-        .keys()
-        .all(key => is_owed_nothing(opened(after.wallets.get(key)).piece(id), assignment))
-    },
-  )
+  after.assignments.all_changes(before.assignments, ((course_id, id), old_row, assignment) => {
+    if old_row is none or old_row?.due == assignment?.due { return true }
+    after.wallets.all()
+      .under(course_id)
+      .keys()
+      .all(key => is_owed_nothing(opened(after.wallets.get(key)).piece(id), assignment))
+  })
 }
 
 fn is_owed_nothing(piece: Piece, assignment: Assignment?) -> Bool {
